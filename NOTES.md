@@ -1,0 +1,15 @@
+# Notes
+
+## Open questions
+- **What is a disk's group after a merge?** We take it to be the disks that were in a bin when it was counted. So if a bin comes up short, is merged with a good one, and every later count matches, the good bin's disks are certified. That trusts the earlier count. The stricter reading would doubt the whole merged bin.
+- **Does a later, fuller count clear a shortfall?** We say no, since the extra disk could be any disk. The doubt stays until the missing disk's serial number is read at a shredder, or an auditor strikes the mistaken count.
+- **What does a count that's too high mean?** The spec only speaks of short ones. A disk that nobody scanned in could stand in for a lost one, so we record the count, and doubt every unscanned disk that shares a bin with it, then or later.
+
+## Rules that must always hold
+1. A disk is certified only when it was scanned at destruction, or its entire group was accounted for.
+2. One missing disk puts every unscanned member of its group in doubt.
+3. The number missing is exact. It's never the number in doubt, and no loss is counted twice.
+4. A disk whose whole group was accounted for is certified, whatever happened to other groups.
+5. An auditor is shown every disk that a shortfall could involve, and the handoffs between which it happened.
+6. No disk drops out of the records, and no record is changed or removed.
+7. Each record is made by someone whose job it is, and nobody who counts is told what to expect.
