@@ -1,3 +1,5 @@
+import random
+
 fn counts(numbers: [Size]) -> List<Handoff> {
   numbers.map(counted => Handoff { count_id: 0, counted })
 }
@@ -57,4 +59,134 @@ test "a stray explains a surplus, but doesn't stand in for a disk" {
 
 test "an empty bin has nothing to account for" {
   expect Load { bins: [Bin { id: 1 }], report: shredded(0) }.assess().discrepancies.is_empty()
+}
+
+// ## Against what really happened
+// A warehouse moves single disks about, and loses some. Its counts are honest, but its records
+// don't say which disks were lost. The assessment is then compared with the truth.
+
+type Fate = in_bin | lost | read_here | read_elsewhere
+data RealDisk { first_bin: Size, now_in: Size, fate: Fate = :in_bin }
+
+data Warehouse {
+  bins: List<Bin> = [],
+  disks: List<RealDisk> = [],
+  strays_in: List<Size> = [],           // the bin that each stray is in
+  unnoticed_in: List<Size> = [],        // the bin of each loss that hasn't been followed by a count
+  short_groups: List<List<Size>> = [],  // the disks that belonged in a bin when it came up short
+  report: Report? = none,
+}
+
+fn Warehouse.unmerged(self) -> List<Size> {
+  List.filled_by(@bins.size, at => Size(at)).filter(at => @bins[at].merged_into is none)
+}
+
+fn Warehouse.fill(edit self, disks: Int) {
+  for _ in 0..disks {
+    @disks.push(RealDisk { first_bin: @bins.size, now_in: @bins.size })
+  }
+
+  @bins.push(Bin { id: @bins.size })
+}
+
+fn Warehouse.merge(edit self, sources: [Size]) {
+  into = @bins.size
+  @bins.push(Bin { id: into })
+  for source in sources { @bins[source].merged_into = into }
+  for edit disk in @disks {
+    if sources.has(disk.now_in) { disk.now_in = into }
+  }
+
+  for edit bin in @strays_in {
+    if sources.has(bin) { bin = into }
+  }
+
+  for edit bin in @unnoticed_in {
+    if sources.has(bin) { bin = into }
+  }
+}
+
+fn Warehouse.remove(edit self, at: Size, fate: Fate) {
+  if @disks[at].fate != :in_bin { return }
+  @disks[at].fate = fate
+  @unnoticed_in.push(@disks[at].now_in)
+}
+
+fn Warehouse.count(edit self, bin: Size) -> Size {
+  if @unnoticed_in.has(bin) {
+    all_disks = List.filled_by(@disks.size, at => Size(at))
+    @short_groups.push(all_disks.filter(at => @disks[at].now_in == bin))
+    @unnoticed_in.retain(other => other != bin)
+  }
+
+  @disks.count(disk => disk.now_in == bin and disk.fate == :in_bin)
+    + @strays_in.count(other => other == bin)
+}
+
+fn Warehouse.load(self) -> Load {
+  var bins = copy @bins
+  for disk in @disks {
+    edit bin = bins[disk.first_bin]
+    match disk.fate {
+      :in_bin | :lost => bin.unread += 1
+      :read_here => bin.read_here += 1
+      :read_elsewhere => bin.read_elsewhere += 1
+    }
+  }
+
+  Load { bins, report: @report }
+}
+
+// With `has_mix_ups`, disks also move between loads, and are read where they end up.
+fn random_warehouse(edit rng: random.Rng, has_mix_ups: Bool) -> Warehouse {
+  var world = Warehouse {}
+  world.fill(1 + rng.below(3))
+  for step in 0..rng.below(25) {
+    bin = rng.choice(world.unmerged()) else panic("the newest bin is never merged")
+    match rng.below(if has_mix_ups { 10 } else { 8 }) {
+      0 | 1 => world.fill(rng.below(4))
+      2 => world.merge(world.unmerged().filter(other => other == bin or rng.below(2) == 0))
+      3 => world.remove(rng.below(world.disks.size), :lost)
+      8 => world.remove(rng.below(world.disks.size), :read_elsewhere)
+      9 => world.strays_in.push(bin)
+      else => {
+        counted = world.count(bin)
+        world.bins[bin].handoffs.push(Handoff { count_id: step, counted })
+      }
+    }
+  }
+
+  if world.unmerged().size > 1 { world.merge(world.unmerged()) }
+  total = world.count(world.bins.size - 1)
+  world.report = Report { count_id: 99, total, strays: world.strays_in.size }
+  for edit disk in world.disks {
+    if disk.fate == :in_bin and rng.below(3) == 0 { disk.fate = :read_here }
+  }
+
+  world
+}
+
+test "no lost disk is certified, and the number missing is the number lost" {
+  var rng = random.new(1)
+  for _ in 0..5000 {
+    world = random_warehouse(edit rng, has_mix_ups: true)
+    found = world.load().assess()
+    lost = world.disks.filter(disk => disk.fate == :lost)
+    expect lost.all(disk => found.statuses[disk.first_bin] == :in_doubt)
+    expect found.missing() == lost.size
+    expect not found.discrepancies.any(discrepancy => discrepancy.is_conflict)
+  }
+}
+
+test "an unread disk is in doubt if it was in a bin that came up short, and otherwise certified" {
+  var rng = random.new(2)
+  for _ in 0..5000 {
+    world = random_warehouse(edit rng, has_mix_ups: false)
+    found = world.load().assess()
+    for at, disk in world.disks {
+      if disk.fate == :read_here { continue }
+      was_short = world.short_groups.any(group => group.has(at))
+      expect found.statuses[disk.first_bin] == if was_short { :in_doubt } else { :destroyed }
+    }
+  }
 }
