@@ -13,3 +13,8 @@
 5. An auditor is shown every disk that a shortfall could involve, and the handoffs between which it happened.
 6. No disk drops out of the records, and no record is changed or removed.
 7. Each record is made by someone whose job it is, and nobody who counts is told what to expect.
+
+## Other rules
+- A label names one filling of a bin, and is never used again. A container that comes back gets a new one.
+- Serial numbers are compared without regard to case, and shown in capitals. Labels are compared exactly.
+- Scanning a disk again into the same open bin does nothing. If any disk of a scan is in another bin, the whole scan is refused.

@@ -1,12 +1,15 @@
 // Who is calling. The records belong to one storage provider, so what a caller may do depends only
 // on their role.
 
+import error
 import json { Json }
 import keys
 import sql { Row }
 import server/auth
-import server/http { Staff }
+import server/http { SignedIn, Staff }
+import server/row_ids
 import server/tables
+import server/verbs { NoDatabase }
 
 // The library takes the last for the highest, and calls it staff. No role includes another's work.
 pub type Role = technician | handler | contractor | auditor | admin
@@ -34,6 +37,26 @@ pub fn sign_in(request: http.SignInRequest, admin_token: keys.Key) -> auth.SignI
   })
 }
 
+// ## Callers
+// A handler's first parameter is one of these, or a Staff for an admin. `id` is the account's.
+
+pub check Technician { pub readonly id: Int }
+
+pub Technician is verbs.Caller<Text> {
+  checks = ["technician"]
+  fn admit(take by: SignedIn<Text>, _given: (), edit _tx: NoDatabase) -> Technician {
+    Technician { id: account_with_role(by, :technician) }
+  }
+}
+
+fn account_with_role(caller: SignedIn<Text>, role: Role) -> Int {
+  if caller.role != Int(role) { fail error.forbidden("this needs the role {role}") }
+  caller.id.to_int() else panic("sign_in names a caller by their account's id")
+}
+
+// ## Tables
+// The others have no line, and any statement may name them.
+
 pub type Accounts {}
 
 Accounts is tables.Shared {
@@ -44,3 +67,18 @@ Accounts is tables.Shared {
 pub fn accounts_for_admin(_: Staff<Text>) -> sql.Writable<Accounts, sql.Everyone> {
   Accounts.rows()
 }
+
+// This line allows an `Id<Bins>`, which a change needs in order to reply with a bin's label.
+pub type Bins {}
+
+Bins is tables.Shared {
+  name = "bin"
+  fixed = ["label", "opened_by", "opened_at"]
+}
+
+pub Bins is row_ids.Table {
+  Key = Int
+  fn column() -> row_ids.Column { Bins.whole().ids_in("id") }
+}
+
+pub fn bins() -> sql.Writable<Bins, sql.Everyone> { Bins.rows() }

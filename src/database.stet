@@ -1,5 +1,6 @@
 // The tables.
 import server/db
+import server/db_rules
 import server/idempotency_sql
 
 pub type Migrations {}
@@ -21,5 +22,29 @@ pub Migrations is db.Schema {
         insert into account (name, role) values ('admin', 'admin')
         """,
     ),
+    db.step(
+      "create_bin_and_disk",
+      """
+        create table bin (
+          id bigserial primary key,
+          label text not null unique,
+          state text not null,
+          opened_by bigint not null references account,
+          opened_at timestamptz not null default now(),
+          sealed_by bigint references account,
+          sealed_at timestamptz,
+          check ((state = 'open') = (sealed_at is null)));
+        create table disk (
+          id bigserial primary key,
+          serial text not null unique,
+          bin_id bigint not null references bin,
+          scanned_by bigint not null references account,
+          scanned_at timestamptz not null default now());
+        create index disk_by_bin on disk (bin_id, id)
+        """,
+    ),
+    db_rules.on_update("disk_is_final", "disk", "false"),
+    db_rules.on_delete("disk_is_kept", "disk", "false"),
+    db_rules.on_delete("bin_is_kept", "bin", "false"),
   ]
 }

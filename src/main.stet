@@ -11,10 +11,12 @@ import server/db { Db, Tx }
 import server/http
 import ./access { Role }
 import ./accounts
+import ./bins
 import ./database
 
 fn add_routes(edit router: http.Router<Text>) {
   accounts.add_routes(edit router)
+  bins.add_routes(edit router)
   router.health("/healthz", () => true)
 }
 
@@ -28,7 +30,8 @@ fn main() {
     fail config.invalid("ADMIN_TOKEN", "it's under 16 bytes, so it could be guessed")
   }
 
-  http_config = http.Config { max_body: 65_536, staff_role: Int(Role.admin) }
+  // A body has room for some 100,000 serial numbers.
+  http_config = http.Config { max_body: 2 << 20, staff_role: Int(Role.admin) }
 
   // Check the settings first, since a migration can't be undone.
   http_config.validate(host)

@@ -2,7 +2,7 @@
 import json
 import keys { FakeKeys }
 import server/db { Schema }
-import server/scenarios { TestClient, anonymous, as_user }
+import server/scenarios { Reply, TestClient, anonymous, as_user }
 import server/test_db
 
 with scenarios
@@ -26,6 +26,47 @@ fn hire(name: Str, role: Role) -> TestClient {
   with_token(name, admin().post("/accounts", body).text_at("token"))
 }
 
+// Someone in each role. The methods that return nothing expect to succeed.
+data Crew {
+  technician: TestClient,
+  handler: TestClient,
+  contractor: TestClient,
+  auditor: TestClient,
+}
+
+fn with_crew(scene: fn(Crew)) {
+  with_server(() => {
+    scene(Crew {
+      technician: hire("tess", :technician),
+      handler: hire("hal", :handler),
+      contractor: hire("cory", :contractor),
+      auditor: hire("ada", :auditor),
+    })
+  })
+}
+
+fn list_of(words: Str) -> List<Text> { words.words().map(word => Text(word)) }
+
+fn Crew.open(self, label: Str) -> Reply {
+  @technician.post("/bins", json.object().put("label", label).finish())
+}
+
+fn Crew.scan(self, label: Str, disks: Str) -> Reply {
+  @technician.post("/bins/{label}/disks", json.object().put("serials", list_of(disks)).finish())
+}
+
+fn Crew.seal(self, label: Str) -> Reply { @technician.post("/bins/{label}/seal", "") }
+
+fn Crew.fill(self, label: Str, disks: Str) {
+  expect @open(label).status() == 201
+  expect @scan(label, disks).status() == 200
+  expect @seal(label).status() == 200
+}
+
+fn is_refused(reply: Reply, code: Str) -> Bool {
+  reply.status() == 409 and reply.text_at("code") == code
+}
+
 // ## Accounts
 
 test "only an admin adds accounts" {
@@ -34,5 +75,31 @@ test "only an admin adds accounts" {
     expect anonymous().post("/accounts", body).status() == 401
     expect hire("ada", :auditor).post("/accounts", body).status() == 403
     expect hire("al", :admin).post("/accounts", body).status() == 201
+  })
+}
+
+// ## Bins
+
+test "a label is used once, and a sealed bin takes no more disks" {
+  with_crew(crew => {
+    crew.fill("A", "a1 a2")
+    expect is_refused(crew.open("A"), "label_taken")
+    expect is_refused(crew.scan("A", "a3"), "bin_sealed")
+    expect is_refused(crew.seal("A"), "bin_sealed")
+    expect crew.scan("B", "b1").status() == 404
+    expect crew.open("A/B").status() == 400
+  })
+}
+
+test "a disk is scanned into one bin, once" {
+  with_crew(crew => {
+    _ = crew.open("A")
+    _ = crew.open("B")
+    expect crew.scan("A", "a1 A1 a2").int_at("added") == 2
+    expect crew.scan("A", "a2 a3").int_at("added") == 1
+
+    refused = crew.scan("B", "b1 a2")
+    expect is_refused(refused, "already_scanned") and refused.text_at("field") == "serials[1]"
+    expect crew.scan("B", "b1").int_at("added") == 1
   })
 }
