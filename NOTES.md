@@ -18,3 +18,4 @@
 - A label names one filling of a bin, and is never used again. A container that comes back gets a new one.
 - Serial numbers are compared without regard to case, and shown in capitals. Labels are compared exactly.
 - Scanning a disk again into the same open bin does nothing. If any disk of a scan is in another bin, the whole scan is refused.
+- A merge empties sealed bins into a new bin, which is then sealed. Merging one bin gives it a new label. A bin is never split.

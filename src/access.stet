@@ -49,6 +49,15 @@ pub Technician is verbs.Caller<Text> {
   }
 }
 
+pub check Handler { pub readonly id: Int }
+
+pub Handler is verbs.Caller<Text> {
+  checks = ["handler"]
+  fn admit(take by: SignedIn<Text>, _given: (), edit _tx: NoDatabase) -> Handler {
+    Handler { id: account_with_role(by, :handler) }
+  }
+}
+
 fn account_with_role(caller: SignedIn<Text>, role: Role) -> Int {
   if caller.role != Int(role) { fail error.forbidden("this needs the role {role}") }
   caller.id.to_int() else panic("sign_in names a caller by their account's id")

@@ -1,4 +1,4 @@
-// Technicians open bins, scan disks into them and seal them.
+// Technicians open bins, scan disks into them and seal them. Handlers merge them.
 import error
 import json { Json }
 import sql { Row }
@@ -6,13 +6,14 @@ import server/db { Tx }
 import server/http { Created }
 import server/row_ids { Id }
 import server/verbs { Verbs }
-import ./access { Bins, Technician }
+import ./access { Bins, Handler, Technician }
 import ./serials { Serial }
 
 pub fn add_routes(edit router: http.Router<Text>) {
   router.change("POST /bins", open)
   router.change("POST /bins/:label/disks", scan)
   router.change("POST /bins/:label/seal", seal)
+  router.change("POST /merges", merge)
 }
 
 const label_characters = ascii_set_where(c => c is 'a'..='z' | 'A'..='Z' | '0'..='9' | '-' | '_')
@@ -33,32 +34,35 @@ pub fn find(edit tx: Tx, label: Label) -> Bin {
     else fail error.not_found("no bin has that label")
 }
 
-pub fn Bin.must_be(self, state: State) {
-  if @state != state {
-    fail error.conflict("the bin is {@state}, and has to be {state}", code: "bin_{@state}")
+pub fn find_in_state(edit tx: Tx, label: Label, state: State) -> Bin {
+  bin = find(edit tx, label)
+  if bin.state != state {
+    fail error.conflict("the bin is {bin.state}, and has to be {state}", code: "bin_{bin.state}")
   }
+
+  bin
 }
 
 data NewBin is Json { label: Label }
 
 fn open(technician: Technician, edit tx: Tx, new: NewBin) -> Created<Bin> {
-  Created(
-    tx.execute_one<Bin>("""
-      insert into {access.bins()} (label, state, opened_by)
-      values ({new.label}, {State.open}, {technician.id})
-      on conflict (label) do nothing returning id, label, state
-      """)
-      else fail error.conflict("that label has been used", code: "label_taken")
-  )
+  Created(insert_open(edit tx, new.label, technician.id))
+}
+
+fn insert_open(edit tx: Tx, label: Label, account_id: Int) -> Bin {
+  tx.execute_one<Bin>("""
+    insert into {access.bins()} (label, state, opened_by)
+    values ({label}, {State.open}, {account_id})
+    on conflict (label) do nothing returning id, label, state
+    """)
+    else fail error.conflict("that label has been used", code: "label_taken")
 }
 
 data Scan is Json { serials: List<Serial> }
 data Scanned is Json { added: Int }
 
 fn scan(technician: Technician, edit tx: Tx, label: Label, scan: Scan) -> Scanned {
-  bin = find(edit tx, label)
-  bin.must_be(:open)
-
+  bin = find_in_state(edit tx, label, :open)
   scanned = serials.distinct(scan.serials)
   elsewhere = tx.one<Text>(
     "select serial from disk where serial = any({scanned}) and bin_id <> {bin.id} limit 1"
@@ -79,11 +83,37 @@ fn scan(technician: Technician, edit tx: Tx, label: Label, scan: Scan) -> Scanne
 }
 
 fn seal(technician: Technician, edit tx: Tx, label: Label) -> Bin {
-  bin = find(edit tx, label)
-  bin.must_be(:open)
+  find_in_state(edit tx, label, :open).seal_by(edit tx, technician.id)
+}
+
+fn Bin.seal_by(self, edit tx: Tx, account_id: Int) -> Bin {
   tx.must_change("""
-    update {access.bins()} set state = {State.sealed}, sealed_by = {technician.id}, sealed_at = now()
-    where id = {bin.id}
+    update {access.bins()} set state = {State.sealed}, sealed_by = {account_id}, sealed_at = now()
+    where id = {@id}
     """)
-  Bin { ..bin, state: :sealed }
+  Bin { ..self, state: :sealed }
+}
+
+type Sources = List<Label>
+  where 1 <= it.size <= 1000 and Set.of(it).size == it.size, "must be 1 to 1000 different labels"
+
+data Merge is Json { bins: Sources, into: Label }
+
+// The merged bin is always a new one, so what a sealed bin should hold never changes.
+fn merge(handler: Handler, edit tx: Tx, merge: Merge) -> Created<Bin> {
+  var source_ids = List<Id<Bins>>()
+  for at, label in merge.bins {
+    source = find_in_state(edit tx, label, :sealed) catch e {
+      fail error.with_field(e, "bins[{at}]")
+    }
+
+    source_ids.push(source.id)
+  }
+
+  merged = insert_open(edit tx, merge.into, handler.id).seal_by(edit tx, handler.id)
+  tx.must_change("""
+    update {access.bins()} set state = {State.merged}, merged_into = {merged.id}
+    where id = any({source_ids})
+    """)
+  Created(merged)
 }

@@ -46,5 +46,23 @@ pub Migrations is db.Schema {
     db_rules.on_update("disk_is_final", "disk", "false"),
     db_rules.on_delete("disk_is_kept", "disk", "false"),
     db_rules.on_delete("bin_is_kept", "bin", "false"),
+    db.step(
+      "add_merges",
+      """
+        alter table bin
+          add merged_into bigint references bin check (merged_into > id),
+          add check ((state = 'merged') = (merged_into is not null));
+        create index bin_by_merged_into on bin (merged_into)
+        """,
+    ),
+    db_rules.on_update(
+      "bin_only_moves_on",
+      "bin",
+      """
+        (old.state = 'open' or new.sealed_at = old.sealed_at)
+          and (old.state <> 'merged' or new.merged_into = old.merged_into)
+          and (old.state <> 'shredded' or new.state = 'shredded')
+        """,
+    ),
   ]
 }

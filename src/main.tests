@@ -63,6 +63,12 @@ fn Crew.fill(self, label: Str, disks: Str) {
   expect @seal(label).status() == 200
 }
 
+fn Crew.try_merge(self, labels: Str, into: Str) -> Reply {
+  @handler.post("/merges", json.object().put("bins", list_of(labels)).put("into", into).finish())
+}
+
+fn Crew.merge(self, labels: Str, into: Str) { expect @try_merge(labels, into).status() == 201 }
+
 fn is_refused(reply: Reply, code: Str) -> Bool {
   reply.status() == 409 and reply.text_at("code") == code
 }
@@ -101,5 +107,23 @@ test "a disk is scanned into one bin, once" {
     refused = crew.scan("B", "b1 a2")
     expect is_refused(refused, "already_scanned") and refused.text_at("field") == "serials[1]"
     expect crew.scan("B", "b1").int_at("added") == 1
+  })
+}
+
+test "only sealed bins are merged, once each, and into a new bin" {
+  with_crew(crew => {
+    crew.fill("A", "a1")
+    crew.fill("B", "b1")
+    _ = crew.open("C")
+
+    refused = crew.try_merge("A C", "M")
+    expect is_refused(refused, "bin_open") and refused.text_at("field") == "bins[1]"
+    expect is_refused(crew.try_merge("A B", "B"), "label_taken")
+    expect crew.try_merge("A Z", "M").status() == 404
+    expect crew.try_merge("A A", "M").status() == 400 and crew.try_merge("", "M").status() == 400
+
+    expect crew.try_merge("A B", "M").text_at("state") == "sealed"
+    expect is_refused(crew.try_merge("A M", "N"), "bin_merged")
+    expect is_refused(crew.scan("M", "m1"), "bin_sealed")
   })
 }
