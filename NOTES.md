@@ -19,3 +19,5 @@
 - Serial numbers are compared without regard to case, and shown in capitals. Labels are compared exactly.
 - Scanning a disk again into the same open bin does nothing. If any disk of a scan is in another bin, the whole scan is refused.
 - A merge empties sealed bins into a new bin, which is then sealed. Merging one bin gives it a new label. A bin is never split.
+- Counts are taken to have happened in the order that they arrive, and bear the time of arrival. So a bin's handoffs have to be recorded before it's merged or shredded.
+- A short handoff puts its group in doubt at once, before anything is shredded.

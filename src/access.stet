@@ -58,6 +58,15 @@ pub Handler is verbs.Caller<Text> {
   }
 }
 
+pub check Auditor { pub readonly id: Int }
+
+pub Auditor is verbs.Caller<Text> {
+  checks = ["auditor"]
+  fn admit(take by: SignedIn<Text>, _given: (), edit _tx: NoDatabase) -> Auditor {
+    Auditor { id: account_with_role(by, :auditor) }
+  }
+}
+
 fn account_with_role(caller: SignedIn<Text>, role: Role) -> Int {
   if caller.role != Int(role) { fail error.forbidden("this needs the role {role}") }
   caller.id.to_int() else panic("sign_in names a caller by their account's id")
@@ -76,6 +85,10 @@ Accounts is tables.Shared {
 pub fn accounts_for_admin(_: Staff<Text>) -> sql.Writable<Accounts, sql.Everyone> {
   Accounts.rows()
 }
+
+pub data Person is Row { id: Int, name: Text }
+
+pub fn people() -> sql.Rows<Person> { "select id, name from {Accounts.rows()}" }
 
 // This line allows an `Id<Bins>`, which a change needs in order to reply with a bin's label.
 pub type Bins {}

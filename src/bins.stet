@@ -7,6 +7,7 @@ import server/http { Created }
 import server/row_ids { Id }
 import server/verbs { Verbs }
 import ./access { Bins, Handler, Technician }
+import ./findings
 import ./serials { Serial }
 
 pub fn add_routes(edit router: http.Router<Text>) {
@@ -115,5 +116,6 @@ fn merge(handler: Handler, edit tx: Tx, merge: Merge) -> Created<Bin> {
     update {access.bins()} set state = {State.merged}, merged_into = {merged.id}
     where id = any({source_ids})
     """)
+  findings.reassess(edit tx, merged.id.value)
   Created(merged)
 }

@@ -64,5 +64,38 @@ pub Migrations is db.Schema {
           and (old.state <> 'shredded' or new.state = 'shredded')
         """,
     ),
+    db.step(
+      "create_bin_count",
+      """
+        create table bin_count (
+          id bigserial primary key,
+          bin_id bigint not null references bin,
+          kind text not null,
+          counted bigint not null check (counted >= 0),
+          from_party text,
+          to_party text,
+          recorded_by bigint not null references account,
+          recorded_at timestamptz not null default now());
+        create index bin_count_by_bin on bin_count (bin_id, id)
+        """,
+    ),
+    db_rules.on_update("count_is_final", "bin_count", "false"),
+    db_rules.on_delete("count_is_kept", "bin_count", "false"),
+    // These aren't records. findings.stet works them out, and rewrites them.
+    db.step(
+      "add_findings",
+      """
+        alter table bin add unread_status text not null default 'waiting';
+        create table discrepancy (
+          count_id bigint primary key references bin_count,
+          group_id bigint not null references bin,
+          expected bigint not null,
+          missing bigint not null,
+          surplus bigint not null,
+          undercount bigint not null,
+          in_doubt bigint not null check (in_doubt >= missing));
+        create index discrepancy_by_group on discrepancy (group_id)
+        """,
+    ),
   ]
 }

@@ -12,11 +12,15 @@ import server/http
 import ./access { Role }
 import ./accounts
 import ./bins
+import ./counts
 import ./database
+import ./disks
 
 fn add_routes(edit router: http.Router<Text>) {
   accounts.add_routes(edit router)
   bins.add_routes(edit router)
+  counts.add_routes(edit router)
+  disks.add_routes(edit router)
   router.health("/healthz", () => true)
 }
 

@@ -69,6 +69,25 @@ fn Crew.try_merge(self, labels: Str, into: Str) -> Reply {
 
 fn Crew.merge(self, labels: Str, into: Str) { expect @try_merge(labels, into).status() == 201 }
 
+fn Crew.try_hand_off(self, label: Str, count: Int) -> Reply {
+  body = json.object().put("from", "Hall 1").put("to", "Dock").put("count", count).finish()
+  @handler.post("/bins/{label}/handoffs", body)
+}
+
+// Returns the count's id.
+fn Crew.hand_off(self, label: Str, count: Int) -> Int { @try_hand_off(label, count).int_at("id") }
+
+// One field of each item of a list in a reply, with spaces between them.
+fn column(reply: Reply, list: Str, field: Str) -> Text {
+  List.filled_by(reply.int_at("{list}.size"), at => reply.text_at("{list}.{at}.{field}")).join(" ")
+}
+
+fn Crew.disks(self, status: Str) -> Text {
+  column(@auditor.get("/disks?status={status}"), "items", "serial")
+}
+
+fn Crew.missing(self) -> Int { @auditor.get("/summary").int_at("missing") }
+
 fn is_refused(reply: Reply, code: Str) -> Bool {
   reply.status() == 409 and reply.text_at("code") == code
 }
@@ -125,5 +144,63 @@ test "only sealed bins are merged, once each, and into a new bin" {
     expect crew.try_merge("A B", "M").text_at("state") == "sealed"
     expect is_refused(crew.try_merge("A M", "N"), "bin_merged")
     expect is_refused(crew.scan("M", "m1"), "bin_sealed")
+  })
+}
+
+// ## Handoffs
+
+test "a short handoff puts its bin in doubt, and a later merge doesn't spread that" {
+  with_crew(crew => {
+    crew.fill("A", "a1 a2 a3")
+    crew.fill("B", "b1 b2")
+    _ = crew.hand_off("A", 3)
+    expect crew.disks("waiting") == "A1 A2 A3 B1 B2"
+
+    _ = crew.hand_off("A", 2)
+    crew.merge("A B", "M")
+    _ = crew.hand_off("M", 4)
+    expect crew.disks("in_doubt") == "A1 A2 A3"
+    expect crew.auditor.get("/summary").body
+      == `{"disks":5,"destroyed":0,"waiting":2,"in_doubt":3,"missing":1}`
+
+    _ = crew.hand_off("M", 3)
+    expect crew.disks("in_doubt") == "A1 A2 A3 B1 B2" and crew.missing() == 2
+  })
+}
+
+test "a merge spreads the doubt from a count that was too high" {
+  with_crew(crew => {
+    crew.fill("A", "a1")
+    crew.fill("B", "b1")
+    _ = crew.hand_off("A", 2)
+    expect crew.disks("in_doubt") == "A1"
+
+    crew.merge("A B", "M")
+    expect crew.disks("in_doubt") == "A1 B1" and crew.missing() == 0
+  })
+}
+
+test "only a sealed bin is handed off" {
+  with_crew(crew => {
+    _ = crew.open("A")
+    expect is_refused(crew.try_hand_off("A", 0), "bin_open")
+    _ = crew.seal("A")
+    expect crew.try_hand_off("A", -1).status() == 400
+    crew.merge("A", "M")
+    expect is_refused(crew.try_hand_off("A", 0), "bin_merged")
+  })
+}
+
+test "an auditor finds disks by serial number, by bin, and a page at a time" {
+  with_crew(crew => {
+    crew.fill("A", "s/1 s2")
+    crew.fill("B", "s3")
+    disk = crew.auditor.get("/disks/s%2F1")
+    expect disk.text_at("bin") == "A" and disk.text_at("scanned_by") == "tess"
+    expect crew.auditor.get("/disks/s4").status() == 404
+    expect column(crew.auditor.get("/disks?bin=B"), "items", "serial") == "S3"
+
+    next = crew.auditor.get("/disks?limit=2").text_at("next")
+    expect column(crew.auditor.get("/disks?after={next}"), "items", "serial") == "S3"
   })
 }

@@ -1,6 +1,8 @@
 // What one count says about the disks in one bin. A disk is "read" if the contractor has scanned
 // its serial number at destruction.
 
+import sql { Row }
+
 // The disks that belong in a bin, as far as the counts so far can tell. It's worked out with
 // hindsight, so it knows which disks were read later.
 pub data Pile {
@@ -16,7 +18,7 @@ pub data Pile {
 }
 
 // How a count differs from what was expected.
-pub data Finding {
+pub data Finding is Row {
   expected: Size,
   missing: Size,     // disks that this count was the first to miss, and that were never read
   surplus: Size,     // disks that it found and shouldn't have

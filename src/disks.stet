@@ -1,0 +1,71 @@
+// Auditors look up disks, and the totals for all of them.
+import error
+import json { Json }
+import sql { Row }
+import server/db { Page, Tx }
+import server/http { WithSlashes }
+import server/owned
+import server/row
+import server/verbs { Verbs }
+import ./access { Auditor }
+import ./bins { Label }
+import ./load { Status }
+import ./serials
+
+pub fn add_routes(edit router: http.Router<Text>) {
+  router.query("GET /disks", list)
+  router.query("GET /disks/:serial*", show)
+  router.query("GET /summary", summarize)
+}
+
+// Reads a list's `after` and `limit` from the query string.
+pub type Paging = owned.Wanted<1000>
+
+// `bin` is the one that it was scanned into.
+pub data Disk is Json, Row {
+  id: Int,
+  serial: Text,
+  status: Status,
+  bin: Text,
+  scanned_by: Text,
+  scanned_at: Moment,
+}
+
+// Every route takes a disk's status from here.
+pub fn all_disks() -> sql.Rows<Disk> {
+  """
+    select disk.id, serial, bin.unread_status as status, bin.label as bin,
+      person.name as scanned_by, scanned_at
+    from disk
+    join {access.bins()} on bin.id = disk.bin_id
+    join {access.people()} person on person.id = disk.scanned_by
+    """
+}
+
+data Filter is http.Query { status: Status? = none, bin: Label? = none }
+
+fn list(_: Auditor, edit tx: Tx, filter: Filter, paging: Paging) -> Page<Disk> {
+  var rows = all_disks()
+  if filter.status is some(status) { rows = rows.where("status = {status}") }
+  if filter.bin is some(label) { rows = rows.where("bin = {label}") }
+  tx.page<Disk>(rows, "id", paging.page())
+}
+
+fn show(_: Auditor, edit tx: Tx, serial: WithSlashes) -> Disk {
+  tx.one<Disk>("select * from {all_disks()} disk where serial = {serials.as_stored(serial.text)}")
+    else fail error.not_found("no disk has that serial number")
+}
+
+// The missing disks are among those in doubt.
+data Summary is Json, Row { disks: Int, destroyed: Int, waiting: Int, in_doubt: Int, missing: Int }
+
+fn summarize(_: Auditor, edit tx: Tx) -> Summary {
+  row.required(tx.one<Summary>("""
+    select count(*) as disks,
+      count(*) filter (where status = {Status.destroyed}) as destroyed,
+      count(*) filter (where status = {Status.waiting}) as waiting,
+      count(*) filter (where status = {Status.in_doubt}) as in_doubt,
+      (select coalesce(sum(missing), 0)::bigint from discrepancy) as missing
+    from {all_disks()} disk
+    """))
+}
