@@ -21,3 +21,9 @@
 - A merge empties sealed bins into a new bin, which is then sealed. Merging one bin gives it a new label. A bin is never split.
 - Counts are taken to have happened in the order that they arrive, and bear the time of arrival. So a bin's handoffs have to be recorded before it's merged or shredded.
 - A short handoff puts its group in doubt at once, before anything is shredded.
+- A bin is shredded whole, in one report. Its total includes the disks that were read, and a serial number that's listed twice counts once.
+- A stray is a serial number in a report that wasn't scanned into that bin or one that was merged into it. It doesn't count toward the bin's total, and it explains one extra disk at the bin's handoffs.
+- A stray that's one of our disks is certified, and explains its own bin's earliest shortfall. If that bin was shredded with no shortfall, its total was false, and its unscanned disks go from destroyed to in doubt.
+- So a missing disk that turns up is sent to the shredder in a sealed bin with nothing scanned into it, where the contractor has to read it.
+- A reading doesn't certify a disk that's scanned in afterward.
+- A count that's lower than the number of its disks that were later read is a conflict, like one that's too high. A conflict puts all the unscanned disks of its load in doubt. While it stands, the number missing takes each short count at its word, as far as the readings allow.

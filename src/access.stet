@@ -58,6 +58,15 @@ pub Handler is verbs.Caller<Text> {
   }
 }
 
+pub check Contractor { pub readonly id: Int }
+
+pub Contractor is verbs.Caller<Text> {
+  checks = ["contractor"]
+  fn admit(take by: SignedIn<Text>, _given: (), edit _tx: NoDatabase) -> Contractor {
+    Contractor { id: account_with_role(by, :contractor) }
+  }
+}
+
 pub check Auditor { pub readonly id: Int }
 
 pub Auditor is verbs.Caller<Text> {

@@ -116,6 +116,6 @@ fn merge(handler: Handler, edit tx: Tx, merge: Merge) -> Created<Bin> {
     update {access.bins()} set state = {State.merged}, merged_into = {merged.id}
     where id = any({source_ids})
     """)
-  findings.reassess(edit tx, merged.id.value)
+  findings.reassess(edit tx, [merged.id.value])
   Created(merged)
 }

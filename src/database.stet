@@ -97,5 +97,20 @@ pub Migrations is db.Schema {
         create index discrepancy_by_group on discrepancy (group_id)
         """,
     ),
+    // A reading is matched to its disk when it's reported, so it never certifies a disk that's
+    // scanned in afterward.
+    db.step(
+      "create_reading",
+      """
+        create table reading (
+          count_id bigint not null references bin_count,
+          serial text not null,
+          disk_id bigint references disk,
+          primary key (count_id, serial));
+        create index reading_by_disk on reading (disk_id)
+        """,
+    ),
+    db_rules.on_update("reading_is_final", "reading", "false"),
+    db_rules.on_delete("reading_is_kept", "reading", "false"),
   ]
 }

@@ -21,11 +21,17 @@ pub fn add_routes(edit router: http.Router<Text>) {
 // Reads a list's `after` and `limit` from the query string.
 pub type Paging = owned.Wanted<1000>
 
+// Why a disk is certified.
+pub type Basis = scanned | group_accounted_for
+pub Basis is Json
+pub Basis is Row
+
 // `bin` is the one that it was scanned into.
 pub data Disk is Json, Row {
   id: Int,
   serial: Text,
   status: Status,
+  basis: Basis?,
   bin: Text,
   scanned_by: Text,
   scanned_at: Moment,
@@ -34,9 +40,15 @@ pub data Disk is Json, Row {
 // Every route takes a disk's status from here.
 pub fn all_disks() -> sql.Rows<Disk> {
   """
-    select disk.id, serial, bin.unread_status as status, bin.label as bin,
-      person.name as scanned_by, scanned_at
+    select disk.id, serial, bin.label as bin, person.name as scanned_by, scanned_at,
+      case when disk_id is null then unread_status else {Status.destroyed} end as status,
+      case
+        when disk_id is not null then {Basis.scanned}
+        when unread_status = {Status.destroyed} then {Basis.group_accounted_for}
+      end as basis
     from disk
+    left join lateral (
+      select disk_id from reading where disk_id = disk.id limit 1) as first_reading on true
     join {access.bins()} on bin.id = disk.bin_id
     join {access.people()} person on person.id = disk.scanned_by
     """

@@ -1,15 +1,29 @@
 // Keeps each load's assessment in the database, so that auditors can list and total the findings.
 // They follow from the records alone. Whatever changes a load's records has to call `reassess`, in
 // the same transaction.
+import json { Json }
 import sql { Row }
 import server/db { Tx }
 import ./access
-import ./load { Bin, Handoff, Load, Status }
+import ./load { Bin, Handoff, Load, Report, Status }
 import ./pile { Finding }
 
-// Replaces the findings of the load that this bin is part of.
-pub fn reassess(edit tx: Tx, bin_id: Int) {
-  load = read_load(edit tx, bin_id)
+pub type Kind = handoff | destruction
+pub Kind is Json
+pub Kind is Row
+
+// Replaces the findings of each load that one of these bins is part of.
+pub fn reassess(edit tx: Tx, bin_ids: [Int]) {
+  var done = Set<Int>()
+  for bin_id in bin_ids {
+    if done.has(bin_id) { continue }
+    load = read_load(edit tx, bin_id)
+    save_findings(edit tx, load)
+    done.extend(load.bins.map(bin => bin.id))
+  }
+}
+
+fn save_findings(edit tx: Tx, load: Load) {
   found = load.assess()
 
   for status in Status.all {
@@ -41,8 +55,8 @@ pub fn reassess(edit tx: Tx, bin_id: Int) {
 data DiscrepancyRow is Row { count_id: Int, group_id: Int, finding: Finding, in_doubt: Size }
 
 data BinRow is Row { id: Int, merged_into: Int? }
-data DisksRow is Row { bin_id: Int, unread: Size }
-data CountRow is Row { id: Int, bin_id: Int, counted: Size }
+data DisksRow is Row { bin_id: Int, read_here: Size, read_elsewhere: Size, unread: Size }
+data CountRow is Row { id: Int, bin_id: Int, kind: Kind, counted: Size, readings: Size }
 
 // Reads the records of the load that this bin is part of.
 pub fn read_load(edit tx: Tx, bin_id: Int) -> Load {
@@ -64,22 +78,45 @@ pub fn read_load(edit tx: Tx, bin_id: Int) -> Load {
     Bin { id: row.id, merged_into: row.merged_into.map(id => position(ids, id)) }
   })
 
-  disks = tx.all<DisksRow>(
-    "select bin_id, count(*) as unread from disk where bin_id = any({ids}) group by bin_id"
-  )
-  for row in disks { bins[position(ids, row.bin_id)].unread = row.unread }
-
-  counts = tx.all<CountRow>(
-    "select id, bin_id, counted from bin_count where bin_id = any({ids}) order by id"
-  )
-  for row in counts {
-    bins[position(ids, row.bin_id)].handoffs.push(Handoff {
-      count_id: row.id,
-      counted: row.counted,
-    })
+  // `is_here` is null for a disk that nobody read.
+  disks = tx.all<DisksRow>("""
+    select bin_id,
+      count(*) filter (where is_here) as read_here,
+      count(*) filter (where not is_here) as read_elsewhere,
+      count(*) filter (where is_here is null) as unread
+    from disk, lateral (
+      select bool_or(bin_count.bin_id = {ids[ids.size - 1]}) as is_here
+      from reading join bin_count on bin_count.id = reading.count_id
+      where reading.disk_id = disk.id) as readings
+    where bin_id = any({ids}) group by bin_id
+    """)
+  for row in disks {
+    edit bin = bins[position(ids, row.bin_id)]
+    bin.read_here = row.read_here
+    bin.read_elsewhere = row.read_elsewhere
+    bin.unread = row.unread
   }
 
-  Load { bins }
+  counts = tx.all<CountRow>("""
+    select id, bin_id, kind, counted,
+      (select count(*) from reading where count_id = bin_count.id) as readings
+    from bin_count where bin_id = any({ids}) order by id
+    """)
+  var report: Report? = none
+  for row in counts {
+    match row.kind {
+      :handoff => {
+        handoff = Handoff { count_id: row.id, counted: row.counted }
+        bins[position(ids, row.bin_id)].handoffs.push(handoff)
+      }
+      :destruction => {
+        strays = row.readings - bins.sum(bin => bin.read_here)
+        report = Report { count_id: row.id, total: row.counted, strays }
+      }
+    }
+  }
+
+  Load { bins, report }
 }
 
 fn position(sorted_ids: [Int], id: Int) -> Size { sorted_ids.partition_point(other => other < id) }

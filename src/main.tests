@@ -77,6 +77,16 @@ fn Crew.try_hand_off(self, label: Str, count: Int) -> Reply {
 // Returns the count's id.
 fn Crew.hand_off(self, label: Str, count: Int) -> Int { @try_hand_off(label, count).int_at("id") }
 
+fn Crew.try_shred(self, label: Str, total: Int, disks: Str = "") -> Reply {
+  body = json.object().put("total", total).put("serials", list_of(disks)).finish()
+  @contractor.post("/bins/{label}/destruction", body)
+}
+
+// Returns the count's id.
+fn Crew.shred(self, label: Str, total: Int, disks: Str = "") -> Int {
+  @try_shred(label, total, disks).int_at("id")
+}
+
 // One field of each item of a list in a reply, with spaces between them.
 fn column(reply: Reply, list: Str, field: Str) -> Text {
   List.filled_by(reply.int_at("{list}.size"), at => reply.text_at("{list}.{at}.{field}")).join(" ")
@@ -202,5 +212,79 @@ test "an auditor finds disks by serial number, by bin, and a page at a time" {
 
     next = crew.auditor.get("/disks?limit=2").text_at("next")
     expect column(crew.auditor.get("/disks?after={next}"), "items", "serial") == "S3"
+  })
+}
+
+// ## Destruction
+
+test "a disk is certified by its serial number, or by its whole group" {
+  with_crew(crew => {
+    crew.fill("A", "a1 a2 a3")
+    crew.fill("B", "b1 b2")
+    _ = crew.hand_off("A", 2)
+    crew.merge("A B", "M")
+    _ = crew.shred("M", 4, "a1 A1 b1")
+
+    expect crew.disks("destroyed") == "A1 B1 B2"
+    expect crew.disks("in_doubt") == "A2 A3" and crew.missing() == 1
+    expect crew.auditor.get("/disks/a1").text_at("basis") == "scanned"
+    expect crew.auditor.get("/disks/b2").text_at("basis") == "group_accounted_for"
+    expect not crew.auditor.get("/disks/a2").contains("basis")
+  })
+}
+
+test "a bin is shredded once, and only if it's sealed" {
+  with_crew(crew => {
+    _ = crew.open("A")
+    expect is_refused(crew.try_shred("A", 0), "bin_open")
+    _ = crew.seal("A")
+    expect crew.try_shred("A", 1, "a1 a2").status() == 400
+    _ = crew.shred("A", 0)
+    expect is_refused(crew.try_shred("A", 0), "bin_shredded")
+    expect is_refused(crew.try_hand_off("A", 0), "bin_shredded")
+    expect is_refused(crew.try_merge("A", "M"), "bin_shredded")
+  })
+}
+
+test "a missing disk that's read in another bin clears its group" {
+  with_crew(crew => {
+    crew.fill("A", "a1 a2 a3")
+    crew.fill("B", "b1 b2")
+    _ = crew.shred("A", 2)
+    _ = crew.hand_off("B", 3)
+    expect crew.disks("in_doubt") == "A1 A2 A3 B1 B2" and crew.missing() == 1
+
+    _ = crew.shred("B", 3, "a2")
+    expect crew.disks("destroyed") == "A1 A2 A3 B1 B2" and crew.missing() == 0
+  })
+}
+
+test "a disk that's read in another bin shows that its own bin's total was false" {
+  with_crew(crew => {
+    crew.fill("A", "a1 a2")
+    crew.fill("B", "b1")
+    _ = crew.shred("A", 2)
+    _ = crew.shred("B", 2, "a1")
+    expect crew.disks("destroyed") == "A1 B1" and crew.disks("in_doubt") == "A2"
+  })
+}
+
+test "a serial number that isn't the bin's own doesn't make up its total" {
+  with_crew(crew => {
+    crew.fill("A", "a1")
+    crew.fill("B", "b1 b2")
+    _ = crew.shred("A", 1, "a1")
+    _ = crew.shred("B", 2, each("a1", "unknown"))
+    expect crew.disks("in_doubt") == "B1 B2" and crew.missing() == 1
+  })
+}
+
+test "a reading doesn't certify a disk that's scanned in afterward" {
+  with_crew(crew => {
+    crew.fill("A", "")
+    _ = crew.shred("A", 1, "b1")
+    crew.fill("B", "b1")
+    _ = crew.hand_off("B", 1)
+    expect crew.disks("waiting") == "B1"
   })
 }
