@@ -1,4 +1,5 @@
 import random
+import ./trail
 
 fn counts(numbers: [Size]) -> List<Handoff> {
   numbers.map(counted => Handoff { count_id: 0, counted })
@@ -66,7 +67,14 @@ test "an empty bin has nothing to account for" {
 // don't say which disks were lost. The assessment is then compared with the truth.
 
 type Fate = in_bin | lost | read_here | read_elsewhere
-data RealDisk { first_bin: Size, now_in: Size, fate: Fate = :in_bin }
+
+// `left_from` is the bin that it was in when it left, and how many handoffs that had had by then.
+data RealDisk {
+  first_bin: Size,
+  now_in: Size,
+  fate: Fate = :in_bin,
+  left_from: (Size, Size)? = none,
+}
 
 data Warehouse {
   bins: List<Bin> = [],
@@ -109,7 +117,9 @@ fn Warehouse.merge(edit self, sources: [Size]) {
 fn Warehouse.remove(edit self, at: Size, fate: Fate) {
   if @disks[at].fate != :in_bin { return }
   @disks[at].fate = fate
-  @unnoticed_in.push(@disks[at].now_in)
+  bin = @disks[at].now_in
+  @disks[at].left_from = (bin, @bins[bin].handoffs.size)
+  @unnoticed_in.push(bin)
 }
 
 fn Warehouse.count(edit self, bin: Size) -> Size {
@@ -187,6 +197,26 @@ test "an unread disk is in doubt if it was in a bin that came up short, and othe
       if disk.fate == :read_here { continue }
       was_short = world.short_groups.any(group => group.has(at))
       expect found.statuses[disk.first_bin] == if was_short { :in_doubt } else { :destroyed }
+    }
+  }
+}
+
+test "each loss happened on some shortfall's trail, between handoffs that it lists" {
+  var rng = random.new(3)
+  for _ in 0..5000 {
+    world = random_warehouse(edit rng, has_mix_ups: rng.below(2) == 0)
+    load = world.load()
+    found = load.assess()
+    trails = found.discrepancies.map(discrepancy => trail.follow(load, found, discrepancy))
+    for disk in world.disks.filter(disk => disk.fate == :lost) {
+      (at, handoffs_before) = disk.left_from else panic("a lost disk has left")
+      bin = world.bins[at]
+      around =
+        bin.handoffs[max(handoffs_before - 1, 0)..min(handoffs_before + 1, bin.handoffs.size)]
+      expect trails.any(listed => {
+        listed.bin_ids.has(bin.id)
+          and around.all(handoff => listed.handoff_ids.has(handoff.count_id))
+      })
     }
   }
 }
