@@ -1,5 +1,6 @@
 // Auditors look up disks, and the totals for all of them.
 import error
+import format { Flat }
 import json { Json }
 import sql { Row }
 import server/db { Page, Tx }
@@ -63,9 +64,28 @@ fn list(_: Auditor, edit tx: Tx, filter: Filter, paging: Paging) -> Page<Disk> {
   tx.page<Disk>(rows, "id", paging.page())
 }
 
-fn show(_: Auditor, edit tx: Tx, serial: WithSlashes) -> Disk {
-  tx.one<Disk>("select * from {all_disks()} disk where serial = {serials.as_stored(serial.text)}")
+// `bins` are those that it has belonged in, in order, and `discrepancies` are what put it in doubt.
+data DiskHistory is Json { disk: Flat<Disk>, bins: List<Text>, discrepancies: List<Int> }
+data Stop is Row { id: Int, label: Text }
+
+fn show(_: Auditor, edit tx: Tx, serial: WithSlashes) -> DiskHistory {
+  stored = serials.as_stored(serial.text)
+  disk = tx.one<Disk>("select * from {all_disks()} disk where serial = {stored}")
     else fail error.not_found("no disk has that serial number")
+
+  stops = tx.all<Stop>("""
+    with recursive onward as (
+      select id, label, merged_into from {access.bins()} where label = {disk.bin}
+      union all
+      select bin.id, bin.label, bin.merged_into
+      from {access.bins()} join onward on bin.id = onward.merged_into)
+    select id, label from onward order by id
+    """)
+  doubted_in: List<Int> = if disk.status == :in_doubt { stops.map(stop => stop.id) } else { [] }
+  discrepancies = tx.all<Int>(
+    "select count_id from discrepancy where group_id = any({doubted_in}) order by count_id"
+  )
+  DiskHistory { disk: Flat(disk), bins: stops.map(stop => copy stop.label), discrepancies }
 }
 
 // The missing disks are among those in doubt.

@@ -50,6 +50,11 @@ pub data Assessment {
   statuses: List<Status>,  // of the unread disks that were scanned into each bin
 }
 
+pub fn Assessment.discrepancy(self, count_id: Int) -> Discrepancy {
+  @discrepancies.first_where(discrepancy => discrepancy.count_id == count_id)
+    else panic("the id comes from the saved findings of the same records")
+}
+
 pub fn Load.assess(self) -> Assessment {
   (piles, discrepancies) = @reconcile()
   statuses = @statuses(discrepancies)

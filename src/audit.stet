@@ -1,0 +1,171 @@
+// Auditors read the discrepancies, and the records behind them.
+import error
+import format { Flat }
+import json { Json }
+import sql { Row }
+import server/db { Page, Tx }
+import server/http
+import server/verbs { Verbs }
+import ./access { Auditor }
+import ./bins { Label, State }
+import ./disks { Disk, Paging }
+import ./findings { Kind }
+import ./load { Load, Status }
+import ./trail
+
+pub fn add_routes(edit router: http.Router<Text>) {
+  router.query("GET /discrepancies", list)
+  router.query("GET /discrepancies/:id", show)
+  router.query("GET /discrepancies/:id/disks", list_group)
+  router.query("GET /bins/:label", show_bin)
+}
+
+// ## Discrepancies
+
+// Its id is its count's. `bin` was counted, and `group` is the bin whose disks are in doubt.
+data Discrepancy is Json, Row {
+  id: Int,
+  kind: Kind,
+  bin: Text,
+  group: Text,
+  expected: Int,
+  counted: Int,
+  missing: Int,
+  in_doubt: Int,
+  surplus: Int,
+  undercount: Int,
+}
+
+fn all_discrepancies() -> sql.Rows<Discrepancy> {
+  """
+    select count_id as id, kind, expected, counted, missing, in_doubt, surplus, undercount,
+      bin.label as bin, doubted.label as "group"
+    from discrepancy
+    join bin_count on bin_count.id = count_id
+    join {access.bins()} on bin.id = bin_id
+    join {access.bins()} doubted on doubted.id = group_id
+    """
+}
+
+fn list(_: Auditor, edit tx: Tx, paging: Paging) -> Page<Discrepancy> {
+  tx.page<Discrepancy>(all_discrepancies(), "id", paging.page())
+}
+
+data Investigation is Json {
+  discrepancy: Flat<Discrepancy>,
+  handoffs_to_examine: List<Count>,
+  bins_to_examine: List<BinRecord>,
+  strays: List<Text>,
+}
+
+fn show(_: Auditor, edit tx: Tx, id: Int) -> Investigation {
+  load = load_with_discrepancy(edit tx, id)
+  found = load.assess()
+  leads = trail.follow(load, found, found.discrepancy(id))
+  Investigation {
+    discrepancy: Flat(error.found(tx.find<Discrepancy>(all_discrepancies(), id))),
+    handoffs_to_examine: read_counts(edit tx, leads.handoff_ids),
+    bins_to_examine: read_bins(edit tx, leads.bin_ids),
+    strays: read_strays(edit tx, load),
+  }
+}
+
+// The disks that a discrepancy could involve.
+fn list_group(_: Auditor, edit tx: Tx, id: Int, paging: Paging) -> Page<Disk> {
+  load = load_with_discrepancy(edit tx, id)
+  is_within = load.bins_within([load.group_of(load.assess().discrepancy(id))])
+  var bin_ids = List<Int>()
+  for at, bin in load.bins {
+    if is_within[at] { bin_ids.push(bin.id) }
+  }
+
+  rows = disks.all_disks().where("""
+    status = {Status.in_doubt}
+      and bin in (select bin.label from {access.bins()} where bin.id = any({bin_ids}))
+    """)
+  tx.page<Disk>(rows, "id", paging.page())
+}
+
+fn load_with_discrepancy(edit tx: Tx, count_id: Int) -> Load {
+  bin_id = tx.one<Int>("select group_id from discrepancy where count_id = {count_id}")
+    else fail error.not_found("no discrepancy has that id")
+  findings.read_load(edit tx, bin_id)
+}
+
+// ## Records
+
+// The time of a merge is when the new bin was sealed.
+data BinRecord is Json, Row {
+  label: Text,
+  state: State,
+  sealed_by: Text?,
+  sealed_at: Moment?,
+  merged_into: Text?,
+}
+
+data Count is Json, Row {
+  id: Int,
+  kind: Kind,
+  bin: Text,
+  counted: Int,
+  from: Text?,
+  to: Text?,
+  recorded_by: Text,
+  recorded_at: Moment,
+}
+
+data BinHistory is Json {
+  bin: Flat<BinRecord>,
+  merged_from: List<Text>,
+  counts: List<Count>,
+  strays: List<Text>,
+}
+
+fn show_bin(_: Auditor, edit tx: Tx, label: Label) -> BinHistory {
+  bin = bins.find(edit tx, label)
+  [record] = read_bins(edit tx, [bin.id.value]) else panic("the bin was found in this snapshot")
+  count_ids = tx.all<Int>("select id from bin_count where bin_id = {bin.id}")
+  BinHistory {
+    bin: Flat(record),
+    merged_from: tx.all<Text>(
+      "select label from {access.bins()} where merged_into = {bin.id} order by id"
+    ),
+    counts: read_counts(edit tx, count_ids),
+    strays: if bin.state == :shredded {
+      read_strays(edit tx, findings.read_load(edit tx, bin.id.value))
+    } else {
+      []
+    },
+  }
+}
+
+fn read_bins(edit tx: Tx, ids: [Int]) -> List<BinRecord> {
+  tx.all<BinRecord>("""
+    select bin.label, bin.state, person.name as sealed_by, bin.sealed_at, next.label as merged_into
+    from {access.bins()}
+    left join {access.bins()} next on next.id = bin.merged_into
+    left join {access.people()} person on person.id = bin.sealed_by
+    where bin.id = any({ids}) order by bin.id
+    """)
+}
+
+fn read_counts(edit tx: Tx, ids: [Int]) -> List<Count> {
+  tx.all<Count>("""
+    select bin_count.id, kind, bin.label as bin, counted, from_party as "from", to_party as "to",
+      person.name as recorded_by, recorded_at
+    from bin_count
+    join {access.bins()} on bin.id = bin_id
+    join {access.people()} person on person.id = recorded_by
+    where bin_count.id = any({ids}) order by bin_count.id
+    """)
+}
+
+fn read_strays(edit tx: Tx, load: Load) -> List<Text> {
+  report = load.report else return []
+  tx.all<Text>("""
+    select reading.serial from reading left join disk on disk.id = disk_id
+    where count_id = {report.count_id}
+      and (disk_id is null or bin_id <> all({load.bins.map(bin => bin.id)}))
+    order by reading.serial
+    """)
+}
