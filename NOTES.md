@@ -28,3 +28,4 @@
 - A reading doesn't certify a disk that's scanned in afterward.
 - A count that's lower than the number of its disks that were later read is a conflict, like one that's too high. A conflict puts all the unscanned disks of its load in doubt. While it stands, the number missing takes each short count at its word, as far as the readings allow.
 - The handoffs to examine are the short one and the last count before it, in each merged bin that could have lost a disk. If the load has a stray, a disk that was read elsewhere or a conflict, they're all of the group's handoffs up to the short one. For a conflict, they're all of the load's.
+- A struck count stays on record, and is treated as never made. A strike is final. Once a report is struck it certifies nothing, and its bin takes a new report and nothing else.

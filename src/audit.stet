@@ -112,6 +112,9 @@ data Count is Json, Row {
   to: Text?,
   recorded_by: Text,
   recorded_at: Moment,
+  struck_by: Text?,
+  struck_at: Moment?,
+  struck_because: Text?,
 }
 
 data BinHistory is Json {
@@ -152,10 +155,13 @@ fn read_bins(edit tx: Tx, ids: [Int]) -> List<BinRecord> {
 fn read_counts(edit tx: Tx, ids: [Int]) -> List<Count> {
   tx.all<Count>("""
     select bin_count.id, kind, bin.label as bin, counted, from_party as "from", to_party as "to",
-      person.name as recorded_by, recorded_at
+      person.name as recorded_by, recorded_at,
+      striker.name as struck_by, struck_at, reason as struck_because
     from bin_count
     join {access.bins()} on bin.id = bin_id
     join {access.people()} person on person.id = recorded_by
+    left join strike on strike.count_id = bin_count.id
+    left join {access.people()} striker on striker.id = strike.struck_by
     where bin_count.id = any({ids}) order by bin_count.id
     """)
 }

@@ -37,11 +37,14 @@ pub fn find(edit tx: Tx, label: Label) -> Bin {
 
 pub fn find_in_state(edit tx: Tx, label: Label, state: State) -> Bin {
   bin = find(edit tx, label)
-  if bin.state != state {
-    fail error.conflict("the bin is {bin.state}, and has to be {state}", code: "bin_{bin.state}")
-  }
-
+  bin.must_be(state)
   bin
+}
+
+pub fn Bin.must_be(self, state: State) {
+  if @state != state {
+    fail error.conflict("the bin is {@state}, and has to be {state}", code: "bin_{@state}")
+  }
 }
 
 data NewBin is Json { label: Label }

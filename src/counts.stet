@@ -1,18 +1,20 @@
-// Handlers count a bin at each handoff, and the contractor counts it as it's shredded.
+// Handlers count a bin at each handoff, and the contractor counts it as it's shredded. An
+// auditor can strike a count that was mistaken.
 import error
 import json { Json }
 import server/db { Tx }
 import server/http { Created }
 import server/row
 import server/verbs { Verbs }
-import ./access { Contractor, Handler }
-import ./bins { Label, State }
+import ./access { Auditor, Contractor, Handler }
+import ./bins { Bin, Label, State }
 import ./findings { Kind }
 import ./serials { Serial }
 
 pub fn add_routes(edit router: http.Router<Text>) {
   router.change("POST /bins/:label/handoffs", hand_off)
   router.change("POST /bins/:label/destruction", report)
+  router.change("POST /counts/:id/strike", strike)
 }
 
 type Counted = Int where 0 <= it <= 1_000_000_000
@@ -43,19 +45,55 @@ fn report(contractor: Contractor, edit tx: Tx, label: Label, new: NewReport) -> 
     fail error.with_field(error.bad_request("there are more serial numbers than disks"), "total")
   }
 
-  bin = bins.find_in_state(edit tx, label, :sealed)
+  bin = bins.find(edit tx, label)
+  if not awaits_new_report(edit tx, bin) { bin.must_be(:sealed) }
   tx.must_change("update {access.bins()} set state = {State.shredded} where id = {bin.id}")
   id = row.required(tx.execute_one<Int>("""
     insert into bin_count (bin_id, kind, counted, recorded_by)
     values ({bin.id}, {Kind.destruction}, {new.total}, {contractor.id}) returning id
     """))
+
+  // A report that replaces another can't have read a disk that was scanned in since the first.
   tx.execute("""
     insert into reading (count_id, serial, disk_id)
-    select {id}, serial, disk.id
-    from unnest({readings}::text[]) as serial left join disk using (serial)
+    select {id}, sent.serial, disk.id
+    from unnest({readings}::text[]) as sent (serial)
+    left join disk on disk.serial = sent.serial and disk.scanned_at <= all (
+      select recorded_at from bin_count
+      where bin_id = {bin.id} and kind = {Kind.destruction} and bin_count.id <> {id})
     """)
   findings.reassess(edit tx, bins_affected_by(edit tx, id))
   Created(Recorded { id })
+}
+
+fn awaits_new_report(edit tx: Tx, bin: Bin) -> Bool {
+  bin.state == :shredded
+    and tx.one<Int>(
+      "select id from standing_count where bin_id = {bin.id} and kind = {Kind.destruction}"
+    ) is none
+}
+
+type Reason = Text
+  where not it.is_blank() and it.char_count() <= 2000, "must be 1 to 2000 characters"
+
+data NewStrike is Json { reason: Reason }
+
+// The count stays on record, but the load is assessed as if it hadn't been made. That can't hide a
+// loss, since the next count then comes up short.
+fn strike(auditor: Auditor, edit tx: Tx, id: Int, new: NewStrike) {
+  if tx.one<Int>("select id from bin_count where id = {id}") is none {
+    fail error.not_found("no count has that id")
+  }
+
+  added = tx.execute_and_count("""
+    insert into strike (count_id, reason, struck_by) values ({id}, {new.reason}, {auditor.id})
+    on conflict (count_id) do nothing
+    """)
+  if added == 0 {
+    fail error.conflict("that count has been struck", code: "already_struck")
+  }
+
+  findings.reassess(edit tx, bins_affected_by(edit tx, id))
 }
 
 // A count bears on its own bin, and on the bin of each disk that it read, in whatever load.

@@ -112,5 +112,19 @@ pub Migrations is db.Schema {
     ),
     db_rules.on_update("reading_is_final", "reading", "false"),
     db_rules.on_delete("reading_is_kept", "reading", "false"),
+    db.step(
+      "create_strike",
+      """
+        create table strike (
+          count_id bigint primary key references bin_count,
+          reason text not null,
+          struck_by bigint not null references account,
+          struck_at timestamptz not null default now());
+        create view standing_count as
+          select * from bin_count where not exists (select from strike where count_id = bin_count.id)
+        """,
+    ),
+    db_rules.on_update("strike_is_final", "strike", "false"),
+    db_rules.on_delete("strike_is_kept", "strike", "false"),
   ]
 }

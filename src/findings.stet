@@ -56,7 +56,15 @@ data DiscrepancyRow is Row { count_id: Int, group_id: Int, finding: Finding, in_
 
 data BinRow is Row { id: Int, merged_into: Int? }
 data DisksRow is Row { bin_id: Int, read_here: Size, read_elsewhere: Size, unread: Size }
-data CountRow is Row { id: Int, bin_id: Int, kind: Kind, counted: Size, readings: Size }
+
+data CountRow is Row {
+  id: Int,
+  bin_id: Int,
+  kind: Kind,
+  counted: Size,
+  readings: Size,
+  is_struck: Bool,
+}
 
 // Reads the records of the load that this bin is part of.
 pub fn read_load(edit tx: Tx, bin_id: Int) -> Load {
@@ -85,8 +93,8 @@ pub fn read_load(edit tx: Tx, bin_id: Int) -> Load {
       count(*) filter (where not is_here) as read_elsewhere,
       count(*) filter (where is_here is null) as unread
     from disk, lateral (
-      select bool_or(bin_count.bin_id = {ids[ids.size - 1]}) as is_here
-      from reading join bin_count on bin_count.id = reading.count_id
+      select bool_or(standing_count.bin_id = {ids[ids.size - 1]}) as is_here
+      from reading join standing_count on standing_count.id = reading.count_id
       where reading.disk_id = disk.id) as readings
     where bin_id = any({ids}) group by bin_id
     """)
@@ -99,17 +107,18 @@ pub fn read_load(edit tx: Tx, bin_id: Int) -> Load {
 
   counts = tx.all<CountRow>("""
     select id, bin_id, kind, counted,
-      (select count(*) from reading where count_id = bin_count.id) as readings
+      (select count(*) from reading where count_id = bin_count.id) as readings,
+      exists (select from strike where count_id = bin_count.id) as is_struck
     from bin_count where bin_id = any({ids}) order by id
     """)
   var report: Report? = none
   for row in counts {
     match row.kind {
       :handoff => {
-        handoff = Handoff { count_id: row.id, counted: row.counted }
-        bins[position(ids, row.bin_id)].handoffs.push(handoff)
+        counted: Size? = if row.is_struck { none } else { row.counted }
+        bins[position(ids, row.bin_id)].handoffs.push(Handoff { count_id: row.id, counted })
       }
-      :destruction => {
+      :destruction => if not row.is_struck {
         strays = row.readings - bins.sum(bin => bin.read_here)
         report = Report { count_id: row.id, total: row.counted, strays }
       }

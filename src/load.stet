@@ -9,7 +9,8 @@ pub type Status = waiting | in_doubt | destroyed
 pub Status is Json
 pub Status is Row
 
-pub data Handoff { count_id: Int, counted: Size }
+// `counted` is none if an auditor has struck the count.
+pub data Handoff { count_id: Int, counted: Size? }
 
 // The numbers are of the disks that were scanned into this very bin. See `Pile` for their kinds.
 pub data Bin {
@@ -71,7 +72,7 @@ fn Load.reconcile(self) -> (List<Pile>, List<Discrepancy>) {
   for at, bin in @bins {
     var pile = piles[at]
     for handoff in bin.handoffs {
-      finding = pile.count(handoff.counted)
+      finding = pile.count(handoff.counted else continue)
       counts.push(judge(handoff.count_id, at, finding))
     }
 

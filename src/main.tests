@@ -2,7 +2,7 @@
 import json
 import keys { FakeKeys }
 import server/db { Schema }
-import server/scenarios { Reply, TestClient, anonymous, as_user }
+import server/scenarios { Reply, TestClient, anonymous, as_user, wait }
 import server/test_db
 
 with scenarios
@@ -357,5 +357,66 @@ test "a bin's history has its merges, counts and strays" {
     expect column(history, "counts", "kind") == "handoff destruction"
     expect history.text_at("counts.0.from") == "Hall 1" and history.text_at("counts.0.to") == "Dock"
     expect crew.auditor.get("/bins/A").text_at("merged_into") == "M"
+  })
+}
+
+// ## Strikes
+
+fn Crew.try_strike(self, count_id: Int) -> Reply {
+  @auditor.post("/counts/{count_id}/strike", `{"reason":"a slip of the pen"}`)
+}
+
+fn Crew.strike(self, count_id: Int) { expect @try_strike(count_id).status() == 204 }
+
+test "a miscount leaves doubt until an auditor strikes it, and then stays on record" {
+  with_crew(crew => {
+    crew.fill("A", "a1 a2 a3")
+    miscount = crew.hand_off("A", each(2, 4))
+    _ = crew.shred("A", 3)
+    expect crew.disks("in_doubt") == "A1 A2 A3"
+
+    crew.strike(miscount)
+    expect crew.disks("destroyed") == "A1 A2 A3" and crew.missing() == 0
+    expect crew.auditor.get("/discrepancies").int_at("items.size") == 0
+    history = crew.auditor.get("/bins/A")
+    expect history.text_at("counts.0.struck_by") == "ada"
+    expect history.text_at("counts.0.struck_because") == "a slip of the pen"
+    expect is_refused(crew.try_strike(miscount), "already_struck")
+    expect crew.try_strike(999).status() == 404
+  })
+}
+
+test "striking a true count doesn't hide the loss" {
+  with_crew(crew => {
+    crew.fill("A", "a1 a2")
+    crew.fill("B", "b1")
+    short = crew.hand_off("A", 1)
+    crew.merge("A B", "M")
+    report = crew.shred("M", 2)
+
+    crew.strike(short)
+    expect crew.group(report) == "A1 A2 B1" and crew.missing() == 1
+    examined = column(crew.auditor.get("/discrepancies/{report}"), "handoffs_to_examine", "id")
+    expect examined == "{short}"
+  })
+}
+
+test "a struck report certifies nothing in any load, and can be replaced" {
+  with_crew(crew => {
+    crew.fill("A", "a1 a2")
+    crew.fill("B", "b1 b2")
+    _ = crew.shred("B", 1)
+    report = crew.shred("A", 3, "a1 b1")
+    expect crew.disks("destroyed") == "A1 A2 B1 B2"
+
+    crew.strike(report)
+    expect crew.disks("waiting") == "A1 A2" and crew.disks("in_doubt") == "B1 B2"
+    expect is_refused(crew.try_hand_off("A", 2), "bin_shredded")
+
+    wait(1m)
+    crew.fill("C", "c1")
+    _ = crew.shred("A", 3, "a1 c1")
+    expect crew.disks("destroyed") == "A1 A2" and crew.disks("waiting") == "C1"
+    expect is_refused(crew.try_shred("A", 2), "bin_shredded")
   })
 }

@@ -22,7 +22,7 @@ pub fn follow(load: Load, found: Assessment, discrepancy: Discrepancy) -> Trail 
     for handoff in reverse bin.handoffs {
       if handoff.count_id > discrepancy.count_id and not discrepancy.is_conflict { continue }
       trail.handoff_ids.push(handoff.count_id)
-      if can_narrow and handoff.count_id != discrepancy.count_id {
+      if can_narrow and handoff.counted is not none and handoff.count_id != discrepancy.count_id {
         reaches_opening[at] = false
         break
       }

@@ -35,6 +35,12 @@ test "the trail goes back through a merge, to the last count of each bin" {
   expect trails(short_merge()) == [Trail { bin_ids: [1, 2, 3, 4], handoff_ids: [12, 13, 14] }]
 }
 
+test "the trail goes on past a count that was struck" {
+  var bins = short_merge().bins
+  bins[0].handoffs[1].counted = none
+  expect trails(Load { bins })[0].handoff_ids == [11, 12, 13, 14]
+}
+
 test "a bin whose disks were all read didn't lose one" {
   var bins = short_merge().bins
   bins[1].unread = 0
