@@ -7,7 +7,12 @@ import server/row
 import server/verbs { Verbs }
 import ./access { Role }
 
-pub fn add_routes(edit router: http.Router<Text>) { router.change("POST /accounts", add_account) }
+pub fn add_routes(edit router: http.Router<Text>) {
+  router.change("POST /accounts", add_account)
+
+  // A token is never stored, so a retry can't be sent the same one. It gets a new one.
+  router.change("POST /accounts/:id/token", replace_token, key: :ignored)
+}
 
 type Name = Text where 1 <= it.char_count() <= 100
 
@@ -20,4 +25,13 @@ fn add_account(admin: Staff<Text>, edit tx: Tx, new: NewAccount) -> http.Respons
     values ({new.name}, {new.role}, {token.hash}) returning id
     """))
   http.json(201, json.object().put("id", id).finish()).with_token("token", token)
+}
+
+// The account's last token stops working. `must_change` fails with 404 if no row matches.
+fn replace_token(admin: Staff<Text>, edit tx: Tx, id: Int) -> http.Response {
+  token = auth.new_token()
+  tx.must_change(
+    "update {access.accounts_for_admin(admin)} set token_hash = {token.hash} where id = {id}"
+  )
+  http.json_with_token(201, "token", token)
 }

@@ -113,6 +113,15 @@ test "only an admin adds accounts" {
   })
 }
 
+test "a new token ends the last one" {
+  with_server(() => {
+    ada = hire("ada", :auditor)
+    renewed = with_token("ada", admin().post("/accounts/2/token", "").text_at("token"))
+    expect ada.get("/summary").status() == 401 and renewed.get("/summary").status() == 200
+    expect admin().post("/accounts/3/token", "").status() == 404
+  })
+}
+
 // ## Bins
 
 test "a label is used once, and a sealed bin takes no more disks" {
