@@ -1,8 +1,10 @@
 // These tests run the real server beside an empty database, on a simulated network and clock.
 import json
 import keys { FakeKeys }
+import sql
+import tasks
 import server/db { Schema }
-import server/scenarios { Reply, TestClient, anonymous, as_user, wait }
+import server/scenarios { Reply, TestClient, anonymous, as_user, kill, start, wait }
 import server/test_db
 
 with scenarios
@@ -427,5 +429,138 @@ test "a struck report certifies nothing in any load, and can be replaced" {
     _ = crew.shred("A", 3, "a1 c1")
     expect crew.disks("destroyed") == "A1 A2" and crew.disks("waiting") == "C1"
     expect is_refused(crew.try_shred("A", 2), "bin_shredded")
+  })
+}
+
+// ## Who may do what
+
+test "each route takes one role, and refuses the rest" {
+  routes: List<(Role, Str, Str, Str)> = [
+    (:technician, "POST", "/bins", `{"label":"B"}`),
+    (:technician, "POST", "/bins/B/disks", `{"serials":["b1"]}`),
+    (:technician, "POST", "/bins/B/seal", ""),
+    (:handler, "POST", "/bins/B/handoffs", `{"from":"Hall","to":"Dock","count":0}`),
+    (:handler, "POST", "/merges", `{"bins":["B"],"into":"M"}`),
+    (:contractor, "POST", "/bins/M/destruction", `{"total":0,"serials":[]}`),
+    (:auditor, "GET", "/summary", ""),
+    (:auditor, "GET", "/disks", ""),
+    (:auditor, "GET", "/disks/b1", ""),
+    (:auditor, "GET", "/bins/M", ""),
+    (:auditor, "GET", "/discrepancies", ""),
+    (:auditor, "GET", "/discrepancies/1", ""),
+    (:auditor, "GET", "/discrepancies/1/disks", ""),
+    (:auditor, "POST", "/counts/1/strike", `{"reason":"miscounted"}`),
+    (:admin, "POST", "/accounts", `{"name":"eve","role":"auditor"}`),
+    (:admin, "POST", "/accounts/2/token", ""),
+  ]
+
+  with_server(() => {
+    clients = Role.all.map(role => hire(role.name, role))
+    for (allowed, method, path, body) in routes {
+      expect anonymous().call(method, path, body).status() == 401
+      for role in Role.all.filter(role => role != allowed) {
+        expect clients[Int(role)].call(method, path, body).status() == 403
+      }
+
+      expect clients[Int(allowed)].call(method, path, body).status() is 200..=204
+    }
+  })
+}
+
+test "those who count aren't told whether they matched" {
+  with_crew(crew => {
+    crew.fill("A", "a1 a2")
+    count = each(1, 2, 3)
+    expect crew.try_merge("A", "M").body == `{"id":2,"label":"M","state":"sealed"}`
+    expect crew.try_hand_off("M", count).body == `{"id":1}`
+    expect crew.try_shred("M", count, each("a1", "x9")).body == `{"id":2}`
+  })
+}
+
+test "the database refuses to change or remove a record" {
+  with_crew(crew => {
+    crew.fill("A", "a1 a2")
+    crew.fill("B", "b1")
+    crew.merge("A", "M")
+    crew.strike(crew.hand_off("M", 1))
+    _ = crew.hand_off("M", 2)
+    _ = crew.shred("M", 2, "a1")
+    _ = crew.open("C")
+
+    statements: List<Sql> = [
+      "update disk set bin_id = 2",
+      "delete from disk where serial = 'B1'",
+      "update bin_count set counted = 2",
+      "delete from bin_count where id = 2",
+      "update reading set disk_id = 2",
+      "delete from reading",
+      "update strike set reason = 'none'",
+      "delete from strike",
+      "update bin set state = 'open', sealed_at = null where label = 'B'",
+      "update bin set state = 'sealed', merged_into = null where label = 'A'",
+      "update bin set state = 'sealed' where label = 'M'",
+      "delete from bin where label = 'C'",
+    ]
+    with db.Pool = db.new_pool(), Db = test_db.of_scene() {
+      expect db.execute(db.unchecked("update bin set unread_status = unread_status")) == 4
+      for statement in statements { expect db.execute(db.unchecked(statement)) fails _ }
+    }
+  })
+}
+
+// ## Races and failures
+
+test "a disk that's scanned into two bins at once ends up in one" {
+  with_crew(crew => {
+    labels = ["A", "B"]
+    for label in labels { _ = crew.open(label) }
+    statuses = tasks.map_index(2, at => crew.scan(labels[at], "d1").status())
+    expect statuses.sorted() == [200, 409]
+  })
+}
+
+test "a bin that's merged twice and shredded twice at once goes one way" {
+  with_crew(crew => {
+    crew.fill("A", "a1")
+    statuses = tasks.map_index(4, at => {
+      reply = if at < 2 { crew.try_merge("A", "M{at}") } else { crew.try_shred("A", 1) }
+      reply.status()
+    })
+
+    expect statuses.sorted() == [201, 409, 409, 409]
+  })
+}
+
+test "a struck report is replaced once, even by two at once" {
+  with_crew(crew => {
+    crew.fill("A", "a1")
+    crew.strike(crew.shred("A", 0))
+    expect tasks.map_index(2, _ => crew.try_shred("A", 1).status()).sorted() == [201, 409]
+  })
+}
+
+test "two reports at once that read each other's disks both take effect" {
+  with_crew(crew => {
+    crew.fill("A", "a1 a2")
+    crew.fill("B", "b1 b2")
+    reports = [("A", "b1"), ("B", "a1")]
+    _ = tasks.map_index(2, at => crew.shred(reports[at].0, 2, reports[at].1))
+    expect crew.disks("destroyed") == "A1 A2 B1 B2" and crew.missing() == 0
+  })
+}
+
+test "a short handoff is recorded once, with its findings, whatever fails" {
+  set_time_limit(5m)
+  with_crew(crew => {
+    crew.fill("A", "a1 a2")
+    retrying = Crew { ..crew, handler: crew.handler.with_header("idempotency-key", "k") }
+    _ = simulate(() => retrying.try_hand_off("A", 1))
+    expect crew.missing() == crew.auditor.get("/bins/A").int_at("counts.size")
+
+    _ = retrying.hand_off("A", 1)
+    kill()
+    start([])
+    expect crew.auditor.get("/bins/A").int_at("counts.size") == 1
+    expect crew.disks("in_doubt") == "A1 A2" and crew.missing() == 1
   })
 }
