@@ -1,6 +1,7 @@
 // These tests run the real server beside an empty database, on a simulated network and clock.
 import json
 import keys { FakeKeys }
+import random
 import sql
 import tasks
 import server/db { Schema }
@@ -562,5 +563,91 @@ test "a short handoff is recorded once, with its findings, whatever fails" {
     start([])
     expect crew.auditor.get("/bins/A").int_at("counts.size") == 1
     expect crew.disks("in_doubt") == "A1 A2" and crew.missing() == 1
+  })
+}
+
+// ## Against what really happened
+// load.tests does this for one load. Here disks also move between two sites, whose bins are never
+// merged with each other's, and false counts are made and struck later.
+
+data RealBin { label: Text, site: Int, disks: List<Text> }
+
+// Each disk's serial number begins with its site. One that has moved stays put, and is always read.
+fn RealBin.is_own(self, serial: Str) -> Bool { serial.starts_with("{@site}-") }
+
+data Truth { bins: List<RealBin> = [], lost: List<Text> = [], false_counts: List<Int> = [] }
+
+fn Truth.fill(edit self, crew: Crew, label: Str, site: Int, size: Int) {
+  disks = List.filled_by(size, at => "{site}-{label}-{at}")
+  crew.fill(label, disks.join(" "))
+  @bins.push(RealBin { label, site, disks })
+}
+
+fn Truth.take_disk(edit self, at: Size) -> Text? {
+  edit bin = @bins[at]
+  found = try bin.disks.find_where(serial => bin.is_own(serial))
+  bin.disks.remove(found)
+}
+
+fn Truth.merge(edit self, crew: Crew, label: Str, site: Int) {
+  sources = @bins.filter(bin => bin.site == site)
+  crew.merge(sources.map(bin => copy bin.label).join(" "), label)
+  @bins.retain(bin => bin.site != site)
+  @bins.push(RealBin { label, site, disks: sources.flat_map(bin => copy bin.disks) })
+}
+
+fn Truth.shred(edit self, crew: Crew, at: Size, edit rng: random.Rng) {
+  bin = @bins.remove(at)
+  var readable = List<Text>()
+  for serial in bin.disks {
+    if not bin.is_own(serial) or rng.below(3) == 0 { readable.push(serial) }
+  }
+
+  if rng.below(3) == 0 {
+    crew.strike(crew.shred(bin.label, 9, @lost.first_items(9).join(" ")))
+  }
+
+  _ = crew.shred(bin.label, bin.disks.size, readable.join(" "))
+}
+
+test "the server ends up knowing how many disks were lost, and certifies none of them" {
+  set_time_limit(2m)
+  var rng = random.new(each(0..12))
+  with_crew(crew => {
+    var truth = Truth {}
+    for step in 0..40 {
+      if truth.bins.size < 3 { truth.fill(crew, "F{step}", rng.below(2), 1 + rng.below(4)) }
+      at = rng.below(truth.bins.size)
+      bin = copy truth.bins[at]
+      match rng.below(8) {
+        0 => if truth.take_disk(at) is some(serial) { truth.lost.push(serial) }
+        1 => if truth.bins.find_where(other => other.site != bin.site) is some(to) {
+          if truth.take_disk(at) is some(serial) { truth.bins[to].disks.push(serial) }
+        }
+        2 => truth.merge(crew, "M{step}", bin.site)
+        3 => truth.false_counts.push(crew.hand_off(bin.label, rng.below(9)))
+        4 => truth.shred(crew, at, edit rng)
+        else => _ = crew.hand_off(bin.label, bin.disks.size)
+      }
+    }
+
+    while not truth.bins.is_empty() { truth.shred(crew, 0, edit rng) }
+    for count_id in truth.false_counts { crew.strike(count_id) }
+
+    in_doubt = Set.of(list_of(crew.disks("in_doubt")))
+    expect crew.missing() == truth.lost.size and crew.disks("waiting") == ""
+    expect truth.lost.all(serial => in_doubt.has(serial))
+
+    var involved = Set<Text>()
+    listed = crew.auditor.get("/discrepancies")
+    for at in 0..listed.int_at("items.size") {
+      group = list_of(crew.group(listed.int_at("items.{at}.id")))
+      expect listed.int_at("items.{at}.missing") > 0
+        and listed.int_at("items.{at}.in_doubt") == group.size
+      expect truth.lost.any(serial => group.has(serial))
+      involved.extend(group)
+    }
+
+    expect involved == in_doubt
   })
 }
