@@ -6,6 +6,7 @@ import server/http { Staff }
 import server/row
 import server/verbs { Verbs }
 import ./access { Role }
+import ./database
 
 pub fn add_routes(edit router: http.Router<Text>) {
   router.change("POST /accounts", add_account)
@@ -19,6 +20,7 @@ type Name = Text where 1 <= it.char_count() <= 100
 data NewAccount is Json { name: Name, role: Role }
 
 fn add_account(admin: Staff<Text>, edit tx: Tx, new: NewAccount) -> http.Response {
+  database.take_turn(edit tx)
   token = auth.new_token()
   id = row.required(tx.execute_one<Int>("""
     insert into {access.accounts_for_admin(admin)} (name, role, token_hash)
@@ -29,6 +31,7 @@ fn add_account(admin: Staff<Text>, edit tx: Tx, new: NewAccount) -> http.Respons
 
 // The account's last token stops working. `must_change` fails with 404 if no row matches.
 fn replace_token(admin: Staff<Text>, edit tx: Tx, id: Int) -> http.Response {
+  database.take_turn(edit tx)
   token = auth.new_token()
   tx.must_change(
     "update {access.accounts_for_admin(admin)} set token_hash = {token.hash} where id = {id}"

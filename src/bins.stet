@@ -7,6 +7,7 @@ import server/http { Created }
 import server/row_ids { Id }
 import server/verbs { Verbs }
 import ./access { Bins, Handler, Technician }
+import ./database
 import ./findings
 import ./serials { Serial }
 
@@ -50,6 +51,7 @@ pub fn Bin.must_be(self, state: State) {
 data NewBin is Json { label: Label }
 
 fn open(technician: Technician, edit tx: Tx, new: NewBin) -> Created<Bin> {
+  database.take_turn(edit tx)
   Created(insert_open(edit tx, new.label, technician.id))
 }
 
@@ -66,6 +68,7 @@ data Scan is Json { serials: List<Serial> }
 data Scanned is Json { added: Int }
 
 fn scan(technician: Technician, edit tx: Tx, label: Label, scan: Scan) -> Scanned {
+  database.take_turn(edit tx)
   bin = find_in_state(edit tx, label, :open)
   scanned = serials.distinct(scan.serials)
   elsewhere = tx.one<Text>(
@@ -87,6 +90,7 @@ fn scan(technician: Technician, edit tx: Tx, label: Label, scan: Scan) -> Scanne
 }
 
 fn seal(technician: Technician, edit tx: Tx, label: Label) -> Bin {
+  database.take_turn(edit tx)
   find_in_state(edit tx, label, :open).seal_by(edit tx, technician.id)
 }
 
@@ -105,6 +109,7 @@ data Merge is Json { bins: Sources, into: Label }
 
 // The merged bin is always a new one, so what a sealed bin should hold never changes.
 fn merge(handler: Handler, edit tx: Tx, merge: Merge) -> Created<Bin> {
+  database.take_turn(edit tx)
   var source_ids = List<Id<Bins>>()
   for at, label in merge.bins {
     source = find_in_state(edit tx, label, :sealed) catch e {

@@ -8,6 +8,7 @@ import server/row
 import server/verbs { Verbs }
 import ./access { Auditor, Contractor, Handler }
 import ./bins { Bin, Label, State }
+import ./database
 import ./findings { Kind }
 import ./serials { Serial }
 
@@ -26,6 +27,7 @@ data Recorded is Json { id: Int }
 data NewHandoff is Json { from: Party, to: Party, count: Counted }
 
 fn hand_off(handler: Handler, edit tx: Tx, label: Label, new: NewHandoff) -> Created<Recorded> {
+  database.take_turn(edit tx)
   bin = bins.find_in_state(edit tx, label, :sealed)
   id = row.required(tx.execute_one<Int>("""
     insert into bin_count (bin_id, kind, counted, from_party, to_party, recorded_by)
@@ -40,6 +42,7 @@ fn hand_off(handler: Handler, edit tx: Tx, label: Label, new: NewHandoff) -> Cre
 data NewReport is Json { total: Counted, serials: List<Serial> }
 
 fn report(contractor: Contractor, edit tx: Tx, label: Label, new: NewReport) -> Created<Recorded> {
+  database.take_turn(edit tx)
   readings = serials.distinct(new.serials)
   if readings.size > new.total {
     fail error.with_field(error.bad_request("there are more serial numbers than disks"), "total")
@@ -81,6 +84,7 @@ data NewStrike is Json { reason: Reason }
 // The count stays on record, but the load is assessed as if it hadn't been made. That can't hide a
 // loss, since the next count then comes up short.
 fn strike(auditor: Auditor, edit tx: Tx, id: Int, new: NewStrike) {
+  database.take_turn(edit tx)
   if tx.one<Int>("select id from bin_count where id = {id}") is none {
     fail error.not_found("no count has that id")
   }

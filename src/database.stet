@@ -1,7 +1,8 @@
-// The tables.
-import server/db
+// The tables, and the lock that their writers share.
+import server/db { Tx }
 import server/db_rules
 import server/idempotency_sql
+import server/row
 
 pub type Migrations {}
 
@@ -126,5 +127,26 @@ pub Migrations is db.Schema {
     ),
     db_rules.on_update("strike_is_final", "strike", "false"),
     db_rules.on_delete("strike_is_kept", "strike", "false"),
+    db.step("create_turn", "create table turn (id int primary key); insert into turn values (1)"),
+    // This is asked about each disk in turn. As a join, it can read every count for each of them.
+    db.step(
+      "create_standing_reading",
+      """
+        create view standing_reading as
+          select * from reading where count_id not in (select count_id from strike)
+        """,
+    ),
   ]
+}
+
+// Every change begins with this, so changes happen one at a time, across all copies of the server.
+// A lock for each load wouldn't do, since merges join loads and a report can bear on any of them.
+// Serializable transactions would, but a large load's is then retried until it fails, for as long
+// as small ones keep arriving.
+pub fn take_turn(edit tx: Tx) {
+  // Bins differ so much in size that a plan which is kept for one can scan every disk for the next.
+  _ = tx.one<Text>(
+    "select set_config('plan_cache_mode', 'force_custom_plan', true) || set_config('jit', 'off', true)"
+  )
+  _ = row.required(tx.one<Int>("select id from turn for update"))
 }

@@ -49,8 +49,7 @@ pub fn all_disks() -> sql.Rows<Disk> {
       end as basis
     from disk
     left join lateral (
-      select disk_id from reading join standing_count on standing_count.id = count_id
-      where disk_id = disk.id limit 1) as first_reading on true
+      select disk_id from standing_reading where disk_id = disk.id limit 1) as first_reading on true
     join {access.bins()} on bin.id = disk.bin_id
     join {access.people()} person on person.id = disk.scanned_by
     """

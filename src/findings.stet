@@ -86,46 +86,49 @@ pub fn read_load(edit tx: Tx, bin_id: Int) -> Load {
     Bin { id: row.id, merged_into: row.merged_into.map(id => position(ids, id)) }
   })
 
-  // `is_here` is null for a disk that nobody read.
-  disks = tx.all<DisksRow>("""
-    select bin_id,
-      count(*) filter (where is_here) as read_here,
-      count(*) filter (where not is_here) as read_elsewhere,
-      count(*) filter (where is_here is null) as unread
-    from disk, lateral (
-      select bool_or(standing_count.bin_id = {ids[ids.size - 1]}) as is_here
-      from reading join standing_count on standing_count.id = reading.count_id
-      where reading.disk_id = disk.id) as readings
-    where bin_id = any({ids}) group by bin_id
-    """)
-  for row in disks {
+  counts = read_counts(edit tx, ids)
+  for row in counts.filter(row => row.kind == :handoff) {
+    counted: Size? = if row.is_struck { none } else { row.counted }
+    bins[position(ids, row.bin_id)].handoffs.push(Handoff { count_id: row.id, counted })
+  }
+
+  report_row = counts.first_where(row => row.kind == :destruction and not row.is_struck)
+  for row in tally_disks(edit tx, ids, report_row?.id) {
     edit bin = bins[position(ids, row.bin_id)]
     bin.read_here = row.read_here
     bin.read_elsewhere = row.read_elsewhere
     bin.unread = row.unread
   }
 
-  counts = tx.all<CountRow>("""
+  read_here = bins.sum(bin => bin.read_here)
+  report = report_row.map(row => {
+    Report { count_id: row.id, total: row.counted, strays: row.readings - read_here }
+  })
+
+  Load { bins, report }
+}
+
+fn read_counts(edit tx: Tx, bin_ids: [Int]) -> List<CountRow> {
+  tx.all<CountRow>("""
     select id, bin_id, kind, counted,
       (select count(*) from reading where count_id = bin_count.id) as readings,
       exists (select from strike where count_id = bin_count.id) as is_struck
-    from bin_count where bin_id = any({ids}) order by id
+    from bin_count where bin_id = any({bin_ids}) order by id
     """)
-  var report: Report? = none
-  for row in counts {
-    match row.kind {
-      :handoff => {
-        counted: Size? = if row.is_struck { none } else { row.counted }
-        bins[position(ids, row.bin_id)].handoffs.push(Handoff { count_id: row.id, counted })
-      }
-      :destruction => if not row.is_struck {
-        strays = row.readings - bins.sum(bin => bin.read_here)
-        report = Report { count_id: row.id, total: row.counted, strays }
-      }
-    }
-  }
+}
 
-  Load { bins, report }
+// Counts each bin's disks by where they were read. `is_here` is null for one that never was.
+fn tally_disks(edit tx: Tx, bin_ids: [Int], report_id: Int?) -> List<DisksRow> {
+  tx.all<DisksRow>("""
+    select bin_id,
+      count(*) filter (where is_here) as read_here,
+      count(*) filter (where not is_here) as read_elsewhere,
+      count(*) filter (where is_here is null) as unread
+    from disk, lateral (
+      select bool_or(count_id is not distinct from {report_id}) as is_here
+      from standing_reading where disk_id = disk.id) as readings
+    where bin_id = any({bin_ids}) group by bin_id
+    """)
 }
 
 fn position(sorted_ids: [Int], id: Int) -> Size { sorted_ids.partition_point(other => other < id) }
