@@ -1,0 +1,155 @@
+#!/usr/bin/env python3
+"""Runs the built server on the largest requests that it takes, and with many callers at once."""
+import http.client
+import json
+import os
+import subprocess
+import threading
+import time
+from concurrent.futures import ThreadPoolExecutor
+
+ADMIN_TOKEN = "the-admin-token-for-this-script"
+PORT = int(os.environ["PORT"])
+
+
+def call(token, method, path, body=None):
+    connection = http.client.HTTPConnection("127.0.0.1", PORT, timeout=60)
+    headers = {"authorization": f"Bearer {token}", "content-type": "application/json"}
+    connection.request(method, path, None if body is None else json.dumps(body), headers)
+    reply = connection.getresponse()
+    text = reply.read()
+    connection.close()
+    assert reply.status < 300, (method, path, reply.status, text)
+    return json.loads(text) if text else None
+
+
+def timed(what, action):
+    began = time.monotonic()
+    result = action()
+    print(f"{time.monotonic() - began:6.2f} s  {what}", flush=True)
+    return result
+
+
+def wait_for_server():
+    for _ in range(300):
+        try:
+            return http.client.HTTPConnection("127.0.0.1", PORT).connect()
+        except ConnectionRefusedError:
+            time.sleep(0.1)
+    raise SystemExit("the server didn't start")
+
+
+class Crew:
+    def __init__(self):
+        self.technician, self.handler, self.contractor, self.auditor = (
+            call(ADMIN_TOKEN, "POST", "/accounts", {"name": role, "role": role})["token"]
+            for role in ["technician", "handler", "contractor", "auditor"]
+        )
+
+    def fill(self, label, serials):
+        call(self.technician, "POST", "/bins", {"label": label})
+        call(self.technician, "POST", f"/bins/{label}/disks", {"serials": serials})
+        call(self.technician, "POST", f"/bins/{label}/seal")
+
+    def merge(self, labels, into):
+        call(self.handler, "POST", "/merges", {"bins": labels, "into": into})
+
+    def hand_off(self, label, count):
+        body = {"from": "Hall", "to": "Dock", "count": count}
+        return call(self.handler, "POST", f"/bins/{label}/handoffs", body)["id"]
+
+    def shred(self, label, total, serials):
+        body = {"total": total, "serials": serials}
+        return call(self.contractor, "POST", f"/bins/{label}/destruction", body)["id"]
+
+    def strike(self, count_id):
+        call(self.auditor, "POST", f"/counts/{count_id}/strike", {"reason": "mistaken"})
+
+    def get(self, path):
+        return call(self.auditor, "GET", path)
+
+    def totals(self):
+        summary = timed("the summary", lambda: self.get("/summary"))
+        return [summary[name] for name in ["destroyed", "waiting", "in_doubt", "missing"]]
+
+
+def many_callers_and_the_widest_merge(crew):
+    """Eight crews fill 1000 bins of 10, and every hundredth loses a disk."""
+    def fill_and_count(n):
+        crew.fill(f"B{n}", [f"B{n}-{disk}" for disk in range(10)])
+        crew.hand_off(f"B{n}", 9 if n % 100 == 0 else 10)
+
+    with ThreadPoolExecutor(8) as pool:
+        timed("1000 bins, 8 at a time", lambda: list(pool.map(fill_and_count, range(1000))))
+    timed("a merge of 1000", lambda: crew.merge([f"B{n}" for n in range(1000)], "TRUCK"))
+    timed("its report", lambda: crew.shred("TRUCK", 9990, [f"B{n}-0" for n in range(1000)]))
+    assert crew.totals() == [9910, 0, 90, 10]
+
+
+def the_largest_scan_and_report(crew):
+    serials = [f"WD-{n:013}" for n in range(100_000)]
+    timed("a scan of 100,000", lambda: crew.fill("HUGE", serials))
+    short = timed("its handoff", lambda: crew.hand_off("HUGE", 99_999))
+    assert crew.totals() == [9910, 0, 100_090, 11]
+
+    report = timed("its report", lambda: crew.shred("HUGE", 99_999, serials[2:]))
+    shown = timed("its shortfall", lambda: crew.get(f"/discrepancies/{short}"))
+    assert (shown["missing"], shown["in_doubt"]) == (1, 2)
+    group = timed("its group", lambda: crew.get(f"/discrepancies/{short}/disks"))
+    assert sorted(disk["serial"] for disk in group["items"]) == serials[:2]
+    assert timed("one disk", lambda: crew.get(f"/disks/{serials[2]}"))["basis"] == "scanned"
+    assert timed("the disks in doubt", lambda: crew.get("/disks?status=in_doubt"))["items"]
+    assert crew.totals() == [109_908, 0, 92, 11]
+
+    timed("striking the report", lambda: crew.strike(report))
+    assert crew.totals() == [9910, 0, 100_090, 11]
+
+
+def a_large_bin_among_small_ones(crew):
+    """A long change mustn't be starved by short ones, nor they by it."""
+    is_done = threading.Event()
+
+    def keep_shredding(worker):
+        bins = 0
+        while not is_done.is_set():
+            label = f"S{worker}-{bins}"
+            crew.fill(label, [f"{label}-a", f"{label}-b"])
+            crew.shred(label, 1, [f"{label}-a"])
+            bins += 1
+        return bins
+
+    serials = [f"ST-{n}" for n in range(30_000)]
+    before = crew.totals()
+    with ThreadPoolExecutor(8) as pool:
+        workers = [pool.submit(keep_shredding, worker) for worker in range(8)]
+        try:
+            crew.fill("BUSY", serials)
+            timed("a handoff among others", lambda: crew.hand_off("BUSY", 30_000))
+            timed("a report among others", lambda: crew.shred("BUSY", 30_000, serials[::2]))
+        finally:
+            is_done.set()
+    bins = sum(worker.result() for worker in workers)
+    assert [now - was for now, was in zip(crew.totals(), before)] == [30_000 + bins, 0, bins, bins]
+
+
+def a_report_that_bears_on_many_loads(crew):
+    for n in range(200):
+        crew.fill(f"L{n}", [f"L{n}-a", f"L{n}-b"])
+        crew.shred(f"L{n}", 1, [])
+    before = crew.totals()
+    crew.fill("FOUND", [])
+    timed("200 found disks", lambda: crew.shred("FOUND", 200, [f"L{n}-a" for n in range(200)]))
+    assert [now - was for now, was in zip(crew.totals(), before)] == [400, 0, -400, -200]
+
+
+server = subprocess.Popen([os.environ["PROGRAM"]], env={**os.environ, "ADMIN_TOKEN": ADMIN_TOKEN})
+try:
+    wait_for_server()
+    crew = Crew()
+    many_callers_and_the_widest_merge(crew)
+    the_largest_scan_and_report(crew)
+    a_large_bin_among_small_ones(crew)
+    a_report_that_bears_on_many_loads(crew)
+finally:
+    server.terminate()
+    server.wait()
