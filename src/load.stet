@@ -57,41 +57,103 @@ pub fn Assessment.discrepancy(self, count_id: Int) -> Discrepancy {
 }
 
 pub fn Load.assess(self) -> Assessment {
+  // A discrepancy puts its whole group in doubt, and nothing else does.
+  claim result.statuses.size == @bins.size
+  claim every at in 0..@bins.size {
+    (result.statuses[at] == :in_doubt)
+      == any found in result.discrepancies { went_into(@bins, at, @group_of(found)) }
+  }
+
+  // The other disks are certified once the load has been shredded, and not before.
+  claim every status in result.statuses {
+    if status != :in_doubt { (status == :destroyed) == (@report is not none) }
+  }
+
+  // The number missing is the disks that should have been shredded here, less those that were.
+  claim if @report is some(report) and not result.discrepancies.any(found => found.is_conflict) {
+    missing_in(result.discrepancies)
+      == @bins.sum(bin => bin.read_here + bin.unread) - (report.total - report.strays)
+  }
+
   (piles, discrepancies) = @reconcile()
   statuses = @statuses(discrepancies)
   Assessment { piles, discrepancies, statuses }
 }
 
-// Takes each bin through its counts, and pours it into the next.
+// Returns each bin's pile after its last count, and the counts that have to be looked into.
 fn Load.reconcile(self) -> (List<Pile>, List<Discrepancy>) {
-  var piles = @bins.map(bin => {
+  claim result.0.size == @bins.size
+  claim if @report is some(report) and not result.1.any(found => found.is_conflict) {
+    missing_in(result.1)
+      == @bins.sum(bin => bin.read_here + bin.unread) - (report.total - report.strays)
+  }
+
+  (handed_off, handoffs) = @count_handoffs()
+  report = @report else return (handed_off, worth_a_look(handoffs))
+
+  var piles = handed_off, counts = handoffs
+  if piles[@last()].strangers <= report.strays { counts = with_surpluses_explained(counts) }
+  finding = piles[@last()].shred(report.total - report.strays)
+  counts.push(judge(report.count_id, @last(), finding))
+  (piles, worth_a_look(counts))
+}
+
+// Takes each bin through its handoffs, and pours it into the next.
+fn Load.count_handoffs(self) -> (List<Pile>, List<Discrepancy>) {
+  claim result.0.size == @bins.size
+  claim result.0[@last()].read_here == @bins.sum(bin => bin.read_here)
+  claim result.0[@last()].unread + missing_in(result.1) == @bins.sum(bin => bin.unread)
+
+  var arriving = @bins.map(bin => {
     Pile { read_here: bin.read_here, read_elsewhere: bin.read_elsewhere, unread: bin.unread }
   })
 
-  var counts = List<Discrepancy>()
+  var piles = List<Pile>(), counts = List<Discrepancy>()
   for at, bin in @bins {
-    var pile = piles[at]
-    for handoff in bin.handoffs {
-      finding = pile.count(handoff.counted else continue)
-      counts.push(judge(handoff.count_id, at, finding))
-    }
+    invariant piles.size == at and arriving.size == @bins.size
+    invariant arriving.sum(pile => pile.read_here)
+        + (if at == @bins.size { piles[at - 1].read_here } else { 0 })
+      == @bins.sum(each_bin => each_bin.read_here)
+    invariant arriving.sum(pile => pile.unread)
+        + (if at == @bins.size { piles[at - 1].unread } else { 0 })
+        + missing_in(counts)
+      == @bins.sum(each_bin => each_bin.unread)
+    invariant every done in 0..at { arriving[done] == Pile {} }
 
-    piles[at] = pile
-    if bin.merged_into is some(into) { piles[into].pour_in(pile) }
+    var pile = replace(edit arriving[at], Pile {})
+    counts.append(count_bin(edit pile, bin, at))
+    if bin.merged_into is some(into) { arriving[into].pour_in(pile) }
+    piles.push(pile)
   }
 
-  edit last = piles[@last()]
-  if @report is some(report) {
-    // The handoffs that were too high are explained if the contractor read enough strays.
-    if last.strangers <= report.strays {
-      for edit count in counts { count.is_conflict = count.finding.undercount > 0 }
-    }
+  (piles, counts)
+}
 
-    finding = last.shred(report.total - report.strays)
-    counts.push(judge(report.count_id, @last(), finding))
+fn count_bin(edit pile: Pile, bin: Bin, at: Size) -> List<Discrepancy> {
+  claim pile.read_here == old pile.read_here
+  claim pile.unread + missing_in(result) == old pile.unread
+  claim every count in result { count.bin == at }
+
+  var counts = List<Discrepancy>()
+  for handoff in bin.handoffs {
+    finding = pile.count(handoff.counted else continue)
+    counts.push(judge(handoff.count_id, at, finding))
   }
 
-  (piles, counts.filter(count => count.is_conflict or count.finding.missing > 0))
+  counts
+}
+
+// For when the contractor has read enough strays to account for every handoff that was too high.
+fn with_surpluses_explained(counts: [Discrepancy]) -> List<Discrepancy> {
+  claim missing_in(result) == missing_in(counts)
+
+  counts.map(count => Discrepancy { ..count, is_conflict: count.finding.undercount > 0 })
+}
+
+fn worth_a_look(counts: [Discrepancy]) -> List<Discrepancy> {
+  claim missing_in(result) == missing_in(counts)
+
+  counts.filter(count => count.is_conflict or count.finding.missing > 0)
 }
 
 fn judge(count_id: Int, bin: Size, finding: Finding) -> Discrepancy {
@@ -106,11 +168,38 @@ fn Load.statuses(self, discrepancies: [Discrepancy]) -> List<Status> {
 
 // Says of each bin whether it's one of `groups`, or its disks went into one of them.
 pub fn Load.bins_within(self, groups: [Size]) -> List<Bool> {
+  claim result.size == @bins.size
+  claim every at in 0..@bins.size {
+    result[at] == any group in groups { went_into(@bins, at, group) }
+  }
+
   var is_within = List.filled(@bins.size, false)
-  for group in groups { is_within[group] = true }
+  for done, group in groups {
+    invariant every at in 0..@bins.size { is_within[at] == groups[..done].has(at) }
+
+    is_within[group] = true
+  }
+
   for at, bin in reverse @bins {
+    invariant every earlier in 0..at { is_within[earlier] == groups.has(earlier) }
+    invariant every later in at..@bins.size {
+      is_within[later] == any group in groups { went_into(@bins, later, group) }
+    }
+
     if bin.merged_into is some(into) and is_within[into] { is_within[at] = true }
   }
 
   is_within
 }
+
+// Whether the disks that were scanned into the bin at `at` belong in `group`, or once did.
+spec fn went_into(bins: [Bin], at: Int, group: Int) -> Bool {
+  decreases bins.size - at
+
+  at == group
+    or (bins.get(at)?.merged_into is some(into)
+      and at < into < bins.size
+      and went_into(bins, into, group))
+}
+
+spec fn missing_in(counts: [Discrepancy]) -> Int { counts.sum(count => count.finding.missing) }

@@ -41,6 +41,17 @@ pub fn Pile.pour_in(edit self, other: Pile) {
 // A short count lowers what's expected from then on, so that a loss is counted once. A high one
 // doesn't raise it, since the extra disk needn't be one that was lost.
 pub fn Pile.count(edit self, counted: Size) -> Finding {
+  // Each disk that the count is short by is put down to one cause.
+  claim result.expected == (old self).expected()
+  claim counted == @expected() + result.surplus - result.undercount
+  claim result.surplus == max(counted - result.expected, 0)
+
+  // Only a disk that was never read goes missing, and only if nothing else explains the count.
+  claim @missing == old @missing + result.missing and @unread == old @unread - result.missing
+  claim @read_here == old @read_here and @read_elsewhere <= old @read_elsewhere
+  claim if result.missing > 0 { @read_elsewhere == 0 }
+  claim result.undercount == max(@read_here - counted, 0)
+
   expected = @expected()
   short_by = max(expected - counted, 0)
   surplus = max(counted - expected, 0)
