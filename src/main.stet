@@ -17,6 +17,21 @@ import ./counts
 import ./database
 import ./disks
 
+// Nothing is written by a change that hasn't taken its turn.
+claim before Tx.execute(_, _) inside db.change { database.take_turn(_) returned _ }
+claim before Tx.execute_one(_, _) inside db.change { database.take_turn(_) returned _ }
+claim before Tx.execute_and_count(_, _) inside db.change { database.take_turn(_) returned _ }
+claim before Tx.must_change(_, _) inside db.change { database.take_turn(_) returned _ }
+claim before Tx.insert_all_into(_, _, _) inside db.change { database.take_turn(_) returned _ }
+
+claim never uses Db.write except [
+  Tx.execute,
+  Tx.execute_one,
+  Tx.execute_and_count,
+  Tx.must_change,
+  Tx.insert_all_into,
+]
+
 fn add_routes(edit router: http.Router<Text>) {
   accounts.add_routes(edit router)
   bins.add_routes(edit router)
