@@ -1,6 +1,8 @@
 // Works out what became of the disks in a load, which is a bin and all the bins that were merged
 // into it. It reaches no database, and needs only the number of disks of each kind in each bin.
 
+part load_proofs
+
 import json { Json }
 import sql { Row }
 import ./pile { Finding, Pile }
@@ -75,32 +77,71 @@ pub fn Load.assess(self) -> Assessment {
       == @bins.sum(bin => bin.read_here + bin.unread) - (report.total - report.strays)
   }
 
+  // Whatever the handoffs say, no more disks are certified unread than were shredded unread.
+  claim if @report is some(report) {
+    certified_unread(@bins, result.statuses, @bins.size)
+      <= max(report.total - report.strays - @bins.sum(bin => bin.read_here), 0)
+  }
+
   (piles, discrepancies) = @reconcile()
   statuses = @statuses(discrepancies)
+
+  prove every at in 0..@bins.size {
+    went_into(@bins, at, at) and went_into(@bins, at, @last())
+  } by {
+    all_go_into_the_last(@bins, at)
+  }
+
+  prove every at in 0..@bins.size {
+    if statuses[at] == :destroyed { not has_loss(discrepancies, at) }
+  }
+
+  prove every at in 0..@bins.size {
+    if statuses[at] == :destroyed and @bins[at].merged_into is some(into) {
+      statuses[into] == :destroyed
+    }
+  }
+
+  proof certified_are_poured_on(@bins, piles, statuses, @last())
+  prove poured_on(@bins, piles[..@last()], statuses, @bins.size) == 0
   Assessment { piles, discrepancies, statuses }
 }
 
 // Returns each bin's pile after its last count, and the counts that have to be looked into.
 fn Load.reconcile(self) -> (List<Pile>, List<Discrepancy>) {
   claim result.0.size == @bins.size
+  claim every at in 0..@bins.size { has_loss(result.1, at) or is_whole(@bins, result.0, at) }
+  claim if @report is some(report) {
+    result.0[@last()].unread
+      <= max(report.total - report.strays - @bins.sum(bin => bin.read_here), 0)
+  }
+
   claim if @report is some(report) and not result.1.any(found => found.is_conflict) {
     missing_in(result.1)
       == @bins.sum(bin => bin.read_here + bin.unread) - (report.total - report.strays)
   }
 
-  (handed_off, handoffs) = @count_handoffs()
-  report = @report else return (handed_off, worth_a_look(handoffs))
+  var (piles, counts) = @count_handoffs()
+  report = @report else return (piles, worth_a_look(counts))
 
-  var piles = handed_off, counts = handoffs
+  spec handed_off = piles
+  spec handoffs = counts
   if piles[@last()].strangers <= report.strays { counts = with_surpluses_explained(counts) }
   finding = piles[@last()].shred(report.total - report.strays)
   counts.push(judge(report.count_id, @last(), finding))
+
+  prove every at in 0..@bins.size { piles[..at] == handed_off[..at] }
+  prove every at in 0..@bins.size {
+    if has_loss(handoffs, at) { has_loss(counts, at) }
+  }
+
   (piles, worth_a_look(counts))
 }
 
 // Takes each bin through its handoffs, and pours it into the next.
 fn Load.count_handoffs(self) -> (List<Pile>, List<Discrepancy>) {
   claim result.0.size == @bins.size
+  claim every at in 0..@bins.size { has_loss(result.1, at) or is_whole(@bins, result.0, at) }
   claim result.0[@last()].read_here == @bins.sum(bin => bin.read_here)
   claim result.0[@last()].unread + missing_in(result.1) == @bins.sum(bin => bin.unread)
 
@@ -119,11 +160,18 @@ fn Load.count_handoffs(self) -> (List<Pile>, List<Discrepancy>) {
         + missing_in(counts)
       == @bins.sum(each_bin => each_bin.unread)
     invariant every done in 0..at { arriving[done] == Pile {} }
+    invariant every done in 0..at { has_loss(counts, done) or is_whole(@bins, piles, done) }
+    invariant every later in at..@bins.size {
+      arriving[later].unread == @bins[later].unread + poured_into(@bins, piles, later)
+    }
 
     var pile = replace(edit arriving[at], Pile {})
     counts.append(count_bin(edit pile, bin, at))
     if bin.merged_into is some(into) { arriving[into].pour_in(pile) }
+    spec earlier = piles
     piles.push(pile)
+    prove every done in 0..=at { piles[..done] == earlier[..done] }
+    prove piles[..at] == earlier
   }
 
   (piles, counts)
@@ -132,7 +180,7 @@ fn Load.count_handoffs(self) -> (List<Pile>, List<Discrepancy>) {
 fn count_bin(edit pile: Pile, bin: Bin, at: Size) -> List<Discrepancy> {
   claim pile.read_here == old pile.read_here
   claim pile.unread + missing_in(result) == old pile.unread
-  claim every count in result { count.bin == at }
+  claim has_loss(result, at) or pile.unread == old pile.unread
 
   var counts = List<Discrepancy>()
   for handoff in bin.handoffs {
@@ -146,12 +194,14 @@ fn count_bin(edit pile: Pile, bin: Bin, at: Size) -> List<Discrepancy> {
 // For when the contractor has read enough strays to account for every handoff that was too high.
 fn with_surpluses_explained(counts: [Discrepancy]) -> List<Discrepancy> {
   claim missing_in(result) == missing_in(counts)
+  claim every at: Int { has_loss(result, at) == has_loss(counts, at) }
 
   counts.map(count => Discrepancy { ..count, is_conflict: count.finding.undercount > 0 })
 }
 
 fn worth_a_look(counts: [Discrepancy]) -> List<Discrepancy> {
   claim missing_in(result) == missing_in(counts)
+  claim every at: Int { has_loss(result, at) == has_loss(counts, at) }
 
   counts.filter(count => count.is_conflict or count.finding.missing > 0)
 }
@@ -161,6 +211,16 @@ fn judge(count_id: Int, bin: Size, finding: Finding) -> Discrepancy {
 }
 
 fn Load.statuses(self, discrepancies: [Discrepancy]) -> List<Status> {
+  claim result.size == @bins.size
+  claim every at in 0..@bins.size {
+    (result[at] == :in_doubt)
+      == any found in discrepancies { went_into(@bins, at, @group_of(found)) }
+  }
+
+  claim every status in result {
+    if status != :in_doubt { (status == :destroyed) == (@report is not none) }
+  }
+
   groups = discrepancies.map(discrepancy => @group_of(discrepancy))
   otherwise: Status = if @report is none { :waiting } else { :destroyed }
   @bins_within(groups).map(is_doubted => if is_doubted { Status.in_doubt } else { otherwise })
@@ -191,15 +251,3 @@ pub fn Load.bins_within(self, groups: [Size]) -> List<Bool> {
 
   is_within
 }
-
-// Whether the disks that were scanned into the bin at `at` belong in `group`, or once did.
-spec fn went_into(bins: [Bin], at: Int, group: Int) -> Bool {
-  decreases bins.size - at
-
-  at == group
-    or (bins.get(at)?.merged_into is some(into)
-      and at < into < bins.size
-      and went_into(bins, into, group))
-}
-
-spec fn missing_in(counts: [Discrepancy]) -> Int { counts.sum(count => count.finding.missing) }
