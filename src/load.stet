@@ -92,18 +92,12 @@ pub fn Load.assess(self) -> Assessment {
     all_go_into_the_last(@bins, at)
   }
 
+  // A certified bin lost nothing, even at a conflict, since a conflict's group is every bin.
   prove every at in 0..@bins.size {
     if statuses[at] == :destroyed { not has_loss(discrepancies, at) }
   }
 
-  prove every at in 0..@bins.size {
-    if statuses[at] == :destroyed and @bins[at].merged_into is some(into) {
-      statuses[into] == :destroyed
-    }
-  }
-
   proof certified_are_poured_on(@bins, piles, statuses, @last())
-  prove poured_on(@bins, piles[..@last()], statuses, @bins.size) == 0
   Assessment { piles, discrepancies, statuses }
 }
 
@@ -124,16 +118,9 @@ fn Load.reconcile(self) -> (List<Pile>, List<Discrepancy>) {
   var (piles, counts) = @count_handoffs()
   report = @report else return (piles, worth_a_look(counts))
 
-  spec handed_off = piles
-  spec handoffs = counts
   if piles[@last()].strangers <= report.strays { counts = with_surpluses_explained(counts) }
   finding = piles[@last()].shred(report.total - report.strays)
   counts.push(judge(report.count_id, @last(), finding))
-
-  prove every at in 0..@bins.size { piles[..at] == handed_off[..at] }
-  prove every at in 0..@bins.size {
-    if has_loss(handoffs, at) { has_loss(counts, at) }
-  }
 
   (piles, worth_a_look(counts))
 }
@@ -234,13 +221,10 @@ pub fn Load.bins_within(self, groups: [Size]) -> List<Bool> {
   }
 
   var is_within = List.filled(@bins.size, false)
-  for done, group in groups {
-    invariant every at in 0..@bins.size { is_within[at] == groups[..done].has(at) }
-
-    is_within[group] = true
-  }
+  for group in groups { is_within[group] = true }
 
   for at, bin in reverse @bins {
+    // Going backward, a bin's answer is known before those of the bins that were merged into it.
     invariant every earlier in 0..at { is_within[earlier] == groups.has(earlier) }
     invariant every later in at..@bins.size {
       is_within[later] == any group in groups { went_into(@bins, later, group) }

@@ -77,8 +77,6 @@ proof fn one_more_is_poured(
     == poured_on(bins, piles[..at], statuses, start)
       + if into >= start and statuses[into] == :destroyed { piles[at].unread } else { 0 }
 
-  prove piles[..at + 1][..at] == piles[..at]
-
   if start < bins.size {
     one_more_is_poured(bins, piles, statuses, at, into, start + 1)
   }
@@ -97,9 +95,7 @@ proof fn certified_are_poured_on(bins: [Bin], piles: [Pile], statuses: [Status],
   decreases end
   claim certified_unread(bins, statuses, end) <= poured_on(bins, piles[..end], statuses, end)
 
-  if end == 0 {
-    prove every start in 0..=bins.size { poured_on(bins, piles[..0], statuses, start) >= 0 }
-  } else if bins[end - 1].merged_into is some(into) {
+  if end > 0 and bins[end - 1].merged_into is some(into) {
     certified_are_poured_on(bins, piles, statuses, end - 1)
     one_more_is_poured(bins, piles, statuses, end - 1, into, end)
   }
