@@ -4,6 +4,8 @@
 - **What is a disk's group after a merge?** We take it to be the disks that were in a bin when it was counted. So if a bin comes up short, is merged with a good one, and every later count matches, the good bin's disks are certified. That trusts the earlier count. The stricter reading would doubt the whole merged bin.
 - **Does a later, fuller count clear a shortfall?** We say no, since the extra disk could be any disk. The doubt stays until the missing disk's serial number is read at a shredder, or an auditor strikes the mistaken count.
 - **What does a count that's too high mean?** The spec only speaks of short ones. A disk that nobody scanned in could stand in for a lost one, so we record the count, and doubt every unscanned disk that shares a bin with it, then or later.
+- **Can a scan be taken back?** We say no, so that no disk can be dropped quietly. So a mistyped serial number shows as a missing disk for good. The owner may want auditors to be able to strike a scan.
+- **Who may read the findings, and report on a bin?** Only auditors read. Any contractor's account may report on any sealed bin.
 
 ## Rules that must always hold
 1. A disk is certified only when it was scanned at destruction, or its entire group was accounted for.
@@ -15,6 +17,7 @@
 7. Each record is made by someone whose job it is, and nobody who counts is told what to expect.
 
 ## Other rules
+A load is a bin and all the bins that were merged into it.
 - A label names one filling of a bin, and is never used again. A container that comes back gets a new one.
 - Serial numbers are compared without regard to case, and shown in capitals. Labels are compared exactly.
 - Scanning a disk again into the same open bin does nothing. If any disk of a scan is in another bin, the whole scan is refused.
