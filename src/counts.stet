@@ -81,8 +81,8 @@ type Reason = Text
 
 data NewStrike is Json { reason: Reason }
 
-// The count stays on record, but the load is assessed as if it hadn't been made. If it showed a real
-// loss, the next honest count comes up short instead.
+// The count stays on record, but the load is assessed as if it hadn't been made. If it showed a
+// real loss, the next honest count comes up short instead.
 fn strike(auditor: Auditor, edit tx: Tx, id: Int, new: NewStrike) {
   database.take_turn(edit tx)
   if tx.one<Int>("select id from bin_count where id = {id}") is none {
