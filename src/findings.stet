@@ -5,7 +5,7 @@ import json { Json }
 import sql { Row }
 import server/db { Tx }
 import ./access
-import ./load { Bin, Handoff, Load, Report, Status }
+import ./load { Bin, Handoff, Load, Report, Status, Assessment, disks_in }
 import ./pile { Finding }
 
 pub type Kind = handoff | destruction
@@ -27,18 +27,51 @@ fn save_findings(edit tx: Tx, load: Load) {
   found = load.assess()
 
   for status in Status.all {
-    var ids = List<Int>()
-    for at, bin in load.bins {
-      if found.statuses[at] == status { ids.push(bin.id) }
-    }
-
+    ids = bins_with(status, load, found)
     tx.execute("""
       update {access.bins()} set unread_status = {status}
       where id = any({ids}) and unread_status <> {status}
       """)
   }
 
-  rows = found.discrepancies.map(discrepancy => {
+  tx.execute("delete from discrepancy where group_id = any({load.bins.map(bin => bin.id)})")
+  _ = tx.insert_all_into("discrepancy", discrepancy_rows(load, found))
+}
+
+fn bins_with(status: Status, load: Load, found: Assessment) -> List<Int> {
+  proved require found.statuses.size == load.bins.size
+
+  // Each bin is saved with its own status.
+  claim every id: Int {
+    result.has(id) == any at, bin in load.bins { bin.id == id and found.statuses[at] == status }
+  }
+
+  var ids = List<Int>()
+  for at, bin in load.bins {
+    if found.statuses[at] == status { ids.push(bin.id) }
+  }
+
+  ids
+}
+
+data DiscrepancyRow is Row { count_id: Int, group_id: Int, finding: Finding, in_doubt: Size }
+
+fn discrepancy_rows(load: Load, found: Assessment) -> List<DiscrepancyRow> {
+  proved require every group, pile in found.piles {
+    pile.unread + pile.missing == disks_in(load.bins, :unread, group)
+  }
+
+  // Each discrepancy is saved, and its number in doubt is that of its group's unread disks.
+  claim result.size == found.discrepancies.size
+  claim every at, discrepancy in found.discrepancies {
+    group = if discrepancy.is_conflict { load.bins.size - 1 } else { discrepancy.bin }
+    result[at].count_id == discrepancy.count_id
+      and result[at].finding == discrepancy.finding
+      and load.bins.get(group)?.id == result[at].group_id
+      and result[at].in_doubt == disks_in(load.bins, :unread, group)
+  }
+
+  found.discrepancies.map(discrepancy => {
     group = load.group_of(discrepancy)
     DiscrepancyRow {
       count_id: discrepancy.count_id,
@@ -47,12 +80,7 @@ fn save_findings(edit tx: Tx, load: Load) {
       in_doubt: found.piles[group].unscanned(),
     }
   })
-
-  tx.execute("delete from discrepancy where group_id = any({load.bins.map(bin => bin.id)})")
-  _ = tx.insert_all_into("discrepancy", rows)
 }
-
-data DiscrepancyRow is Row { count_id: Int, group_id: Int, finding: Finding, in_doubt: Size }
 
 data BinRow is Row { id: Int, merged_into: Int? }
 data DisksRow is Row { bin_id: Int, read_here: Size, read_elsewhere: Size, unread: Size }

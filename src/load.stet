@@ -1,7 +1,7 @@
 // Works out what became of the disks in a load, which is a bin and all the bins that were merged
 // into it. It reaches no database, and needs only the number of disks of each kind in each bin.
 
-part load_proofs
+part load_proofs, load_terms
 
 import json { Json }
 import sql { Row }
@@ -44,6 +44,9 @@ pub data Discrepancy { count_id: Int, bin: Size, finding: Finding, is_conflict: 
 // The bin whose disks a discrepancy puts in doubt. After a conflict, the expected numbers are
 // unsure, and a stranger could stand in for any disk that it was merged with.
 pub fn Load.group_of(self, discrepancy: Discrepancy) -> Size {
+  // The claims on `assess` call this, so they wouldn't notice if it changed.
+  claim result == if discrepancy.is_conflict { @bins.size - 1 } else { discrepancy.bin }
+
   if discrepancy.is_conflict { @last() } else { discrepancy.bin }
 }
 
@@ -83,6 +86,12 @@ pub fn Load.assess(self) -> Assessment {
       <= max(report.total - report.strays - @bins.sum(bin => bin.read_here), 0)
   }
 
+  // A group's number in doubt is the number of its disks that were never read.
+  claim result.piles.size == @bins.size
+  claim every group, pile in result.piles {
+    pile.unread + pile.missing == disks_in(@bins, :unread, group)
+  }
+
   (piles, discrepancies) = @reconcile()
   statuses = @statuses(discrepancies)
 
@@ -104,6 +113,7 @@ pub fn Load.assess(self) -> Assessment {
 // Returns each bin's pile after its last count, and the counts that have to be looked into.
 fn Load.reconcile(self) -> (List<Pile>, List<Discrepancy>) {
   claim result.0.size == @bins.size
+  claim every at, pile in result.0 { is_pile_of(pile, @bins, at) }
   claim every at in 0..@bins.size { has_loss(result.1, at) or is_whole(@bins, result.0, at) }
   claim if @report is some(report) {
     result.0[@last()].unread
@@ -128,6 +138,7 @@ fn Load.reconcile(self) -> (List<Pile>, List<Discrepancy>) {
 // Takes each bin through its handoffs, and pours it into the next.
 fn Load.count_handoffs(self) -> (List<Pile>, List<Discrepancy>) {
   claim result.0.size == @bins.size
+  claim every at, pile in result.0 { is_pile_of(pile, @bins, at) }
   claim every at in 0..@bins.size { has_loss(result.1, at) or is_whole(@bins, result.0, at) }
   claim result.0[@last()].read_here == @bins.sum(bin => bin.read_here)
   claim result.0[@last()].unread + missing_in(result.1) == @bins.sum(bin => bin.unread)
@@ -135,6 +146,10 @@ fn Load.count_handoffs(self) -> (List<Pile>, List<Discrepancy>) {
   var arriving = @bins.map(bin => {
     Pile { read_here: bin.read_here, read_elsewhere: bin.read_elsewhere, unread: bin.unread }
   })
+
+  prove every at in 0..@bins.size { has_gathered(arriving[at], @bins, at, 0) } by {
+    gathers_all(@bins, :unread, at)
+  }
 
   var piles = List<Pile>(), counts = List<Discrepancy>()
   for at, bin in @bins {
@@ -152,9 +167,19 @@ fn Load.count_handoffs(self) -> (List<Pile>, List<Discrepancy>) {
       arriving[later].unread == @bins[later].unread + poured_into(@bins, piles, later)
     }
 
+    invariant every done in 0..at { is_pile_of(piles[done], @bins, done) }
+    invariant every later in at..@bins.size { has_gathered(arriving[later], @bins, later, at) }
+
+    proof gathers_all(@bins, :unread, at)
     var pile = replace(edit arriving[at], Pile {})
     counts.append(count_bin(edit pile, bin, at))
     if bin.merged_into is some(into) { arriving[into].pour_in(pile) }
+    prove every later in at + 1..@bins.size {
+      has_gathered(arriving[later], @bins, later, at + 1)
+    } by {
+      gathers_one_more(@bins, :unread, later, at)
+    }
+
     spec earlier = piles
     piles.push(pile)
     prove every done in 0..=at { piles[..done] == earlier[..done] }
@@ -166,6 +191,7 @@ fn Load.count_handoffs(self) -> (List<Pile>, List<Discrepancy>) {
 
 fn count_bin(edit pile: Pile, bin: Bin, at: Size) -> List<Discrepancy> {
   claim pile.read_here == old pile.read_here
+  claim pile.unread + pile.missing == old pile.unread + old pile.missing
   claim pile.unread + missing_in(result) == old pile.unread
   claim has_loss(result, at) or pile.unread == old pile.unread
 

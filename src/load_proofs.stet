@@ -1,16 +1,5 @@
-// The terms that load.stet's claims use, and the proof that no more disks are certified than were
-// shredded. None of this is built.
+// The lemmas behind load.stet's claims. None of this is built.
 part of load
-
-// Whether the disks that were scanned into the bin at `at` belong in `group`, or once did.
-spec fn went_into(bins: [Bin], at: Int, group: Int) -> Bool {
-  decreases bins.size - at
-
-  at == group
-    or (bins.get(at)?.merged_into is some(into)
-      and at < into < bins.size
-      and went_into(bins, into, group))
-}
 
 proof fn all_go_into_the_last(bins: [Bin], at: Int) {
   require is_tree(bins) and 0 <= at < bins.size
@@ -20,13 +9,72 @@ proof fn all_go_into_the_last(bins: [Bin], at: Int) {
   if bins[at].merged_into is some(into) { all_go_into_the_last(bins, into) }
 }
 
-spec fn missing_in(counts: [Discrepancy]) -> Int { counts.sum(count => count.finding.missing) }
+// ## A group's disks are its bin's own, and those of the bins that were merged straight into it
 
-// How many unread disks of the first `end` bins are certified.
-spec fn certified_unread(bins: [Bin], statuses: [Status], end: Int) -> Int {
-  if not (0 < end <= bins.size) { return 0 }
-  is_certified = statuses.get(end - 1) is some(:destroyed)
-  certified_unread(bins, statuses, end - 1) + if is_certified { bins[end - 1].unread } else { 0 }
+// The last bin that the disks of the one at `at` were in before `group`, or -1.
+spec fn way_in(bins: [Bin], at: Int, group: Int) -> Int {
+  decreases bins.size - at
+
+  into = bins.get(at)?.merged_into else return -1
+  if not (at < into < bins.size) { return -1 }
+  if into == group { at } else { way_in(bins, into, group) }
+}
+
+proof fn has_one_way_in(bins: [Bin], at: Int, source: Int, group: Int) {
+  require is_tree(bins) and 0 <= at < bins.size and source >= 0
+  decreases bins.size - at
+  claim (way_in(bins, at, group) == source)
+    == (is_source(bins, source, group) and went_into(bins, at, source))
+  claim (0 <= way_in(bins, at, group) < group) == (at != group and went_into(bins, at, group))
+
+  if bins[at].merged_into is some(into) { has_one_way_in(bins, into, source, group) }
+}
+
+// The disks of `group` that were scanned into it, or came by way of one of the first `end` bins.
+spec fn gathered(bins: [Bin], disks: Disks, group: Int, end: Int) -> Int {
+  opaque
+
+  range_list(0, bins.size).sum(at => {
+    has_come = at == group or 0 <= way_in(bins, at, group) < end
+    if bins.get(at) is some(bin) and has_come { bin.own(disks) } else { 0 }
+  })
+}
+
+proof fn gathers_all(bins: [Bin], disks: Disks, group: Int) {
+  require is_tree(bins) and 0 <= group < bins.size
+  claim gathered(bins, disks, group, 0) == bins[group].own(disks)
+  claim gathered(bins, disks, group, group) == disks_in(bins, disks, group)
+
+  prove every at in 0..bins.size {
+    (0 <= way_in(bins, at, group) < group) == (at != group and went_into(bins, at, group))
+  } by {
+    has_one_way_in(bins, at, 0, group)
+  }
+}
+
+proof fn gathers_one_more(bins: [Bin], disks: Disks, group: Int, end: Int) {
+  require is_tree(bins) and 0 <= end < group < bins.size
+  claim gathered(bins, disks, group, end + 1)
+    == gathered(bins, disks, group, end)
+      + if is_source(bins, end, group) { disks_in(bins, disks, end) } else { 0 }
+
+  prove every at in 0..bins.size {
+    (way_in(bins, at, group) == end) == (is_source(bins, end, group) and went_into(bins, at, end))
+  } by {
+    has_one_way_in(bins, at, end, group)
+  }
+}
+
+// ## Each pile agrees with the records
+
+// Whether this is the pile of `group`, once the first `end` bins have been poured on.
+spec fn has_gathered(pile: Pile, bins: [Bin], group: Int, end: Int) -> Bool {
+  pile.unread + pile.missing == gathered(bins, :unread, group, end)
+}
+
+// Whether this is the pile of the bin at `at`.
+spec fn is_pile_of(pile: Pile, bins: [Bin], at: Int) -> Bool {
+  pile.unread + pile.missing == disks_in(bins, :unread, at)
 }
 
 // ## No more are certified than were shredded
@@ -38,8 +86,8 @@ spec fn poured_into(bins: [Bin], piles: [Pile], group: Int) -> Int {
   claim result >= 0
 
   last = piles.last() else return 0
-  is_source = bins.get(piles.size - 1)?.merged_into is some(into) and into == group
-  poured_into(bins, piles[..piles.size - 1], group) + if is_source { last.unread } else { 0 }
+  poured_into(bins, piles[..piles.size - 1], group)
+    + if is_source(bins, piles.size - 1, group) { last.unread } else { 0 }
 }
 
 spec fn has_loss(counts: [Discrepancy], at: Int) -> Bool {
