@@ -80,9 +80,17 @@ pub fn Load.assess(self) -> Assessment {
       == @bins.sum(bin => bin.read_here + bin.unread) - (report.total - report.strays)
   }
 
+  // At any time, and even in a conflict, it's the disks that are due and that some count missed.
+  claim missing_in(result.discrepancies)
+    == @bins.sum(bin => bin.read_here + bin.unread) - @accounted_for()
+
+  // There are at least as many disks in doubt as are missing.
+  claim missing_in(result.discrepancies)
+    <= @bins.sum(bin => bin.unread) - undoubted(@bins, result.statuses, @bins.size)
+
   // Whatever the handoffs say, no more disks are certified unread than were shredded unread.
   claim if @report is some(report) {
-    certified_unread(@bins, result.statuses, @bins.size)
+    undoubted(@bins, result.statuses, @bins.size)
       <= max(report.total - report.strays - @bins.sum(bin => bin.read_here), 0)
   }
 
@@ -101,19 +109,21 @@ pub fn Load.assess(self) -> Assessment {
     all_go_into_the_last(@bins, at)
   }
 
-  // A certified bin lost nothing, even at a conflict, since a conflict's group is every bin.
+  // An undoubted bin lost nothing, even at a conflict, since a conflict's group is every bin.
   prove every at in 0..@bins.size {
-    if statuses[at] == :destroyed { not has_loss(discrepancies, at) }
+    if statuses[at] != :in_doubt { not has_loss(discrepancies, at) }
   }
 
-  proof certified_are_poured_on(@bins, piles, statuses, @last())
+  proof undoubted_are_poured_on(@bins, piles, statuses, @last())
   Assessment { piles, discrepancies, statuses }
 }
 
 // Returns each bin's pile after its last count, and the counts that have to be looked into.
 fn Load.reconcile(self) -> (List<Pile>, List<Discrepancy>) {
   claim result.0.size == @bins.size
-  claim every at, pile in result.0 { is_pile_of(pile, @bins, at) }
+  claim every at, pile in result.0 { pile.unread + pile.missing == disks_in(@bins, :unread, at) }
+  claim result.0[@last()].unread + missing_in(result.1) == @bins.sum(bin => bin.unread)
+  claim missing_in(result.1) == @bins.sum(bin => bin.read_here + bin.unread) - @accounted_for()
   claim every at in 0..@bins.size { has_loss(result.1, at) or is_whole(@bins, result.0, at) }
   claim if @report is some(report) {
     result.0[@last()].unread
@@ -138,21 +148,14 @@ fn Load.reconcile(self) -> (List<Pile>, List<Discrepancy>) {
 // Takes each bin through its handoffs, and pours it into the next.
 fn Load.count_handoffs(self) -> (List<Pile>, List<Discrepancy>) {
   claim result.0.size == @bins.size
-  claim every at, pile in result.0 { is_pile_of(pile, @bins, at) }
+  claim every at, bin in @bins { is_pile_of(result.0[at], @bins, at, bin.handoffs.size) }
   claim every at in 0..@bins.size { has_loss(result.1, at) or is_whole(@bins, result.0, at) }
   claim result.0[@last()].read_here == @bins.sum(bin => bin.read_here)
   claim result.0[@last()].unread + missing_in(result.1) == @bins.sum(bin => bin.unread)
 
-  var arriving = @bins.map(bin => {
-    Pile { read_here: bin.read_here, read_elsewhere: bin.read_elsewhere, unread: bin.unread }
-  })
-
-  prove every at in 0..@bins.size { has_gathered(arriving[at], @bins, at, 0) } by {
-    gathers_all(@bins, :unread, at)
-  }
-
+  var arriving = @own_piles()
   var piles = List<Pile>(), counts = List<Discrepancy>()
-  for at, bin in @bins {
+  for at in 0..@bins.size {
     invariant piles.size == at and arriving.size == @bins.size
     invariant arriving.sum(pile => pile.read_here)
         + (if at == @bins.size { piles[at - 1].read_here } else { 0 })
@@ -167,19 +170,15 @@ fn Load.count_handoffs(self) -> (List<Pile>, List<Discrepancy>) {
       arriving[later].unread == @bins[later].unread + poured_into(@bins, piles, later)
     }
 
-    invariant every done in 0..at { is_pile_of(piles[done], @bins, done) }
-    invariant every later in at..@bins.size { has_gathered(arriving[later], @bins, later, at) }
-
-    proof gathers_all(@bins, :unread, at)
-    var pile = replace(edit arriving[at], Pile {})
-    counts.append(count_bin(edit pile, bin, at))
-    if bin.merged_into is some(into) { arriving[into].pour_in(pile) }
-    prove every later in at + 1..@bins.size {
-      has_gathered(arriving[later], @bins, later, at + 1)
-    } by {
-      gathers_one_more(@bins, :unread, later, at)
+    invariant every done in 0..at {
+      is_pile_of(piles[done], @bins, done, @bins[done].handoffs.size)
     }
 
+    invariant every later in at..@bins.size { has_gathered(arriving[later], @bins, later, at) }
+
+    var pile = replace(edit arriving[at], Pile {})
+    counts.append(@count_bin(edit pile, at))
+    @pour_on(pile, at, edit arriving)
     spec earlier = piles
     piles.push(pile)
     prove every done in 0..=at { piles[..done] == earlier[..done] }
@@ -189,19 +188,56 @@ fn Load.count_handoffs(self) -> (List<Pile>, List<Discrepancy>) {
   (piles, counts)
 }
 
-fn count_bin(edit pile: Pile, bin: Bin, at: Size) -> List<Discrepancy> {
+// The disks that were scanned into each bin.
+fn Load.own_piles(self) -> List<Pile> {
+  claim every at, pile in result { has_gathered(pile, @bins, at, 0) } by {
+    gathers_all(@bins, :unread, at)
+    gathers_all(@bins, :read_here, at)
+  }
+
+  @bins.map(bin => {
+    Pile { read_here: bin.read_here, read_elsewhere: bin.read_elsewhere, unread: bin.unread }
+  })
+}
+
+fn Load.count_bin(self, edit pile: Pile, at: Size) -> List<Discrepancy> {
+  proved require at < @bins.size and has_gathered(pile, @bins, at, at)
+  claim is_pile_of(pile, @bins, at, @bins[at].handoffs.size)
   claim pile.read_here == old pile.read_here
-  claim pile.unread + pile.missing == old pile.unread + old pile.missing
   claim pile.unread + missing_in(result) == old pile.unread
   claim has_loss(result, at) or pile.unread == old pile.unread
 
+  proof gathers_all(@bins, :unread, at)
+  proof gathers_all(@bins, :read_here, at)
+
   var counts = List<Discrepancy>()
-  for handoff in bin.handoffs {
+  for done, handoff in @bins[at].handoffs {
+    invariant is_pile_of(pile, @bins, at, done)
+
     finding = pile.count(handoff.counted else continue)
     counts.push(judge(handoff.count_id, at, finding))
   }
 
   counts
+}
+
+// Adds the pile of the bin at `at` to that of the bin that it was merged into, if any.
+fn Load.pour_on(self, pile: Pile, at: Size, edit arriving: List<Pile>) {
+  proved require at < @bins.size and arriving.size == @bins.size
+  proved require is_pile_of(pile, @bins, at, @bins[at].handoffs.size)
+  proved require every later in at + 1..@bins.size {
+    has_gathered(arriving[later], @bins, later, at)
+  }
+
+  claim arriving.size == @bins.size
+  claim every later in at + 1..@bins.size {
+    has_gathered(arriving[later], @bins, later, at + 1)
+  } by {
+    gathers_one_more(@bins, :unread, later, at)
+    gathers_one_more(@bins, :read_here, later, at)
+  }
+
+  if @bins[at].merged_into is some(into) { arriving[into].pour_in(pile) }
 }
 
 // For when the contractor has read enough strays to account for every handoff that was too high.

@@ -69,16 +69,24 @@ proof fn gathers_one_more(bins: [Bin], disks: Disks, group: Int, end: Int) {
 
 // Whether this is the pile of `group`, once the first `end` bins have been poured on.
 spec fn has_gathered(pile: Pile, bins: [Bin], group: Int, end: Int) -> Bool {
+  opaque
+
   pile.unread + pile.missing == gathered(bins, :unread, group, end)
+    and pile.read_here == gathered(bins, :read_here, group, end)
+    and pile.read_here + pile.unread == arrived(bins, :due, group, end)
 }
 
-// Whether this is the pile of the bin at `at`.
-spec fn is_pile_of(pile: Pile, bins: [Bin], at: Int) -> Bool {
+// Whether this is the pile of the bin at `at`, after its first `done` handoffs.
+spec fn is_pile_of(pile: Pile, bins: [Bin], at: Int, done: Int) -> Bool {
+  opaque
+
   pile.unread + pile.missing == disks_in(bins, :unread, at)
+    and pile.read_here == disks_in(bins, :read_here, at)
+    and pile.read_here + pile.unread == left(bins, :due, at, done)
 }
 
 // ## No more are certified than were shredded
-// A certified bin lost nothing, and was poured into another certified bin. So all of its unread
+// A bin that isn't in doubt lost nothing, and was poured into another such bin. So all its unread
 // disks are still in the last pile, and that's no larger than the contractor's total allows.
 
 // The unread disks that the first bins, whose piles these are, poured straight into `group`.
@@ -100,12 +108,12 @@ spec fn is_whole(bins: [Bin], piles: [Pile], at: Int) -> Bool {
     and piles[at].unread == bins[at].unread + poured_into(bins, piles[..at], at)
 }
 
-// What those piles poured into the certified bins from `start` on.
+// What those piles poured into the undoubted bins from `start` on.
 spec fn poured_on(bins: [Bin], piles: [Pile], statuses: [Status], start: Int) -> Int {
   decreases statuses.size - start
 
   if not (0 <= start < statuses.size) { return 0 }
-  here = if statuses[start] == :destroyed { poured_into(bins, piles, start) } else { 0 }
+  here = if statuses[start] != :in_doubt { poured_into(bins, piles, start) } else { 0 }
   here + poured_on(bins, piles, statuses, start + 1)
 }
 
@@ -123,28 +131,28 @@ proof fn one_more_is_poured(
   decreases bins.size - start
   claim poured_on(bins, piles[..at + 1], statuses, start)
     == poured_on(bins, piles[..at], statuses, start)
-      + if into >= start and statuses[into] == :destroyed { piles[at].unread } else { 0 }
+      + if into >= start and statuses[into] != :in_doubt { piles[at].unread } else { 0 }
 
   if start < bins.size {
     one_more_is_poured(bins, piles, statuses, at, into, start + 1)
   }
 }
 
-proof fn certified_are_poured_on(bins: [Bin], piles: [Pile], statuses: [Status], end: Int) {
+proof fn undoubted_are_poured_on(bins: [Bin], piles: [Pile], statuses: [Status], end: Int) {
   require is_tree(bins) and piles.size == bins.size and statuses.size == bins.size
   require 0 <= end < bins.size
   require every at in 0..bins.size {
-    if statuses[at] == :destroyed {
+    if statuses[at] != :in_doubt {
       is_whole(bins, piles, at)
-        and if bins[at].merged_into is some(into) { statuses[into] == :destroyed }
+        and if bins[at].merged_into is some(into) { statuses[into] != :in_doubt }
     }
   }
 
   decreases end
-  claim certified_unread(bins, statuses, end) <= poured_on(bins, piles[..end], statuses, end)
+  claim undoubted(bins, statuses, end) <= poured_on(bins, piles[..end], statuses, end)
 
   if end > 0 and bins[end - 1].merged_into is some(into) {
-    certified_are_poured_on(bins, piles, statuses, end - 1)
+    undoubted_are_poured_on(bins, piles, statuses, end - 1)
     one_more_is_poured(bins, piles, statuses, end - 1, into, end)
   }
 }

@@ -40,11 +40,59 @@ pub spec fn disks_in(bins: [Bin], disks: Disks, group: Int) -> Int {
   })
 }
 
+// ## What the counts leave of a group
+
+// A count is taken at its word if it's short, but the `read` disks are known to have been there.
+spec fn after_count(disks: Int, counted: Int, read: Int) -> Int { min(disks, max(counted, read)) }
+
+// The same for each of a bin's first `done` handoffs that hasn't been struck.
+spec fn Bin.after_handoffs(self, disks: Int, done: Int, read: Int) -> Int {
+  if not (0 < done <= @handoffs.size) { return disks }
+  so_far = @after_handoffs(disks, done - 1, read)
+  if @handoffs[done - 1].counted is some(counted) {
+    after_count(so_far, counted, read)
+  } else {
+    so_far
+  }
+}
+
+// The disks that were scanned into `group`, and what was left of its sources among the first `end`
+// bins.
+spec fn arrived(bins: [Bin], disks: Disks, group: Int, end: Int) -> Int {
+  decreases end
+
+  bin = bins.get(group) else return 0
+  if not (0 < end <= bins.size) { return bin.own(disks) }
+  (at, source) = (end - 1, bins[end - 1])
+  if not is_source(bins, at, group) { return arrived(bins, disks, group, at) }
+  arrived(bins, disks, group, at) + source.after_handoffs(
+    arrived(bins, disks, at, at),
+    source.handoffs.size,
+    disks_in(bins, :read_here, at),
+  )
+}
+
+// How many such disks are left in the bin at `at`, after its first `done` handoffs.
+spec fn left(bins: [Bin], disks: Disks, at: Int, done: Int) -> Int {
+  bin = bins.get(at) else return 0
+  bin.after_handoffs(arrived(bins, disks, at, at), done, disks_in(bins, :read_here, at))
+}
+
+// The disks that are due in this load, and that no count has missed.
+spec fn Load.accounted_for(self) -> Int {
+  last = @bins.size - 1
+  handed_on = left(@bins, :due, last, @bins[last].handoffs.size)
+  report = @report else return handed_on
+  after_count(handed_on, report.total - report.strays, disks_in(@bins, :read_here, last))
+}
+
+// ## Totals of an assessment
+
 spec fn missing_in(counts: [Discrepancy]) -> Int { counts.sum(count => count.finding.missing) }
 
-// How many unread disks of the first `end` bins are certified.
-spec fn certified_unread(bins: [Bin], statuses: [Status], end: Int) -> Int {
+// How many unread disks of the first `end` bins are waiting or certified.
+spec fn undoubted(bins: [Bin], statuses: [Status], end: Int) -> Int {
   if not (0 < end <= bins.size) { return 0 }
-  is_certified = statuses.get(end - 1) is some(:destroyed)
-  certified_unread(bins, statuses, end - 1) + if is_certified { bins[end - 1].unread } else { 0 }
+  is_undoubted = statuses.get(end - 1) is not some(:in_doubt)
+  undoubted(bins, statuses, end - 1) + if is_undoubted { bins[end - 1].unread } else { 0 }
 }
