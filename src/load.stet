@@ -62,6 +62,22 @@ pub fn Assessment.discrepancy(self, count_id: Int) -> Discrepancy {
 }
 
 pub fn Load.assess(self) -> Assessment {
+  // Each count that's short or in conflict is listed, with its own bin and the right numbers.
+  claim every at, bin in @bins {
+    every nth in 0..=bin.handoffs.size {
+      if @is_amiss(at, nth) {
+        any found in result.discrepancies { @describes(found, at, nth, @has_enough_strays()) }
+      }
+    }
+  }
+
+  // Nothing else is listed.
+  claim every found in result.discrepancies {
+    any nth: Size {
+      @is_amiss(found.bin, nth) and @describes(found, found.bin, nth, @has_enough_strays())
+    }
+  }
+
   // A discrepancy puts its whole group in doubt, and nothing else does.
   claim result.statuses.size == @bins.size
   claim every at in 0..@bins.size {
@@ -135,12 +151,39 @@ fn Load.reconcile(self) -> (List<Pile>, List<Discrepancy>) {
       == @bins.sum(bin => bin.read_here + bin.unread) - (report.total - report.strays)
   }
 
+  claim every at, bin in @bins {
+    every nth in 0..=bin.handoffs.size {
+      if @is_amiss(at, nth) {
+        any found in result.1 { @describes(found, at, nth, @has_enough_strays()) }
+      }
+    }
+  }
+
+  claim every found in result.1 {
+    (found.is_conflict or found.finding.missing > 0)
+      and any nth: Size { @describes(found, found.bin, nth, @has_enough_strays()) }
+  }
+
   var (piles, counts) = @count_handoffs()
   report = @report else return (piles, worth_a_look(counts))
 
-  if piles[@last()].strangers <= report.strays { counts = with_surpluses_explained(counts) }
+  if piles[@last()].strangers <= report.strays { counts = @with_surpluses_explained(counts) }
+  prove @has_enough_strays() == (piles[@last()].strangers <= report.strays)
   finding = piles[@last()].shred(report.total - report.strays)
   counts.push(judge(report.count_id, @last(), finding))
+  prove @describes(
+    counts[counts.size - 1],
+    @last(),
+    @bins[@last()].handoffs.size,
+    @has_enough_strays(),
+  )
+  prove every found in counts {
+    any nth: Size { @describes(found, found.bin, nth, @has_enough_strays()) }
+  }
+
+  prove every at, bin in @bins {
+    @has_handoffs_of(counts, at, bin.handoffs.size, @has_enough_strays())
+  }
 
   (piles, worth_a_look(counts))
 }
@@ -152,6 +195,8 @@ fn Load.count_handoffs(self) -> (List<Pile>, List<Discrepancy>) {
   claim every at in 0..@bins.size { has_loss(result.1, at) or is_whole(@bins, result.0, at) }
   claim result.0[@last()].read_here == @bins.sum(bin => bin.read_here)
   claim result.0[@last()].unread + missing_in(result.1) == @bins.sum(bin => bin.unread)
+  claim every found in result.1 { @is_of_a_handoff(found, false) }
+  claim every at, bin in @bins { @has_handoffs_of(result.1, at, bin.handoffs.size, false) }
 
   var arriving = @own_piles()
   var piles = List<Pile>(), counts = List<Discrepancy>()
@@ -175,6 +220,10 @@ fn Load.count_handoffs(self) -> (List<Pile>, List<Discrepancy>) {
     }
 
     invariant every later in at..@bins.size { has_gathered(arriving[later], @bins, later, at) }
+    invariant every found in counts { @is_of_a_handoff(found, false) }
+    invariant every done in 0..at {
+      @has_handoffs_of(counts, done, @bins[done].handoffs.size, false)
+    }
 
     var pile = replace(edit arriving[at], Pile {})
     counts.append(@count_bin(edit pile, at))
@@ -206,6 +255,8 @@ fn Load.count_bin(self, edit pile: Pile, at: Size) -> List<Discrepancy> {
   claim pile.read_here == old pile.read_here
   claim pile.unread + missing_in(result) == old pile.unread
   claim has_loss(result, at) or pile.unread == old pile.unread
+  claim every found in result { @is_of_a_handoff(found, false) }
+  claim @has_handoffs_of(result, at, @bins[at].handoffs.size, false)
 
   proof gathers_all(@bins, :unread, at)
   proof gathers_all(@bins, :read_here, at)
@@ -213,9 +264,12 @@ fn Load.count_bin(self, edit pile: Pile, at: Size) -> List<Discrepancy> {
   var counts = List<Discrepancy>()
   for done, handoff in @bins[at].handoffs {
     invariant is_pile_of(pile, @bins, at, done)
+    invariant every found in counts { @is_of_a_handoff(found, false) }
+    invariant @has_handoffs_of(counts, at, done, false)
 
     finding = pile.count(handoff.counted else continue)
     counts.push(judge(handoff.count_id, at, finding))
+    prove @describes(counts[counts.size - 1], at, done, false)
   }
 
   counts
@@ -241,7 +295,11 @@ fn Load.pour_on(self, pile: Pile, at: Size, edit arriving: List<Pile>) {
 }
 
 // For when the contractor has read enough strays to account for every handoff that was too high.
-fn with_surpluses_explained(counts: [Discrepancy]) -> List<Discrepancy> {
+fn Load.with_surpluses_explained(self, counts: [Discrepancy]) -> List<Discrepancy> {
+  proved require every found in counts { @is_of_a_handoff(found, false) }
+  proved require every at, bin in @bins { @has_handoffs_of(counts, at, bin.handoffs.size, false) }
+  claim every found in result { @is_of_a_handoff(found, true) }
+  claim every at, bin in @bins { @has_handoffs_of(result, at, bin.handoffs.size, true) }
   claim missing_in(result) == missing_in(counts)
   claim every at: Int { has_loss(result, at) == has_loss(counts, at) }
 

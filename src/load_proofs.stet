@@ -74,6 +74,9 @@ spec fn has_gathered(pile: Pile, bins: [Bin], group: Int, end: Int) -> Bool {
   pile.unread + pile.missing == gathered(bins, :unread, group, end)
     and pile.read_here == gathered(bins, :read_here, group, end)
     and pile.read_here + pile.unread == arrived(bins, :due, group, end)
+    and pile.read_here + pile.read_elsewhere + pile.unread
+      == arrived(bins, :all_scanned, group, end)
+    and pile.strangers == strangers_brought(bins, group, end)
 }
 
 // Whether this is the pile of the bin at `at`, after its first `done` handoffs.
@@ -83,6 +86,27 @@ spec fn is_pile_of(pile: Pile, bins: [Bin], at: Int, done: Int) -> Bool {
   pile.unread + pile.missing == disks_in(bins, :unread, at)
     and pile.read_here == disks_in(bins, :read_here, at)
     and pile.read_here + pile.unread == left(bins, :due, at, done)
+    and pile.read_here + pile.read_elsewhere + pile.unread == left(bins, :all_scanned, at, done)
+    and pile.strangers == strangers_after(bins, at, done, strangers_brought(bins, at, at))
+}
+
+// ## Each count is judged, and nothing else is
+
+spec fn Load.is_of_a_handoff(self, found: Discrepancy, has_enough_strays: Bool) -> Bool {
+  @bins.get(found.bin) is some(bin)
+    and any nth in 0..bin.handoffs.size { @describes(found, found.bin, nth, has_enough_strays) }
+}
+
+spec fn Load.has_handoffs_of(
+  self,
+  counts: [Discrepancy],
+  at: Int,
+  done: Int,
+  has_enough_strays: Bool,
+) -> Bool {
+  every nth in 0..done {
+    @count(at, nth) is none or any found in counts { @describes(found, at, nth, has_enough_strays) }
+  }
 }
 
 // ## No more are certified than were shredded

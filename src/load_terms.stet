@@ -86,6 +86,90 @@ spec fn Load.accounted_for(self) -> Int {
   after_count(handed_on, report.total - report.strays, disks_in(@bins, :read_here, last))
 }
 
+// ## Strangers
+// These are the disks that it takes to explain the handoffs that were too high. One can explain any
+// number of counts of its own bin, but it can't be in two bins at once.
+
+// `brought` came with the bin's sources.
+spec fn strangers_after(bins: [Bin], at: Int, done: Int, brought: Int) -> Int {
+  bin = bins.get(at) else return brought
+  if not (0 < done <= bin.handoffs.size) { return brought }
+  so_far = strangers_after(bins, at, done - 1, brought)
+  counted = bin.handoffs[done - 1].counted else return so_far
+  max(so_far, counted - left(bins, :all_scanned, at, done - 1))
+}
+
+// Those that came into `group` with its sources among the first `end` bins.
+spec fn strangers_brought(bins: [Bin], group: Int, end: Int) -> Int {
+  decreases end
+
+  if not (0 < end <= bins.size) { return 0 }
+  at = end - 1
+  if not is_source(bins, at, group) { return strangers_brought(bins, group, at) }
+  strangers_brought(bins, group, at)
+    + strangers_after(bins, at, bins[at].handoffs.size, strangers_brought(bins, at, at))
+}
+
+// Whether the contractor read as many strays as there were strangers.
+spec fn Load.has_enough_strays(self) -> Bool {
+  last = @bins.size - 1
+  brought = strangers_brought(@bins, last, last)
+  @report is some(report)
+    and strangers_after(@bins, last, @bins[last].handoffs.size, brought) <= report.strays
+}
+
+// ## One count
+
+// `expected` and `due` are what earlier counts left of its group, and `read` of those were read.
+spec data Count { id: Int, is_handoff: Bool, counted: Int, expected: Int, due: Int, read: Int }
+
+// A bin's counts are its handoffs, and then its report. It's none if it has been struck.
+spec fn Load.count(self, at: Int, nth: Int) -> Count? {
+  bin = try @bins.get(at)
+  (due, read) = (left(@bins, :due, at, nth), disks_in(@bins, :read_here, at))
+  if bin.handoffs.get(nth) is some(handoff) {
+    (counted, expected) = (try handoff.counted, left(@bins, :all_scanned, at, nth))
+    return Count { id: handoff.count_id, is_handoff: true, counted, expected, due, read }
+  }
+
+  if at != @bins.size - 1 or nth != bin.handoffs.size { return none }
+  report = try @report
+  counted = report.total - report.strays
+  Count { id: report.count_id, is_handoff: false, counted, expected: due, due, read }
+}
+
+spec fn Count.missing(self) -> Int { @due - after_count(@due, @counted, @read) }
+
+spec fn Count.is_conflict(self, has_enough_strays: Bool) -> Bool {
+  @counted < @read or (@counted > @expected and not (@is_handoff and has_enough_strays))
+}
+
+// Whether that count is short, or in conflict with the other records.
+spec fn Load.is_amiss(self, at: Int, nth: Int) -> Bool {
+  @count(at, nth) is some(count)
+    and (count.missing() > 0 or count.is_conflict(@has_enough_strays()))
+}
+
+// Whether `found` is about that count, and is right in all that it says of it.
+spec fn Load.describes(
+  self,
+  found: Discrepancy,
+  at: Int,
+  nth: Int,
+  has_enough_strays: Bool,
+) -> Bool {
+  opaque
+
+  @count(at, nth) is some(count)
+    and found.bin == at
+    and found.count_id == count.id
+    and found.is_conflict == count.is_conflict(has_enough_strays)
+    and found.finding.expected == count.expected
+    and found.finding.missing == count.missing()
+    and found.finding.surplus == max(count.counted - count.expected, 0)
+    and found.finding.undercount == max(count.read - count.counted, 0)
+}
+
 // ## Totals of an assessment
 
 spec fn missing_in(counts: [Discrepancy]) -> Int { counts.sum(count => count.finding.missing) }
