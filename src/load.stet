@@ -1,7 +1,7 @@
 // Works out what became of the disks in a load, which is a bin and all the bins that were merged
 // into it. It reaches no database, and needs only the number of disks of each kind in each bin.
 
-part load_proofs, load_terms
+part load_proofs, load_rules, load_terms
 
 import json { Json }
 import sql { Row }

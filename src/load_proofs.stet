@@ -180,3 +180,37 @@ proof fn undoubted_are_poured_on(bins: [Bin], piles: [Pile], statuses: [Status],
     one_more_is_poured(bins, piles, statuses, end - 1, into, end)
   }
 }
+
+// ## Counts that match leave a group as it was
+
+proof fn kinds_are_in_order(bins: [Bin], at: Int) {
+  claim disks_in(bins, :read_here, at)
+    <= disks_in(bins, :due, at)
+    <= disks_in(bins, :all_scanned, at)
+}
+
+proof fn none_are_missed(bins: [Bin], disks: Disks, group: Int, end: Int) {
+  require is_tree(bins) and 0 <= end <= group < bins.size and disks is :due | :all_scanned
+  require every at, bin in bins {
+    every handoff in bin.handoffs {
+      if handoff.counted is some(counted) { counted == disks_in(bins, :all_scanned, at) }
+    }
+  }
+
+  decreases end
+  claim arrived(bins, disks, group, end) == gathered(bins, disks, group, end)
+  claim if end == group {
+    every done: Size {
+      left(bins, disks, group, done) == disks_in(bins, disks, group)
+    }
+  }
+
+  gathers_all(bins, disks, group)
+  kinds_are_in_order(bins, group)
+  if end > 0 {
+    none_are_missed(bins, disks, group, end - 1)
+    none_are_missed(bins, disks, end - 1, end - 1)
+    gathers_one_more(bins, disks, group, end - 1)
+    prove left(bins, disks, end - 1, bins[end - 1].handoffs.size) == disks_in(bins, disks, end - 1)
+  }
+}

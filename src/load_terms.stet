@@ -47,6 +47,10 @@ spec fn after_count(disks: Int, counted: Int, read: Int) -> Int { min(disks, max
 
 // The same for each of a bin's first `done` handoffs that hasn't been struck.
 spec fn Bin.after_handoffs(self, disks: Int, done: Int, read: Int) -> Int {
+  claim result <= disks
+  claim result == disks
+    or any handoff in @handoffs { handoff.counted is some(counted) and counted < disks }
+
   if not (0 < done <= @handoffs.size) { return disks }
   so_far = @after_handoffs(disks, done - 1, read)
   if @handoffs[done - 1].counted is some(counted) {
