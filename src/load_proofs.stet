@@ -214,3 +214,100 @@ proof fn none_are_missed(bins: [Bin], disks: Disks, group: Int, end: Int) {
     prove left(bins, disks, end - 1, bins[end - 1].handoffs.size) == disks_in(bins, disks, end - 1)
   }
 }
+
+// ## A loss is noticed
+// Counts that aren't too low never leave fewer disks than there really are. After a loss they leave
+// more, in each bin from there on, until one comes up short. The report does, if no handoff has.
+
+proof fn counts_leave_enough(bins: [Bin], truth: Truth, disks: Disks, group: Int, end: Int) {
+  require truth.is_only_losses(bins) and truth.is_never_undercounted(bins)
+  require 0 <= end <= group < bins.size and disks is :due | :all_scanned
+  decreases end
+  claim arrived(bins, disks, group, end) >= truth.put_in(bins, group, end)
+  claim every at in 0..end {
+    if is_source(bins, at, group)
+        and left(bins, disks, at, bins[at].handoffs.size) > truth.held_at_end(bins, at) {
+      arrived(bins, disks, group, end) > truth.put_in(bins, group, end)
+    }
+  }
+
+  claim if end == group {
+    every done in 0..=bins[group].handoffs.size {
+      left(bins, disks, group, done) >= truth.held(group, done)
+    }
+  }
+
+  if end > 0 {
+    counts_leave_enough(bins, truth, disks, group, end - 1)
+    counts_leave_enough(bins, truth, disks, end - 1, end - 1)
+    prove left(bins, disks, end - 1, bins[end - 1].handoffs.size)
+      >= truth.held_at_end(bins, end - 1)
+  }
+
+  if end == group {
+    prove every done in 0..=bins[group].handoffs.size {
+      left(bins, disks, group, done) >= truth.held(group, done)
+    } by {
+      handoffs_leave_enough(bins, truth, disks, group, done)
+    }
+  }
+}
+
+proof fn handoffs_leave_enough(bins: [Bin], truth: Truth, disks: Disks, at: Int, done: Int) {
+  require truth.is_only_losses(bins) and truth.is_never_undercounted(bins)
+  require 0 <= at < bins.size and 0 <= done <= bins[at].handoffs.size
+  require arrived(bins, disks, at, at) >= truth.put_in(bins, at, at)
+  decreases done
+  claim left(bins, disks, at, done) >= truth.held(at, done)
+
+  if done > 0 { handoffs_leave_enough(bins, truth, disks, at, done - 1) }
+}
+
+spec fn Load.is_short(self, at: Int) -> Bool {
+  @bins.get(at) is some(bin)
+    and any nth in 0..=bin.handoffs.size { @count(at, nth) is some(count) and count.missing() > 0 }
+}
+
+proof fn only_short_counts_lower(load: Load, at: Int, done: Int) {
+  require 0 <= at < load.bins.size and 0 <= done <= load.bins[at].handoffs.size
+  require not load.is_short(at)
+  decreases done
+  claim left(load.bins, :due, at, done) == arrived(load.bins, :due, at, at)
+
+  if done > 0 {
+    only_short_counts_lower(load, at, done - 1)
+    prove if load.count(at, done - 1) is some(count) { count.missing() <= 0 }
+  }
+}
+
+proof fn goes_on(bins: [Bin], at: Int, by_way_of: Int, group: Int) {
+  require went_into(bins, at, by_way_of) and went_into(bins, by_way_of, group)
+  claim went_into(bins, at, group)
+}
+
+proof fn loss_is_noticed(load: Load, truth: Truth, loser: Int) {
+  require truth.is_only_losses(load.bins) and truth.is_never_undercounted(load.bins)
+  require truth.is_reported(load) and 0 <= loser < load.bins.size
+  require truth.held_at_end(load.bins, loser) < arrived(load.bins, :due, loser, loser)
+  decreases load.bins.size - loser
+  claim every at in 0..load.bins.size {
+    if went_into(load.bins, at, loser) {
+      any group in 0..load.bins.size { went_into(load.bins, at, group) and load.is_short(group) }
+    }
+  }
+
+  if not load.is_short(loser) {
+    only_short_counts_lower(load, loser, load.bins[loser].handoffs.size)
+    if load.bins[loser].merged_into is some(into) {
+      counts_leave_enough(load.bins, truth, :due, into, into)
+      loss_is_noticed(load, truth, into)
+      prove every at in 0..load.bins.size {
+        if went_into(load.bins, at, loser) { went_into(load.bins, at, into) }
+      } by {
+        goes_on(load.bins, at, loser, into)
+      }
+    } else {
+      prove load.count(loser, load.bins[loser].handoffs.size) is some(count) and count.missing() > 0
+    }
+  }
+}

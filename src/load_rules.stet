@@ -36,3 +36,122 @@ pub proof fn matching_counts_certify(load: Load) {
     kinds_are_in_order(load.bins, at)
   }
 }
+
+// ## Against what really happened
+
+// For each bin, how many of its due disks it really held at each of its handoffs, and at its end.
+pub spec data Truth { numbers: List<List<Int>> }
+
+spec fn Truth.held(self, at: Int, nth: Int) -> Int { @numbers.get(at)?.get(nth) else 0 }
+
+spec fn Truth.held_at_end(self, bins: [Bin], at: Int) -> Int {
+  bin = bins.get(at) else return 0
+  @held(at, bin.handoffs.size)
+}
+
+// The disks that were scanned into `group`, or really poured into it from the first `end` bins.
+spec fn Truth.put_in(self, bins: [Bin], group: Int, end: Int) -> Int {
+  bin = bins.get(group) else return 0
+  if end <= 0 { return bin.own(:due) }
+  @put_in(bins, group, end - 1)
+    + if is_source(bins, end - 1, group) { @held_at_end(bins, end - 1) } else { 0 }
+}
+
+// Any disks may be lost at any time, but for those that were read. None comes back, or moves from
+// one of the load's bins to another.
+spec fn Truth.is_only_losses(self, bins: [Bin]) -> Bool {
+  every at, bin in bins {
+    disks_in(bins, :read_here, at) <= @held_at_end(bins, at)
+      and every nth in 0..=bin.handoffs.size {
+        @held(at, nth) <= @put_in(bins, at, at)
+          and every later in nth..=bin.handoffs.size { @held(at, later) <= @held(at, nth) }
+      }
+  }
+}
+
+// A handoff may be too high, from a slip, a stranger, or a wish to hide a loss.
+spec fn Truth.is_never_undercounted(self, bins: [Bin]) -> Bool {
+  every at, bin in bins {
+    every nth, handoff in bin.handoffs {
+      if handoff.counted is some(counted) { counted >= @held(at, nth) }
+    }
+  }
+}
+
+spec fn Truth.is_never_overcounted(self, bins: [Bin]) -> Bool {
+  every at, bin in bins {
+    every nth, handoff in bin.handoffs {
+      if handoff.counted is some(counted) { counted <= @held(at, nth) }
+    }
+  }
+}
+
+spec fn Truth.is_reported(self, load: Load) -> Bool {
+  load.report is some(report)
+    and report.total - report.strays == @held_at_end(load.bins, load.bins.size - 1)
+}
+
+// If the contractor's report is true, and no handoff is too low, every bin that lost a disk is in
+// doubt, along with all that went into it.
+pub proof fn no_lost_disk_is_certified(load: Load, truth: Truth, loser: Size) {
+  require truth.is_only_losses(load.bins) and truth.is_never_undercounted(load.bins)
+  require truth.is_reported(load)
+  require loser < load.bins.size
+    and truth.held_at_end(load.bins, loser) < truth.put_in(load.bins, loser, loser)
+  claim if load.assess() returns found {
+    every at, status in found.statuses {
+      if went_into(load.bins, at, loser) { status == :in_doubt }
+    }
+  }
+
+  counts_leave_enough(load.bins, truth, :due, loser, loser)
+  loss_is_noticed(load, truth, loser)
+  prove every at in 0..load.bins.size { went_into(load.bins, at, load.bins.size - 1) } by {
+    all_go_into_the_last(load.bins, at)
+  }
+
+  prove every at, bin in load.bins {
+    if load.is_short(at) {
+      any nth in 0..=bin.handoffs.size { load.is_amiss(at, nth) }
+    }
+  }
+
+  prove if load.assess() returns found {
+    every at in 0..load.bins.size {
+      if load.is_short(at) {
+        any listed in found.discrepancies { listed.bin == at }
+      }
+    }
+  }
+}
+
+// The number missing is then the number lost.
+pub proof fn missing_is_the_number_lost(load: Load, truth: Truth) {
+  require truth.is_only_losses(load.bins) and truth.is_never_undercounted(load.bins)
+  require truth.is_reported(load)
+  claim if load.assess() returns found {
+    missing_in(found.discrepancies)
+      == load.bins.sum(bin => bin.read_here + bin.unread)
+        - truth.held_at_end(load.bins, load.bins.size - 1)
+  }
+
+  counts_leave_enough(load.bins, truth, :due, load.bins.size - 1, load.bins.size - 1)
+}
+
+pub proof fn true_counts_raise_no_conflict(load: Load, truth: Truth) {
+  require truth.is_only_losses(load.bins)
+  require truth.is_never_undercounted(load.bins) and truth.is_never_overcounted(load.bins)
+  require load.report is none or truth.is_reported(load)
+  claim if load.assess() returns found {
+    every listed in found.discrepancies { not listed.is_conflict }
+  }
+
+  prove every at in 0..load.bins.size {
+    every nth: Size {
+      if load.count(at, nth) is some(count) { count.read <= count.counted <= count.expected }
+    }
+  } by {
+    counts_leave_enough(load.bins, truth, :due, at, at)
+    counts_leave_enough(load.bins, truth, :all_scanned, at, at)
+  }
+}
