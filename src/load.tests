@@ -19,6 +19,8 @@ fn merged(first: Bin, second: Bin, report: Report?) -> Assessment {
 
 fn Assessment.missing(self) -> Int { @discrepancies.sum(each_one => each_one.finding.missing) }
 
+fn Assessment.has_conflict(self) -> Bool { @discrepancies.any(each_one => each_one.is_conflict) }
+
 fn good_bin() -> Bin { Bin { id: 2, unread: 2, handoffs: counts([2]) } }
 
 test "disks wait until they're shredded, and then a full total certifies them" {
@@ -58,13 +60,34 @@ test "a stray explains a surplus, but doesn't stand in for a disk" {
   expect merged(full_bin, good_bin(), shredded(5, strays: 1)).missing() == 1
 }
 
+// The records would be the same if the first bin had lost a disk, and the second gained a stranger.
+test "a disk that moves within a load is a conflict, and missing until its counts are struck" {
+  from = Bin { id: 1, unread: 3, handoffs: counts([2]) }
+  to = Bin { id: 2, unread: 3, handoffs: counts([4]) }
+  found = merged(from, to, shredded(6))
+  expect found.statuses == [:in_doubt, :in_doubt, :in_doubt] and found.missing() == 1
+  expect found.discrepancies.map(listed => (listed.bin, listed.is_conflict))
+    == [(0, false), (1, true), (2, true)]
+
+  struck: List<Handoff> = [Handoff { count_id: 0, counted: none }]
+  after = merged(Bin { ..from, handoffs: struck }, Bin { ..to, handoffs: struck }, shredded(6))
+  expect after.statuses == [:destroyed, :destroyed, :destroyed] and after.missing() == 0
+}
+
 test "an empty bin has nothing to account for" {
   expect Load { bins: [Bin { id: 1 }], report: shredded(0) }.assess().discrepancies.is_empty()
 }
 
 // ## Against what really happened
-// A warehouse moves single disks about, and loses some. Its counts are honest, but its records
-// don't say which disks were lost. The assessment is then compared with the truth.
+// A warehouse moves single disks about, and loses some. Its records don't say which disks were
+// lost. The assessment is then compared with the truth.
+
+// What else goes wrong.
+data Troubles {
+  has_mix_ups: Bool = false,    // Disks move between loads, and are read where they end up.
+  has_moves: Bool = false,      // Disks move between the bins of this load.
+  has_miscounts: Bool = false,  // Some handoffs are too high or too low, and aren't struck.
+}
 
 type Fate = in_bin | lost | read_here | read_elsewhere
 
@@ -82,6 +105,7 @@ data Warehouse {
   strays_in: List<Size> = [],           // the bin that each stray is in
   unnoticed_in: List<Size> = [],        // the bin of each loss that hasn't been followed by a count
   short_groups: List<List<Size>> = [],  // the disks that belonged in a bin when it came up short
+  false_counts: List<Int> = [],
   report: Report? = none,
 }
 
@@ -122,6 +146,10 @@ fn Warehouse.remove(edit self, at: Size, fate: Fate) {
   @unnoticed_in.push(bin)
 }
 
+fn Warehouse.move(edit self, at: Size, to: Size) {
+  if @disks[at].fate == :in_bin { @disks[at].now_in = to }
+}
+
 fn Warehouse.count(edit self, bin: Size) -> Size {
   if @unnoticed_in.has(bin) {
     all_disks = List.filled_by(@disks.size, at => Size(at))
@@ -132,6 +160,23 @@ fn Warehouse.count(edit self, bin: Size) -> Size {
   @disks.count(disk => disk.now_in == bin and disk.fate == :in_bin)
     + @strays_in.count(other => other == bin)
 }
+
+fn Warehouse.hand_off(edit self, bin: Size, count_id: Int, off_by: Int) {
+  held = @count(bin)
+  counted = max(held + off_by, 0)
+  if counted != held { @false_counts.push(count_id) }
+  @bins[bin].handoffs.push(Handoff { count_id, counted })
+}
+
+fn Warehouse.strike(edit self, count_ids: [Int]) {
+  for edit bin in @bins {
+    for edit handoff in bin.handoffs {
+      if count_ids.has(handoff.count_id) { handoff.counted = none }
+    }
+  }
+}
+
+fn Warehouse.lost(self) -> List<RealDisk> { @disks.filter(disk => disk.fate == :lost) }
 
 fn Warehouse.load(self) -> Load {
   var bins = copy @bins
@@ -147,21 +192,21 @@ fn Warehouse.load(self) -> Load {
   Load { bins, report: @report }
 }
 
-// With `has_mix_ups`, disks also move between loads, and are read where they end up.
-fn random_warehouse(edit rng: random.Rng, has_mix_ups: Bool) -> Warehouse {
+fn random_warehouse(edit rng: random.Rng, troubles: Troubles) -> Warehouse {
   var world = Warehouse {}
   world.fill(1 + rng.below(3))
   for step in 0..rng.below(25) {
     bin = rng.choice(world.unmerged()) else panic("the newest bin is never merged")
-    match rng.below(if has_mix_ups { 10 } else { 8 }) {
+    if troubles.has_moves and rng.below(5) == 0 { world.move(rng.below(world.disks.size), bin) }
+    match rng.below(if troubles.has_mix_ups { 10 } else { 8 }) {
       0 | 1 => world.fill(rng.below(4))
       2 => world.merge(world.unmerged().filter(other => other == bin or rng.below(2) == 0))
       3 => world.remove(rng.below(world.disks.size), :lost)
       8 => world.remove(rng.below(world.disks.size), :read_elsewhere)
       9 => world.strays_in.push(bin)
       else => {
-        counted = world.count(bin)
-        world.bins[bin].handoffs.push(Handoff { count_id: step, counted })
+        is_careless = troubles.has_miscounts and rng.below(4) == 0
+        world.hand_off(bin, step, off_by: if is_careless { rng.below(5) - 2 } else { 0 })
       }
     }
   }
@@ -176,22 +221,24 @@ fn random_warehouse(edit rng: random.Rng, has_mix_ups: Bool) -> Warehouse {
   world
 }
 
+fn Warehouse.expect_the_truth(self) {
+  found = @load().assess()
+  expect @lost().all(disk => found.statuses[disk.first_bin] == :in_doubt)
+  expect found.missing() == @lost().size
+  expect not found.has_conflict()
+}
+
 test "no lost disk is certified, and the number missing is the number lost" {
   var rng = random.new(1)
   for _ in 0..5000 {
-    world = random_warehouse(edit rng, has_mix_ups: true)
-    found = world.load().assess()
-    lost = world.disks.filter(disk => disk.fate == :lost)
-    expect lost.all(disk => found.statuses[disk.first_bin] == :in_doubt)
-    expect found.missing() == lost.size
-    expect not found.discrepancies.any(discrepancy => discrepancy.is_conflict)
+    random_warehouse(edit rng, Troubles { has_mix_ups: true }).expect_the_truth()
   }
 }
 
 test "an unread disk is in doubt if it was in a bin that came up short, and otherwise certified" {
   var rng = random.new(2)
   for _ in 0..5000 {
-    world = random_warehouse(edit rng, has_mix_ups: false)
+    world = random_warehouse(edit rng, Troubles {})
     found = world.load().assess()
     for at, disk in world.disks {
       if disk.fate == :read_here { continue }
@@ -204,7 +251,7 @@ test "an unread disk is in doubt if it was in a bin that came up short, and othe
 test "each loss happened on some shortfall's trail, between handoffs that it lists" {
   var rng = random.new(3)
   for _ in 0..5000 {
-    world = random_warehouse(edit rng, has_mix_ups: rng.below(2) == 0)
+    world = random_warehouse(edit rng, Troubles { has_mix_ups: rng.below(2) == 0 })
     load = world.load()
     found = load.assess()
     trails = found.discrepancies.map(discrepancy => trail.follow(load, found, discrepancy))
@@ -219,4 +266,74 @@ test "each loss happened on some shortfall's trail, between handoffs that it lis
       })
     }
   }
+}
+
+// Either can put a loss down to the wrong bin, so this doesn't say which disks are in doubt.
+test "moves and miscounts never lower the number missing, and only raise it with a conflict" {
+  var rng = random.new(4), overstated = 0
+  (has_moves, has_miscounts) = each((true, false), (false, true), (true, true))
+  for _ in 0..3000 {
+    troubles = Troubles { has_mix_ups: rng.below(2) == 0, has_moves, has_miscounts }
+    var world = random_warehouse(edit rng, troubles)
+    load = world.load()
+    found = load.assess()
+    in_doubt = world.disks.count(
+      disk => disk.fate is :in_bin | :lost and found.statuses[disk.first_bin] == :in_doubt
+    )
+    expect world.lost().size <= found.missing() <= in_doubt
+    if found.missing() == world.lost().size { continue }
+
+    // Nothing is certified, and the auditor is shown enough handoffs to put it right.
+    overstated += 1
+    expect found.has_conflict() and found.statuses.all(status => status == :in_doubt)
+    conflict = found.discrepancies.filter(listed => listed.is_conflict)[0]
+    world.strike(trail.follow(load, found, conflict).handoff_ids)
+    world.expect_the_truth()
+  }
+
+  expect overstated > 100
+}
+
+test "with nothing lost, a miscount that stands is always a conflict" {
+  var rng = random.new(5), miscounted = 0
+  for _ in 0..5000 {
+    world = random_warehouse(edit rng, Troubles { has_miscounts: true })
+    if not world.lost().is_empty() { continue }
+    expect world.load().assess().has_conflict() == not world.false_counts.is_empty()
+    if not world.false_counts.is_empty() { miscounted += 1 }
+  }
+
+  expect miscounted > 100
+}
+
+test "striking just the false counts brings out the truth" {
+  var rng = random.new(6)
+  for _ in 0..3000 {
+    var world = random_warehouse(edit rng, Troubles { has_mix_ups: true, has_miscounts: true })
+    world.strike(world.false_counts)
+    world.expect_the_truth()
+  }
+}
+
+test "a false total doesn't clear a loss that a handoff noticed" {
+  var rng = random.new(7)
+  for _ in 0..3000 {
+    world = random_warehouse(edit rng, Troubles {})
+    bins = world.load().bins
+    total = bins.sum(bin => bin.read_here) + rng.below(world.disks.size + 2)
+    found = Load { bins, report: shredded(total) }.assess()
+    noticed = world.lost().filter(disk => world.was_handed_off_without(disk))
+    expect noticed.all(disk => found.statuses[disk.first_bin] == :in_doubt)
+    expect found.missing() >= noticed.size
+  }
+}
+
+fn Warehouse.was_handed_off_without(self, disk: RealDisk) -> Bool {
+  var (at, handoffs_before) = disk.left_from else return false
+  while @bins[at].handoffs.size == handoffs_before {
+    at = @bins[at].merged_into else return false
+    handoffs_before = 0
+  }
+
+  true
 }

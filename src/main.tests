@@ -398,6 +398,23 @@ test "a miscount leaves doubt until an auditor strikes it, and then stays on rec
   })
 }
 
+test "a disk that moves between two bins of a load leaves doubt until both counts are struck" {
+  with_crew(crew => {
+    crew.fill("P", "p1 p2 p3")
+    crew.fill("Q", "q1 q2 q3")
+    (low, high) = (crew.hand_off("P", 2), crew.hand_off("Q", 4))
+    crew.merge("P Q", "M")
+    report = crew.shred("M", 6)
+    expect column(crew.auditor.get("/discrepancies"), "items", "id") == "{low} {high} {report}"
+    expect crew.disks("in_doubt") == "P1 P2 P3 Q1 Q2 Q3" and crew.missing() == 1
+
+    crew.strike(low)
+    expect crew.disks("in_doubt") == "P1 P2 P3 Q1 Q2 Q3" and crew.missing() == 0
+    crew.strike(high)
+    expect crew.disks("destroyed") == "P1 P2 P3 Q1 Q2 Q3" and crew.missing() == 0
+  })
+}
+
 test "striking a true count doesn't hide the loss" {
   with_crew(crew => {
     crew.fill("A", "a1 a2")
@@ -610,6 +627,22 @@ fn Truth.shred(edit self, crew: Crew, at: Size, edit rng: random.Rng) {
   _ = crew.shred(bin.label, bin.disks.size, readable.join(" "))
 }
 
+// The discrepancies, their groups and the totals tell one story, whether or not the counts are
+// true.
+fn Crew.expect_findings_to_agree(self) {
+  var involved = Set<Text>(), missing = 0
+  listed = @auditor.get("/discrepancies")
+  for at in 0..listed.int_at("items.size") {
+    group = list_of(@group(listed.int_at("items.{at}.id")))
+    expect listed.int_at("items.{at}.in_doubt") == group.size
+    missing += listed.int_at("items.{at}.missing")
+    involved.extend(group)
+  }
+
+  expect involved == Set.of(list_of(@disks("in_doubt")))
+  expect @missing() == missing and missing <= involved.size
+}
+
 test "the server ends up knowing how many disks were lost, and certifies none of them" {
   set_time_limit(2m)
   var rng = random.new(each(0..12))
@@ -631,23 +664,21 @@ test "the server ends up knowing how many disks were lost, and certifies none of
       }
     }
 
+    crew.expect_findings_to_agree()
     while not truth.bins.is_empty() { truth.shred(crew, 0, edit rng) }
-    for count_id in truth.false_counts { crew.strike(count_id) }
+    crew.expect_findings_to_agree()
+    expect crew.missing() >= truth.lost.size
 
+    for count_id in truth.false_counts { crew.strike(count_id) }
+    crew.expect_findings_to_agree()
     in_doubt = Set.of(list_of(crew.disks("in_doubt")))
     expect crew.missing() == truth.lost.size and crew.disks("waiting") == ""
     expect truth.lost.all(serial => in_doubt.has(serial))
 
-    var involved = Set<Text>()
     listed = crew.auditor.get("/discrepancies")
     for at in 0..listed.int_at("items.size") {
       group = list_of(crew.group(listed.int_at("items.{at}.id")))
-      expect listed.int_at("items.{at}.missing") > 0
-        and listed.int_at("items.{at}.in_doubt") == group.size
-      expect truth.lost.any(serial => group.has(serial))
-      involved.extend(group)
+      expect listed.int_at("items.{at}.missing") > 0 and truth.lost.any(serial => group.has(serial))
     }
-
-    expect involved == in_doubt
   })
 }
