@@ -136,6 +136,53 @@ pub Migrations is db.Schema {
           select * from reading where count_id not in (select count_id from strike)
         """,
     ),
+    // Any write to a load's records or findings marks a bin of it as stale. `findings.reassess`
+    // clears the marks, and nothing commits while one is left. Each trigger's argument is a query
+    // for the bins that its rows bear on. An older build wouldn't clear them.
+    db.step(
+      "create_stale_bin",
+      """
+        create table stale_bin (id bigint primary key);
+        create function mark_stale() returns trigger language plpgsql as $$
+          begin
+            execute 'insert into stale_bin ' || tg_argv[0] || ' on conflict do nothing';
+            return null;
+          end $$;
+
+        create trigger stale_on_insert after insert on bin referencing new table as added
+          execute function mark_stale($$
+            select id from added where merged_into is not null or unread_status <> 'waiting' $$);
+        create trigger stale_on_update after update on bin
+          referencing old table as removed new table as added
+          execute function mark_stale($$
+            select id from (
+              select id, merged_into, unread_status from added
+              except select id, merged_into, unread_status from removed) as changed $$);
+        create trigger stale_on_insert after insert on disk referencing new table as added
+          execute function mark_stale($$
+            select id from bin where id = any(array(select distinct bin_id from added))
+              and (state <> 'open' or exists (select from bin_count where bin_id = bin.id)) $$);
+        create trigger stale_on_insert after insert on bin_count referencing new table as added
+          execute function mark_stale('select bin_id from added');
+        create trigger stale_on_insert after insert on reading referencing new table as added
+          execute function mark_stale($$
+            select bin_id from bin_count where id = any(array(select distinct count_id from added))
+            union select bin_id from added join disk on disk.id = disk_id $$);
+        create trigger stale_on_insert after insert on strike referencing new table as added
+          execute function mark_stale($$
+            select bin_id from added join bin_count on bin_count.id = count_id
+            union select bin_id from added join reading using (count_id) join disk on disk.id = disk_id $$);
+
+        create trigger stale_on_insert after insert on discrepancy referencing new table as added
+          execute function mark_stale('select group_id from added');
+        create trigger stale_on_update after update on discrepancy
+          referencing old table as removed new table as added
+          execute function mark_stale('select group_id from removed union select group_id from added');
+        create trigger stale_on_delete after delete on discrepancy referencing old table as removed
+          execute function mark_stale('select group_id from removed')
+        """,
+    ).block_rollback(),
+    db_rules.always("nothing_is_stale", "stale_bin", "false"),
   ]
 }
 

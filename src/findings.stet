@@ -1,6 +1,6 @@
 // Keeps each load's assessment in the database, so that auditors can list and total the findings.
 // They follow from the records alone. Whatever changes a load's records has to call `reassess`, in
-// the same transaction.
+// the same transaction, or the database won't commit it.
 import json { Json }
 import sql { Row }
 import server/db { Tx }
@@ -34,8 +34,10 @@ fn save_findings(edit tx: Tx, load: Load) {
       """)
   }
 
-  tx.execute("delete from discrepancy where group_id = any({load.bins.map(bin => bin.id)})")
+  bin_ids = load.bins.map(bin => bin.id)
+  tx.execute("delete from discrepancy where group_id = any({bin_ids})")
   _ = tx.insert_all_into("discrepancy", discrepancy_rows(load, found))
+  tx.execute("delete from stale_bin where id = any({bin_ids})")
 }
 
 fn bins_with(status: Status, load: Load, found: Assessment) -> List<Int> {

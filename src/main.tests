@@ -7,6 +7,7 @@ import tasks
 import server/db { Schema }
 import server/scenarios { Reply, TestClient, anonymous, as_user, kill, start, wait }
 import server/test_db
+import ./findings
 
 with scenarios
 
@@ -523,6 +524,69 @@ test "the database refuses to change or remove a record" {
       expect db.execute(db.unchecked("update bin set unread_status = unread_status")) == 4
       for statement in statements { expect db.execute(db.unchecked(statement)) fails _ }
     }
+  })
+}
+
+// ## Stale findings
+// These make the changes that a new route might, if it forgot to reassess a load.
+
+// A change with this statement is refused unless it then reassesses every one of these bins.
+fn expect_to_need(statement: Sql, bin_ids: [Int]) {
+  for forgotten in bin_ids {
+    expect change_by_hand(statement, bin_ids.filter(id => id != forgotten)) fails _
+  }
+
+  change_by_hand(statement, bin_ids)
+}
+
+fn change_by_hand(statement: Sql, reassessed: [Int]) {
+  with db.Pool = db.new_pool(), Db = test_db.of_scene() {
+    db.transaction((edit tx) => {
+      tx.execute(db.unchecked(statement))
+      findings.reassess(edit tx, reassessed)
+    })
+  }
+}
+
+test "the database refuses a record until each load that it bears on is reassessed" {
+  with_crew(crew => {
+    for label in ["A", "B", "C", "D"] { crew.fill(label, "{label}1 {label}2") }
+    _ = crew.shred("A", 2)
+    _ = crew.shred("B", 2)
+
+    expect_to_need("insert into reading values (1, 'B1', 3)", [1, 2])
+    expect crew.disks("destroyed") == "B1"
+    expect_to_need("insert into strike values (1, 'mistaken', 5)", [1, 2])
+    expect crew.disks("destroyed") == "B1 B2"
+    expect_to_need("insert into disk (serial, bin_id, scanned_by) values ('B3', 2, 2)", [2])
+    expect crew.disks("in_doubt") == "B1 B2 B3"
+    expect_to_need(
+      "insert into bin_count (bin_id, kind, counted, recorded_by) values (3, 'handoff', 3, 3)",
+      [3],
+    )
+    expect_to_need("update bin set state = 'merged', merged_into = 4 where id = 3", [4])
+    expect crew.disks("in_doubt") == "B1 B2 C1 C2 D1 D2 B3"
+  })
+}
+
+test "the database refuses findings that don't come from an assessment" {
+  statements: List<Sql> = [
+    "update bin set unread_status = 'destroyed'",
+    "update discrepancy set missing = 0",
+    "delete from discrepancy",
+    "insert into discrepancy values (2, 1, 1, 1, 0, 0, 2)",
+  ]
+  with_crew(crew => {
+    crew.fill("A", "a1 a2")
+    _ = (crew.hand_off("A", 1), crew.shred("A", 1))
+    for statement in statements { expect_to_need(statement, [1]) }
+    expect_to_need(
+      "insert into bin (id, label, state, opened_by, unread_status) values (9, 'B', 'open', 2, 'destroyed')",
+      [9],
+    )
+    _ = crew.scan("B", "b1")
+    expect crew.auditor.get("/summary").body
+      == `{"disks":3,"destroyed":0,"waiting":1,"in_doubt":2,"missing":1}`
   })
 }
 
