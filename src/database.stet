@@ -138,26 +138,27 @@ pub Migrations is db.Schema {
     ),
     // Any write to a load's records or findings marks a bin of it as stale. `findings.reassess`
     // clears the marks, and nothing commits while one is left. Each trigger's argument is a query
-    // for the bins that its rows bear on. An older build wouldn't clear them.
+    // for the bins to mark, where $1 is the old row and $2 the new. An older build wouldn't clear
+    // them.
     db.step(
       "create_stale_bin",
       """
         create table stale_bin (id bigint primary key);
         create function mark_stale() returns trigger language plpgsql as $$
           begin
-            execute 'insert into stale_bin ' || tg_argv[0] || ' on conflict do nothing';
+            execute 'insert into stale_bin ' || tg_argv[0] || ' on conflict do nothing' using old, new;
             return null;
           end $$;
 
-        create trigger stale_on_insert after insert on bin referencing new table as added
-          execute function mark_stale($$
-            select id from added where merged_into is not null or unread_status <> 'waiting' $$);
-        create trigger stale_on_update after update on bin
-          referencing old table as removed new table as added
-          execute function mark_stale($$
-            select id from (
-              select id, merged_into, unread_status from added
-              except select id, merged_into, unread_status from removed) as changed $$);
+        create trigger stale_on_insert after insert on bin for each row
+          when (new.merged_into is not null or new.unread_status <> 'waiting')
+          execute function mark_stale('select $2.id');
+        create trigger stale_on_update after update on bin for each row
+          when ((old.merged_into, old.unread_status) is distinct from (new.merged_into, new.unread_status))
+          execute function mark_stale('select $2.id');
+        create trigger stale_on_write after insert or update or delete on discrepancy for each row
+          execute function mark_stale('select unnest(array_remove(array[$1.group_id, $2.group_id], null))');
+
         create trigger stale_on_insert after insert on disk referencing new table as added
           execute function mark_stale($$
             select id from bin where id = any(array(select distinct bin_id from added))
@@ -171,15 +172,7 @@ pub Migrations is db.Schema {
         create trigger stale_on_insert after insert on strike referencing new table as added
           execute function mark_stale($$
             select bin_id from added join bin_count on bin_count.id = count_id
-            union select bin_id from added join reading using (count_id) join disk on disk.id = disk_id $$);
-
-        create trigger stale_on_insert after insert on discrepancy referencing new table as added
-          execute function mark_stale('select group_id from added');
-        create trigger stale_on_update after update on discrepancy
-          referencing old table as removed new table as added
-          execute function mark_stale('select group_id from removed union select group_id from added');
-        create trigger stale_on_delete after delete on discrepancy referencing old table as removed
-          execute function mark_stale('select group_id from removed')
+            union select bin_id from added join reading using (count_id) join disk on disk.id = disk_id $$)
         """,
     ).block_rollback(),
     db_rules.always("nothing_is_stale", "stale_bin", "false"),
