@@ -6,4 +6,5 @@ limits src/main.stet
   may connect to $DATABASE_URL
 
   only src/access may use server/tables
+  only src/audit may use src/findings.read_load, src/disks.all_disks
   nobody may use db.unchecked

@@ -7,6 +7,7 @@ import tasks
 import server/db { Schema }
 import server/scenarios { Reply, TestClient, anonymous, as_user, kill, start, wait }
 import server/test_db
+import server/two_worlds
 import ./findings
 
 with scenarios
@@ -38,16 +39,16 @@ data Crew {
   auditor: TestClient,
 }
 
-fn with_crew(scene: fn(Crew)) {
-  with_server(() => {
-    scene(Crew {
-      technician: hire("tess", :technician),
-      handler: hire("hal", :handler),
-      contractor: hire("cory", :contractor),
-      auditor: hire("ada", :auditor),
-    })
-  })
+fn hire_crew() -> Crew {
+  Crew {
+    technician: hire("tess", :technician),
+    handler: hire("hal", :handler),
+    contractor: hire("cory", :contractor),
+    auditor: hire("ada", :auditor),
+  }
 }
+
+fn with_crew(scene: fn(Crew)) { with_server(() => scene(hire_crew())) }
 
 fn list_of(words: Str) -> List<Text> { words.words().map(word => Text(word)) }
 
@@ -494,6 +495,43 @@ test "those who count aren't told whether they matched" {
     expect crew.try_hand_off("M", count).body == `{"id":1}`
     expect crew.try_shred("M", count, each("a1", "x9")).body == `{"id":2}`
   })
+}
+
+// The counts and readings that are right in one world are wrong in the other.
+test "those who count can't tell what a bin holds, from any reply or refusal" {
+  set_time_limit(5m)
+  other_disks = each("", "b1 b2 b3")
+  two_worlds.run(with_server, worlds => {
+    crew = hire_crew()
+    _ = crew.open("A")
+    _ = worlds.secretly_either(
+      owner: crew.auditor,
+      outsiders: [crew.handler, crew.contractor],
+      () => crew.scan("A", "a1 a2"),
+      () => crew.scan("A", other_disks),
+    )
+
+    crew.try_everything_on("A")
+    _ = crew.seal("A")
+    for count in [-1, 3, 2, 1_000_000_000] { _ = crew.try_hand_off("A", count) }
+    crew.merge("A", "M")
+    crew.try_everything_on("A")
+    for count in [2, 1, 0] { _ = crew.try_hand_off("M", count) }
+    expect crew.try_shred("M", 1, "a1 a2").status() == 400
+
+    for (total, read) in [(0, ""), (2, ""), (2, "a1 a2"), (3, "b1"), (1_000_000_000, "a1 x9")] {
+      report = crew.shred("M", total, read)
+      crew.try_everything_on("M")
+      crew.strike(report)
+    }
+  })
+}
+
+// The bin is open, merged or shredded, so all of these are refused.
+fn Crew.try_everything_on(self, label: Str) {
+  expect @try_hand_off(label, 2).status() == 409
+  expect @try_merge(label, "N").status() == 409
+  expect @try_shred(label, 2, "a1").status() == 409
 }
 
 test "the database refuses to change or remove a record" {
