@@ -5,6 +5,6 @@ limits src/main.stet
   may listen on ($HOST or 127.0.0.1):($PORT or 8080)
   may connect to $DATABASE_URL
 
-  only src/access may use server/tables
+  only src/access may use server/tables, http.SignedIn.admit, http.Anyone.admit
   only src/audit may use src/findings.read_load, src/disks.all_disks
   nobody may use db.unchecked

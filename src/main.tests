@@ -4,7 +4,9 @@ import keys { FakeKeys }
 import random
 import sql
 import tasks
+import server/access_test { Customer }
 import server/db { Schema }
+import server/request_search
 import server/scenarios { Reply, TestClient, anonymous, as_user, kill, start, wait }
 import server/test_db
 import server/two_worlds
@@ -485,6 +487,49 @@ test "each route takes one role, and refuses the rest" {
       expect clients[Int(allowed)].call(method, path, body).status() is 200..=204
     }
   })
+}
+
+// Leaves a bin in each state, a shortfall, a stray and a struck count.
+fn set_up_site(name: Str) -> Customer {
+  crew = hire_crew()
+  for label in ["a", "b", "c", "d"] {
+    crew.fill("{name}-{label}", "{name}-{label}1 {name}-{label}2")
+  }
+
+  _ = crew.open("{name}-e")
+  crew.strike(crew.hand_off("{name}-a", 3))
+  _ = crew.hand_off("{name}-a", 1)
+  crew.merge("{name}-a {name}-b", "{name}-m")
+  _ = crew.shred("{name}-m", 4, "{name}-a1 {name}-c1")
+  Customer {
+    people: [crew.auditor, crew.technician, crew.handler, crew.contractor, admin()],
+    refused: [
+      (crew.technician, "/* except /bins /bins/:label/disks /bins/:label/seal /healthz"),
+      (crew.handler, "/* except /merges /bins/:label/handoffs /healthz"),
+      (crew.contractor, "/* except /bins/:label/destruction /healthz"),
+      (crew.auditor, "POST PUT PATCH DELETE /* except /counts/:id/strike"),
+    ],
+  }
+}
+
+// The access test knows that someone is signed in by what they can read, and only auditors read.
+fn set_up_readers(name: Str) -> Customer {
+  site = set_up_site(name)
+  Customer { people: [site.people[0]], refused: site.refused }
+}
+
+// Only an admin can replace a token, so that's left to the list of routes above.
+test "no route is open to a role that isn't listed for it, even one that's added later" {
+  set_time_limit(5m)
+  access_test.run(with_server, set_up_readers, [
+    :shared("/*"),
+    :untested("POST /accounts/:id/token"),
+  ])
+}
+
+test "no request panics, or breaks one of the database's rules" (seed: request_search.Seed) {
+  set_time_limit(5m)
+  request_search.run(with_server, seed, set_up_site)
 }
 
 test "those who count aren't told whether they matched" {
