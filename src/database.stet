@@ -176,6 +176,14 @@ pub Migrations is db.Schema {
         """,
     ).block_rollback(),
     db_rules.always("nothing_is_stale", "stale_bin", "false"),
+    db_rules.on_update(
+      "bin_keeps_its_record",
+      "bin",
+      """
+        new.label = old.label and new.opened_by = old.opened_by and new.opened_at = old.opened_at
+          and (old.state = 'open' or new.sealed_by = old.sealed_by)
+        """,
+    ),
   ]
 }
 

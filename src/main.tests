@@ -601,6 +601,10 @@ test "the database refuses to change or remove a record" {
       "update bin set state = 'open', sealed_at = null where label = 'B'",
       "update bin set state = 'sealed', merged_into = null where label = 'A'",
       "update bin set state = 'sealed' where label = 'M'",
+      "update bin set label = 'D' where label = 'C'",
+      "update bin set opened_by = 1",
+      "update bin set opened_at = opened_at - interval '1 day'",
+      "update bin set sealed_by = 1 where label = 'B'",
       "delete from bin where label = 'C'",
     ]
     with db.Pool = db.new_pool(), Db = test_db.of_scene() {
