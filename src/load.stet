@@ -116,6 +116,9 @@ pub fn Load.assess(self) -> Assessment {
     pile.unread + pile.missing == disks_in(@bins, :unread, group)
   }
 
+  // A trail asks how many unread disks each merged bin had left to lose.
+  claim every at in 0..@bins.size - 1 { result.piles[at].unread == unread_left(@bins, at) }
+
   (piles, discrepancies) = @reconcile()
   statuses = @statuses(discrepancies)
 
@@ -138,6 +141,7 @@ pub fn Load.assess(self) -> Assessment {
 fn Load.reconcile(self) -> (List<Pile>, List<Discrepancy>) {
   claim result.0.size == @bins.size
   claim every at, pile in result.0 { pile.unread + pile.missing == disks_in(@bins, :unread, at) }
+  claim every at in 0..@last() { result.0[at].unread == unread_left(@bins, at) }
   claim result.0[@last()].unread + missing_in(result.1) == @bins.sum(bin => bin.unread)
   claim missing_in(result.1) == @bins.sum(bin => bin.read_here + bin.unread) - @accounted_for()
   claim every at in 0..@bins.size { has_loss(result.1, at) or is_whole(@bins, result.0, at) }

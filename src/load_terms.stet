@@ -82,6 +82,11 @@ spec fn left(bins: [Bin], disks: Disks, at: Int, done: Int) -> Int {
   bin.after_handoffs(arrived(bins, disks, at, at), done, disks_in(bins, :read_here, at))
 }
 
+spec fn unread_left(bins: [Bin], at: Int) -> Int {
+  bin = bins.get(at) else return 0
+  left(bins, :due, at, bin.handoffs.size) - disks_in(bins, :read_here, at)
+}
+
 // The disks that are due in this load, and that no count has missed.
 spec fn Load.accounted_for(self) -> Int {
   last = @bins.size - 1
