@@ -1,7 +1,8 @@
 # Notes
 
 ## Open questions
-- **What is a disk's group after a merge?** We take it to be the disks that were in a bin when it was counted. So if a bin comes up short, is merged with a good one, and every later count matches, the good bin's disks are certified. That trusts the earlier count. The stricter reading would doubt the whole merged bin.
+- **What is a disk's group after a merge?** We take it to be the disks that were in a bin when it was counted. So if a bin comes up short, is merged with a good one, and every later count matches, the good bin's disks are certified. That trusts the earlier count. If it was too low by mistake, or because a disk had moved to the other bin, it takes the blame for a disk that the other bin really lost, and that disk is certified. That's so even if the other bin was never counted by itself. The stricter reading would doubt the whole merged bin.
+- **Does a surplus in one bin cancel a shortfall in another of the same load?** We say no. Bins of 3 and 3 that are counted as 2 and 4, merged, and shredded as 6 could have had a disk moved, or one lost and a stranger added. So all six are in doubt and 1 is reported missing, though perhaps none is, until an auditor strikes those counts.
 - **Does a later, fuller count clear a shortfall?** We say no, since the extra disk could be any disk. The doubt stays until the missing disk's serial number is read at a shredder, or an auditor strikes the mistaken count.
 - **What does a count that's too high mean?** The spec only speaks of short ones. A disk that nobody scanned in could stand in for a lost one, so we record the count, and doubt every unscanned disk that shares a bin with it, then or later.
 - **Can a scan be taken back?** We say no, so that no disk can be dropped quietly. So a mistyped serial number shows as a missing disk for good. The owner may want auditors to be able to strike a scan.

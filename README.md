@@ -8,7 +8,7 @@ It needs Postgres 14 or later. Build it with `stet build`, and start it:
     export ADMIN_TOKEN=$(openssl rand -hex 16)
     kit/bin/with-database tmp/main &
 
-That serves http://127.0.0.1:8080, on a development database. In production, run the program by itself, and set DATABASE_URL, and HOST, PORT and HOSTS as needed. Copies can share a database.
+That serves http://127.0.0.1:8080, on a development database. In production, run the program by itself, and set DATABASE_URL, and HOST, PORT and HOSTS as needed. Copies can share a database. When you upgrade from a build that has no `stale_bin` table, stop it first, since the new rule would refuse its counts and merges.
 
 Here bin A loses a disk, and is then merged with bin B and shredded:
 
@@ -57,18 +57,36 @@ A discrepancy has its count's id. It gives the number `missing` apart from the n
 A list has up to 1000 `items`. Pass its `next` as `after` for more. A body may be 2 MiB. To retry a write safely, send the same `Idempotency-Key` header. Writes happen one at a time, and a report of 100,000 serial numbers holds the others up for a few seconds.
 
 ## What's proved, and what's tested
-A load is a bin and all that was merged into it. These are proved of the code that assesses one, for any merges and any counts, true or false:
-- No more unscanned disks are certified than the contractor shredded without reading, and none before the load is shredded.
-- An unscanned disk is in doubt just when it's in the group of a listed discrepancy. The rest of a shredded load is certified.
-- In a shredded load with no conflict, the number missing is exactly the disks that should have been shredded there, less those that were.
+A load is a bin and all that was merged into it. The proofs about loads begin once the records have been read from the database, and end with the values that are to be saved or looked up.
+
+**Proved for any merges and any counts, true or false** (src/load.stet, src/findings.stet and src/trail.stet):
+- A count is listed just when it's short or in conflict, with its own bin and the right numbers. Its group is that bin, or the whole load for a conflict.
+- An unscanned disk is in doubt just when it's in the group of a listed discrepancy. The rest wait until the load is shredded, and are then certified.
+- A discrepancy's `in_doubt` is the number of its group's disks that were never read.
+- No more unscanned disks are certified than the contractor shredded without reading.
+- At every stage, and in a conflict too, the number missing is what's lost if each short count is taken at its word, as far as the readings allow. It's never more than the number in doubt. In a shredded load with no conflict, it's exactly the disks that should have been shredded there, less those that were.
+- The handoffs to examine include the short one, and go back to the last count in each merged bin that had an unscanned disk to lose. For a conflict they include all of the load's. That they go no further is only tested.
+
+**Proved about what really happened** (src/load_rules.stet):
+- A load whose counts all match has no discrepancy, and is certified once it's shredded.
+- If the report is true and no handoff is too low, every bin that lost a disk is in doubt, and the number missing is the number lost. So a handoff that's too high can't hide a loss.
+- True counts of a load's own disks raise no conflict.
+
+The last two suppose that no disk moves between two bins of the load, or comes back after it has left.
 
 It's also proved that a request writes nothing until it has called for the lock that writers share.
 
-These are only tested:
-- That each discrepancy is listed at the right count, that honest counts raise no conflict, and that the handoffs to examine surround the loss. Thousands of simulated warehouses, where it's known which disks were lost, check those.
-- All of the SQL. It reads a load's records, saves the findings, certifies the disks that were read, lists and counts the disks in doubt, and takes the lock.
+**Checked by the database at each commit:**
+- No disk, count, reading or strike is changed or removed. No bin is removed, reopened or relabeled, and who opened and sealed it stays on record.
+- A change that bears on a load, or touches its findings, has then reassessed that load. Triggers mark it in `stale_bin`, and the check trusts that only `findings.reassess` clears a mark.
+
+**Only tested:**
+- All of the SQL. It reads a load's records, saves the findings, certifies the disks that were read, lists and counts the disks in doubt, marks loads as stale, and takes the lock.
+- What moved disks and false counts lead to, in thousands of simulated warehouses where it's known which disks were lost. A disk that moves to another load and is read there raises no conflict. Given a true report, moves within a load and false handoffs never make the number missing too low, and only make it too high along with a conflict. A false total doesn't clear a loss that a handoff noticed.
+- That no reply or refusal tells a handler or a contractor what a bin holds. How long a reply takes isn't compared, and a very large bin's does take longer.
 - The roles, races, retries and crashes, and the built server at full size.
 
-The database checks at each commit that no disk, count, reading or strike is changed or removed, and that no bin is reopened.
-
-Counts can't reveal a disk that's swapped for another whose serial number is never read. The service certifies it.
+**What counts can't show:**
+- A lost disk is certified if it's swapped for another whose serial number is never read, or if no handoff missed it and the contractor's total wrongly includes it.
+- A disk that moves between two bins of one load looks like a loss from one and a stranger in the other. If bins of 3 and 3 are honestly counted as 2 and 4, merged, and shredded as 6, all are in doubt and 1 is reported missing, until an auditor strikes those counts.
+- Such a move, or a handoff that's too low, can also take the blame for a real loss from another bin of the load. The number missing is then right, but the wrong bin is in doubt, and the lost disk is certified.
