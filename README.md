@@ -70,7 +70,7 @@ A load is a bin and all that was merged into it. The proofs about loads begin on
 **Proved about what really happened** (src/load_rules.stet):
 - A load whose counts all match has no discrepancy, and is certified once it's shredded.
 - If the report is true and no handoff is too low, every bin that lost a disk is in doubt, and the number missing is the number lost. So a handoff that's too high can't hide a loss.
-- True counts of a load's own disks raise no conflict.
+- If all that goes wrong is that disks are lost, true counts raise no conflict.
 
 The last two suppose that no disk moves between two bins of the load, or comes back after it has left.
 
@@ -89,4 +89,4 @@ It's also proved that a request writes nothing until it has called for the lock 
 **What counts can't show:**
 - A lost disk is certified if it's swapped for another whose serial number is never read, or if no handoff missed it and the contractor's total wrongly includes it.
 - A disk that moves between two bins of one load looks like a loss from one and a stranger in the other. If bins of 3 and 3 are honestly counted as 2 and 4, merged, and shredded as 6, all are in doubt and 1 is reported missing, until an auditor strikes those counts.
-- Such a move, or a handoff that's too low, can also take the blame for a real loss from another bin of the load. The number missing is then right, but the wrong bin is in doubt, and the lost disk is certified.
+- Such a move, or a handoff that's too low, can also take the blame for a real loss from another bin of the load. The number missing may then be right, but the wrong bin is in doubt, and the lost disk is certified.

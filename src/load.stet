@@ -292,6 +292,8 @@ fn Load.pour_on(self, pile: Pile, at: Size, edit arriving: List<Pile>) {
     has_gathered(arriving[later], @bins, later, at + 1)
   } by {
     gathers_one_more(@bins, :unread, later, at)
+
+    // The disks that were read are gathered in the same way.
     gathers_one_more(@bins, :read_here, later, at)
   }
 
@@ -350,6 +352,8 @@ pub fn Load.bins_within(self, groups: [Size]) -> List<Bool> {
   for at, bin in reverse @bins {
     // Going backward, a bin's answer is known before those of the bins that were merged into it.
     invariant every earlier in 0..at { is_within[earlier] == groups.has(earlier) }
+
+    // Those that have been visited have their answers.
     invariant every later in at..@bins.size {
       is_within[later] == any group in groups { went_into(@bins, later, group) }
     }

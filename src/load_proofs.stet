@@ -211,7 +211,6 @@ proof fn none_are_missed(bins: [Bin], disks: Disks, group: Int, end: Int) {
     none_are_missed(bins, disks, group, end - 1)
     none_are_missed(bins, disks, end - 1, end - 1)
     gathers_one_more(bins, disks, group, end - 1)
-    prove left(bins, disks, end - 1, bins[end - 1].handoffs.size) == disks_in(bins, disks, end - 1)
   }
 }
 
@@ -240,27 +239,7 @@ proof fn counts_leave_enough(bins: [Bin], truth: Truth, disks: Disks, group: Int
   if end > 0 {
     counts_leave_enough(bins, truth, disks, group, end - 1)
     counts_leave_enough(bins, truth, disks, end - 1, end - 1)
-    prove left(bins, disks, end - 1, bins[end - 1].handoffs.size)
-      >= truth.held_at_end(bins, end - 1)
   }
-
-  if end == group {
-    prove every done in 0..=bins[group].handoffs.size {
-      left(bins, disks, group, done) >= truth.held(group, done)
-    } by {
-      handoffs_leave_enough(bins, truth, disks, group, done)
-    }
-  }
-}
-
-proof fn handoffs_leave_enough(bins: [Bin], truth: Truth, disks: Disks, at: Int, done: Int) {
-  require truth.is_only_losses(bins) and truth.is_never_undercounted(bins)
-  require 0 <= at < bins.size and 0 <= done <= bins[at].handoffs.size
-  require arrived(bins, disks, at, at) >= truth.put_in(bins, at, at)
-  decreases done
-  claim left(bins, disks, at, done) >= truth.held(at, done)
-
-  if done > 0 { handoffs_leave_enough(bins, truth, disks, at, done - 1) }
 }
 
 spec fn Load.is_short(self, at: Int) -> Bool {
@@ -274,10 +253,7 @@ proof fn only_short_counts_lower(load: Load, at: Int, done: Int) {
   decreases done
   claim left(load.bins, :due, at, done) == arrived(load.bins, :due, at, at)
 
-  if done > 0 {
-    only_short_counts_lower(load, at, done - 1)
-    prove if load.count(at, done - 1) is some(count) { count.missing() <= 0 }
-  }
+  if done > 0 { only_short_counts_lower(load, at, done - 1) }
 }
 
 proof fn goes_on(bins: [Bin], at: Int, by_way_of: Int, group: Int) {
@@ -306,8 +282,6 @@ proof fn loss_is_noticed(load: Load, truth: Truth, loser: Int) {
       } by {
         goes_on(load.bins, at, loser, into)
       }
-    } else {
-      prove load.count(loser, load.bins[loser].handoffs.size) is some(count) and count.missing() > 0
     }
   }
 }

@@ -138,6 +138,7 @@ pub proof fn missing_is_the_number_lost(load: Load, truth: Truth) {
   counts_leave_enough(load.bins, truth, :due, load.bins.size - 1, load.bins.size - 1)
 }
 
+// Here the handoffs count just the due disks. Those that move between loads are only tested.
 pub proof fn true_counts_raise_no_conflict(load: Load, truth: Truth) {
   require truth.is_only_losses(load.bins)
   require truth.is_never_undercounted(load.bins) and truth.is_never_overcounted(load.bins)

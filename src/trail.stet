@@ -23,7 +23,6 @@ pub fn follow(load: Load, found: Assessment, discrepancy: Discrepancy) -> Trail 
   var trail = Trail {}
   var reaches_opening = List.filled(load.bins.size, false)
   for at, bin in reverse load.bins {
-    invariant reaches_opening.size == load.bins.size
     invariant every done in at..load.bins.size {
       if is_suspect(load, found, discrepancy, done) {
         trail.bin_ids.has(load.bins[done].id)
@@ -54,9 +53,7 @@ fn go_back(handoffs: [Handoff], discrepancy: Discrepancy, can_narrow: Bool) -> (
   claim result.1 or is_cleared_from(handoffs, discrepancy, 0)
 
   var ids = List<Int>()
-  for nth, handoff in reverse handoffs {
-    invariant has_suspects(ids, handoffs, discrepancy, nth)
-
+  for handoff in reverse handoffs {
     if handoff.count_id > discrepancy.count_id and not discrepancy.is_conflict { continue }
     ids.push(handoff.count_id)
     if can_narrow and handoff.counted is not none and handoff.count_id != discrepancy.count_id {
