@@ -285,6 +285,21 @@ test "a disk that's read in another bin shows that its own bin's total was false
   })
 }
 
+// A1 was gone by the handoff, so it isn't the disk that left between that and the shredder.
+test "a disk that has been shredded in another bin doesn't explain a later loss" {
+  with_crew(crew => {
+    crew.fill("A", "a1 a2 a3")
+    crew.fill("B", "b1")
+    _ = crew.shred("B", 2, "a1")
+    full = crew.hand_off("A", 3)
+    _ = crew.shred("A", 2)
+    expect crew.disks("in_doubt") == "A2 A3"
+
+    shown = crew.auditor.get("/discrepancies/{full}")
+    expect shown.int_at("expected") == 2 and shown.int_at("surplus") == 1
+  })
+}
+
 test "a serial number that isn't the bin's own doesn't make up its total" {
   with_crew(crew => {
     crew.fill("A", "a1")
