@@ -85,7 +85,7 @@ fn discrepancy_rows(load: Load, found: Assessment) -> List<DiscrepancyRow> {
 }
 
 data BinRow is Row { id: Int, merged_into: Int? }
-data DisksRow is Row { bin_id: Int, read_here: Size, read_elsewhere: Size, unread: Size }
+data DisksRow is Row { bin_id: Int, read_here: Size, read_elsewhere: List<Int>, unread: Size }
 
 data CountRow is Row {
   id: Int,
@@ -147,15 +147,18 @@ fn read_counts(edit tx: Tx, bin_ids: [Int]) -> List<CountRow> {
     """)
 }
 
-// Counts each bin's disks by where they were read. `is_here` is null for one that never was.
+// Counts each bin's disks by where they were read. `is_here` is null for one that never was. A bin
+// was shredded when it was first reported on, even if that report has been replaced.
 fn tally_disks(edit tx: Tx, bin_ids: [Int], report_id: Int?) -> List<DisksRow> {
   tx.all<DisksRow>("""
     select bin_id,
       count(*) filter (where is_here) as read_here,
-      count(*) filter (where not is_here) as read_elsewhere,
+      array_remove(array_agg(case when not is_here then (
+        select min(first.id) from bin_count report join bin_count first using (bin_id, kind)
+        where report.id = readings.read_by) end), null) as read_elsewhere,
       count(*) filter (where is_here is null) as unread
     from disk, lateral (
-      select bool_or(count_id is not distinct from {report_id}) as is_here
+      select bool_or(count_id is not distinct from {report_id}) as is_here, min(count_id) as read_by
       from standing_reading where disk_id = disk.id) as readings
     where bin_id = any({bin_ids}) group by bin_id
     """)

@@ -14,12 +14,13 @@ pub Status is Row
 // `counted` is none if an auditor has struck the count.
 pub data Handoff { count_id: Int, counted: Size? }
 
-// The numbers are of the disks that were scanned into this very bin. See `Pile` for their kinds.
+// These are the disks that were scanned into this very bin. See `Pile` for their kinds. Counts' ids
+// serve as a clock, so a disk that was read elsewhere is given as the id of the report on that bin.
 pub data Bin {
   id: Int,
   merged_into: Size? = none,  // a position in the load
   read_here: Size = 0,
-  read_elsewhere: Size = 0,
+  read_elsewhere: List<Int> = [],
   unread: Size = 0,
   handoffs: List<Handoff> = [],
 }
@@ -249,7 +250,7 @@ fn Load.own_piles(self) -> List<Pile> {
   }
 
   @bins.map(bin => {
-    Pile { read_here: bin.read_here, read_elsewhere: bin.read_elsewhere, unread: bin.unread }
+    Pile { read_here: bin.read_here, read_elsewhere: bin.read_elsewhere.size, unread: bin.unread }
   })
 }
 

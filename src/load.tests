@@ -74,6 +74,17 @@ test "a disk that moves within a load is a conflict, and missing until its count
   expect after.statuses == [:destroyed, :destroyed, :destroyed] and after.missing() == 0
 }
 
+test "a disk that was shredded early can't stand in for one that has left another bin" {
+  early = Bin { id: 1, unread: 2, read_elsewhere: [1] }
+  late = Bin { id: 2, unread: 2, read_elsewhere: [9], handoffs: counts([2]) }
+  bins: List<Bin> = [
+    Bin { ..early, merged_into: 2 },
+    Bin { ..late, merged_into: 2 },
+    Bin { id: 3, handoffs: [Handoff { count_id: 2, counted: 5 }] },
+  ]
+  expect Load { bins, report: shredded(4) }.assess().has_conflict()
+}
+
 test "an empty bin has nothing to account for" {
   expect Load { bins: [Bin { id: 1 }], report: shredded(0) }.assess().discrepancies.is_empty()
 }
@@ -92,11 +103,13 @@ data Troubles {
 type Fate = in_bin | lost | read_here | read_elsewhere
 
 // `left_from` is the bin that it was in when it left, and how many handoffs that had had by then.
+// `shredded_at` is for one that's read elsewhere, and is on the same clock as the counts' ids.
 data RealDisk {
   first_bin: Size,
   now_in: Size,
   fate: Fate = :in_bin,
   left_from: (Size, Size)? = none,
+  shredded_at: Int = 0,
 }
 
 data Warehouse {
@@ -138,9 +151,10 @@ fn Warehouse.merge(edit self, sources: [Size]) {
   }
 }
 
-fn Warehouse.remove(edit self, at: Size, fate: Fate) {
+fn Warehouse.remove(edit self, at: Size, fate: Fate, shredded_at: Int = 0) {
   if @disks[at].fate != :in_bin { return }
   @disks[at].fate = fate
+  @disks[at].shredded_at = shredded_at
   bin = @disks[at].now_in
   @disks[at].left_from = (bin, @bins[bin].handoffs.size)
   @unnoticed_in.push(bin)
@@ -185,7 +199,7 @@ fn Warehouse.load(self) -> Load {
     match disk.fate {
       :in_bin | :lost => bin.unread += 1
       :read_here => bin.read_here += 1
-      :read_elsewhere => bin.read_elsewhere += 1
+      :read_elsewhere => bin.read_elsewhere.push(disk.shredded_at)
     }
   }
 
@@ -202,7 +216,7 @@ fn random_warehouse(edit rng: random.Rng, troubles: Troubles) -> Warehouse {
       0 | 1 => world.fill(rng.below(4))
       2 => world.merge(world.unmerged().filter(other => other == bin or rng.below(2) == 0))
       3 => world.remove(rng.below(world.disks.size), :lost)
-      8 => world.remove(rng.below(world.disks.size), :read_elsewhere)
+      8 => world.remove(rng.below(world.disks.size), :read_elsewhere, step + step % 7)
       9 => world.strays_in.push(bin)
       else => {
         is_careless = troubles.has_miscounts and rng.below(4) == 0
@@ -336,4 +350,78 @@ fn Warehouse.was_handed_off_without(self, disk: RealDisk) -> Bool {
   }
 
   true
+}
+
+// ## Against every story that could lie behind the records
+// In a story, each disk that wasn't read here either stays, or leaves for good at some time.
+
+const never_leaves = 99
+
+// Two bins are merged, with a few disks and a few handoffs of any number. A handoff's id is
+// even, and the time at which a disk was shredded elsewhere is odd.
+fn random_records(edit rng: random.Rng) -> Load {
+  var bins: List<Bin> = [
+    Bin { id: 0, merged_into: 2 },
+    Bin { id: 1, merged_into: 2 },
+    Bin { id: 2 },
+  ]
+  var sizes = [0, 0, 0]
+  for _ in 0..1 + rng.below(4) {
+    at = rng.below(2)
+    sizes[at] += 1
+    sizes[2] += 1
+    match rng.below(4) {
+      0 => bins[at].read_here += 1
+      1 => bins[at].unread += 1
+      else => bins[at].read_elsewhere.push(1 + 2 * rng.below(5))
+    }
+  }
+
+  for count_id in [2, 4, 6, 8] {
+    at = if count_id > 4 { 2 } else { rng.below(2) }
+    counted = max(sizes[at] - rng.below(3), 0)
+    if rng.below(3) > 0 { bins[at].handoffs.push(Handoff { count_id, counted }) }
+  }
+
+  Load { bins }
+}
+
+// `leaving` has the first bin of each disk, and the time at which it leaves.
+fn Load.fits_story(self, leaving: [(Int, Int)]) -> Bool {
+  @bins.all(bin => bin.handoffs.all(handoff => {
+    handoff.counted == leaving.count(((first_bin, time)) => {
+      (bin.id == first_bin or bin.merged_into is none) and time > handoff.count_id
+    })
+  }))
+}
+
+// Tries each of the times that are open to each disk.
+fn Load.fits_any(self, disks: [(Int, List<Int>)], leaving: [(Int, Int)] = []) -> Bool {
+  (first_bin, times) = disks.get(leaving.size) else return @fits_story(leaving)
+  times.any(time => @fits_any(disks, leaving + [(first_bin, time)]))
+}
+
+fn Load.fits_some_story(self) -> Bool {
+  times: List<Int> = [1, 3, 5, 7, 9, never_leaves]
+  var disks = List<(Int, List<Int>)>()
+  for bin in @bins {
+    for _ in 0..bin.read_here { disks.push((bin.id, [never_leaves])) }
+    for _ in 0..bin.unread { disks.push((bin.id, times)) }
+    for shredded_at in bin.read_elsewhere {
+      disks.push((bin.id, times.filter(time => time <= shredded_at)))
+    }
+  }
+
+  @fits_any(disks)
+}
+
+test "handoffs are in conflict just when no story of disks that left can explain them" {
+  var rng = random.new(8), conflicts = 0
+  for _ in 0..5000 {
+    load = random_records(edit rng)
+    expect load.assess().has_conflict() == not load.fits_some_story()
+    if load.assess().has_conflict() { conflicts += 1 }
+  }
+
+  expect 1000 < conflicts < 4000
 }

@@ -37,6 +37,20 @@ pub proof fn matching_counts_certify(load: Load) {
   }
 }
 
+// ## When a count can't be right
+
+// A handoff that found more of the load's disks than were still in being leaves nothing certified,
+// unless the contractor read enough strays to make up the difference.
+pub proof fn no_shredded_disk_is_counted(load: Load, at: Size, nth: Size) {
+  require at < load.bins.size and nth < load.bins[at].handoffs.size
+  require load.bins[at].handoffs[nth].counted is some(counted)
+    and counted - (load.report?.strays else 0)
+      > disks_in(load.bins, :in_being_at(load.bins[at].handoffs[nth].count_id), at)
+  claim if load.assess() returns found {
+    every status in found.statuses { status == :in_doubt }
+  }
+}
+
 // ## Against what really happened
 
 // For each bin, how many of its due disks it really held at each of its handoffs, and at its end.

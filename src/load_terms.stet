@@ -17,12 +17,14 @@ spec fn is_source(bins: [Bin], at: Int, group: Int) -> Bool {
   bins.get(at)?.merged_into is some(into) and into == group
 }
 
-// A disk is due at every count of its bin, unless it was read in another load.
-pub type Disks = all_scanned | due | read_here | unread
+// A disk is due at every count of its bin, unless it was read in another load. Then it may
+// still be there, but only at a count that came before it was shredded.
+pub type Disks = all_scanned | in_being_at(Int) | due | read_here | unread
 
 spec fn Bin.own(self, disks: Disks) -> Int {
   match disks {
-    :all_scanned => @read_here + @read_elsewhere + @unread
+    :all_scanned => @read_here + @read_elsewhere.size + @unread
+    :in_being_at(count_id) => @read_here + @unread + @read_elsewhere.count(id => id > count_id)
     :due => @read_here + @unread
     :read_here => @read_here
     :unread => @unread

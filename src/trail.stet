@@ -67,7 +67,7 @@ fn go_back(handoffs: [Handoff], discrepancy: Discrepancy, can_narrow: Bool) -> (
 // If disks have moved between loads, or a count is false, one that matched may have hidden a loss.
 fn are_counts_telling(load: Load, found: Assessment) -> Bool {
   (load.report?.strays else 0) == 0
-    and load.bins.all(bin => bin.read_elsewhere == 0)
+    and load.bins.all(bin => bin.read_elsewhere.is_empty())
     and not found.discrepancies.any(discrepancy => discrepancy.is_conflict)
 }
 
