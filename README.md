@@ -68,7 +68,8 @@ A load is a bin and all that was merged into it. The proofs about loads begin on
 - The handoffs to examine include the short one, and go back to the last count in each merged bin that had an unscanned disk to lose. For a conflict they include all of the load's. That they go no further is only tested.
 
 **Proved about what really happened** (src/load_rules.stet):
-- A load whose counts all match has no discrepancy, and is certified once it's shredded.
+- A load whose handoffs find all of its disks, and whose report matches, has no discrepancy, and is certified once it's shredded.
+- If a handoff counts a disk that had already been shredded in another bin, and no stray makes up for it, every unscanned disk of the load is in doubt.
 - If the report is true and no handoff is too low, every bin that lost a disk is in doubt, and the number missing is the number lost. So a handoff that's too high can't hide a loss.
 - If all that goes wrong is that disks are lost, true counts raise no conflict.
 

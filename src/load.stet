@@ -5,7 +5,7 @@ part load_proofs, load_rules, load_terms
 
 import json { Json }
 import sql { Row }
-import ./pile { Finding, Pile }
+import ./pile { Finding, Pile, later_than }
 
 pub type Status = waiting | in_doubt | destroyed
 pub Status is Json
@@ -174,7 +174,7 @@ fn Load.reconcile(self) -> (List<Pile>, List<Discrepancy>) {
 
   if piles[@last()].strangers <= report.strays { counts = @with_surpluses_explained(counts) }
   prove @has_enough_strays() == (piles[@last()].strangers <= report.strays)
-  finding = piles[@last()].shred(report.total - report.strays)
+  finding = piles[@last()].shred(report.count_id, report.total - report.strays)
   counts.push(judge(report.count_id, @last(), finding))
   prove @describes(
     counts[counts.size - 1],
@@ -196,7 +196,7 @@ fn Load.reconcile(self) -> (List<Pile>, List<Discrepancy>) {
 // Takes each bin through its handoffs, and pours it into the next.
 fn Load.count_handoffs(self) -> (List<Pile>, List<Discrepancy>) {
   claim result.0.size == @bins.size
-  claim every at, bin in @bins { is_pile_of(result.0[at], @bins, at, bin.handoffs.size) }
+  claim every at, bin in @bins { has_numbers_of(result.0[at], @bins, at, bin.handoffs.size) }
   claim every at in 0..@bins.size { has_loss(result.1, at) or is_whole(@bins, result.0, at) }
   claim result.0[@last()].read_here == @bins.sum(bin => bin.read_here)
   claim result.0[@last()].unread + missing_in(result.1) == @bins.sum(bin => bin.unread)
@@ -221,7 +221,7 @@ fn Load.count_handoffs(self) -> (List<Pile>, List<Discrepancy>) {
     }
 
     invariant every done in 0..at {
-      is_pile_of(piles[done], @bins, done, @bins[done].handoffs.size)
+      has_numbers_of(piles[done], @bins, done, @bins[done].handoffs.size)
     }
 
     invariant every later in at..@bins.size { has_gathered(arriving[later], @bins, later, at) }
@@ -233,6 +233,7 @@ fn Load.count_handoffs(self) -> (List<Pile>, List<Discrepancy>) {
     var pile = replace(edit arriving[at], Pile {})
     counts.append(@count_bin(edit pile, at))
     @pour_on(pile, at, edit arriving)
+    pile.read_elsewhere = []  // A long chain of merges would keep a copy for each bin.
     spec earlier = piles
     piles.push(pile)
     prove every done in 0..=at { piles[..done] == earlier[..done] }
@@ -250,7 +251,7 @@ fn Load.own_piles(self) -> List<Pile> {
   }
 
   @bins.map(bin => {
-    Pile { read_here: bin.read_here, read_elsewhere: bin.read_elsewhere.size, unread: bin.unread }
+    Pile { read_here: bin.read_here, read_elsewhere: bin.read_elsewhere, unread: bin.unread }
   })
 }
 
@@ -272,7 +273,7 @@ fn Load.count_bin(self, edit pile: Pile, at: Size) -> List<Discrepancy> {
     invariant every found in counts { @is_of_a_handoff(found, false) }
     invariant @has_handoffs_of(counts, at, done, false)
 
-    finding = pile.count(handoff.counted else continue)
+    finding = pile.count(handoff.count_id, handoff.counted else continue)
     counts.push(judge(handoff.count_id, at, finding))
     prove @describes(counts[counts.size - 1], at, done, false)
   }

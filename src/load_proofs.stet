@@ -74,19 +74,28 @@ spec fn has_gathered(pile: Pile, bins: [Bin], group: Int, end: Int) -> Bool {
   pile.unread + pile.missing == gathered(bins, :unread, group, end)
     and pile.read_here == gathered(bins, :read_here, group, end)
     and pile.read_here + pile.unread == arrived(bins, :due, group, end)
-    and pile.read_here + pile.read_elsewhere + pile.unread
-      == arrived(bins, :all_scanned, group, end)
     and pile.strangers == strangers_brought(bins, group, end)
+    and every time: Int {
+      pile.read_here + pile.unread + later_than(pile.read_elsewhere, time)
+        == arrived(bins, :in_being_at(time), group, end)
+    }
 }
 
 // Whether this is the pile of the bin at `at`, after its first `done` handoffs.
 spec fn is_pile_of(pile: Pile, bins: [Bin], at: Int, done: Int) -> Bool {
+  has_numbers_of(pile, bins, at, done) and every time: Int {
+    pile.read_here + pile.unread + later_than(pile.read_elsewhere, time)
+      == left(bins, :in_being_at(time), at, done)
+  }
+}
+
+// The same, apart from the disks that were read elsewhere.
+spec fn has_numbers_of(pile: Pile, bins: [Bin], at: Int, done: Int) -> Bool {
   opaque
 
   pile.unread + pile.missing == disks_in(bins, :unread, at)
     and pile.read_here == disks_in(bins, :read_here, at)
     and pile.read_here + pile.unread == left(bins, :due, at, done)
-    and pile.read_here + pile.read_elsewhere + pile.unread == left(bins, :all_scanned, at, done)
     and pile.strangers == strangers_after(bins, at, done, strangers_brought(bins, at, at))
 }
 
@@ -183,14 +192,16 @@ proof fn undoubted_are_poured_on(bins: [Bin], piles: [Pile], statuses: [Status],
 
 // ## Counts that match leave a group as it was
 
-proof fn kinds_are_in_order(bins: [Bin], at: Int) {
+proof fn kinds_are_in_order(bins: [Bin], disks: Disks, at: Int) {
+  require disks is :due | :in_being_at(_)
   claim disks_in(bins, :read_here, at)
     <= disks_in(bins, :due, at)
+    <= disks_in(bins, disks, at)
     <= disks_in(bins, :all_scanned, at)
 }
 
 proof fn none_are_missed(bins: [Bin], disks: Disks, group: Int, end: Int) {
-  require is_tree(bins) and 0 <= end <= group < bins.size and disks is :due | :all_scanned
+  require is_tree(bins) and 0 <= end <= group < bins.size and disks is :due | :in_being_at(_)
   require every at, bin in bins {
     every handoff in bin.handoffs {
       if handoff.counted is some(counted) { counted == disks_in(bins, :all_scanned, at) }
@@ -206,11 +217,73 @@ proof fn none_are_missed(bins: [Bin], disks: Disks, group: Int, end: Int) {
   }
 
   gathers_all(bins, disks, group)
-  kinds_are_in_order(bins, group)
+  kinds_are_in_order(bins, disks, group)
   if end > 0 {
     none_are_missed(bins, disks, group, end - 1)
     none_are_missed(bins, disks, end - 1, end - 1)
     gathers_one_more(bins, disks, group, end - 1)
+  }
+}
+
+// ## A surplus is never forgotten
+
+proof fn no_more_are_left(bins: [Bin], disks: Disks, group: Int, end: Int) {
+  require is_tree(bins) and 0 <= end <= group < bins.size
+  decreases end
+  claim arrived(bins, disks, group, end) <= gathered(bins, disks, group, end)
+  claim if end == group {
+    arrived(bins, disks, group, end) <= disks_in(bins, disks, group)
+  }
+
+  gathers_all(bins, disks, group)
+  if end > 0 {
+    no_more_are_left(bins, disks, group, end - 1)
+    no_more_are_left(bins, disks, end - 1, end - 1)
+    gathers_one_more(bins, disks, group, end - 1)
+  }
+}
+
+// The strangers in the bin at `at`, after its last handoff.
+spec fn strangers_in(bins: [Bin], at: Int) -> Int {
+  bin = bins.get(at) else return 0
+  strangers_after(bins, at, bin.handoffs.size, strangers_brought(bins, at, at))
+}
+
+proof fn strangers_stay(bins: [Bin], at: Int, done: Int, later: Int, brought: Int) {
+  require 0 <= at < bins.size and 0 <= done <= later <= bins[at].handoffs.size
+  decreases later
+  claim strangers_after(bins, at, done, brought) <= strangers_after(bins, at, later, brought)
+
+  if done < later { strangers_stay(bins, at, done, later - 1, brought) }
+}
+
+proof fn strangers_are_brought(bins: [Bin], group: Int, end: Int) {
+  require 0 <= end <= bins.size
+  decreases end
+  claim strangers_brought(bins, group, end) >= 0
+  claim every at in 0..end {
+    if is_source(bins, at, group) {
+      strangers_in(bins, at) <= strangers_brought(bins, group, end)
+    }
+  }
+
+  if end > 0 {
+    strangers_are_brought(bins, group, end - 1)
+    strangers_are_brought(bins, end - 1, end - 1)
+    brought = strangers_brought(bins, end - 1, end - 1)
+    strangers_stay(bins, end - 1, 0, bins[end - 1].handoffs.size, brought)
+  }
+}
+
+proof fn strangers_reach_the_last(bins: [Bin], at: Int) {
+  require is_tree(bins) and 0 <= at < bins.size
+  decreases bins.size - at
+  claim strangers_in(bins, at) <= strangers_in(bins, bins.size - 1)
+
+  if bins[at].merged_into is some(into) {
+    strangers_reach_the_last(bins, into)
+    strangers_are_brought(bins, into, into)
+    strangers_stay(bins, into, 0, bins[into].handoffs.size, strangers_brought(bins, into, into))
   }
 }
 
@@ -220,7 +293,7 @@ proof fn none_are_missed(bins: [Bin], disks: Disks, group: Int, end: Int) {
 
 proof fn counts_leave_enough(bins: [Bin], truth: Truth, disks: Disks, group: Int, end: Int) {
   require truth.is_only_losses(bins) and truth.is_never_undercounted(bins)
-  require 0 <= end <= group < bins.size and disks is :due | :all_scanned
+  require 0 <= end <= group < bins.size and disks is :due | :in_being_at(_)
   decreases end
   claim arrived(bins, disks, group, end) >= truth.put_in(bins, group, end)
   claim every at in 0..end {

@@ -14,7 +14,11 @@ spec fn Load.do_counts_match(self) -> Bool {
 
   does_report_match and every at, bin in @bins {
     every handoff in bin.handoffs {
-      if handoff.counted is some(counted) { counted == disks_in(@bins, :all_scanned, at) }
+      // It found every disk, and none of them had been shredded yet.
+      if handoff.counted is some(counted) {
+        counted == disks_in(@bins, :all_scanned, at)
+          and counted == disks_in(@bins, :in_being_at(handoff.count_id), at)
+      }
     }
   }
 }
@@ -32,8 +36,10 @@ pub proof fn matching_counts_certify(load: Load) {
     every nth: Size { not load.is_amiss(at, nth) }
   } by {
     none_are_missed(load.bins, :due, at, at)
-    none_are_missed(load.bins, :all_scanned, at, at)
-    kinds_are_in_order(load.bins, at)
+    kinds_are_in_order(load.bins, :due, at)
+    time = load.bins[at].handoffs.get(nth)?.count_id else 0
+    none_are_missed(load.bins, :in_being_at(time), at, at)
+    kinds_are_in_order(load.bins, :in_being_at(time), at)
   }
 }
 
@@ -48,6 +54,20 @@ pub proof fn no_shredded_disk_is_counted(load: Load, at: Size, nth: Size) {
       > disks_in(load.bins, :in_being_at(load.bins[at].handoffs[nth].count_id), at)
   claim if load.assess() returns found {
     every status in found.statuses { status == :in_doubt }
+  }
+
+  handoffs = load.bins[at].handoffs
+  no_more_are_left(load.bins, :in_being_at(handoffs[nth].count_id), at, at)
+  strangers_stay(load.bins, at, nth + 1, handoffs.size, strangers_brought(load.bins, at, at))
+  strangers_reach_the_last(load.bins, at)
+  prove not load.has_enough_strays()
+  prove load.is_amiss(at, nth)
+  prove if load.assess() returns found {
+    any listed in found.discrepancies { listed.is_conflict }
+  }
+
+  prove every other in 0..load.bins.size { went_into(load.bins, other, load.bins.size - 1) } by {
+    all_go_into_the_last(load.bins, other)
   }
 }
 
@@ -167,6 +187,7 @@ pub proof fn true_counts_raise_no_conflict(load: Load, truth: Truth) {
     }
   } by {
     counts_leave_enough(load.bins, truth, :due, at, at)
-    counts_leave_enough(load.bins, truth, :all_scanned, at, at)
+    time = load.bins[at].handoffs.get(nth)?.count_id else 0
+    counts_leave_enough(load.bins, truth, :in_being_at(time), at, at)
   }
 }

@@ -106,8 +106,9 @@ spec fn strangers_after(bins: [Bin], at: Int, done: Int, brought: Int) -> Int {
   bin = bins.get(at) else return brought
   if not (0 < done <= bin.handoffs.size) { return brought }
   so_far = strangers_after(bins, at, done - 1, brought)
-  counted = bin.handoffs[done - 1].counted else return so_far
-  max(so_far, counted - left(bins, :all_scanned, at, done - 1))
+  handoff = bin.handoffs[done - 1]
+  counted = handoff.counted else return so_far
+  max(so_far, counted - left(bins, :in_being_at(handoff.count_id), at, done - 1))
 }
 
 // Those that came into `group` with its sources among the first `end` bins.
@@ -139,7 +140,8 @@ spec fn Load.count(self, at: Int, nth: Int) -> Count? {
   bin = try @bins.get(at)
   (due, read) = (left(@bins, :due, at, nth), disks_in(@bins, :read_here, at))
   if bin.handoffs.get(nth) is some(handoff) {
-    (counted, expected) = (try handoff.counted, left(@bins, :all_scanned, at, nth))
+    counted = try handoff.counted
+    expected = left(@bins, :in_being_at(handoff.count_id), at, nth)
     return Count { id: handoff.count_id, is_handoff: true, counted, expected, due, read }
   }
 
