@@ -285,6 +285,20 @@ test "a disk that's read in another bin shows that its own bin's total was false
   })
 }
 
+test "a disk that two reports read is a conflict in its own load, until one is struck" {
+  with_crew(crew => {
+    crew.fill("A", "a1 a2")
+    crew.fill("B", "b1")
+    own = crew.shred("A", 2, "a1")
+    other = crew.shred("B", 2, "a1")
+    expect crew.disks("in_doubt") == "A2" and crew.missing() == 0
+    expect column(crew.auditor.get("/discrepancies"), "items", "id") == "{own}"
+
+    crew.strike(other)
+    expect crew.disks("destroyed") == "A1 A2"
+  })
+}
+
 // A1 was gone by the handoff, so it isn't the disk that left between that and the shredder.
 test "a disk that has been shredded in another bin doesn't explain a later loss" {
   with_crew(crew => {
