@@ -85,7 +85,14 @@ fn discrepancy_rows(load: Load, found: Assessment) -> List<DiscrepancyRow> {
 }
 
 data BinRow is Row { id: Int, merged_into: Int? }
-data DisksRow is Row { bin_id: Int, read_here: Size, read_elsewhere: List<Int>, unread: Size }
+
+data DisksRow is Row {
+  bin_id: Int,
+  read_here: Size,
+  read_elsewhere: List<Int>,
+  unread: Size,
+  read_twice: Size,
+}
 
 data CountRow is Row {
   id: Int,
@@ -123,7 +130,8 @@ pub fn read_load(edit tx: Tx, bin_id: Int) -> Load {
   }
 
   report_row = counts.first_where(row => row.kind == :destruction and not row.is_struck)
-  for row in tally_disks(edit tx, ids, report_row?.id) {
+  tallies = tally_disks(edit tx, ids, report_row?.id)
+  for row in tallies {
     edit bin = bins[position(ids, row.bin_id)]
     bin.read_here = row.read_here
     bin.read_elsewhere = row.read_elsewhere
@@ -131,8 +139,9 @@ pub fn read_load(edit tx: Tx, bin_id: Int) -> Load {
   }
 
   read_here = bins.sum(bin => bin.read_here)
+  read_twice = tallies.sum(row => row.read_twice)
   report = report_row.map(row => {
-    Report { count_id: row.id, total: row.counted, strays: row.readings - read_here }
+    Report { count_id: row.id, total: row.counted, strays: row.readings - read_here, read_twice }
   })
 
   Load { bins, report }
@@ -156,9 +165,11 @@ fn tally_disks(edit tx: Tx, bin_ids: [Int], report_id: Int?) -> List<DisksRow> {
       array_remove(array_agg(case when not is_here then (
         select min(first.id) from bin_count report join bin_count first using (bin_id, kind)
         where report.id = readings.read_by) end), null) as read_elsewhere,
-      count(*) filter (where is_here is null) as unread
+      count(*) filter (where is_here is null) as unread,
+      count(*) filter (where times_read > 1) as read_twice
     from disk, lateral (
-      select bool_or(count_id is not distinct from {report_id}) as is_here, min(count_id) as read_by
+      select bool_or(count_id is not distinct from {report_id}) as is_here,
+        min(count_id) as read_by, count(*) as times_read
       from standing_reading where disk_id = disk.id) as readings
     where bin_id = any({bin_ids}) group by bin_id
     """)

@@ -26,7 +26,9 @@ pub data Bin {
 }
 
 // Strays are the disks that the contractor read, but that weren't scanned into this load.
-pub data Report { count_id: Int, total: Size, strays: Size = 0 } where strays <= total
+// `read_twice` is how many of the load's own disks are in more than one report, of whatever bins.
+pub data Report { count_id: Int, total: Size, strays: Size = 0, read_twice: Size = 0 }
+  where strays <= total
 
 // Each bin comes before the one that it was merged into, so the last is the one to be shredded.
 pub data Load { bins: List<Bin>, report: Report? = none } where is_tree(bins)

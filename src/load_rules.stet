@@ -71,6 +71,15 @@ pub proof fn no_shredded_disk_is_counted(load: Load, at: Size, nth: Size) {
   }
 }
 
+// No disk is destroyed twice. If the reports say that one was, nothing of its load is certified by
+// counting.
+pub proof fn no_disk_is_destroyed_twice(load: Load) {
+  require (load.report?.read_twice else 0) > 0
+  claim if load.assess() returns found {
+    every status in found.statuses { status == :in_doubt }
+  }
+}
+
 // ## Against what really happened
 
 // For each bin, how many of its due disks it really held at each of its handoffs, and at its end.

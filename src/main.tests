@@ -299,6 +299,25 @@ test "a disk that two reports read is a conflict in its own load, until one is s
   })
 }
 
+test "whichever reports read a disk, and in whatever order, a second reading is listed" {
+  (order, readers) = (each("A B C", "B A C", "B C A"), each("A", "B", "A B", "B C", "A B C"))
+  with_crew(crew => {
+    crew.fill("A", "a1 a2")
+    for label in ["B", "C"] { crew.fill(label, "") }
+
+    // Each total is the one that would fit, if that report were the only one to read A1.
+    for label in list_of(order) {
+      (total, read) = if readers.contains(label) { (1, "a1") } else { (0, "") }
+      _ = crew.shred(label, total + if label == "A" { 1 } else { 0 }, read)
+    }
+
+    times_read = list_of(readers).size
+    expect crew.disks("in_doubt") == if times_read > 1 { "A2" } else { "" }
+    expect crew.missing() == 0
+    crew.expect_findings_to_agree()
+  })
+}
+
 // A1 was gone by the handoff, so it isn't the disk that left between that and the shredder.
 test "a disk that has been shredded in another bin doesn't explain a later loss" {
   with_crew(crew => {
