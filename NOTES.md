@@ -30,6 +30,7 @@ A load is a bin and all the bins that were merged into it.
 - A stray that's one of our disks is certified, and explains its own bin's earliest shortfall. If that bin was shredded with no shortfall, its total was false, and its unscanned disks go from destroyed to in doubt.
 - Such a disk isn't expected at any handoff after the first report on the bin that it was read in. A later handoff that still includes it is too high.
 - A missing disk that turns up is sent to the shredder in a sealed bin with nothing scanned into it, where the contractor has to read it.
+- A disk that two reports read stays certified, but the report on its own load is then a conflict, until one of the two is struck.
 - A reading doesn't certify a disk that's scanned in afterward.
 - A count that's lower than the number of its disks that were later read is a conflict, like one that's too high. A conflict puts all the unscanned disks of its load in doubt. While it stands, the number missing takes each short count at its word, as far as the readings allow.
 - The handoffs to examine are the short one and the last count before it, in each merged bin that could have lost a disk. If the load has a stray, a disk that was read elsewhere or a conflict, they're all of the group's handoffs up to the short one. For a conflict, they're all of the load's.

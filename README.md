@@ -52,7 +52,7 @@ Here bin A loses a disk, and is then merged with bin B and shredded:
 | auditor | `GET /discrepancies/:id` | One of those, with `handoffs_to_examine` and `bins_to_examine` |
 | auditor | `GET /discrepancies/:id/disks` | The disks that it could involve |
 
-A discrepancy has its count's id. It gives the number `missing` apart from the number `in_doubt`. The first adds up across discrepancies, and the second doesn't, since groups overlap. A conflict has a `surplus` of disks that nothing explains, or an `undercount` of disks that were later read. A report's `counted` includes `strays`, the serial numbers that don't belong in the bin, and its `expected` doesn't.
+A discrepancy has its count's id. It gives the number `missing` apart from the number `in_doubt`. The first adds up across discrepancies, and the second doesn't, since groups overlap. A conflict has a `surplus` of disks that nothing explains, an `undercount` of disks that were later read, or disks that were `read_twice`, in two reports. A report's `counted` includes `strays`, the serial numbers that don't belong in the bin, and its `expected` doesn't.
 
 A list has up to 1000 `items`. Pass its `next` as `after` for more. A body may be 2 MiB. To retry a write safely, send the same `Idempotency-Key` header. Writes happen one at a time, and a report of 100,000 serial numbers holds the others up for a few seconds.
 
@@ -68,8 +68,8 @@ A load is a bin and all that was merged into it. The proofs about loads begin on
 - The handoffs to examine include the short one, and go back to the last count in each merged bin that had an unscanned disk to lose. For a conflict they include all of the load's. That they go no further is only tested.
 
 **Proved about what really happened** (src/load_rules.stet):
-- A load whose handoffs find all of its disks, and whose report matches, has no discrepancy, and is certified once it's shredded.
-- If a handoff counts a disk that had already been shredded in another bin, and no stray makes up for it, every unscanned disk of the load is in doubt.
+- A load whose handoffs find all of its disks, and whose report matches with no disk read twice, has no discrepancy, and is certified once it's shredded.
+- If a handoff counts a disk that had already been shredded in another bin, and no stray makes up for it, every unscanned disk of the load is in doubt. So it is in a shredded load, if two reports read one of its disks.
 - If the report is true and no handoff is too low, every bin that lost a disk is in doubt, and the number missing is the number lost. So a handoff that's too high can't hide a loss.
 - If all that goes wrong is that disks are lost, true counts raise no conflict.
 

@@ -34,12 +34,13 @@ data Discrepancy is Json, Row {
   in_doubt: Int,
   surplus: Int,
   undercount: Int,
+  read_twice: Int,
 }
 
 fn all_discrepancies() -> sql.Rows<Discrepancy> {
   """
     select count_id as id, kind, expected, counted, missing, in_doubt, surplus, undercount,
-      bin.label as bin, doubted.label as "group"
+      read_twice, bin.label as bin, doubted.label as "group"
     from discrepancy
     join bin_count on bin_count.id = count_id
     join {access.bins()} on bin.id = bin_id

@@ -184,6 +184,7 @@ pub Migrations is db.Schema {
           and (old.state = 'open' or new.sealed_by = old.sealed_by)
         """,
     ),
+    db.step("add_read_twice", "alter table discrepancy add read_twice bigint not null default 0"),
   ]
 }
 

@@ -177,7 +177,7 @@ fn Load.reconcile(self) -> (List<Pile>, List<Discrepancy>) {
   if piles[@last()].strangers <= report.strays { counts = @with_surpluses_explained(counts) }
   prove @has_enough_strays() == (piles[@last()].strangers <= report.strays)
   finding = piles[@last()].shred(report.count_id, report.total - report.strays)
-  counts.push(judge(report.count_id, @last(), finding))
+  counts.push(judge(report.count_id, @last(), Finding { ..finding, read_twice: report.read_twice }))
   prove @describes(
     counts[counts.size - 1],
     @last(),
@@ -324,7 +324,8 @@ fn worth_a_look(counts: [Discrepancy]) -> List<Discrepancy> {
 }
 
 fn judge(count_id: Int, bin: Size, finding: Finding) -> Discrepancy {
-  Discrepancy { count_id, bin, finding, is_conflict: finding.surplus > 0 or finding.undercount > 0 }
+  is_conflict = finding.surplus > 0 or finding.undercount > 0 or finding.read_twice > 0
+  Discrepancy { count_id, bin, finding, is_conflict }
 }
 
 fn Load.statuses(self, discrepancies: [Discrepancy]) -> List<Status> {

@@ -7,7 +7,7 @@ part of load
 
 spec fn Load.do_counts_match(self) -> Bool {
   does_report_match = if @report is some(report) {
-    report.total - report.strays == disks_in(@bins, :due, @bins.size - 1)
+    report.total - report.strays == disks_in(@bins, :due, @bins.size - 1) and report.read_twice == 0
   } else {
     true
   }
@@ -77,6 +77,16 @@ pub proof fn no_disk_is_destroyed_twice(load: Load) {
   require (load.report?.read_twice else 0) > 0
   claim if load.assess() returns found {
     every status in found.statuses { status == :in_doubt }
+  }
+
+  last = load.bins.size - 1
+  prove load.is_amiss(last, load.bins[last].handoffs.size)
+  prove if load.assess() returns found {
+    any listed in found.discrepancies { listed.is_conflict }
+  }
+
+  prove every at in 0..load.bins.size { went_into(load.bins, at, last) } by {
+    all_go_into_the_last(load.bins, at)
   }
 }
 
@@ -186,6 +196,7 @@ pub proof fn true_counts_raise_no_conflict(load: Load, truth: Truth) {
   require truth.is_only_losses(load.bins)
   require truth.is_never_undercounted(load.bins) and truth.is_never_overcounted(load.bins)
   require load.report is none or truth.is_reported(load)
+  require (load.report?.read_twice else 0) == 0
   claim if load.assess() returns found {
     every listed in found.discrepancies { not listed.is_conflict }
   }

@@ -133,7 +133,15 @@ spec fn Load.has_enough_strays(self) -> Bool {
 // ## One count
 
 // `expected` and `due` are what earlier counts left of its group, and `read` of those were read.
-spec data Count { id: Int, is_handoff: Bool, counted: Int, expected: Int, due: Int, read: Int }
+spec data Count {
+  id: Int,
+  is_handoff: Bool,
+  counted: Int,
+  expected: Int,
+  due: Int,
+  read: Int,
+  read_twice: Int = 0,
+}
 
 // A bin's counts are its handoffs, and then its report. It's none if it has been struck.
 spec fn Load.count(self, at: Int, nth: Int) -> Count? {
@@ -148,13 +156,23 @@ spec fn Load.count(self, at: Int, nth: Int) -> Count? {
   if at != @bins.size - 1 or nth != bin.handoffs.size { return none }
   report = try @report
   counted = report.total - report.strays
-  Count { id: report.count_id, is_handoff: false, counted, expected: due, due, read }
+  Count {
+    id: report.count_id,
+    is_handoff: false,
+    counted,
+    expected: due,
+    due,
+    read,
+    read_twice: report.read_twice,
+  }
 }
 
 spec fn Count.missing(self) -> Int { @due - after_count(@due, @counted, @read) }
 
 spec fn Count.is_conflict(self, has_enough_strays: Bool) -> Bool {
-  @counted < @read or (@counted > @expected and not (@is_handoff and has_enough_strays))
+  @counted < @read
+    or @read_twice > 0
+    or (@counted > @expected and not (@is_handoff and has_enough_strays))
 }
 
 // Whether that count is short, or in conflict with the other records.
@@ -181,6 +199,7 @@ spec fn Load.describes(
     and found.finding.missing == count.missing()
     and found.finding.surplus == max(count.counted - count.expected, 0)
     and found.finding.undercount == max(count.read - count.counted, 0)
+    and found.finding.read_twice == count.read_twice
 }
 
 // ## Totals of an assessment

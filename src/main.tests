@@ -293,6 +293,7 @@ test "a disk that two reports read is a conflict in its own load, until one is s
     other = crew.shred("B", 2, "a1")
     expect crew.disks("in_doubt") == "A2" and crew.missing() == 0
     expect column(crew.auditor.get("/discrepancies"), "items", "id") == "{own}"
+    expect crew.auditor.get("/discrepancies/{own}").int_at("read_twice") == 1
 
     crew.strike(other)
     expect crew.disks("destroyed") == "A1 A2"

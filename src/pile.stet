@@ -21,9 +21,10 @@ pub data Pile {
 // How a count differs from what was expected.
 pub data Finding is Row {
   expected: Size,
-  missing: Size,     // disks that this count was the first to miss, and that were never read
-  surplus: Size,     // disks that it found and shouldn't have
+  missing: Size,  // disks that this count was the first to miss, and that were never read
+  surplus: Size,  // disks that it found and shouldn't have
   undercount: Size,  // disks that it didn't find, though their serial numbers show they were there
+  read_twice: Size = 0,  // for a report, the load's disks that more than one report has read
 }
 
 // A disk that has been shredded in another load can't be here for a later count.
