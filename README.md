@@ -49,7 +49,7 @@ Here bin A loses a disk, and is then merged with bin B and shredded:
 | auditor | `GET /disks/:serial` | Its status, its bins, and the `basis` of its certificate or the `discrepancies` that put it in doubt |
 | auditor | `GET /bins/:label` | Its merges, counts and strays |
 | auditor | `GET /discrepancies` | Each count that's short, or that conflicts with the other records |
-| auditor | `GET /discrepancies/:id` | One of those, with `handoffs_to_examine` and `bins_to_examine` |
+| auditor | `GET /discrepancies/:id` | One of those, with `handoffs_to_examine` and `bins_to_examine`, its load's `strays`, and where its load's disks were `read_elsewhere` |
 | auditor | `GET /discrepancies/:id/disks` | The disks that it could involve |
 
 A discrepancy has its count's id. It gives the number `missing` apart from the number `in_doubt`. The first adds up across discrepancies, and the second doesn't, since groups overlap. A conflict has a `surplus` of disks that nothing explains, an `undercount` of disks that were later read, or disks that were `read_twice`, in two reports. A report's `counted` includes `strays`, the serial numbers that don't belong in the bin, and its `expected` doesn't.

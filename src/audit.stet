@@ -57,6 +57,7 @@ data Investigation is Json {
   handoffs_to_examine: List<Count>,
   bins_to_examine: List<BinRecord>,
   strays: List<Text>,
+  read_elsewhere: List<Reading>,
 }
 
 fn show(_: Auditor, edit tx: Tx, id: Int) -> Investigation {
@@ -68,6 +69,7 @@ fn show(_: Auditor, edit tx: Tx, id: Int) -> Investigation {
     handoffs_to_examine: read_counts(edit tx, leads.handoff_ids),
     bins_to_examine: read_bins(edit tx, leads.bin_ids),
     strays: read_strays(edit tx, load),
+    read_elsewhere: readings_elsewhere(edit tx, load),
   }
 }
 
@@ -174,5 +176,22 @@ fn read_strays(edit tx: Tx, load: Load) -> List<Text> {
     where count_id = {report.count_id}
       and (disk_id is null or bin_id <> all({load.bins.map(bin => bin.id)}))
     order by reading.serial
+    """)
+}
+
+// `report` is the id of the count that read the disk, and `bin` is the one that was shredded.
+data Reading is Json, Row { serial: Text, bin: Text, report: Int }
+
+// Where the load's own disks were read, other than in its own report.
+fn readings_elsewhere(edit tx: Tx, load: Load) -> List<Reading> {
+  tx.all<Reading>("""
+    select disk.serial, bin.label as bin, count_id as report
+    from disk
+    join standing_reading on disk_id = disk.id
+    join bin_count on bin_count.id = count_id
+    join {access.bins()} on bin.id = bin_count.bin_id
+    where disk.bin_id = any({load.bins.map(bin => bin.id)})
+      and count_id is distinct from {load.report?.count_id}
+    order by disk.serial, count_id
     """)
 }

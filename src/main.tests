@@ -293,7 +293,9 @@ test "a disk that two reports read is a conflict in its own load, until one is s
     other = crew.shred("B", 2, "a1")
     expect crew.disks("in_doubt") == "A2" and crew.missing() == 0
     expect column(crew.auditor.get("/discrepancies"), "items", "id") == "{own}"
-    expect crew.auditor.get("/discrepancies/{own}").int_at("read_twice") == 1
+    shown = crew.auditor.get("/discrepancies/{own}")
+    expect shown.int_at("read_twice") == 1
+    expect column(shown, "read_elsewhere", "report") == "{other}"
 
     crew.strike(other)
     expect crew.disks("destroyed") == "A1 A2"
@@ -331,6 +333,7 @@ test "a disk that has been shredded in another bin doesn't explain a later loss"
 
     shown = crew.auditor.get("/discrepancies/{full}")
     expect shown.int_at("expected") == 2 and shown.int_at("surplus") == 1
+    expect shown.json_at("read_elsewhere") == `[{"serial":"A1","bin":"B","report":1}]`
   })
 }
 
