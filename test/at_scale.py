@@ -142,6 +142,25 @@ def a_report_that_bears_on_many_loads(crew):
     assert [now - was for now, was in zip(crew.totals(), before)] == [400, 0, -400, -200]
 
 
+def a_report_that_lists_a_whole_log(crew):
+    """A contractor sends every serial number that it has ever read, and an auditor strikes that."""
+    loads = 20_000
+    subprocess.run(["psql", os.environ["DATABASE_URL"], "-qc", f"""
+        insert into bin (label, state, opened_by)
+        select 'LOG-' || n, 'open', 2 from generate_series(1, {loads}) n;
+        insert into disk (serial, bin_id, scanned_by)
+        select label, id, 2 from bin where label like 'LOG-%';
+        update bin set state = 'sealed', sealed_by = 2, sealed_at = now() where label like 'LOG-%'
+        """], check=True)
+    before = crew.totals()
+    crew.fill("WRONG", [])
+    serials = [f"LOG-{n + 1}" for n in range(loads)]
+    report = timed("a report on 20,000 loads", lambda: crew.shred("WRONG", loads, serials))
+    assert [now - was for now, was in zip(crew.totals(), before)] == [loads, -loads, 0, 0]
+    timed("striking it", lambda: crew.strike(report))
+    assert crew.totals() == before
+
+
 server = subprocess.Popen([os.environ["PROGRAM"]], env={**os.environ, "ADMIN_TOKEN": ADMIN_TOKEN})
 try:
     wait_for_server()
@@ -150,6 +169,7 @@ try:
     the_largest_scan_and_report(crew)
     a_large_bin_among_small_ones(crew)
     a_report_that_bears_on_many_loads(crew)
+    a_report_that_lists_a_whole_log(crew)
 finally:
     server.terminate()
     server.wait()
