@@ -7,7 +7,7 @@ import tasks
 import server/access_test { Customer }
 import server/db { Schema }
 import server/request_search
-import server/scenarios { Reply, TestClient, anonymous, as_user, kill, start, wait }
+import server/scenarios { Reply, TestClient, anonymous, as_user, checkpoint, kill, start, wait }
 import server/test_db
 import server/two_worlds
 import ./findings
@@ -726,6 +726,41 @@ test "the database refuses findings that don't come from an assessment" {
     _ = crew.scan("B", "b1")
     expect crew.auditor.get("/summary").body
       == `{"disks":3,"destroyed":0,"waiting":1,"in_doubt":2,"missing":1}`
+  })
+}
+
+// ## Work under the writers' lock
+
+fn calls_to_postgres(action: fn()) -> Int {
+  before = checkpoint().requests
+  action()
+  checkpoint().requests - before
+}
+
+// Each of the loads is short, and then has a disk turn up. Returns the cost of each kind of count.
+fn Crew.calls_for_counts(self, name: Str, loads: Int) -> List<Int> {
+  labels = List.filled_by(loads, at => "{name}{at}")
+  for label in labels {
+    @fill(label, "{label}-a {label}-b")
+    _ = @hand_off(label, 1)
+  }
+
+  @fill(name, "")
+  found = labels.map(label => "{label}-a").join(" ")
+  var report = 0
+  reporting = calls_to_postgres(() => report = @shred(name, loads, found))
+  striking = calls_to_postgres(() => @strike(report))
+  @merge(labels.join(" "), "{name}-all")
+  [reporting, striking, calls_to_postgres(() => _ = @hand_off("{name}-all", 0))]
+}
+
+test "a count makes no call to the database for each load or bin that it bears on" {
+  with_crew(crew => {
+    _ = crew.calls_for_counts("warm-up", 2)
+    (few, many) = (crew.calls_for_counts("A", 2), crew.calls_for_counts("B", 30))
+
+    // A call for each would be 28 more. A few go to setting up whichever connection is used.
+    for at, calls in many { expect calls - few[at] < 14 }
   })
 }
 
