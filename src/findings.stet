@@ -12,31 +12,45 @@ pub type Kind = handoff | destruction
 pub Kind is Json
 pub Kind is Row
 
+// A report can bear on as many loads as it has serial numbers. So they're read and saved together,
+// in batches that keep the memory small.
+const batch_size = 1000
+
 // Replaces the findings of each load that one of these bins is part of.
 pub fn reassess(edit tx: Tx, bin_ids: [Int]) {
   var done = Set<Int>()
-  for bin_id in bin_ids {
-    if done.has(bin_id) { continue }
-    load = read_load(edit tx, bin_id)
-    save_findings(edit tx, load)
-    done.extend(load.bins.map(bin => bin.id))
+  for batch in bin_ids.chunks(batch_size) {
+    left = batch.filter(id => not done.has(id))
+    if left.is_empty() { continue }
+    loads = read_loads(edit tx, left)
+    save_findings(edit tx, loads)
+    done.extend(ids_of_bins(loads))
   }
 }
 
-fn save_findings(edit tx: Tx, load: Load) {
-  found = load.assess()
+fn ids_of_bins(loads: [Load]) -> List<Int> { loads.flat_map(load => load.bins.map(bin => bin.id)) }
 
-  for status in Status.all {
-    ids = bins_with(status, load, found)
+fn save_findings(edit tx: Tx, loads: [Load]) {
+  var by_status = Map<Status, List<Int>>(), rows = List<DiscrepancyRow>()
+  for load in loads {
+    found = load.assess()
+    for status in Status.all {
+      by_status.get_or_insert(status, []).append(bins_with(status, load, found))
+    }
+
+    rows.append(discrepancy_rows(load, found))
+  }
+
+  for status, ids in by_status {
     tx.execute("""
       update {access.bins()} set unread_status = {status}
       where id = any({ids}) and unread_status <> {status}
       """)
   }
 
-  bin_ids = load.bins.map(bin => bin.id)
+  bin_ids = ids_of_bins(loads)
   tx.execute("delete from discrepancy where group_id = any({bin_ids})")
-  _ = tx.insert_all_into("discrepancy", discrepancy_rows(load, found))
+  _ = tx.insert_all_into("discrepancy", rows)
   tx.execute("delete from stale_bin where id = any({bin_ids})")
 }
 
@@ -84,15 +98,11 @@ fn discrepancy_rows(load: Load, found: Assessment) -> List<DiscrepancyRow> {
   })
 }
 
-data BinRow is Row { id: Int, merged_into: Int? }
+// `load_id` is the id of the load's last bin.
+data BinRow is Row { id: Int, merged_into: Int?, load_id: Int }
 
-data DisksRow is Row {
-  bin_id: Int,
-  read_here: Size,
-  read_elsewhere: List<Int>,
-  unread: Size,
-  read_twice: Size,
-}
+// How many of a bin's disks were read by just these reports, and when the first was shredded.
+data DisksRow is Row { bin_id: Int, disks: Size, read_by: List<Int>, shredded_at: Int? }
 
 data CountRow is Row {
   id: Int,
@@ -105,41 +115,65 @@ data CountRow is Row {
 
 // Reads the records of the load that this bin is part of.
 pub fn read_load(edit tx: Tx, bin_id: Int) -> Load {
+  read_loads(edit tx, [bin_id]).pop() else panic("every bin is part of a load")
+}
+
+fn read_loads(edit tx: Tx, bin_ids: [Int]) -> List<Load> {
   // A bin is merged into a newer one, so the order of ids is the order that a Load needs.
-  rows = tx.all<BinRow>("""
+  bins = tx.all<BinRow>("""
     with recursive
       onward as (
-        select id, merged_into from {access.bins()} where id = {bin_id}
-        union all
+        select id, merged_into from {access.bins()} where id = any({bin_ids})
+        union
         select bin.id, bin.merged_into from {access.bins()} join onward on bin.id = onward.merged_into),
       load as (
-        select id, merged_into from onward where merged_into is null
+        select id, merged_into, id as load_id from onward where merged_into is null
         union all
-        select bin.id, bin.merged_into from {access.bins()} join load on bin.merged_into = load.id)
-    select id, merged_into from load order by id
+        select bin.id, bin.merged_into, load_id
+        from {access.bins()} join load on bin.merged_into = load.id)
+    select id, merged_into, load_id from load order by id
     """)
-  ids = rows.map(row => row.id)
-  var bins = rows.map(row => {
+  ids = bins.map(row => row.id)
+  load_of = Map.of(bins, row => (row.id, row.load_id))
+
+  var records = Map<Int, Records>()
+  for row in bins {
+    records.get_or_insert(row.load_id, Records {}).bins.push(row)
+  }
+
+  for row in read_counts(edit tx, ids) { records[load_of[row.bin_id]].counts.push(row) }
+  for row in tally_disks(edit tx, ids) { records[load_of[row.bin_id]].tallies.push(row) }
+  records.map((_, of_one_load) => of_one_load.load())
+}
+
+// The rows of one load.
+data Records { bins: List<BinRow> = [], counts: List<CountRow> = [], tallies: List<DisksRow> = [] }
+
+fn Records.load(self) -> Load {
+  ids = @bins.map(row => row.id)
+  var bins = @bins.map(row => {
     Bin { id: row.id, merged_into: row.merged_into.map(id => position(ids, id)) }
   })
 
-  counts = read_counts(edit tx, ids)
-  for row in counts.filter(row => row.kind == :handoff) {
+  for row in @counts.filter(row => row.kind == :handoff) {
     counted: Size? = if row.is_struck { none } else { row.counted }
     bins[position(ids, row.bin_id)].handoffs.push(Handoff { count_id: row.id, counted })
   }
 
-  report_row = counts.first_where(row => row.kind == :destruction and not row.is_struck)
-  tallies = tally_disks(edit tx, ids, report_row?.id)
-  for row in tallies {
+  report_row = @counts.first_where(row => row.kind == :destruction and not row.is_struck)
+  for row in @tallies {
     edit bin = bins[position(ids, row.bin_id)]
-    bin.read_here = row.read_here
-    bin.read_elsewhere = row.read_elsewhere
-    bin.unread = row.unread
+    if report_row is some(report) and row.read_by.has(report.id) {
+      bin.read_here += row.disks
+    } else if row.shredded_at is some(count_id) {
+      bin.read_elsewhere.grow_by(row.disks, count_id)
+    } else {
+      bin.unread += row.disks
+    }
   }
 
   read_here = bins.sum(bin => bin.read_here)
-  read_twice = tallies.sum(row => row.read_twice)
+  read_twice = @tallies.sum(row => if row.read_by.size > 1 { row.disks } else { 0 })
   report = report_row.map(row => {
     Report { count_id: row.id, total: row.counted, strays: row.readings - read_here, read_twice }
   })
@@ -156,22 +190,16 @@ fn read_counts(edit tx: Tx, bin_ids: [Int]) -> List<CountRow> {
     """)
 }
 
-// Counts each bin's disks by where they were read. `is_here` is null for one that never was. A bin
-// was shredded when it was first reported on, even if that report has been replaced.
-fn tally_disks(edit tx: Tx, bin_ids: [Int], report_id: Int?) -> List<DisksRow> {
+// A bin was shredded when it was first reported on, even if that report has been replaced.
+fn tally_disks(edit tx: Tx, bin_ids: [Int]) -> List<DisksRow> {
   tx.all<DisksRow>("""
-    select bin_id,
-      count(*) filter (where is_here) as read_here,
-      array_remove(array_agg(case when not is_here then (
-        select min(first.id) from bin_count report join bin_count first using (bin_id, kind)
-        where report.id = readings.read_by) end), null) as read_elsewhere,
-      count(*) filter (where is_here is null) as unread,
-      count(*) filter (where times_read > 1) as read_twice
-    from disk, lateral (
-      select bool_or(count_id is not distinct from {report_id}) as is_here,
-        min(count_id) as read_by, count(*) as times_read
-      from standing_reading where disk_id = disk.id) as readings
-    where bin_id = any({bin_ids}) group by bin_id
+    select bin_id, disks, read_by, (
+      select min(first.id) from bin_count report join bin_count first using (bin_id, kind)
+      where report.id = any(tally.read_by)) as shredded_at
+    from (
+      select bin_id, count(*) as disks,
+        array(select count_id from standing_reading where disk_id = disk.id) as read_by
+      from disk where bin_id = any({bin_ids}) group by bin_id, read_by) as tally
     """)
 }
 
