@@ -8,7 +8,7 @@ It needs Postgres 14 or later. Build it with `stet build`, and start it:
     export ADMIN_TOKEN=$(openssl rand -hex 16)
     kit/bin/with-database tmp/main &
 
-That serves http://127.0.0.1:8080, on a development database. In production, run the program by itself, and set DATABASE_URL, and HOST, PORT and HOSTS as needed. Copies can share a database. When you upgrade from a build that has no `stale_bin` table, stop it first, since the new rule would refuse its counts and merges.
+That serves http://127.0.0.1:8080, on a development database. In production, run the program by itself, and set DATABASE_URL, and HOST, PORT and HOSTS as needed. Copies can share a database. When you upgrade from a build that has no `outdated_load` table, stop it first, since it would go on certifying by older rules. The new build assesses every load again before it serves, and that can withdraw certificates.
 
 Here bin A loses a disk, and is then merged with bin B and shredded:
 

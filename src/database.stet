@@ -185,6 +185,14 @@ pub Migrations is db.Schema {
         """,
     ),
     db.step("add_read_twice", "alter table discrepancy add read_twice bigint not null default 0"),
+    // The loads whose findings were saved under older rules. An older build would put those back.
+    db.step(
+      "create_outdated_load",
+      """
+        create table outdated_load (id bigint primary key references bin);
+        insert into outdated_load select id from bin where merged_into is null
+        """,
+    ).block_rollback(),
   ]
 }
 

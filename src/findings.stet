@@ -5,6 +5,7 @@ import json { Json }
 import sql { Row }
 import server/db { Tx }
 import ./access
+import ./database
 import ./load { Bin, Handoff, Load, Report, Status, Assessment, disks_in }
 import ./pile { Finding }
 
@@ -25,6 +26,18 @@ pub fn reassess(edit tx: Tx, bin_ids: [Int]) {
     loads = read_loads(edit tx, left)
     save_findings(edit tx, loads)
     done.extend(ids_of_bins(loads))
+  }
+}
+
+// For startup. When the rules change, a migration lists the loads to be assessed again.
+pub fn reassess_outdated() {
+  while db.one<Int>("select id from outdated_load limit 1") is not none {
+    db.transaction((edit tx) => {
+      database.take_turn(edit tx)
+      ids = tx.all<Int>("select id from outdated_load order by id limit {batch_size}")
+      reassess(edit tx, ids)
+      tx.execute("delete from outdated_load where id = any({ids})")
+    })
   }
 }
 

@@ -16,13 +16,17 @@ import ./bins
 import ./counts
 import ./database
 import ./disks
+import ./findings
 
 // Nothing is written by a change that hasn't taken its turn.
-claim before Tx.execute(_, _) inside db.change { database.take_turn(_) returned _ }
+claim before Tx.execute(_, _) inside db.change, db.transaction { database.take_turn(_) returned _ }
 claim before Tx.execute_one(_, _) inside db.change { database.take_turn(_) returned _ }
 claim before Tx.execute_and_count(_, _) inside db.change { database.take_turn(_) returned _ }
 claim before Tx.must_change(_, _) inside db.change { database.take_turn(_) returned _ }
-claim before Tx.insert_all_into(_, _, _) inside db.change { database.take_turn(_) returned _ }
+
+claim before Tx.insert_all_into(_, _, _) inside db.change, db.transaction {
+  database.take_turn(_) returned _
+}
 
 claim never uses Db.write except [
   Tx.execute,
@@ -60,6 +64,7 @@ fn main() {
   // `database.take_turn` keeps what a handler has checked true until it commits.
   var opened = db.open_from_settings(db.all_read_committed())
   opened.migrate<database.Migrations>()
+  with Db = opened { findings.reassess_outdated() }
 
   // Up to four cores serve requests. They share what's created above, and the database's
   // connections. Each has its own copy of anything that's created inside this call

@@ -10,7 +10,6 @@ import server/request_search
 import server/scenarios { Reply, TestClient, anonymous, as_user, checkpoint, kill, start, wait }
 import server/test_db
 import server/two_worlds
-import ./findings
 
 with scenarios
 
@@ -726,6 +725,26 @@ test "the database refuses findings that don't come from an assessment" {
     _ = crew.scan("B", "b1")
     expect crew.auditor.get("/summary").body
       == `{"disks":3,"destroyed":0,"waiting":1,"in_doubt":2,"missing":1}`
+  })
+}
+
+test "findings that were saved under older rules are replaced at startup" {
+  older = database.Migrations.steps[..24]  // those before add_read_twice
+  read_twice: Sql = """
+    do $$ begin
+      insert into bin (label, state, opened_by, sealed_by, sealed_at, unread_status)
+      values ('A', 'shredded', 1, 1, now(), 'destroyed'), ('B', 'shredded', 1, 1, now(), 'destroyed');
+      insert into disk (serial, bin_id, scanned_by) values ('A1', 1, 1), ('A2', 1, 1), ('B1', 2, 1);
+      insert into bin_count (bin_id, kind, counted, recorded_by)
+      values (1, 'destruction', 2, 1), (2, 'destruction', 2, 1);
+      insert into reading values (1, 'A1', 1), (2, 'A1', 1);
+      delete from stale_bin;
+    end $$
+    """
+  test_db.run(main, older, inserts: [read_twice], () => {
+    crew = hire_crew()
+    expect crew.disks("in_doubt") == "A2" and crew.disks("destroyed") == "A1 B1"
+    expect test_db.rows("select id from outdated_load").is_empty()
   })
 }
 
