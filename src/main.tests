@@ -128,6 +128,12 @@ test "a new token ends the last one" {
   })
 }
 
+test "the first admin's token is the setting, and can't be replaced by a request" {
+  with_server(() => {
+    expect is_refused(admin().post("/accounts/1/token", ""), "token_is_a_setting")
+  })
+}
+
 // ## Bins
 
 test "a label is used once, and a sealed bin takes no more disks" {
