@@ -128,6 +128,21 @@ test "a new token ends the last one" {
   })
 }
 
+test "every account has just one token that works, whatever becomes of a request for another" {
+  with_server(() => {
+    holders = [admin()] + Role.all.map(role => hire(role.name, role))
+    boss = hire("boss", :admin)
+    for at, holder in holders {
+      reply = boss.post("/accounts/{at + 1}/token", "")
+      is_old_token_known = holder.get("/summary").status() != 401
+      expect is_old_token_known == (reply.status() != 201)
+      if reply.status() == 201 {
+        expect with_token("new", reply.text_at("token")).get("/summary").status() != 401
+      }
+    }
+  })
+}
+
 test "the first admin's token is the setting, and can't be replaced by a request" {
   with_server(() => {
     expect is_refused(admin().post("/accounts/1/token", ""), "token_is_a_setting")
