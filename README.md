@@ -36,7 +36,7 @@ Here bin A loses a disk, and is then merged with bin B and shredded:
 | Role | Route | Body, or what it shows |
 |-|-|-|
 | admin | `POST /accounts` | `name`, `role`. The reply has the account's `id` and `token` |
-| admin | `POST /accounts/:id/token` | Replaces the token |
+| admin | `POST /accounts/:id/token` | Replaces the token. Account 1's is ADMIN_TOKEN, so change that setting instead |
 | technician | `POST /bins` | `label` |
 | technician | `POST /bins/:label/disks` | `serials` |
 | technician | `POST /bins/:label/seal` | |

@@ -1,4 +1,5 @@
 // An admin adds accounts, and hands out their tokens.
+import error
 import json { Json }
 import server/auth
 import server/db { Tx }
@@ -31,6 +32,10 @@ fn add_account(admin: Staff<Text>, edit tx: Tx, new: NewAccount) -> http.Respons
 
 // The account's last token stops working. `must_change` fails with 404 if no row matches.
 fn replace_token(admin: Staff<Text>, edit tx: Tx, id: Int) -> http.Response {
+  if id == access.admin_id {
+    fail error.conflict("change ADMIN_TOKEN to replace this token", code: "token_is_a_setting")
+  }
+
   database.take_turn(edit tx)
   token = auth.new_token()
   tx.must_change(

@@ -193,6 +193,14 @@ pub Migrations is db.Schema {
         insert into outdated_load select id from bin where merged_into is null
         """,
     ).block_rollback(),
+    // The first admin's token is a setting, and a stored one would outlast a change of that.
+    db.step(
+      "first_admin_has_no_stored_token",
+      """
+        update account set token_hash = null where id = 1;
+        alter table account add check (id <> 1 or token_hash is null)
+        """,
+    ),
   ]
 }
 
