@@ -6,7 +6,9 @@
 - **Does a later, fuller count clear a shortfall?** We say no, since the extra disk could be any disk. The doubt stays until the missing disk's serial number is read at a shredder, or an auditor strikes the mistaken count.
 - **What does a count that's too high mean?** The spec only speaks of short ones. A disk that nobody scanned in could stand in for a lost one, so we record the count, and doubt every unscanned disk that shares a bin with it, then or later.
 - **Can a scan be taken back?** We say no, so that no disk can be dropped quietly. So a mistyped serial number shows as a missing disk for good. The owner may want auditors to be able to strike a scan.
-- **Who may read the findings, and report on a bin?** Only auditors read. Any contractor's account may report on any sealed bin.
+- **Can a report on the wrong bin, or a mistaken merge, be taken back?** We say no. The report can be struck, but its bin stays shredded, so that bin's real handoffs and merges are refused from then on. If it's really merged, the merged bin's total is too high and is a conflict. The owner may want a strike to be able to return a bin to sealed.
+- **Must a stray have been able to be there?** We don't ask. Any stray explains one extra disk at any of its load's handoffs, even one that was only scanned in after that handoff. If the extra disk was really another, which then took a lost one's place, the lost disk is certified. The stricter reading would keep the conflict until an auditor strikes the count.
+- **Who may read the findings, and report on a bin?** Only auditors read. Any contractor's account may report on any sealed bin, and by listing serial numbers can certify any disk, or put another load in doubt.
 
 ## Rules that must always hold
 1. A disk is certified only when it was scanned at destruction, or its entire group was accounted for.
@@ -20,7 +22,7 @@
 ## Other rules
 A load is a bin and all the bins that were merged into it.
 - A label names one filling of a bin, and is never used again. A container that comes back gets a new one.
-- Serial numbers are compared without regard to case, and shown in capitals. Labels are compared exactly.
+- Serial numbers are compared without regard to case, and shown in capitals. Labels are compared exactly. A serial number with `.` or `..` as a part between slashes can't be looked up by its path, and is only found in lists.
 - Scanning a disk again into the same open bin does nothing. If any disk of a scan is in another bin, the whole scan is refused.
 - A merge empties sealed bins into a new bin, which is then sealed. Merging one bin gives it a new label. A bin is never split.
 - Counts are taken to have happened in the order that they arrive, and bear the time of arrival. So a bin's handoffs have to be recorded before it's merged or shredded.
@@ -35,3 +37,4 @@ A load is a bin and all the bins that were merged into it.
 - A count that's lower than the number of its disks that were later read is a conflict, like one that's too high. A conflict puts all the unscanned disks of its load in doubt. While it stands, the number missing takes each short count at its word, as far as the readings allow.
 - The handoffs to examine are the short one and the last count before it, in each merged bin that could have lost a disk. If the load has a stray, a disk that was read elsewhere or a conflict, they're all of the group's handoffs up to the short one. For a conflict, they're all of the load's.
 - A struck count stays on record, and is treated as never made. A strike is final. Once a report is struck it certifies nothing, and its bin takes a new report and nothing else.
+- A request that had begun when its token was replaced may still be saved, for up to 30 seconds.

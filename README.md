@@ -57,7 +57,7 @@ A discrepancy has its count's id. It gives the number `missing` apart from the n
 A list has up to 1000 `items`. Pass its `next` as `after` for more. A body may be 2 MiB. To retry a write safely, send the same `Idempotency-Key` header. Writes happen one at a time, and a report of 100,000 serial numbers holds the others up for a few seconds.
 
 ## What's proved, and what's tested
-A load is a bin and all that was merged into it. The proofs about loads begin once the records have been read from the database, and end with the values that are to be saved or looked up.
+A load is a bin and all that was merged into it. The proofs about loads begin once a load has been put together from the database's rows, and end with the values that are to be saved or looked up.
 
 **Proved for any merges and any counts, true or false** (src/load.stet, src/findings.stet and src/trail.stet):
 - A count is listed just when it's short or in conflict, with its own bin and the right numbers. Its group is that bin, or the whole load for a conflict.
@@ -65,15 +65,16 @@ A load is a bin and all that was merged into it. The proofs about loads begin on
 - A discrepancy's `in_doubt` is the number of its group's disks that were never read.
 - No more unscanned disks are certified than the contractor shredded without reading.
 - At every stage, and in a conflict too, the number missing is what's lost if each short count is taken at its word, as far as the readings allow. It's never more than the number in doubt. In a shredded load with no conflict, it's exactly the disks that should have been shredded there, less those that were.
-- The handoffs to examine include the short one, and go back to the last count in each merged bin that had an unscanned disk to lose. For a conflict they include all of the load's. That they go no further is only tested.
+- The handoffs to examine include the short one, and go back to the last count in each merged bin that had an unscanned disk to lose. For a conflict they include all of the load's. That they go further back when disks have moved between loads, and no further otherwise, is only tested.
 
 **Proved about what really happened** (src/load_rules.stet):
 - A load whose handoffs find all of its disks, and whose report matches with no disk read twice, has no discrepancy, and is certified once it's shredded.
-- If a handoff counts a disk that had already been shredded in another bin, and no stray makes up for it, every unscanned disk of the load is in doubt. So it is in a shredded load, if two reports read one of its disks.
+- If a handoff counts more disks than its bin had left unshredded, and strays don't make up the difference, every unscanned disk of the load is in doubt.
+- The same goes for a shredded load, if two reports read one of its disks.
 - If the report is true and no handoff is too low, every bin that lost a disk is in doubt, and the number missing is the number lost. So a handoff that's too high can't hide a loss.
 - If all that goes wrong is that disks are lost, true counts raise no conflict.
 
-The last two suppose that no disk moves between two bins of the load, or comes back after it has left.
+The last two suppose that no disk moves between two bins of the load, or comes back after it has left, and that the contractor read every disk that didn't belong. An honest total that includes an unread stranger isn't a true report.
 
 It's also proved that a request writes nothing until it has called for the lock that writers share.
 
@@ -82,12 +83,14 @@ It's also proved that a request writes nothing until it has called for the lock 
 - A change that bears on a load, or touches its findings, has then reassessed that load. Triggers mark it in `stale_bin`, and the check trusts that only `findings.reassess` clears a mark.
 
 **Only tested:**
-- All of the SQL. It reads a load's records, saves the findings, certifies the disks that were read, lists and counts the disks in doubt, marks loads as stale, and takes the lock.
+- All of the SQL, and the code that sorts its rows into loads. It reads a load's records, saves the findings, certifies the disks that were read, lists and counts the disks in doubt, marks loads as stale, and takes the lock.
 - What moved disks and false counts lead to, in thousands of simulated warehouses where it's known which disks were lost. A disk that moves to another load and is read there raises no conflict. Given a true report, moves within a load and false handoffs never make the number missing too low, and only make it too high along with a conflict. A false total doesn't clear a loss that a handoff noticed.
+- That handoffs are in conflict just when no order of disks leaving could explain them, in small loads with no strays.
 - That no reply or refusal tells a handler or a contractor what a bin holds. How long a reply takes isn't compared, and a very large bin's does take longer.
 - The roles, races, retries and crashes, and the built server at full size.
 
 **What counts can't show:**
 - A lost disk is certified if it's swapped for another whose serial number is never read, or if no handoff missed it and the contractor's total wrongly includes it.
+- A misread serial number that happens to be a lost disk's certifies that disk, and clears its bin's shortfall. The bin that it was read in comes up short instead.
 - A disk that moves between two bins of one load looks like a loss from one and a stranger in the other. If bins of 3 and 3 are honestly counted as 2 and 4, merged, and shredded as 6, all are in doubt and 1 is reported missing, until an auditor strikes those counts.
 - Such a move, or a handoff that's too low, can also take the blame for a real loss from another bin of the load. The number missing may then be right, but the wrong bin is in doubt, and the lost disk is certified.

@@ -526,6 +526,20 @@ test "a struck report certifies nothing in any load, and can be replaced" {
   })
 }
 
+test "replacing a report doesn't change when its disks were shredded" {
+  with_crew(crew => {
+    crew.fill("A", "a1 a2")
+    crew.fill("B", "b1")
+    first = crew.shred("B", 3, "a1")
+    full = crew.hand_off("A", 2)
+    crew.strike(first)
+    expect crew.disks("waiting") == "A1 A2 B1"
+
+    _ = crew.shred("B", 2, "a1")
+    expect crew.group(full) == "A2"
+  })
+}
+
 // ## Who may do what
 
 test "each route takes one role, and refuses the rest" {
