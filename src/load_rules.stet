@@ -39,7 +39,6 @@ pub proof fn matching_counts_certify(load: Load) {
     kinds_are_in_order(load.bins, :due, at)
     time = load.bins[at].handoffs.get(nth)?.count_id else 0
     none_are_missed(load.bins, :in_being_at(time), at, at)
-    kinds_are_in_order(load.bins, :in_being_at(time), at)
   }
 }
 

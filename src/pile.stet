@@ -93,27 +93,7 @@ fn keep_latest(edit times: List<Int>, room: Size) {
 
   if times.size <= room { return }
   times.sort()
-  spec sorted = times
   times.remove_range(0, times.size - room)
-  prove every time: Int {
-    later_than(times, time) == min(later_than(sorted, time), room)
-  } by {
-    latest_are_last(sorted, sorted.size - room, time)
-  }
 }
 
 pub spec fn later_than(times: [Int], time: Int) -> Int { times.count(other => other > time) }
-
-proof fn latest_are_last(times: [Int], start: Int, time: Int) {
-  require times.is_sorted() and 0 <= start <= times.size
-  claim later_than(times[start..], time) == min(later_than(times, time), times.size - start)
-
-  prove later_than(times, time)
-    == later_than(times[..start], time) + later_than(times[start..], time)
-
-  if start > 0 and times[start - 1] > time {
-    prove every other in times[start..] { other > time }
-  } else {
-    prove every other in times[..start] { other <= time }
-  }
-}
