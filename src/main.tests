@@ -377,6 +377,56 @@ test "a reading doesn't certify a disk that's scanned in afterward" {
   })
 }
 
+// ## When a stray was scanned in
+
+// Each listed count's id, and what's said of it.
+fn Crew.listed(self, fields: Str) -> List<List<Int>> {
+  reply = @auditor.get("/discrepancies")
+  List.filled_by(reply.int_at("items.size"), at => {
+    list_of("id {fields}").map(field => reply.int_at("items.{at}.{field}"))
+  })
+}
+
+test "a stray doesn't explain a handoff from before it was scanned in" {
+  with_crew(crew => {
+    crew.fill("A", "a1 a2 a3")
+    high = crew.hand_off("A", 4)
+    crew.fill("Z", "z1")
+    _ = crew.shred("A", 4, "z1")
+    expect crew.listed("expected counted surplus missing in_doubt") == [[high, 3, 4, 1, 0, 3]]
+    expect crew.disks("destroyed") == "Z1"
+  })
+}
+
+test "a stray explains a handoff if it was scanned in before that, or never" {
+  is_ours = each(true, false)
+  with_crew(crew => {
+    crew.fill("A", "a1 a2 a3")
+    if is_ours { crew.fill("Z", "z1") }
+    _ = crew.hand_off("A", 4)
+    _ = crew.shred("A", 4, "z1")
+    expect crew.listed("").is_empty()
+    expect crew.disks("destroyed") == if is_ours { "A1 A2 A3 Z1" } else { "A1 A2 A3" }
+  })
+}
+
+test "each handoff has just the strays that were scanned in by then to explain it" {
+  first_count = each(4, 5)
+  with_crew(crew => {
+    crew.fill("B", "b1 b2 b3")
+    crew.fill("X", "x1")
+    first = crew.hand_off("B", first_count)
+    crew.fill("Y", "y1")
+    second = crew.hand_off("B", 5)
+    _ = crew.shred("B", 5, "x1 y1")
+    if first_count == 4 {
+      expect crew.listed("").is_empty() and crew.disks("destroyed") == "B1 B2 B3 X1 Y1"
+    } else {
+      expect crew.listed("surplus missing in_doubt") == [[first, 2, 0, 3], [second, 2, 0, 3]]
+    }
+  })
+}
+
 // ## Audits
 
 fn Crew.group(self, count_id: Int) -> Text {
