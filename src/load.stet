@@ -26,9 +26,15 @@ pub data Bin {
 }
 
 // Strays are the disks that the contractor read, but that weren't scanned into this load.
-// `read_twice` is how many of the load's own disks are in more than one report, of whatever bins.
-pub data Report { count_id: Int, total: Size, strays: Size = 0, read_twice: Size = 0 }
-  where strays <= total
+pub data Report {
+  count_id: Int,
+  total: Size,
+  strays: Size = 0,
+  // For each stray that's one of our disks, the id of the last count before it was scanned in.
+  strays_scanned_after: List<Int> = [],
+  // How many of the load's own disks are in more than one report, of whatever bins.
+  read_twice: Size = 0,
+} where strays_scanned_after.size <= strays <= total
 
 // Each bin comes before the one that it was merged into, so the last is the one to be shredded.
 pub data Load { bins: List<Bin>, report: Report? = none } where is_tree(bins)

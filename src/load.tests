@@ -115,7 +115,8 @@ data RealDisk {
 data Warehouse {
   bins: List<Bin> = [],
   disks: List<RealDisk> = [],
-  strays_in: List<Size> = [],           // the bin that each stray is in
+  strays_in: List<Size> = [],  // the bin that each stray is in
+  strays_scanned_after: List<Int> = [],
   unnoticed_in: List<Size> = [],        // the bin of each loss that hasn't been followed by a count
   short_groups: List<List<Size>> = [],  // the disks that belonged in a bin when it came up short
   false_counts: List<Int> = [],
@@ -217,7 +218,10 @@ fn random_warehouse(edit rng: random.Rng, troubles: Troubles) -> Warehouse {
       2 => world.merge(world.unmerged().filter(other => other == bin or rng.below(2) == 0))
       3 => world.remove(rng.below(world.disks.size), :lost)
       8 => world.remove(rng.below(world.disks.size), :read_elsewhere, step + step % 7)
-      9 => world.strays_in.push(bin)
+      9 => {
+        world.strays_in.push(bin)
+        if step % 3 > 0 { world.strays_scanned_after.push(step - step % 3) }
+      }
       else => {
         is_careless = troubles.has_miscounts and rng.below(4) == 0
         world.hand_off(bin, step, off_by: if is_careless { rng.below(5) - 2 } else { 0 })
@@ -227,7 +231,13 @@ fn random_warehouse(edit rng: random.Rng, troubles: Troubles) -> Warehouse {
 
   if world.unmerged().size > 1 { world.merge(world.unmerged()) }
   total = world.count(world.bins.size - 1)
-  world.report = Report { count_id: 99, total, strays: world.strays_in.size }
+  world.report = Report {
+    count_id: 99,
+    total,
+    strays: world.strays_in.size,
+    strays_scanned_after: world.strays_scanned_after,
+  }
+
   for edit disk in world.disks {
     if disk.fate == :in_bin and rng.below(3) == 0 { disk.fate = :read_here }
   }
@@ -424,4 +434,78 @@ test "handoffs are in conflict just when no story of disks that left can explain
   }
 
   expect 1000 < conflicts < 4000
+}
+
+// ## Against every way that the strays could have come
+// In a story, each stray is put in one of the bins, and stays with it through any merges. It can't
+// be there before it's scanned in.
+
+// Nothing is lost. Bins 0 and 1 go into bin 3, which goes into bin 4 along with bin 2.
+fn random_surpluses(edit rng: random.Rng) -> Load {
+  var bins: List<Bin> = [
+    Bin { id: 0, merged_into: 3, unread: 1 },
+    Bin { id: 1, merged_into: 3, unread: 1 },
+    Bin { id: 2, merged_into: 4, unread: 1 },
+    Bin { id: 3, merged_into: 4 },
+    Bin { id: 4 },
+  ]
+  sizes = [1, 1, 1, 2, 3]
+  for count_id in 1..=7 {
+    at = if count_id <= 3 { rng.below(3) } else if count_id <= 6 { 2 + rng.below(2) } else { 4 }
+    counted: Size? = if rng.below(3) == 0 { none } else { sizes[at] + rng.below(3) }
+    if rng.below(3) > 0 { bins[at].handoffs.push(Handoff { count_id, counted }) }
+  }
+
+  strays = rng.below(5)
+  strays_scanned_after = List.filled_by(max(strays - rng.below(2), 0), _ => rng.below(8))
+  Load { bins, report: Report { count_id: 8, total: 3 + strays, strays, strays_scanned_after } }
+}
+
+fn Load.goes_through(self, from: Size, at: Size) -> Bool {
+  from == at or (@bins[from].merged_into is some(into) and @goes_through(into, at))
+}
+
+// The ids of the handoffs that are too high, if each of the first strays is put in that bin.
+fn Load.too_high(self, report: Report, put_in: [Size]) -> List<Int> {
+  var ids = List<Int>()
+  for at, bin in @bins {
+    for handoff in bin.handoffs {
+      var room = @bins.sum(other => if @goes_through(other.id, at) { other.unread } else { 0 })
+      for stray, first_bin in put_in {
+        is_too_late = report.strays_scanned_after.get(stray) is some(id) and id >= handoff.count_id
+        if @goes_through(first_bin, at) and not is_too_late { room += 1 }
+      }
+
+      if handoff.counted is some(counted) and counted > room { ids.push(handoff.count_id) }
+    }
+  }
+
+  ids
+}
+
+// A stray that's put in a merged bin could as well have been put in one of its sources.
+fn Load.has_a_place_for_strays(self, report: Report, put_in: [Size] = []) -> Bool {
+  if put_in.size == report.strays { return @too_high(report, put_in).is_empty() }
+  [0, 1, 2].any(at => @has_a_place_for_strays(report, put_in + [Size(at)]))
+}
+
+test "each high handoff is a conflict, unless the strays could have been there for them all" {
+  var rng = random.new(9), explained = 0, too_late = 0
+  for _ in 0..5000 {
+    load = random_surpluses(edit rng)
+    report = load.report else panic("it's been shredded")
+    high = load.too_high(report, [])
+    conflicts = load.assess().discrepancies.filter(listed => listed.is_conflict)
+    if load.has_a_place_for_strays(report) {
+      expect conflicts.is_empty()
+      if not high.is_empty() { explained += 1 }
+    } else {
+      expect conflicts.map(listed => listed.count_id) == high
+      if load.has_a_place_for_strays(Report { ..report, strays_scanned_after: [] }) {
+        too_late += 1
+      }
+    }
+  }
+
+  expect explained > 500 and too_late > 500
 }

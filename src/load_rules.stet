@@ -70,6 +70,29 @@ pub proof fn no_shredded_disk_is_counted(load: Load, at: Size, nth: Size) {
   }
 }
 
+// Whether that handoff's id is no lower than those before it, in its bin or one that went into it.
+spec fn Load.is_in_order(self, at: Int, nth: Int) -> Bool {
+  @bins.get(at)?.handoffs.get(nth) is some(handoff) and every source, bin in @bins {
+    every done, earlier in bin.handoffs {
+      if went_into(@bins, source, at) and (source != at or done <= nth) {
+        earlier.count_id <= handoff.count_id
+      }
+    }
+  }
+}
+
+// Only the strays that had been scanned in by then can make up the difference, however many the
+// contractor read.
+pub proof fn no_stray_explains_an_earlier_count(load: Load, at: Size, nth: Size) {
+  require at < load.bins.size and nth < load.bins[at].handoffs.size and load.is_in_order(at, nth)
+  require load.bins[at].handoffs[nth].counted is some(counted)
+    and counted - load.strays_at(load.bins[at].handoffs[nth].count_id)
+      > disks_in(load.bins, :in_being_at(load.bins[at].handoffs[nth].count_id), at)
+  claim if load.assess() returns found {
+    every status in found.statuses { status == :in_doubt }
+  }
+}
+
 // No disk is destroyed twice. If the reports say that one was, nothing of its load is certified by
 // counting.
 pub proof fn no_disk_is_destroyed_twice(load: Load) {

@@ -122,6 +122,12 @@ spec fn strangers_brought(bins: [Bin], group: Int, end: Int) -> Int {
     + strangers_after(bins, at, bins[at].handoffs.size, strangers_brought(bins, at, at))
 }
 
+// The strays that could have been at the count with this id: all but those scanned in after it.
+spec fn Load.strays_at(self, time: Int) -> Int {
+  report = @report else return 0
+  report.strays - report.strays_scanned_after.count(id => id >= time)
+}
+
 // Whether the contractor read as many strays as there were strangers.
 spec fn Load.has_enough_strays(self) -> Bool {
   last = @bins.size - 1
