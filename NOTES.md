@@ -1,7 +1,7 @@
 # Notes
 
 ## Open questions
-- **Must a stray have been able to be there?** We don't ask. Any stray explains one extra disk at any of its load's handoffs, even one that was only scanned in after that handoff. If the extra disk was really another, which then took a lost one's place, the lost disk is certified. The stricter reading would keep the conflict until an auditor strikes the count.
+- **Is a stray one of our disks, if its serial number is only scanned in after the bin was shredded?** We say no. A disk that a technician can still scan isn't the one that was shredded, which is why the reading doesn't certify it. So that stray goes on explaining an extra disk, like one that's never scanned in. The stricter reading of rule 10 would have the scan withdraw that load's certificates.
 
 ## Rules that must always hold
 1. A disk is certified only when it was scanned at destruction, or its entire group was accounted for.
@@ -13,6 +13,7 @@
 7. Each record is made by someone whose job it is, and nobody who counts is told what to expect.
 8. A restoration or a correction stays on record, and removes no disk and no record.
 9. After one, every status, and every number missing or in doubt, is what it would have been had the slip never been made.
+10. A stray never explains a count that was made before it was scanned in.
 
 ## Other rules
 A load is a bin and all the bins that were merged into it.
@@ -28,7 +29,8 @@ A load is a bin and all the bins that were merged into it.
 - A count that's too high, unless strays explain it, is a conflict. It cancels no other bin's shortfall, and clears no earlier one.
 - A bin is shredded whole, in one report. Its total includes the disks that were read, and a serial number that's listed twice counts once.
 - A bin was shredded at its first report, even if that has been struck and replaced. If it has been restored, it's the first report since then.
-- A stray is a serial number in a report that wasn't scanned into that bin or one that was merged into it. It doesn't count toward the bin's total, and it explains one extra disk at the bin's handoffs.
+- A stray is a serial number in a report that wasn't scanned into that bin or one that was merged into it. It doesn't count toward the bin's total, and it explains one extra disk at the bin's handoffs. If it's one of our disks, that's only at those recorded after it was scanned in.
+- If a load's strays can't explain all of its extra disks, each handoff that's too high is a conflict.
 - A stray that's one of our disks is certified, and explains its own bin's earliest shortfall. If that bin was shredded with no shortfall, its total was false, and its unscanned disks go from destroyed to in doubt.
 - Such a disk isn't expected at any handoff after the bin that it was read in was shredded. A later handoff that still includes it is too high.
 - A missing disk that turns up is sent to the shredder in a sealed bin with nothing scanned into it, where the contractor has to read it.

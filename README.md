@@ -8,7 +8,7 @@ It needs Postgres 14 or later. Build it with `stet build`, and start it:
     export ADMIN_TOKEN=$(openssl rand -hex 16)
     kit/bin/with-database tmp/main &
 
-That serves http://127.0.0.1:8080, on a development database. In production, run the program by itself, and set DATABASE_URL, and HOST, PORT and HOSTS as needed. Copies can share a database. When you upgrade from a build that has no `outdated_load` table, stop it first, since it would go on certifying by older rules. The new build assesses every load again before it serves, and that can withdraw certificates.
+That serves http://127.0.0.1:8080, on a development database. In production, run the program by itself, and set DATABASE_URL, and HOST, PORT and HOSTS as needed. Copies can share a database. When you upgrade from a build whose `disk` table has no `after_count` column, stop it first, since it would go on certifying by older rules. The new build assesses every shredded load again before it serves, and that can withdraw certificates. It puts the scans and counts that are already on record in order by their times, and takes a count to have come first if they're the same.
 
 Here bin A loses a disk, and is then merged with bin B and shredded:
 
@@ -69,7 +69,7 @@ A load is a bin and all that was merged into it. The proofs about loads begin on
 
 **Proved about what really happened** (src/load_rules.stet):
 - A load whose handoffs find all of its disks, and whose report matches with no disk read twice, has no discrepancy, and is certified once it's shredded.
-- If a handoff counts more disks than its bin had left unshredded, and strays don't make up the difference, every unscanned disk of the load is in doubt.
+- If a handoff counts more disks than its bin had left unshredded, and strays don't make up the difference, every unscanned disk of the load is in doubt. A stray that was scanned in after that handoff makes up none of it. That supposes that a bin's counts have higher ids than those of the bins that went into it. Finding when each stray was scanned in is only tested.
 - The same goes for a shredded load, if two reports read one of its disks.
 - If the report is true and no handoff is too low, every bin that lost a disk is in doubt, and the number missing is the number lost. So a handoff that's too high can't hide a loss.
 - If all that goes wrong is that disks are lost, true counts raise no conflict.
@@ -85,7 +85,7 @@ It's also proved that a request writes nothing until it has called for the lock 
 **Only tested:**
 - All of the SQL, and the code that sorts its rows into loads. It reads a load's records, saves the findings, certifies the disks that were read, lists and counts the disks in doubt, marks loads as stale, and takes the lock.
 - What moved disks and false counts lead to, in thousands of simulated warehouses where it's known which disks were lost. A disk that moves to another load and is read there raises no conflict. Given a true report, moves within a load and false handoffs never make the number missing too low, and only make it too high along with a conflict. A false total doesn't clear a loss that a handoff noticed.
-- That handoffs are in conflict just when no order of disks leaving could explain them, in small loads with no strays.
+- That handoffs are in conflict just when no order of disks leaving could explain them, in small loads with no strays. And that high handoffs are in conflict just when no placing of the strays could explain them, in small loads with no losses.
 - That no reply or refusal tells a handler or a contractor what a bin holds. How long a reply takes isn't compared, and a very large bin's does take longer.
 - The roles, races, retries and crashes, and the built server at full size.
 

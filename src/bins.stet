@@ -81,9 +81,11 @@ fn scan(technician: Technician, edit tx: Tx, label: Label, scan: Scan) -> Scanne
     fail error.with_field(refusal, "serials[{at}]")
   }
 
+  // `after_count` has the same default, but that would be worked out again for each disk.
   added = tx.execute_and_count("""
-    insert into disk (serial, bin_id, scanned_by)
-    select serial, {bin.id}, {technician.id} from unnest({scanned}::text[]) as serial
+    insert into disk (serial, bin_id, scanned_by, after_count)
+    select serial, {bin.id}, {technician.id}, (select last_count())
+    from unnest({scanned}::text[]) as serial
     on conflict (serial) do nothing
     """)
   Scanned { added }

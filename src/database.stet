@@ -201,6 +201,30 @@ pub Migrations is db.Schema {
         alter table account add check (id <> 1 or token_hash is null)
         """,
     ),
+    // `after_count` puts a scan in order with the counts. Their times can't, since each is from
+    // before its change took its turn. But they're all that there is for the disks already on
+    // record.
+    db_rules.drop("disk_is_final"),
+    db.step(
+      "add_after_count",
+      """
+        alter table disk add after_count bigint not null default 0;
+        update disk set after_count = event.last_count
+        from (
+          select disk_id, max(count_id) over (order by at) as last_count
+          from (
+            select id as disk_id, 0 as count_id, scanned_at as at from disk
+            union all select null, id, recorded_at from bin_count) as record) as event
+        where disk.id = event.disk_id and event.last_count > 0;
+
+        create function last_count() returns bigint language sql stable
+          as 'select coalesce(max(id), 0) from bin_count';
+        alter table disk alter after_count set default last_count();
+
+        insert into outdated_load select id from bin where state = 'shredded' on conflict do nothing
+        """,
+    ).block_rollback(),
+    db_rules.on_update("scan_is_final", "disk", "false"),
   ]
 }
 

@@ -117,6 +117,9 @@ data BinRow is Row { id: Int, merged_into: Int?, load_id: Int }
 // How many of a bin's disks were read by just these reports, and when the first was shredded.
 data DisksRow is Row { bin_id: Int, disks: Size, read_by: List<Int>, shredded_at: Int? }
 
+// How many disks the report on `bin_id` read that were scanned into one bin, after one count.
+data ReadRow is Row { bin_id: Int, disks: Size, scanned_into: Int, after_count: Int }
+
 data CountRow is Row {
   id: Int,
   bin_id: Int,
@@ -156,11 +159,21 @@ fn read_loads(edit tx: Tx, bin_ids: [Int]) -> List<Load> {
 
   for row in read_counts(edit tx, ids) { records[load_of[row.bin_id]].counts.push(row) }
   for row in tally_disks(edit tx, ids) { records[load_of[row.bin_id]].tallies.push(row) }
+  for row in tally_readings(edit tx, ids) {
+    load_id = load_of[row.bin_id]
+    if load_of.get(row.scanned_into) != load_id { records[load_id].strays.push(row) }
+  }
+
   records.map((_, of_one_load) => of_one_load.load())
 }
 
 // The rows of one load.
-data Records { bins: List<BinRow> = [], counts: List<CountRow> = [], tallies: List<DisksRow> = [] }
+data Records {
+  bins: List<BinRow> = [],
+  counts: List<CountRow> = [],
+  tallies: List<DisksRow> = [],
+  strays: List<ReadRow> = [],
+}
 
 fn Records.load(self) -> Load {
   ids = @bins.map(row => row.id)
@@ -188,7 +201,13 @@ fn Records.load(self) -> Load {
   read_here = bins.sum(bin => bin.read_here)
   read_twice = @tallies.sum(row => if row.read_by.size > 1 { row.disks } else { 0 })
   report = report_row.map(row => {
-    Report { count_id: row.id, total: row.counted, strays: row.readings - read_here, read_twice }
+    Report {
+      count_id: row.id,
+      total: row.counted,
+      strays: row.readings - read_here,
+      strays_scanned_after: @strays.flat_map(read => List.filled(read.disks, read.after_count)),
+      read_twice,
+    }
   })
 
   Load { bins, report }
@@ -213,6 +232,17 @@ fn tally_disks(edit tx: Tx, bin_ids: [Int]) -> List<DisksRow> {
       select bin_id, count(*) as disks,
         array(select count_id from standing_reading where disk_id = disk.id) as read_by
       from disk where bin_id = any({bin_ids}) group by bin_id, read_by) as tally
+    """)
+}
+
+fn tally_readings(edit tx: Tx, bin_ids: [Int]) -> List<ReadRow> {
+  tx.all<ReadRow>("""
+    select report.bin_id, count(*) as disks, disk.bin_id as scanned_into, after_count
+    from standing_count report
+    join reading on count_id = report.id
+    join disk on disk.id = disk_id
+    where report.bin_id = any({bin_ids}) and disk.bin_id <> report.bin_id
+    group by report.bin_id, disk.bin_id, after_count
     """)
 }
 

@@ -48,7 +48,13 @@ fn is_tree(bins: [Bin]) -> Bool {
 pub fn Load.last(self) -> Size { @bins.size - 1 }
 
 // A count that an auditor has to look into. It's a conflict if lost disks alone can't explain it.
-pub data Discrepancy { count_id: Int, bin: Size, finding: Finding, is_conflict: Bool }
+pub data Discrepancy {
+  count_id: Int,
+  bin: Size,
+  finding: Finding,
+  is_conflict: Bool,
+  new_strangers: Size = 0,  // how many more it takes to explain this handoff than the earlier ones
+}
 
 // The bin whose disks a discrepancy puts in doubt. After a conflict, the expected numbers are
 // unsure, and a stranger could stand in for any disk that it was merged with.
@@ -180,8 +186,9 @@ fn Load.reconcile(self) -> (List<Pile>, List<Discrepancy>) {
   var (piles, counts) = @count_handoffs()
   report = @report else return (piles, worth_a_look(counts))
 
-  if piles[@last()].strangers <= report.strays { counts = @with_surpluses_explained(counts) }
-  prove @has_enough_strays() == (piles[@last()].strangers <= report.strays)
+  has_enough = piles[@last()].strangers <= report.strays and report.has_strays_in_time(counts)
+  prove @has_enough_strays() == has_enough
+  if has_enough { counts = @with_surpluses_explained(counts) }
   finding = piles[@last()].shred(report.count_id, report.total - report.strays)
   counts.push(judge(report.count_id, @last(), Finding { ..finding, read_twice: report.read_twice }))
   prove @describes(
@@ -210,6 +217,9 @@ fn Load.count_handoffs(self) -> (List<Pile>, List<Discrepancy>) {
   claim result.0[@last()].unread + missing_in(result.1) == @bins.sum(bin => bin.unread)
   claim every found in result.1 { @is_of_a_handoff(found, false) }
   claim every at, bin in @bins { @has_handoffs_of(result.1, at, bin.handoffs.size, false) }
+  claim every time: Int {
+    needed_by(result.1, time) == strangers_by(@bins, time, @bins.size)
+  }
 
   var arriving = @own_piles()
   var piles = List<Pile>(), counts = List<Discrepancy>()
@@ -237,6 +247,8 @@ fn Load.count_handoffs(self) -> (List<Pile>, List<Discrepancy>) {
     invariant every done in 0..at {
       @has_handoffs_of(counts, done, @bins[done].handoffs.size, false)
     }
+
+    invariant every time: Int { needed_by(counts, time) == strangers_by(@bins, time, at) }
 
     var pile = replace(edit arriving[at], Pile {})
     counts.append(@count_bin(edit pile, at))
@@ -271,6 +283,9 @@ fn Load.count_bin(self, edit pile: Pile, at: Size) -> List<Discrepancy> {
   claim has_loss(result, at) or pile.unread == old pile.unread
   claim every found in result { @is_of_a_handoff(found, false) }
   claim @has_handoffs_of(result, at, @bins[at].handoffs.size, false)
+  claim every time: Int {
+    needed_by(result, time) == joined_by(@bins, time, at, @bins[at].handoffs.size)
+  }
 
   proof gathers_all(@bins, :unread, at)
   proof gathers_all(@bins, :read_here, at)
@@ -280,9 +295,11 @@ fn Load.count_bin(self, edit pile: Pile, at: Size) -> List<Discrepancy> {
     invariant is_pile_of(pile, @bins, at, done)
     invariant every found in counts { @is_of_a_handoff(found, false) }
     invariant @has_handoffs_of(counts, at, done, false)
+    invariant every time: Int { needed_by(counts, time) == joined_by(@bins, time, at, done) }
 
+    strangers = pile.strangers
     finding = pile.count(handoff.count_id, handoff.counted else continue)
-    counts.push(judge(handoff.count_id, at, finding))
+    counts.push(judge(handoff.count_id, at, finding, new_strangers: pile.strangers - strangers))
     prove @describes(counts[counts.size - 1], at, done, false)
   }
 
@@ -310,6 +327,37 @@ fn Load.pour_on(self, pile: Pile, at: Size, edit arriving: List<Pile>) {
   if @bins[at].merged_into is some(into) { arriving[into].pour_in(pile) }
 }
 
+// Whether each stranger can be a different stray, that had been scanned in by its first count.
+fn Report.has_strays_in_time(self, counts: [Discrepancy]) -> Bool {
+  claim result == every time: Int { needed_by(counts, time) <= @strays_at(time) }
+
+  scans = @strays_scanned_after.sorted()
+  in_order = counts.sorted_by(count => count.count_id)
+  var needed = 0
+  for at, count in in_order {
+    invariant needed == in_order[..at].sum(done => done.new_strangers)
+    invariant every time: Int { needed_by(in_order[..at], time) <= @strays_at(time) }
+
+    needed += count.new_strangers
+    too_late = scans.size - scans.partition_point(id => id < count.count_id)
+    prove too_late == scans.count(id => id >= count.count_id)
+    prove @strays - too_late == @strays_at(count.count_id)
+    prove every done in in_order[..at + 1] { done.count_id <= count.count_id }
+    prove needed == needed_by(in_order[..at + 1], count.count_id)
+    prove needed <= needed_by(in_order, count.count_id)
+    prove needed <= needed_by(counts, count.count_id)
+    if needed > @strays - too_late { return false }
+    prove every time: Int {
+      if time >= count.count_id { needed_by(in_order[..at + 1], time) <= @strays_at(time) }
+    } by {
+      prove needed_by(in_order[..at + 1], time) <= needed
+      prove @strays_at(count.count_id) <= @strays_at(time)
+    }
+  }
+
+  true
+}
+
 // For when the contractor has read enough strays to account for every handoff that was too high.
 fn Load.with_surpluses_explained(self, counts: [Discrepancy]) -> List<Discrepancy> {
   proved require every found in counts { @is_of_a_handoff(found, false) }
@@ -329,9 +377,9 @@ fn worth_a_look(counts: [Discrepancy]) -> List<Discrepancy> {
   counts.filter(count => count.is_conflict or count.finding.missing > 0)
 }
 
-fn judge(count_id: Int, bin: Size, finding: Finding) -> Discrepancy {
+fn judge(count_id: Int, bin: Size, finding: Finding, new_strangers: Size = 0) -> Discrepancy {
   is_conflict = finding.surplus > 0 or finding.undercount > 0 or finding.read_twice > 0
-  Discrepancy { count_id, bin, finding, is_conflict }
+  Discrepancy { count_id, bin, finding, is_conflict, new_strangers }
 }
 
 fn Load.statuses(self, discrepancies: [Discrepancy]) -> List<Status> {

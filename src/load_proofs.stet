@@ -99,6 +99,11 @@ spec fn has_numbers_of(pile: Pile, bins: [Bin], at: Int, done: Int) -> Bool {
     and pile.strangers == strangers_after(bins, at, done, strangers_brought(bins, at, at))
 }
 
+// The strangers that these counts were the first to need, no later than `time`.
+spec fn needed_by(counts: [Discrepancy], time: Int) -> Int {
+  counts.sum(count => if count.count_id <= time { count.new_strangers } else { 0 })
+}
+
 // ## Each count is judged, and nothing else is
 
 spec fn Load.is_of_a_handoff(self, found: Discrepancy, has_enough_strays: Bool) -> Bool {
@@ -284,6 +289,71 @@ proof fn strangers_reach_the_last(bins: [Bin], at: Int) {
     strangers_reach_the_last(bins, into)
     strangers_are_brought(bins, into, into)
     strangers_stay(bins, into, 0, bins[into].handoffs.size, strangers_brought(bins, into, into))
+  }
+}
+
+// ## The strangers at a handoff were all counted by then
+
+proof fn strangers_join(bins: [Bin], time: Int, at: Int, done: Int, later: Int) {
+  require 0 <= at < bins.size and 0 <= done <= later <= bins[at].handoffs.size
+  decreases later
+  claim joined_by(bins, time, at, later) >= 0
+  claim if every nth in 0..done { bins[at].handoffs[nth].count_id <= time } {
+    strangers_after(bins, at, done, strangers_brought(bins, at, at))
+      <= strangers_brought(bins, at, at) + joined_by(bins, time, at, later)
+  }
+
+  if later > 0 {
+    strangers_join(bins, time, at, min(done, later - 1), later - 1)
+  }
+}
+
+proof fn more_bins_add_strangers(bins: [Bin], time: Int, end: Int, later: Int) {
+  require 0 <= end <= later <= bins.size
+  decreases later
+  claim strangers_by(bins, time, end) <= strangers_by(bins, time, later)
+
+  if end < later {
+    more_bins_add_strangers(bins, time, end, later - 1)
+    strangers_join(bins, time, later - 1, 0, bins[later - 1].handoffs.size)
+  }
+}
+
+// The strangers that the first `end` bins brought to those of `group`'s bins from `start` on.
+spec fn on_the_way(bins: [Bin], group: Int, end: Int, start: Int) -> Int {
+  decreases group + 1 - start
+  claim if end == 0 { result == 0 }
+
+  if start > group { return 0 }
+  here = if went_into(bins, start, group) { strangers_brought(bins, start, end) } else { 0 }
+  here + on_the_way(bins, group, end, start + 1)
+}
+
+proof fn one_more_is_on_the_way(bins: [Bin], group: Int, at: Int, into: Int, start: Int) {
+  require 0 <= at < bins.size and is_source(bins, at, into)
+  decreases group + 1 - start
+  claim on_the_way(bins, group, at + 1, start)
+    == on_the_way(bins, group, at, start)
+      + if into >= start and went_into(bins, into, group) { strangers_in(bins, at) } else { 0 }
+
+  if start <= group { one_more_is_on_the_way(bins, group, at, into, start + 1) }
+}
+
+proof fn those_on_the_way_have_joined(bins: [Bin], time: Int, group: Int, end: Int) {
+  require is_tree(bins) and 0 <= end <= group < bins.size
+  require every at in 0..group {
+    if went_into(bins, at, group) {
+      every handoff in bins[at].handoffs { handoff.count_id <= time }
+    }
+  }
+
+  decreases end
+  claim on_the_way(bins, group, end, end) <= strangers_by(bins, time, end)
+
+  if end > 0 and bins[end - 1].merged_into is some(into) {
+    those_on_the_way_have_joined(bins, time, group, end - 1)
+    one_more_is_on_the_way(bins, group, end - 1, into, end)
+    strangers_join(bins, time, end - 1, bins[end - 1].handoffs.size, bins[end - 1].handoffs.size)
   }
 }
 

@@ -86,10 +86,26 @@ spec fn Load.is_in_order(self, at: Int, nth: Int) -> Bool {
 pub proof fn no_stray_explains_an_earlier_count(load: Load, at: Size, nth: Size) {
   require at < load.bins.size and nth < load.bins[at].handoffs.size and load.is_in_order(at, nth)
   require load.bins[at].handoffs[nth].counted is some(counted)
-    and counted - load.strays_at(load.bins[at].handoffs[nth].count_id)
+    and counted - (load.report?.strays_at(load.bins[at].handoffs[nth].count_id) else 0)
       > disks_in(load.bins, :in_being_at(load.bins[at].handoffs[nth].count_id), at)
   claim if load.assess() returns found {
     every status in found.statuses { status == :in_doubt }
+  }
+
+  handoffs = load.bins[at].handoffs
+  time = handoffs[nth].count_id
+  no_more_are_left(load.bins, :in_being_at(time), at, at)
+  those_on_the_way_have_joined(load.bins, time, at, at)
+  strangers_join(load.bins, time, at, nth + 1, handoffs.size)
+  more_bins_add_strangers(load.bins, time, at + 1, load.bins.size)
+  prove not load.has_enough_strays()
+  prove load.is_amiss(at, nth)
+  prove if load.assess() returns found {
+    any listed in found.discrepancies { listed.is_conflict }
+  }
+
+  prove every other in 0..load.bins.size { went_into(load.bins, other, load.bins.size - 1) } by {
+    all_go_into_the_last(load.bins, other)
   }
 }
 

@@ -122,18 +122,34 @@ spec fn strangers_brought(bins: [Bin], group: Int, end: Int) -> Int {
     + strangers_after(bins, at, bins[at].handoffs.size, strangers_brought(bins, at, at))
 }
 
-// The strays that could have been at the count with this id: all but those scanned in after it.
-spec fn Load.strays_at(self, time: Int) -> Int {
-  report = @report else return 0
-  report.strays - report.strays_scanned_after.count(id => id >= time)
+// Those that were first counted at one of a bin's first `done` handoffs, no later than `time`.
+spec fn joined_by(bins: [Bin], time: Int, at: Int, done: Int) -> Int {
+  handoff = bins.get(at)?.handoffs.get(done - 1) else return 0
+  brought = strangers_brought(bins, at, at)
+  joined = strangers_after(bins, at, done, brought) - strangers_after(bins, at, done - 1, brought)
+  joined_by(bins, time, at, done - 1) + if handoff.count_id <= time { joined } else { 0 }
 }
 
-// Whether the contractor read as many strays as there were strangers.
+// The same for all the handoffs of the first `end` bins.
+spec fn strangers_by(bins: [Bin], time: Int, end: Int) -> Int {
+  bin = bins.get(end - 1) else return 0
+  strangers_by(bins, time, end - 1) + joined_by(bins, time, end - 1, bin.handoffs.size)
+}
+
+// The strays that could have been at the count with this id: all but those scanned in after it.
+spec fn Report.strays_at(self, time: Int) -> Int {
+  @strays - @strays_scanned_after.count(id => id >= time)
+}
+
+// Whether the contractor read as many strays as there were strangers, in all and at every time.
 spec fn Load.has_enough_strays(self) -> Bool {
   last = @bins.size - 1
   brought = strangers_brought(@bins, last, last)
   @report is some(report)
     and strangers_after(@bins, last, @bins[last].handoffs.size, brought) <= report.strays
+    and every time: Int {
+      strangers_by(@bins, time, @bins.size) <= report.strays_at(time)
+    }
 }
 
 // ## One count

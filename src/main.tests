@@ -427,6 +427,16 @@ test "each handoff has just the strays that were scanned in by then to explain i
   })
 }
 
+test "a disk that's scanned in after a report isn't the stray that it read" {
+  with_crew(crew => {
+    crew.fill("A", "a1")
+    _ = crew.hand_off("A", 2)
+    _ = crew.shred("A", 2, "z1")
+    crew.fill("Z", "z1")
+    expect crew.disks("destroyed") == "A1" and crew.disks("waiting") == "Z1"
+  })
+}
+
 // ## Audits
 
 fn Crew.group(self, count_id: Int) -> Text {
@@ -830,6 +840,31 @@ test "findings that were saved under older rules are replaced at startup" {
     crew = hire_crew()
     expect crew.disks("in_doubt") == "A2" and crew.disks("destroyed") == "A1 B1"
     expect test_db.rows("select id from outdated_load").is_empty()
+  })
+}
+
+test "a load that's already on record is judged by when its stray was scanned in" {
+  older = database.Migrations.steps[..27]  // those before add_after_count
+
+  // Both bins are handed off with a disk too many. Y1 is scanned in between, and Z1 afterward.
+  certified: Sql = """
+    do $$ begin
+      insert into bin (label, state, opened_by, sealed_by, sealed_at, unread_status)
+      values ('A', 'shredded', 1, 1, now(), 'destroyed'), ('B', 'shredded', 1, 1, now(), 'destroyed'),
+        ('Z', 'sealed', 1, 1, now(), 'waiting');
+      insert into disk (serial, bin_id, scanned_by, scanned_at)
+      values ('A1', 1, 1, now()), ('B1', 2, 1, now()),
+        ('Y1', 3, 1, now() + '2 s'), ('Z1', 3, 1, now() + '4 s');
+      insert into bin_count (bin_id, kind, counted, recorded_by, recorded_at)
+      values (1, 'handoff', 2, 1, now() + '1 s'), (2, 'handoff', 2, 1, now() + '3 s'),
+        (1, 'destruction', 2, 1, now() + '5 s'), (2, 'destruction', 2, 1, now() + '6 s');
+      insert into reading values (3, 'Z1', 4), (4, 'Y1', 3);
+      delete from stale_bin;
+    end $$
+    """
+  test_db.run(main, older, inserts: [certified], () => {
+    crew = hire_crew()
+    expect crew.disks("in_doubt") == "A1" and crew.disks("destroyed") == "B1 Y1 Z1"
   })
 }
 
