@@ -120,11 +120,14 @@ data Count is Json, Row {
   struck_because: Text?,
 }
 
+data Restoration is Json, Row { by: Text, at: Moment, reason: Text }
+
 data BinHistory is Json {
   bin: Flat<BinRecord>,
   merged_from: List<Text>,
   counts: List<Count>,
   strays: List<Text>,
+  restorations: List<Restoration>,
 }
 
 fn show_bin(_: Auditor, edit tx: Tx, label: Label) -> BinHistory {
@@ -142,6 +145,11 @@ fn show_bin(_: Auditor, edit tx: Tx, label: Label) -> BinHistory {
     } else {
       []
     },
+    restorations: tx.all<Restoration>("""
+      select person.name as by, restored_at as at, reason
+      from restoration join {access.people()} person on person.id = restored_by
+      where bin_id = {bin.id} order by after_count
+      """),
   }
 }
 

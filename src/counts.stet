@@ -1,5 +1,5 @@
 // Handlers count a bin at each handoff, and the contractor counts it as it's shredded. An
-// auditor can strike a count that was mistaken.
+// auditor can strike a count that was mistaken, and restore a bin that wasn't really shredded.
 import error
 import json { Json }
 import server/db { Tx }
@@ -16,6 +16,7 @@ pub fn add_routes(edit router: http.Router<Text>) {
   router.change("POST /bins/:label/handoffs", hand_off)
   router.change("POST /bins/:label/destruction", report)
   router.change("POST /counts/:id/strike", strike)
+  router.change("POST /bins/:label/restore", restore)
 }
 
 type Counted = Int where 0 <= it <= 1_000_000_000
@@ -56,14 +57,13 @@ fn report(contractor: Contractor, edit tx: Tx, label: Label, new: NewReport) -> 
     values ({bin.id}, {Kind.destruction}, {new.total}, {contractor.id}) returning id
     """))
 
-  // A report that replaces another can't have read a disk that was scanned in since the first.
+  // A report that replaces another can't have read a disk that was scanned in since the shredding.
   tx.execute("""
     insert into reading (count_id, serial, disk_id)
     select {id}, sent.serial, disk.id
     from unnest({readings}::text[]) as sent (serial)
-    left join disk on disk.serial = sent.serial and disk.scanned_at <= all (
-      select recorded_at from bin_count
-      where bin_id = {bin.id} and kind = {Kind.destruction} and bin_count.id <> {id})
+    left join disk on disk.serial = sent.serial
+      and disk.after_count < (select shredded_at from standing_report where id = {id})
     """)
   findings.reassess(edit tx, bins_affected_by(edit tx, id))
   Created(Recorded { id })
@@ -71,9 +71,7 @@ fn report(contractor: Contractor, edit tx: Tx, label: Label, new: NewReport) -> 
 
 fn awaits_new_report(edit tx: Tx, bin: Bin) -> Bool {
   bin.state == :shredded
-    and tx.one<Int>(
-      "select id from standing_count where bin_id = {bin.id} and kind = {Kind.destruction}"
-    ) is none
+    and tx.one<Int>("select id from standing_report where bin_id = {bin.id}") is none
 }
 
 type Reason = Text
@@ -98,6 +96,24 @@ fn strike(auditor: Auditor, edit tx: Tx, id: Int, new: NewStrike) {
   }
 
   findings.reassess(edit tx, bins_affected_by(edit tx, id))
+}
+
+data NewRestoration is Json { reason: Reason }
+
+// For a bin that was reported on by mistake. Its next report will say when it was shredded.
+fn restore(auditor: Auditor, edit tx: Tx, label: Label, new: NewRestoration) {
+  database.take_turn(edit tx)
+  bin = bins.find_in_state(edit tx, label, :shredded)
+  if not awaits_new_report(edit tx, bin) {
+    fail error.conflict("the bin's report has to be struck first", code: "report_stands")
+  }
+
+  tx.execute("""
+    insert into restoration (bin_id, reason, restored_by)
+    values ({bin.id}, {new.reason}, {auditor.id})
+    """)
+  tx.must_change("update {access.bins()} set state = {State.sealed} where id = {bin.id}")
+  findings.reassess(edit tx, [bin.id.value])
 }
 
 // A count bears on its own bin, and on the bin of each disk that it read, in whatever load.

@@ -225,6 +225,52 @@ pub Migrations is db.Schema {
         """,
     ).block_rollback(),
     db_rules.on_update("scan_is_final", "disk", "false"),
+    // `shredded_at` is the id of the bin's first report since it was last restored, even if that
+    // one has been struck. An older build would go by its first report of all.
+    db.step(
+      "create_restoration",
+      """
+        create table restoration (
+          bin_id bigint not null references bin,
+          after_count bigint not null default last_count(),
+          reason text not null,
+          restored_by bigint not null references account,
+          restored_at timestamptz not null default now(),
+          primary key (bin_id, after_count));
+        create trigger stale_on_insert after insert on restoration referencing new table as added
+          execute function mark_stale('select bin_id from added');
+
+        create view standing_report as
+          select id, bin_id, (
+            select min(id) from bin_count where bin_id = report.bin_id and kind = 'destruction'
+              and id > all (select after_count from restoration where bin_id = report.bin_id)
+            ) as shredded_at
+          from standing_count report where kind = 'destruction'
+        """,
+    ).block_rollback(),
+    db_rules.on_update("restoration_is_final", "restoration", "false"),
+    db_rules.on_delete("restoration_is_kept", "restoration", "false"),
+    db_rules.on_insert(
+      "restoration_follows_strikes",
+      "restoration",
+      """
+        not exists (
+          select from bin_count where bin_id = new.bin_id and kind = 'destruction'
+            and not exists (select from strike where count_id = bin_count.id))
+        """,
+    ),
+    db_rules.drop("bin_only_moves_on"),
+    db_rules.on_update(
+      "bin_moves_on_or_is_restored",
+      "bin",
+      """
+        (old.state = 'open' or new.sealed_at = old.sealed_at)
+          and (old.state <> 'merged' or new.merged_into = old.merged_into)
+          and (old.state <> 'shredded' or new.state = 'shredded' or new.state = 'sealed' and exists (
+            select from restoration where bin_id = new.id and after_count >= all (
+              select id from bin_count where bin_id = new.id)))
+        """,
+    ),
   ]
 }
 

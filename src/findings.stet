@@ -222,12 +222,10 @@ fn read_counts(edit tx: Tx, bin_ids: [Int]) -> List<CountRow> {
     """)
 }
 
-// A bin was shredded when it was first reported on, even if that report has been replaced.
 fn tally_disks(edit tx: Tx, bin_ids: [Int]) -> List<DisksRow> {
   tx.all<DisksRow>("""
-    select bin_id, disks, read_by, (
-      select min(first.id) from bin_count report join bin_count first using (bin_id, kind)
-      where report.id = any(tally.read_by)) as shredded_at
+    select bin_id, disks, read_by,
+      (select min(shredded_at) from standing_report where id = any(tally.read_by)) as shredded_at
     from (
       select bin_id, count(*) as disks,
         array(select count_id from standing_reading where disk_id = disk.id) as read_by
@@ -238,7 +236,7 @@ fn tally_disks(edit tx: Tx, bin_ids: [Int]) -> List<DisksRow> {
 fn tally_readings(edit tx: Tx, bin_ids: [Int]) -> List<ReadRow> {
   tx.all<ReadRow>("""
     select report.bin_id, count(*) as disks, disk.bin_id as scanned_into, after_count
-    from standing_count report
+    from standing_report report
     join reading on count_id = report.id
     join disk on disk.id = disk_id
     where report.bin_id = any({bin_ids}) and disk.bin_id <> report.bin_id

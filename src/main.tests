@@ -600,6 +600,95 @@ test "replacing a report doesn't change when its disks were shredded" {
   })
 }
 
+// ## Restorations
+
+fn Crew.try_restore(self, label: Str, reason: Str = "the wrong label") -> Reply {
+  @auditor.post("/bins/{label}/restore", json.object().put("reason", reason).finish())
+}
+
+fn Crew.restore(self, label: Str) { expect @try_restore(label).status() == 204 }
+
+test "a bin that was reported on by mistake is restored, and goes on its way" {
+  with_crew(crew => {
+    crew.fill("C", "c1 c2 c3")
+    crew.fill("D", "d1 d2")
+    wrong = crew.shred("C", 2, "d1")
+    expect is_refused(crew.try_restore("C"), "report_stands")
+    crew.strike(wrong)
+    expect is_refused(crew.try_hand_off("C", 3), "bin_shredded")
+
+    expect crew.contractor.post("/bins/C/restore", `{"reason":"mine"}`).status() == 403
+    expect crew.try_restore("C", " ").status() == 400
+    crew.restore("C")
+    expect is_refused(crew.try_restore("C"), "bin_sealed")
+    expect crew.disks("waiting") == "C1 C2 C3 D1 D2"
+
+    handoff = crew.hand_off("C", 3)
+    crew.merge("C D", "M")
+    _ = crew.shred("M", 5)
+    expect crew.disks("destroyed") == "C1 C2 C3 D1 D2" and crew.listed("").is_empty()
+
+    history = crew.auditor.get("/bins/C")
+    expect column(history, "counts", "id") == "{wrong} {handoff}"
+    expect history.text_at("counts.0.struck_by") == "ada"
+    expect column(history, "restorations", "by") == "ada"
+    expect history.text_at("restorations.0.reason") == "the wrong label"
+    expect history.text_at("restorations.0.at").starts_with("2027-03-01T09:")
+    expect crew.auditor.get("/bins/D").json_at("restorations") == "[]"
+  })
+}
+
+test "only a shredded bin is restored, and only once its latest report is struck too" {
+  with_crew(crew => {
+    expect crew.try_restore("A").status() == 404
+    _ = crew.open("A")
+    expect is_refused(crew.try_restore("A"), "bin_open")
+    _ = crew.seal("A")
+    crew.merge("A", "M")
+    expect is_refused(crew.try_restore("A"), "bin_merged")
+
+    for reason in ["first", "second"] {
+      crew.strike(crew.shred("M", 1))
+      replacement = crew.shred("M", 2)
+      expect is_refused(crew.try_restore("M"), "report_stands")
+      crew.strike(replacement)
+      expect crew.try_restore("M", reason).status() == 204
+    }
+
+    expect column(crew.auditor.get("/bins/M"), "restorations", "reason") == "first second"
+  })
+}
+
+test "a restored bin was shredded at its next report" {
+  with_crew(crew => {
+    crew.fill("E", "e1 e2")
+    crew.strike(crew.shred("E", 2))
+    crew.restore("E")
+    crew.fill("F", "f1 f2")
+    _ = crew.hand_off("F", 2)
+    _ = crew.shred("E", 3, "f1")
+    _ = crew.shred("F", 1)
+    expect crew.disks("destroyed") == "E1 E2 F1 F2" and crew.listed("").is_empty()
+    expect crew.auditor.get("/disks/f1").text_at("basis") == "scanned"
+  })
+}
+
+test "that's so even if the next report is struck and replaced" {
+  with_crew(crew => {
+    crew.fill("E", "")
+    crew.strike(crew.shred("E", 0))
+    crew.restore("E")
+    crew.fill("F", "f1 f2")
+    _ = crew.hand_off("F", 2)
+    crew.strike(crew.shred("E", 0))
+    late = crew.hand_off("F", 2)
+    crew.fill("G", "g1")
+    _ = crew.shred("E", 2, "f1 g1")
+    expect crew.listed("surplus") == [[late, 1]]
+    expect crew.disks("destroyed") == "F1" and crew.disks("waiting") == "G1"
+  })
+}
+
 // ## Who may do what
 
 test "each route takes one role, and refuses the rest" {
@@ -618,6 +707,8 @@ test "each route takes one role, and refuses the rest" {
     (:auditor, "GET", "/discrepancies/1", ""),
     (:auditor, "GET", "/discrepancies/1/disks", ""),
     (:auditor, "POST", "/counts/1/strike", `{"reason":"miscounted"}`),
+    (:auditor, "POST", "/counts/2/strike", `{"reason":"the wrong bin"}`),
+    (:auditor, "POST", "/bins/M/restore", `{"reason":"the wrong bin"}`),
     (:admin, "POST", "/accounts", `{"name":"eve","role":"auditor"}`),
     (:admin, "POST", "/accounts/2/token", ""),
   ]
@@ -635,7 +726,7 @@ test "each route takes one role, and refuses the rest" {
   })
 }
 
-// Leaves a bin in each state, a shortfall, a stray and a struck count.
+// Leaves a bin in each state, a shortfall, a stray, a struck count and a bin to be restored.
 fn set_up_site(name: Str) -> Customer {
   crew = hire_crew()
   for label in ["a", "b", "c", "d"] {
@@ -645,6 +736,7 @@ fn set_up_site(name: Str) -> Customer {
   _ = crew.open("{name}-e")
   crew.strike(crew.hand_off("{name}-a", 3))
   _ = crew.hand_off("{name}-a", 1)
+  crew.strike(crew.shred("{name}-d", 2))
   crew.merge("{name}-a {name}-b", "{name}-m")
   _ = crew.shred("{name}-m", 4, "{name}-a1 {name}-c1")
   Customer {
@@ -653,7 +745,7 @@ fn set_up_site(name: Str) -> Customer {
       (crew.technician, "/* except /bins /bins/:label/disks /bins/:label/seal /healthz"),
       (crew.handler, "/* except /merges /bins/:label/handoffs /healthz"),
       (crew.contractor, "/* except /bins/:label/destruction /healthz"),
-      (crew.auditor, "POST PUT PATCH DELETE /* except /counts/:id/strike"),
+      (crew.auditor, "POST PUT PATCH DELETE /* except /counts/:id/strike /bins/:label/restore"),
     ],
   }
 }
@@ -723,6 +815,9 @@ fn Crew.try_everything_on(self, label: Str) {
   expect @try_hand_off(label, 2).status() == 409
   expect @try_merge(label, "N").status() == 409
   expect @try_shred(label, 2, "a1").status() == 409
+  for counter in [@handler, @contractor] {
+    expect Crew { ..self, auditor: counter }.try_restore(label).status() == 403
+  }
 }
 
 test "the database refuses to change or remove a record" {
@@ -734,6 +829,10 @@ test "the database refuses to change or remove a record" {
     _ = crew.hand_off("M", 2)
     _ = crew.shred("M", 2, "a1")
     _ = crew.open("C")
+    crew.fill("R", "")
+    crew.strike(crew.shred("R", 0))
+    crew.restore("R")
+    crew.strike(crew.shred("R", 0))
 
     statements: List<Sql> = [
       "update disk set bin_id = 2",
@@ -752,9 +851,12 @@ test "the database refuses to change or remove a record" {
       "update bin set opened_at = opened_at - interval '1 day'",
       "update bin set sealed_by = 1 where label = 'B'",
       "delete from bin where label = 'C'",
+      "update bin set state = 'sealed' where label = 'R'",
+      "update restoration set reason = 'none'",
+      "delete from restoration",
     ]
     with db.Pool = db.new_pool(), Db = test_db.of_scene() {
-      expect db.execute(db.unchecked("update bin set unread_status = unread_status")) == 4
+      expect db.execute(db.unchecked("update bin set unread_status = unread_status")) == 5
       for statement in statements { expect db.execute(db.unchecked(statement)) fails _ }
     }
   })
@@ -799,6 +901,17 @@ test "the database refuses a record until each load that it bears on is reassess
     )
     expect_to_need("update bin set state = 'merged', merged_into = 4 where id = 3", [4])
     expect crew.disks("in_doubt") == "B1 B2 C1 C2 D1 D2 B3"
+  })
+}
+
+test "the database refuses to restore a bin whose report stands" {
+  restoration: Sql = "insert into restoration (bin_id, reason, restored_by) values (1, 'wrong', 5)"
+  with_crew(crew => {
+    crew.fill("A", "a1")
+    report = crew.shred("A", 1)
+    expect change_by_hand(restoration, [1]) fails _
+    crew.strike(report)
+    expect_to_need(restoration, [1])
   })
 }
 
@@ -931,6 +1044,30 @@ test "a struck report is replaced once, even by two at once" {
     crew.fill("A", "a1")
     crew.strike(crew.shred("A", 0))
     expect tasks.map_index(2, _ => crew.try_shred("A", 1).status()).sorted() == [201, 409]
+  })
+}
+
+test "a bin that's restored twice at once is restored once" {
+  with_crew(crew => {
+    crew.fill("A", "a1")
+    crew.strike(crew.shred("A", 0))
+    expect tasks.map_index(2, _ => crew.try_restore("A").status()).sorted() == [204, 409]
+  })
+}
+
+test "a bin that's restored and reported on at once ends up shredded" {
+  with_crew(crew => {
+    crew.fill("A", "a1")
+    crew.strike(crew.shred("A", 0))
+    restorer = each(0, 1)
+    _ = tasks.map_index(2, at => if at == restorer {
+      crew.try_restore("A")
+    } else {
+      crew.try_shred("A", 1)
+    })
+
+    expect crew.auditor.get("/bins/A").text_at("state") == "shredded"
+    expect crew.disks("destroyed") == "A1"
   })
 }
 
