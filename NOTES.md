@@ -9,7 +9,7 @@
 3. The number missing is exact. It's never the number in doubt, and no loss is counted twice.
 4. A disk whose whole group was accounted for is certified, whatever happened to other groups.
 5. An auditor is shown every disk that a shortfall could involve, and the handoffs between which it happened.
-6. No disk drops out of the records, and no record is changed or removed.
+6. No disk drops out of the records, and no record is changed or removed. A correction is a further record, which keeps the number that the disk had.
 7. Each record is made by someone whose job it is, and nobody who counts is told what to expect.
 8. A restoration or a correction stays on record, and removes no disk and no record.
 9. After one, every status, and every number missing or in doubt, is what it would have been had the slip never been made.

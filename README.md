@@ -45,9 +45,10 @@ Here bin A loses a disk, and is then merged with bin B and shredded:
 | contractor | `POST /bins/:label/destruction` | `total`, and the `serials` that could be read. The reply has the count's `id` |
 | auditor | `POST /counts/:id/strike` | `reason`. Sets aside a mistaken handoff count or report |
 | auditor | `POST /bins/:label/restore` | `reason`. Makes a shredded bin sealed again, once all of its reports are struck |
+| auditor | `POST /corrections` | `serial`, `to`, `reason`. Gives a mistyped disk its right number, and judges every report by that |
 | auditor | `GET /summary` | How many disks have each status, and how many are missing |
 | auditor | `GET /disks?status=&bin=` | Disks, by status or by the bin that they were scanned into |
-| auditor | `GET /disks/:serial` | Its status, its bins, and the `basis` of its certificate or the `discrepancies` that put it in doubt |
+| auditor | `GET /disks/:serial` | Its status, its bins, its `corrections`, and the `basis` of its certificate or the `discrepancies` that put it in doubt |
 | auditor | `GET /bins/:label` | Its merges, counts, strays and `restorations` |
 | auditor | `GET /discrepancies` | Each count that's short, or that conflicts with the other records |
 | auditor | `GET /discrepancies/:id` | One of those, with `handoffs_to_examine` and `bins_to_examine`, its load's `strays`, and where its load's disks were `read_elsewhere` |
@@ -80,7 +81,9 @@ The last two suppose that no disk moves between two bins of the load, or comes b
 It's also proved that a request writes nothing until it has called for the lock that writers share.
 
 **Checked by the database at each commit:**
-- No disk, count, reading, strike or restoration is changed or removed. No bin is removed, reopened or relabeled, and who opened and sealed it stays on record.
+- No disk, count, reading, strike, restoration or correction is removed. None is changed, but for a disk's serial number and which disk a reading is matched to.
+- A disk's number only changes by a correction that has the old number and the new. No reading of its old number then certifies it. That it gets the right readings of its new number is only tested.
+- No bin is removed, reopened or relabeled, and who opened and sealed it stays on record.
 - A shredded bin is only sealed again by a restoration, and no bin is restored while it has a report that stands.
 - A change that bears on a load, or touches its findings, has then reassessed that load. Triggers mark it in `stale_bin`, and the check trusts that only `findings.reassess` clears a mark.
 

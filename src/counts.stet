@@ -74,7 +74,7 @@ fn awaits_new_report(edit tx: Tx, bin: Bin) -> Bool {
     and tx.one<Int>("select id from standing_report where bin_id = {bin.id}") is none
 }
 
-type Reason = Text
+pub type Reason = Text
   where not it.is_blank() and it.char_count() <= 2000, "must be 1 to 2000 characters"
 
 data NewStrike is Json { reason: Reason }

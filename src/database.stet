@@ -271,6 +271,63 @@ pub Migrations is db.Schema {
               select id from bin_count where bin_id = new.id)))
         """,
     ),
+    // A disk's `serial` is now its latest number, and its corrections keep the earlier ones. A
+    // reading's `disk_id` follows from those. An older build would show no corrections.
+    db.step(
+      "create_correction",
+      """
+        create table correction (
+          id bigserial primary key,
+          disk_id bigint not null references disk,
+          from_serial text not null,
+          to_serial text not null check (to_serial <> from_serial),
+          reason text not null,
+          corrected_by bigint not null references account,
+          corrected_at timestamptz not null default now());
+        create index correction_by_disk on correction (disk_id, id);
+        create index correction_by_from_serial on correction (from_serial, id);
+        create index unmatched_reading_by_serial on reading (serial) where disk_id is null;
+
+        create trigger stale_on_update after update on reading for each row
+          execute function mark_stale($$
+            select bin_id from bin_count where id = $2.count_id
+            union select bin_id from disk where id in ($1.disk_id, $2.disk_id) $$)
+        """,
+    ).block_rollback(),
+    db_rules.on_update("correction_is_final", "correction", "false"),
+    db_rules.on_delete("correction_is_kept", "correction", "false"),
+    db_rules.drop("scan_is_final"),
+    db_rules.on_update(
+      "disk_is_only_corrected",
+      "disk",
+      """
+        (new.id, new.bin_id, new.scanned_by, new.scanned_at, new.after_count)
+            = (old.id, old.bin_id, old.scanned_by, old.scanned_at, old.after_count)
+          and exists (
+            select from correction where from_serial = old.serial and to_serial = new.serial
+              and id = (select max(id) from correction where disk_id = new.id))
+        """,
+    ),
+    db_rules.drop("reading_is_final"),
+    db_rules.on_update(
+      "reading_is_only_matched_again",
+      "reading",
+      """
+        new.count_id = old.count_id and new.serial = old.serial
+          and not exists (select from disk where id = old.disk_id and serial = old.serial)
+          and not exists (select from disk where id = new.disk_id and serial <> new.serial)
+        """,
+    ),
+    db_rules.on_insert(
+      "correction_takes_effect",
+      "correction",
+      """
+        exists (select from disk where id = new.disk_id and serial = new.to_serial)
+          and not exists (
+            select from reading where disk_id = new.disk_id and serial <> new.to_serial
+              and not exists (select from strike where count_id = reading.count_id))
+        """,
+    ),
   ]
 }
 

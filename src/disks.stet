@@ -65,12 +65,25 @@ fn list(_: Auditor, edit tx: Tx, filter: Filter, paging: Paging) -> Page<Disk> {
 }
 
 // `bins` are those that it has belonged in, in order, and `discrepancies` are what put it in doubt.
-data DiskHistory is Json { disk: Flat<Disk>, bins: List<Text>, discrepancies: List<Int> }
+data DiskHistory is Json {
+  disk: Flat<Disk>,
+  bins: List<Text>,
+  discrepancies: List<Int>,
+  corrections: List<Correction>,
+}
+
+data Correction is Json, Row { from: Text, to: Text, by: Text, at: Moment, reason: Text }
 data Stop is Row { id: Int, label: Text }
 
 fn show(_: Auditor, edit tx: Tx, serial: WithSlashes) -> DiskHistory {
   stored = serials.as_stored(serial.text)
-  disk = tx.one<Disk>("select * from {all_disks()} disk where serial = {stored}")
+
+  // If no disk has that number now, it's the one that last had it.
+  disk = tx.one<Disk>("""
+    select * from {all_disks()} found where id = coalesce(
+      (select id from disk where serial = {stored}),
+      (select disk_id from correction where from_serial = {stored} order by id desc limit 1))
+    """)
     else fail error.not_found("no disk has that serial number")
 
   stops = tx.all<Stop>("""
@@ -85,7 +98,17 @@ fn show(_: Auditor, edit tx: Tx, serial: WithSlashes) -> DiskHistory {
   discrepancies = tx.all<Int>(
     "select count_id from discrepancy where group_id = any({doubted_in}) order by count_id"
   )
-  DiskHistory { disk: Flat(disk), bins: stops.map(stop => copy stop.label), discrepancies }
+  corrections = tx.all<Correction>("""
+    select from_serial as "from", to_serial as "to", person.name as by, corrected_at as at, reason
+    from correction join {access.people()} person on person.id = corrected_by
+    where disk_id = {disk.id} order by correction.id
+    """)
+  DiskHistory {
+    disk: Flat(disk),
+    bins: stops.map(stop => copy stop.label),
+    discrepancies,
+    corrections,
+  }
 }
 
 // The missing disks are among those in doubt.

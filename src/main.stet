@@ -13,6 +13,7 @@ import ./access { Role }
 import ./accounts
 import ./audit
 import ./bins
+import ./corrections
 import ./counts
 import ./database
 import ./disks
@@ -40,6 +41,7 @@ fn add_routes(edit router: http.Router<Text>) {
   accounts.add_routes(edit router)
   bins.add_routes(edit router)
   counts.add_routes(edit router)
+  corrections.add_routes(edit router)
   disks.add_routes(edit router)
   audit.add_routes(edit router)
   router.health("/healthz", () => true)

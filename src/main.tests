@@ -689,6 +689,127 @@ test "that's so even if the next report is struck and replaced" {
   })
 }
 
+// ## Corrections
+
+fn Crew.try_correct(self, serial: Str, to: Str, reason: Str = "mistyped") -> Reply {
+  body = json.object().put("serial", serial).put("to", to).put("reason", reason).finish()
+  @auditor.post("/corrections", body)
+}
+
+fn Crew.correct(self, serial: Str, to: Str) { expect @try_correct(serial, to).status() == 204 }
+
+fn Crew.in_doubt_and_missing(self) -> (Int, Int) {
+  (@auditor.get("/summary").int_at("in_doubt"), @missing())
+}
+
+test "a mistyped serial number is corrected, and corrected back" {
+  with_crew(crew => {
+    crew.fill("H", "h1 h2 h8")
+    _ = crew.shred("H", 3, "h3")
+    expect crew.in_doubt_and_missing() == (3, 1)
+    before = crew.auditor.get("/disks/H8")
+
+    wait(1h)
+    crew.correct("h8", "h3")
+    expect crew.listed("").is_empty() and crew.auditor.get("/bins/H").json_at("strays") == "[]"
+    expect crew.auditor.get("/summary").body
+      == `{"disks":3,"destroyed":3,"waiting":0,"in_doubt":0,"missing":0}`
+    expect column(crew.auditor.get("/disks"), "items", "basis")
+      == "group_accounted_for group_accounted_for scanned"
+
+    disk = crew.auditor.get("/disks/H3")
+    expect disk.text_at("serial") == "H3" and crew.auditor.get("/disks/H8").body == disk.body
+    for field in ["id", "bin", "scanned_by", "scanned_at"] {
+      expect disk.json_at(field) == before.json_at(field)
+    }
+
+    expect ["from", "to", "by", "reason"].map(field => column(disk, "corrections", field))
+      == ["H8", "H3", "ada", "mistyped"]
+    expect disk.text_at("corrections.0.at").starts_with("2027-03-01T10:")
+
+    crew.correct("H3", "H8")
+    expect crew.in_doubt_and_missing() == (3, 1)
+    expect column(crew.auditor.get("/disks/H8"), "corrections", "to") == "H3 H8"
+  })
+}
+
+test "a correction finds no lost disk, takes no disk's number, and frees its old one" {
+  with_crew(crew => {
+    crew.fill("J", "j1 j2 j3")
+    _ = crew.shred("J", 2)
+    crew.correct("J3", "J9")
+    expect crew.in_doubt_and_missing() == (3, 1)
+
+    for taken in ["J1", "j9"] {
+      expect is_refused(crew.try_correct("J9", taken), "serial_taken")
+    }
+
+    for to in ["J4", "J1"] { expect crew.try_correct("J3", to).status() == 404 }
+    expect Crew { ..crew, auditor: crew.technician }.try_correct("J9", "J4").status() == 403
+    for (serial, to, reason) in [("J 9", "J4", "typo"), ("J9", "..", "typo"), ("J9", "J4", " ")] {
+      expect crew.try_correct(serial, to, reason).status() == 400
+    }
+
+    crew.fill("N", "j3")
+    expect crew.auditor.get("/summary").int_at("disks") == 4
+    disk = crew.auditor.get("/disks/J3")
+    expect disk.text_at("bin") == "N" and disk.text_at("status") == "waiting"
+    expect disk.json_at("corrections") == "[]"
+  })
+}
+
+test "a number that no disk has finds the disk that last had it" {
+  with_crew(crew => {
+    _ = crew.open("A")
+    _ = crew.scan("A", "a1 x")
+    crew.correct("x", "a2")
+    crew.correct("a1", "x")
+    crew.correct("x", "a3")
+    expect ["x", "a1", "a2"].map(old_one => crew.auditor.get("/disks/{old_one}").text_at("serial"))
+      == ["A3", "A3", "A2"]
+    expect crew.scan("A", "a2 a3 x").int_at("added") == 1
+  })
+}
+
+test "a correction doesn't give a disk a reading from before it was scanned in" {
+  with_crew(crew => {
+    crew.fill("K", "")
+    _ = crew.shred("K", 1, "k5")
+    crew.fill("L", "k6")
+    crew.correct("K6", "K5")
+    expect crew.disks("waiting") == "K5"
+  })
+}
+
+test "a corrected disk that was read in another load clears its own" {
+  with_crew(crew => {
+    crew.fill("N", "n1 n2 n8")
+    crew.fill("P", "p1")
+    _ = crew.hand_off("P", 2)
+    _ = crew.shred("P", 2, "n3")
+    _ = crew.shred("N", 2)
+    expect crew.disks("in_doubt") == "N1 N2 N8" and crew.missing() == 1
+
+    crew.correct("N8", "N3")
+    expect crew.listed("").is_empty() and crew.disks("destroyed") == "N1 N2 N3 P1"
+  })
+}
+
+test "a stray that turns out to be one of our disks stops explaining an earlier handoff" {
+  with_crew(crew => {
+    crew.fill("A", "a1")
+    high = crew.hand_off("A", 2)
+    crew.fill("Z", "z8")
+    _ = crew.shred("A", 2, "z1")
+    expect crew.disks("destroyed") == "A1"
+
+    crew.correct("Z8", "Z1")
+    expect crew.listed("surplus") == [[high, 1]] and crew.disks("destroyed") == "Z1"
+    crew.correct("Z1", "Z8")
+    expect crew.listed("").is_empty() and crew.disks("destroyed") == "A1"
+  })
+}
+
 // ## Who may do what
 
 test "each route takes one role, and refuses the rest" {
@@ -709,6 +830,7 @@ test "each route takes one role, and refuses the rest" {
     (:auditor, "POST", "/counts/1/strike", `{"reason":"miscounted"}`),
     (:auditor, "POST", "/counts/2/strike", `{"reason":"the wrong bin"}`),
     (:auditor, "POST", "/bins/M/restore", `{"reason":"the wrong bin"}`),
+    (:auditor, "POST", "/corrections", `{"serial":"b1","to":"b2","reason":"mistyped"}`),
     (:admin, "POST", "/accounts", `{"name":"eve","role":"auditor"}`),
     (:admin, "POST", "/accounts/2/token", ""),
   ]
@@ -726,7 +848,8 @@ test "each route takes one role, and refuses the rest" {
   })
 }
 
-// Leaves a bin in each state, a shortfall, a stray, a struck count and a bin to be restored.
+// Leaves a bin in each state, a shortfall, a stray, a struck count, a correction and a bin to be
+// restored.
 fn set_up_site(name: Str) -> Customer {
   crew = hire_crew()
   for label in ["a", "b", "c", "d"] {
@@ -739,13 +862,17 @@ fn set_up_site(name: Str) -> Customer {
   crew.strike(crew.shred("{name}-d", 2))
   crew.merge("{name}-a {name}-b", "{name}-m")
   _ = crew.shred("{name}-m", 4, "{name}-a1 {name}-c1")
+  crew.correct("{name}-c2", "{name}-c3")
   Customer {
     people: [crew.auditor, crew.technician, crew.handler, crew.contractor, admin()],
     refused: [
       (crew.technician, "/* except /bins /bins/:label/disks /bins/:label/seal /healthz"),
       (crew.handler, "/* except /merges /bins/:label/handoffs /healthz"),
       (crew.contractor, "/* except /bins/:label/destruction /healthz"),
-      (crew.auditor, "POST PUT PATCH DELETE /* except /counts/:id/strike /bins/:label/restore"),
+      (
+        crew.auditor,
+        "POST PUT PATCH DELETE /* except /counts/:id/strike /bins/:label/restore /corrections",
+      ),
     ],
   }
 }
@@ -816,7 +943,9 @@ fn Crew.try_everything_on(self, label: Str) {
   expect @try_merge(label, "N").status() == 409
   expect @try_shred(label, 2, "a1").status() == 409
   for counter in [@handler, @contractor] {
-    expect Crew { ..self, auditor: counter }.try_restore(label).status() == 403
+    posing = Crew { ..self, auditor: counter }
+    expect posing.try_restore(label).status() == 403
+    expect posing.try_correct("a1", "a2").status() == 403
   }
 }
 
@@ -833,6 +962,7 @@ test "the database refuses to change or remove a record" {
     crew.strike(crew.shred("R", 0))
     crew.restore("R")
     crew.strike(crew.shred("R", 0))
+    crew.correct("a2", "a3")
 
     statements: List<Sql> = [
       "update disk set bin_id = 2",
@@ -840,6 +970,7 @@ test "the database refuses to change or remove a record" {
       "update bin_count set counted = 2",
       "delete from bin_count where id = 2",
       "update reading set disk_id = 2",
+      "update reading set disk_id = null",
       "delete from reading",
       "update strike set reason = 'none'",
       "delete from strike",
@@ -854,6 +985,10 @@ test "the database refuses to change or remove a record" {
       "update bin set state = 'sealed' where label = 'R'",
       "update restoration set reason = 'none'",
       "delete from restoration",
+      "update disk set serial = 'A2' where serial = 'A3'",
+      "update disk set after_count = 9",
+      "update correction set reason = 'none'",
+      "delete from correction",
     ]
     with db.Pool = db.new_pool(), Db = test_db.of_scene() {
       expect db.execute(db.unchecked("update bin set unread_status = unread_status")) == 5
@@ -865,19 +1000,19 @@ test "the database refuses to change or remove a record" {
 // ## Stale findings
 // These make the changes that a new route might, if it forgot to reassess a load.
 
-// A change with this statement is refused unless it then reassesses every one of these bins.
-fn expect_to_need(statement: Sql, bin_ids: [Int]) {
+// A change with these statements is refused unless it then reassesses every one of these bins.
+fn expect_to_need(statements: [Sql], bin_ids: [Int]) {
   for forgotten in bin_ids {
-    expect change_by_hand(statement, bin_ids.filter(id => id != forgotten)) fails _
+    expect change_by_hand(statements, bin_ids.filter(id => id != forgotten)) fails _
   }
 
-  change_by_hand(statement, bin_ids)
+  change_by_hand(statements, bin_ids)
 }
 
-fn change_by_hand(statement: Sql, reassessed: [Int]) {
+fn change_by_hand(statements: [Sql], reassessed: [Int]) {
   with db.Pool = db.new_pool(), Db = test_db.of_scene() {
     db.transaction((edit tx) => {
-      tx.execute(db.unchecked(statement))
+      for statement in statements { tx.execute(db.unchecked(statement)) }
       findings.reassess(edit tx, reassessed)
     })
   }
@@ -889,17 +1024,17 @@ test "the database refuses a record until each load that it bears on is reassess
     _ = crew.shred("A", 2)
     _ = crew.shred("B", 2)
 
-    expect_to_need("insert into reading values (1, 'B1', 3)", [1, 2])
+    expect_to_need(["insert into reading values (1, 'B1', 3)"], [1, 2])
     expect crew.disks("destroyed") == "B1"
-    expect_to_need("insert into strike values (1, 'mistaken', 5)", [1, 2])
+    expect_to_need(["insert into strike values (1, 'mistaken', 5)"], [1, 2])
     expect crew.disks("destroyed") == "B1 B2"
-    expect_to_need("insert into disk (serial, bin_id, scanned_by) values ('B3', 2, 2)", [2])
+    expect_to_need(["insert into disk (serial, bin_id, scanned_by) values ('B3', 2, 2)"], [2])
     expect crew.disks("in_doubt") == "B1 B2 B3"
     expect_to_need(
-      "insert into bin_count (bin_id, kind, counted, recorded_by) values (3, 'handoff', 3, 3)",
+      ["insert into bin_count (bin_id, kind, counted, recorded_by) values (3, 'handoff', 3, 3)"],
       [3],
     )
-    expect_to_need("update bin set state = 'merged', merged_into = 4 where id = 3", [4])
+    expect_to_need(["update bin set state = 'merged', merged_into = 4 where id = 3"], [4])
     expect crew.disks("in_doubt") == "B1 B2 C1 C2 D1 D2 B3"
   })
 }
@@ -909,9 +1044,36 @@ test "the database refuses to restore a bin whose report stands" {
   with_crew(crew => {
     crew.fill("A", "a1")
     report = crew.shred("A", 1)
-    expect change_by_hand(restoration, [1]) fails _
+    expect change_by_hand([restoration], [1]) fails _
     crew.strike(report)
-    expect_to_need(restoration, [1])
+    expect_to_need([restoration], [1])
+  })
+}
+
+// A's disk is corrected from the number that B's report read to the one that C's did.
+test "the database refuses a correction that's half done, or that changes any more than it should" {
+  parts: List<Sql> = [
+    "insert into correction (disk_id, from_serial, to_serial, reason, corrected_by) values (1, 'X', 'Y', 'typo', 5)",
+    "update disk set serial = 'Y'",
+    "update reading set disk_id = null where serial = 'X'",
+    "update reading set disk_id = 1 where serial = 'Y'",
+  ]
+  more: List<Sql> = [
+    "update disk set scanned_by = 1",
+    "update reading set serial = 'W' where serial = 'X'",
+    "update reading set disk_id = 1 where serial = 'Z'",
+  ]
+  with_crew(crew => {
+    for (label, disks) in [("A", "x"), ("B", ""), ("C", "")] { crew.fill(label, disks) }
+    _ = (crew.shred("B", 1, "x"), crew.shred("C", 2, "y z"))
+
+    // Without the last part the disk just isn't certified, which the database allows.
+    for at in 0..parts.size - 1 {
+      expect change_by_hand(parts[..at] + parts[at + 1..], [1, 2, 3]) fails _
+    }
+
+    for extra in more { expect change_by_hand(parts + [extra], [1, 2, 3]) fails _ }
+    expect_to_need(parts, [1, 2, 3])
   })
 }
 
@@ -925,9 +1087,11 @@ test "the database refuses findings that don't come from an assessment" {
   with_crew(crew => {
     crew.fill("A", "a1 a2")
     _ = (crew.hand_off("A", 1), crew.shred("A", 1))
-    for statement in statements { expect_to_need(statement, [1]) }
+    for statement in statements { expect_to_need([statement], [1]) }
     expect_to_need(
-      "insert into bin (id, label, state, opened_by, unread_status) values (9, 'B', 'open', 2, 'destroyed')",
+      [
+        "insert into bin (id, label, state, opened_by, unread_status) values (9, 'B', 'open', 2, 'destroyed')",
+      ],
       [9],
     )
     _ = crew.scan("B", "b1")
@@ -1068,6 +1232,35 @@ test "a bin that's restored and reported on at once ends up shredded" {
 
     expect crew.auditor.get("/bins/A").text_at("state") == "shredded"
     expect crew.disks("destroyed") == "A1"
+  })
+}
+
+test "a number that's scanned and given to two disks at once goes to one" {
+  with_crew(crew => {
+    crew.fill("A", "a0 a1")
+    _ = crew.open("B")
+    replies = tasks.map_index(3, at => if at < 2 {
+      crew.try_correct("a{at}", "x")
+    } else {
+      crew.scan("B", "x")
+    })
+
+    expect replies.count(reply => reply.status() == 409) == 2
+    expect replies.count(reply => reply.status() is 200 | 204) == 1
+  })
+}
+
+test "a correction and a report at once both take effect" {
+  with_crew(crew => {
+    crew.fill("A", "a1 a8")
+    corrector = each(0, 1)
+    _ = tasks.map_index(2, at => if at == corrector {
+      crew.try_correct("a8", "a2")
+    } else {
+      crew.try_shred("A", 2, "a2")
+    })
+
+    expect crew.disks("destroyed") == "A1 A2"
   })
 }
 
