@@ -1290,6 +1290,21 @@ test "a short handoff is recorded once, with its findings, whatever fails" {
   })
 }
 
+test "a correction is made once, with its findings, whatever fails" {
+  set_time_limit(5m)
+  with_crew(crew => {
+    crew.fill("A", "a1 a8")
+    _ = crew.shred("A", 2, "a2")
+    retrying = Crew { ..crew, auditor: crew.auditor.with_header("idempotency-key", "k") }
+    _ = simulate(() => retrying.try_correct("a8", "a2"))
+    expect crew.missing() == 1 - crew.auditor.get("/disks/a8").int_at("corrections.size")
+
+    retrying.correct("a8", "a2")
+    expect crew.auditor.get("/disks/a8").int_at("corrections.size") == 1
+    expect crew.disks("destroyed") == "A1 A2"
+  })
+}
+
 // ## Against what really happened
 // load.tests does this for one load. Here disks also move between two sites, whose bins are never
 // merged with each other's, and false counts are made and struck later.
@@ -1388,4 +1403,116 @@ test "the server ends up knowing how many disks were lost, and certifies none of
       expect listed.int_at("items.{at}.missing") > 0 and truth.lost.any(serial => group.has(serial))
     }
   })
+}
+
+// ## Against the same history with no slips
+// A history is played twice. The second time, some scans are mistyped and some bins are reported on
+// by mistake, and an auditor sets those right later. Its other records needn't be true.
+
+data History {
+  has_slips: Bool,
+  scanned: Int = 0,
+  sealed: List<Text> = [],
+  reports: List<(Text, Int)> = [],    // those that stand, as a bin and an id
+  mistyped: List<(Text, Text)> = [],  // the wrong number and the right one
+  wrong_reports: List<(Text, Int)> = [],
+}
+
+// A report may read any of these: our disks, those yet to be scanned in, and the wrong numbers.
+fn History.readings(self, edit rng: random.Rng) -> List<Text> {
+  List.filled_by(rng.below(4), _ => {
+    if rng.below(5) == 0 { "T{rng.below(3)}" } else { "D{rng.below(@scanned + 3)}" }
+  })
+}
+
+fn History.fill(edit self, crew: Crew, label: Str, edit rng: random.Rng) {
+  var typed = List<Text>()
+  for _ in 0..1 + rng.below(2) {
+    (right, wrong) = ("D{@scanned}", "T{@mistyped.size}")
+    @scanned += 1
+    if rng.below(2) == 0 and @has_slips {
+      @mistyped.push((wrong, right))
+      typed.push(wrong)
+    } else {
+      typed.push(right)
+    }
+  }
+
+  crew.fill(label, typed.join(" "))
+  @sealed.push(label)
+}
+
+fn History.shred(edit self, crew: Crew, label: Str, edit rng: random.Rng) {
+  read = @readings(edit rng)
+  @reports.push((label, crew.shred(label, read.size + rng.below(3), read.join(" "))))
+}
+
+// Undoes the wrong report on this bin, if it has one.
+fn History.restore(edit self, crew: Crew, label: Str) {
+  at = @wrong_reports.find_where(((bin, _)) => bin == label) else return
+  crew.strike(@wrong_reports.remove(at).1)
+  crew.restore(label)
+}
+
+fn History.step(edit self, crew: Crew, new_label: Str, edit rng: random.Rng) {
+  if @sealed.size < 3 { return @fill(crew, new_label, edit rng) }
+  label = @sealed.remove(rng.below(@sealed.size))
+  @restore(crew, label)
+  match rng.below(8) {
+    0 | 1 => return @shred(crew, label, edit rng)
+    2 => {
+      other = @sealed.remove(0)
+      @restore(crew, other)
+      crew.merge("{label} {other}", new_label)
+      return @sealed.push(new_label)
+    }
+    3 => if @reports.pop() is some((bin, report)) {
+      crew.strike(report)
+      @shred(crew, bin, edit rng)
+    }
+    4 | 5 => {
+      read = @readings(edit rng).join(" ")
+      if @has_slips { @wrong_reports.push((label, crew.shred(label, 3, read))) }
+    }
+    else => _ = crew.hand_off(label, 1 + rng.below(3))
+  }
+
+  @sealed.push(label)
+}
+
+fn History.set_right(edit self, crew: Crew) {
+  for label in copy @sealed { @restore(crew, label) }
+  while @mistyped.pop() is some((wrong, right)) { crew.correct(wrong, right) }
+}
+
+// All that an auditor is told of the disks and the discrepancies, but for counts' ids and times.
+fn Crew.findings(self) -> List<Text> {
+  (all_disks, listed) = (@auditor.get("/disks"), @auditor.get("/discrepancies"))
+  numbers = "expected counted missing in_doubt surplus undercount read_twice"
+  [@auditor.get("/summary").body]
+    + ["serial", "status", "bin"].map(field => column(all_disks, "items", field))
+    + ["kind", "bin", "group"].map(field => column(listed, "items", field))
+    + @listed(numbers).map(row => "{row[1..]}")
+}
+
+fn play(seed: Int, has_slips: Bool) -> List<List<Text>> {
+  var rng = random.new(seed), seen = List<List<Text>>()
+  with_crew(crew => {
+    var history = History { has_slips }
+    for step in 1..=45 {
+      history.step(crew, "B{step}", edit rng)
+      if step % 15 == 0 {
+        history.set_right(crew)
+        seen.push(crew.findings())
+      }
+    }
+  })
+
+  seen
+}
+
+test "once its slips are set right, a history has the findings that it would have had without them" {
+  set_time_limit(2m)
+  seed = each(0..12)
+  expect play(seed, has_slips: true) == play(seed, has_slips: false)
 }
