@@ -65,6 +65,12 @@ class Crew:
     def strike(self, count_id):
         call(self.auditor, "POST", f"/counts/{count_id}/strike", {"reason": "mistaken"})
 
+    def restore(self, label):
+        call(self.auditor, "POST", f"/bins/{label}/restore", {"reason": "the wrong bin"})
+
+    def correct(self, serial, to):
+        call(self.auditor, "POST", "/corrections", {"serial": serial, "to": to, "reason": "typo"})
+
     def get(self, path):
         return call(self.auditor, "GET", path)
 
@@ -103,6 +109,31 @@ def the_largest_scan_and_report(crew):
 
     timed("striking the report", lambda: crew.strike(report))
     assert crew.totals() == [9910, 0, 100_090, 11]
+
+
+def slips_in_the_largest_bin(crew):
+    """HUGE's report has been struck. Its handoff was true, and one of its scans was mistyped."""
+    serials = [f"WD-{n:013}" for n in range(100_000)]
+    timed("restoring it", lambda: crew.restore("HUGE"))
+    timed("its next report", lambda: crew.shred("HUGE", 99_999, serials[3:] + ["WD-RIGHT"]))
+    assert crew.totals() == [109_907, 0, 93, 12]
+    timed("a correction", lambda: crew.correct(serials[2], "WD-RIGHT"))
+    assert timed("its old number", lambda: crew.get(f"/disks/{serials[2]}"))["basis"] == "scanned"
+    assert crew.totals() == [109_908, 0, 92, 11]
+
+
+def the_most_strays(crew):
+    """Half of them are scanned in after a handoff that needs just one of those."""
+    early, late = ([f"{half}-{n}" for n in range(50_000)] for half in ["EARLY", "LATE"])
+    crew.fill("HOST", ["HOST-1"])
+    crew.fill("EARLY", early)
+    high = crew.hand_off("HOST", 50_002)
+    crew.fill("LATE", late)
+    crew.hand_off("HOST", 100_001)
+    timed("a report of 100,000 strays", lambda: crew.shred("HOST", 100_001, early + late))
+    assert timed("its conflict", lambda: crew.get(f"/discrepancies/{high}"))["in_doubt"] == 1
+    timed("correcting a stray", lambda: crew.correct(late[0], "ANOTHER"))
+    assert crew.get("/disks/HOST-1")["status"] == "destroyed"
 
 
 def a_large_bin_among_small_ones(crew):
@@ -167,9 +198,11 @@ try:
     crew = Crew()
     many_callers_and_the_widest_merge(crew)
     the_largest_scan_and_report(crew)
+    slips_in_the_largest_bin(crew)
     a_large_bin_among_small_ones(crew)
     a_report_that_bears_on_many_loads(crew)
     a_report_that_lists_a_whole_log(crew)
+    the_most_strays(crew)
 finally:
     server.terminate()
     server.wait()
