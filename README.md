@@ -82,7 +82,7 @@ It's also proved that a request writes nothing until it has called for the lock 
 
 **Checked by the database at each commit:**
 - No disk, count, reading, strike, restoration or correction is removed. None is changed, but for a disk's serial number and which disk a reading is matched to.
-- A disk's number only changes by a correction that has the old number and the new. No reading of its old number then certifies it. That it gets the right readings of its new number is only tested.
+- A disk's number only changes by a correction that has the old number and the new. A reading only leaves or joins a disk as its latest correction says. That all of the right readings do is only tested.
 - No bin is removed, reopened or relabeled, and who opened and sealed it stays on record.
 - A shredded bin is only sealed again by a restoration, and no bin is restored while it has a report that stands.
 - A change that bears on a load, or touches its findings, has then reassessed that load. Triggers mark it in `stale_bin`, and the check trusts that only `findings.reassess` clears a mark.

@@ -309,23 +309,17 @@ pub Migrations is db.Schema {
         """,
     ),
     db_rules.drop("reading_is_final"),
+    // A rule that read `disk` or `reading` would cost a trigger for each row that's added to them.
     db_rules.on_update(
       "reading_is_only_matched_again",
       "reading",
       """
         new.count_id = old.count_id and new.serial = old.serial
-          and not exists (select from disk where id = old.disk_id and serial = old.serial)
-          and not exists (select from disk where id = new.disk_id and serial <> new.serial)
-        """,
-    ),
-    db_rules.on_insert(
-      "correction_takes_effect",
-      "correction",
-      """
-        exists (select from disk where id = new.disk_id and serial = new.to_serial)
-          and not exists (
-            select from reading where disk_id = new.disk_id and serial <> new.to_serial
-              and not exists (select from strike where count_id = reading.count_id))
+          and exists (
+            select from correction
+            where id = (select max(id) from correction where disk_id = coalesce(old.disk_id, new.disk_id))
+              and (old.disk_id is null and to_serial = new.serial
+                or new.disk_id is null and from_serial = old.serial))
         """,
     ),
   ]

@@ -159,7 +159,8 @@ fn read_loads(edit tx: Tx, bin_ids: [Int]) -> List<Load> {
 
   for row in read_counts(edit tx, ids) { records[load_of[row.bin_id]].counts.push(row) }
   for row in tally_disks(edit tx, ids) { records[load_of[row.bin_id]].tallies.push(row) }
-  for row in tally_readings(edit tx, ids) {
+  reports_with_strays = records.filter_map((_, of_one_load) => of_one_load.report_with_strays())
+  for row in tally_readings(edit tx, reports_with_strays) {
     load_id = load_of[row.bin_id]
     if load_of.get(row.scanned_into) != load_id { records[load_id].strays.push(row) }
   }
@@ -175,6 +176,19 @@ data Records {
   strays: List<ReadRow> = [],
 }
 
+fn Records.report(self) -> CountRow? {
+  @counts.first_where(row => row.kind == :destruction and not row.is_struck)
+}
+
+fn Records.strays_in(self, report: CountRow) -> Int {
+  report.readings - @tallies.sum(row => if row.read_by.has(report.id) { row.disks } else { 0 })
+}
+
+fn Records.report_with_strays(self) -> Int? {
+  report = try @report()
+  if @strays_in(report) > 0 { report.id } else { none }
+}
+
 fn Records.load(self) -> Load {
   ids = @bins.map(row => row.id)
   var bins = @bins.map(row => {
@@ -186,7 +200,7 @@ fn Records.load(self) -> Load {
     bins[position(ids, row.bin_id)].handoffs.push(Handoff { count_id: row.id, counted })
   }
 
-  report_row = @counts.first_where(row => row.kind == :destruction and not row.is_struck)
+  report_row = @report()
   for row in @tallies {
     edit bin = bins[position(ids, row.bin_id)]
     if report_row is some(report) and row.read_by.has(report.id) {
@@ -198,13 +212,12 @@ fn Records.load(self) -> Load {
     }
   }
 
-  read_here = bins.sum(bin => bin.read_here)
   read_twice = @tallies.sum(row => if row.read_by.size > 1 { row.disks } else { 0 })
   report = report_row.map(row => {
     Report {
       count_id: row.id,
       total: row.counted,
-      strays: row.readings - read_here,
+      strays: @strays_in(row),
       strays_scanned_after: @strays.flat_map(read => List.filled(read.disks, read.after_count)),
       read_twice,
     }
@@ -233,13 +246,14 @@ fn tally_disks(edit tx: Tx, bin_ids: [Int]) -> List<DisksRow> {
     """)
 }
 
-fn tally_readings(edit tx: Tx, bin_ids: [Int]) -> List<ReadRow> {
+fn tally_readings(edit tx: Tx, report_ids: [Int]) -> List<ReadRow> {
+  if report_ids.is_empty() { return [] }
   tx.all<ReadRow>("""
     select report.bin_id, count(*) as disks, disk.bin_id as scanned_into, after_count
-    from standing_report report
+    from bin_count report
     join reading on count_id = report.id
     join disk on disk.id = disk_id
-    where report.bin_id = any({bin_ids}) and disk.bin_id <> report.bin_id
+    where report.id = any({report_ids})
     group by report.bin_id, disk.bin_id, after_count
     """)
 }

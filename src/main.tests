@@ -1051,7 +1051,7 @@ test "the database refuses to restore a bin whose report stands" {
 }
 
 // A's disk is corrected from the number that B's report read to the one that C's did.
-test "the database refuses a correction that's half done, or that changes any more than it should" {
+test "the database lets a disk and its readings change by a correction, and no further" {
   parts: List<Sql> = [
     "insert into correction (disk_id, from_serial, to_serial, reason, corrected_by) values (1, 'X', 'Y', 'typo', 5)",
     "update disk set serial = 'Y'",
@@ -1067,11 +1067,7 @@ test "the database refuses a correction that's half done, or that changes any mo
     for (label, disks) in [("A", "x"), ("B", ""), ("C", "")] { crew.fill(label, disks) }
     _ = (crew.shred("B", 1, "x"), crew.shred("C", 2, "y z"))
 
-    // Without the last part the disk just isn't certified, which the database allows.
-    for at in 0..parts.size - 1 {
-      expect change_by_hand(parts[..at] + parts[at + 1..], [1, 2, 3]) fails _
-    }
-
+    for part in parts[1..] { expect change_by_hand([part], [1, 2, 3]) fails _ }
     for extra in more { expect change_by_hand(parts + [extra], [1, 2, 3]) fails _ }
     expect_to_need(parts, [1, 2, 3])
   })
