@@ -88,13 +88,15 @@ It's also proved that a request writes nothing until it has called for the lock 
 - A change that bears on a load, or touches its findings, has then reassessed that load. Triggers mark it in `stale_bin`, and the check trusts that only `findings.reassess` clears a mark.
 
 **Only tested:**
-- All of the SQL, and the code that sorts its rows into loads. It reads a load's records, saves the findings, certifies the disks that were read, lists and counts the disks in doubt, marks loads as stale, and takes the lock.
+- All of the SQL, and the code that sorts its rows into loads. It reads a load's records, works out when a bin was shredded, matches readings to disks, saves the findings, certifies the disks that were read, lists and counts the disks in doubt, marks loads as stale, and takes the lock.
 - What moved disks and false counts lead to, in thousands of simulated warehouses where it's known which disks were lost. A disk that moves to another load and is read there raises no conflict. Given a true report, moves within a load and false handoffs never make the number missing too low, and only make it too high along with a conflict. A false total doesn't clear a loss that a handoff noticed.
 - That handoffs are in conflict just when no order of disks leaving could explain them, in small loads with no strays. And that high handoffs are in conflict just when no placing of the strays could explain them, in small loads with no losses.
 - That no reply or refusal tells a handler or a contractor what a bin holds. How long a reply takes isn't compared, and a very large bin's does take longer.
+- That once its slips are set right, a history has the statuses and numbers that it would have had without them. Random histories are played both ways.
 - The roles, races, retries and crashes, and the built server at full size.
 
 **What counts can't show:**
+- Restorations and corrections are taken on trust. An auditor who corrects a lost disk to a number that a report read certifies it, and one can restore a bin that really was shredded. Each stays on record, with who made it and why.
 - A lost disk is certified if it's swapped for another whose serial number is never read, or if no handoff missed it and the contractor's total wrongly includes it.
 - A misread serial number that happens to be a lost disk's certifies that disk, and clears its bin's shortfall. The bin that it was read in comes up short instead.
 - A disk that moves between two bins of one load looks like a loss from one and a stranger in the other. If bins of 3 and 3 are honestly counted as 2 and 4, merged, and shredded as 6, all are in doubt and 1 is reported missing, until an auditor strikes those counts.
