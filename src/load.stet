@@ -344,15 +344,7 @@ fn Report.has_strays_in_time(self, counts: [Discrepancy]) -> Bool {
     prove @strays - too_late == @strays_at(count.count_id)
     prove every done in in_order[..at + 1] { done.count_id <= count.count_id }
     prove needed == needed_by(in_order[..at + 1], count.count_id)
-    prove needed <= needed_by(in_order, count.count_id)
-    prove needed <= needed_by(counts, count.count_id)
     if needed > @strays - too_late { return false }
-    prove every time: Int {
-      if time >= count.count_id { needed_by(in_order[..at + 1], time) <= @strays_at(time) }
-    } by {
-      prove needed_by(in_order[..at + 1], time) <= needed
-      prove @strays_at(count.count_id) <= @strays_at(time)
-    }
   }
 
   true

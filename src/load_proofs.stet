@@ -313,10 +313,7 @@ proof fn more_bins_add_strangers(bins: [Bin], time: Int, end: Int, later: Int) {
   decreases later
   claim strangers_by(bins, time, end) <= strangers_by(bins, time, later)
 
-  if end < later {
-    more_bins_add_strangers(bins, time, end, later - 1)
-    strangers_join(bins, time, later - 1, 0, bins[later - 1].handoffs.size)
-  }
+  if end < later { more_bins_add_strangers(bins, time, end, later - 1) }
 }
 
 // The strangers that the first `end` bins brought to those of `group`'s bins from `start` on.
