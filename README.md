@@ -71,7 +71,7 @@ A load is a bin and all that was merged into it. The proofs about loads begin on
 
 **Proved about what really happened** (src/load_rules.stet):
 - A load whose handoffs find all of its disks, and whose report matches with no disk read twice, has no discrepancy, and is certified once it's shredded.
-- If a handoff counts more disks than its bin had left unshredded, and strays don't make up the difference, every unscanned disk of the load is in doubt. A stray that was scanned in after that handoff makes up none of it. That supposes that a bin's counts have higher ids than those of the bins that went into it. Finding when each stray was scanned in is only tested.
+- If a handoff counts more disks than its bin had left unshredded, and strays don't make up the difference, every unscanned disk of the load is in doubt. A stray that was scanned in after that handoff makes up none of it. That supposes that counts' ids are in the order that they were made. Finding when each stray was scanned in is only tested.
 - The same goes for a shredded load, if two reports read one of its disks.
 - If the report is true and no handoff is too low, every bin that lost a disk is in doubt, and the number missing is the number lost. So a handoff that's too high can't hide a loss.
 - If all that goes wrong is that disks are lost, true counts raise no conflict.
