@@ -1,7 +1,7 @@
 # Notes
 
 ## Open questions
-- **Is a stray one of our disks, if its serial number is only scanned in after the bin was shredded?** We say no. A disk that a technician can still scan isn't the one that was shredded, which is why the reading doesn't certify it. So that stray goes on explaining an extra disk, like one that's never scanned in. The stricter reading of rule 10 would have the scan withdraw that load's certificates.
+None.
 
 ## Rules that must always hold
 1. A disk is certified only when it was scanned at destruction, or its entire group was accounted for.
@@ -14,6 +14,9 @@
 8. A restoration or a correction stays on record, and removes no disk and no record.
 9. After one, every status, and every number missing or in doubt, is what it would have been had the slip never been made.
 10. A stray never explains a count that was made before it was scanned in.
+11. A disk that a rescan finds is certified only by what happens after that rescan.
+12. A disk of a rescanned load that no rescan has found and no standing report has read is in doubt, and is counted as missing exactly once.
+13. A rescan removes no disk and no record, and tells the technician nothing of what the bin should have held.
 
 ## Other rules
 A load is a bin and all the bins that were merged into it.
@@ -21,8 +24,8 @@ A load is a bin and all the bins that were merged into it.
 - A scan is never taken back, and a merge is final.
 - A label names one filling of a bin, and is never used again. A container that comes back gets a new one.
 - Serial numbers are compared without regard to case, and shown in capitals. Labels are compared exactly. A serial number with `.` or `..` as a part between slashes can't be looked up by its path, and is only found in lists.
-- Scanning a disk again into the same open bin does nothing. If any disk of a scan is in another bin, the whole scan is refused.
-- A merge empties sealed bins into a new bin, which is then sealed. Merging one bin gives it a new label. A bin is never split.
+- Scanning a disk again into the same open bin does nothing. If any disk of a scan is in another bin, the whole scan is refused. That includes one that was scanned into this bin, and that a rescan has since found.
+- A merge empties sealed bins into a new bin, which is then sealed. Merging one bin gives it a new label. A bin is never split, though a rescan can find its disks in another.
 - Counts are taken to have happened in the order that they arrive, and bear the time of arrival. So a bin's handoffs have to be recorded before it's merged or shredded.
 - A group is the disks that were in the bin when it was counted.
 - A short handoff puts its group in doubt at once, before anything is shredded.
@@ -35,11 +38,18 @@ A load is a bin and all the bins that were merged into it.
 - Such a disk isn't expected at any handoff after the bin that it was read in was shredded. A later handoff that still includes it is too high.
 - A missing disk that turns up is sent to the shredder in a sealed bin with nothing scanned into it, where the contractor has to read it.
 - A disk that two reports read stays certified, but the report on its own load is then a conflict, until one of the two is struck.
-- A reading doesn't certify a disk that was scanned in after the bin was shredded.
+- A serial number that's first scanned in after the bin was shredded isn't the disk that was read. The reading doesn't certify it, and goes on explaining an extra disk, like a stray that's never scanned in.
 - A count that's lower than the number of its disks that were later read is a conflict, like one that's too high. A conflict puts all the unscanned disks of its load in doubt. While it stands, the number missing takes each short count at its word, as far as the readings allow.
 - The handoffs to examine are the short one and the last count before it, in each merged bin that could have lost a disk. If the load has a stray, a disk that was read elsewhere or a conflict, they're all of the group's handoffs up to the short one. For a conflict, they're all of the load's.
 - A struck count stays on record, and is treated as never made. A strike is final. Once a report is struck it certifies nothing, and its bin takes a new report or a restoration, and nothing else.
 - An auditor can restore a shredded bin once all of its reports are struck. It's then sealed again.
 - An auditor can correct a disk's serial number to one that no disk now has, whatever state its bin is in, and again or back. It stays the same disk, in the same bin, scanned at the same time. Every report, earlier or later, is judged as if it had been scanned with the new number.
 - A corrected disk's old number is free to be scanned. Looking up a number that no disk now has finds the disk that last had it.
+- A technician can rescan a sealed bin into a new one, which is then sealed and holds just the disks listed, whichever bins they were meant to be in. Each number has to be one that a disk has now. The old bin takes nothing more, and a rescan can't be struck or its bin restored. Its load's handoffs can still be struck.
+- Every load is judged as if the rescanned bin had been shredded at that moment, with just the listed disks in it, all of them read. So what's said above of a report's strays, shortfall and conflicts goes for a rescan too.
+- But a rescan certifies nothing. Each disk that it finds leaves its old groups, and is judged from then on as if it had first been scanned into the new bin, at that moment. So as a stray, it explains only later handoffs. The new bin starts a new load.
+- A discrepancy of a rescanned load stays listed while its count is short or in conflict, even with no disk left in doubt.
+- A report doesn't certify a disk that a rescan found after the report's bin was shredded, even if the report is replaced later. If it read that disk, the disk was read twice, in the load that it belonged to when that bin was shredded.
+- A rescan names disks, and a later correction doesn't change which. Its strays are shown by the numbers that they have now.
+- A found disk's `bins` are those that it belonged in up to the rescan, and then the new bin. They leave out a bin that it was only a stray in, and one that its old bin was merged into afterward.
 - A request that had begun when its token was replaced may still be saved, for up to 30 seconds.
