@@ -24,7 +24,7 @@ pub type Label = Text
   where 1 <= it.size <= 100 and it.bytes.all(byte => label_characters.has(byte)),
     "must be 1 to 100 letters, digits, hyphens or underscores"
 
-pub type State = open | sealed | merged | shredded
+pub type State = open | sealed | merged | shredded | rescanned
 pub State is Json
 pub State is Row
 
@@ -55,7 +55,7 @@ fn open(technician: Technician, edit tx: Tx, new: NewBin) -> Created<Bin> {
   Created(insert_open(edit tx, new.label, technician.id))
 }
 
-fn insert_open(edit tx: Tx, label: Label, account_id: Int) -> Bin {
+pub fn insert_open(edit tx: Tx, label: Label, account_id: Int) -> Bin {
   tx.execute_one<Bin>("""
     insert into {access.bins()} (label, state, opened_by)
     values ({label}, {State.open}, {account_id})
@@ -71,9 +71,10 @@ fn scan(technician: Technician, edit tx: Tx, label: Label, scan: Scan) -> Scanne
   database.take_turn(edit tx)
   bin = find_in_state(edit tx, label, :open)
   scanned = serials.distinct(scan.serials)
-  elsewhere = tx.one<Text>(
-    "select serial from disk where serial = any({scanned}) and bin_id <> {bin.id} limit 1"
-  )
+  elsewhere = tx.one<Text>("""
+    select serial from located_disk
+    where serial = any({scanned}) and present_bin_id <> {bin.id} limit 1
+    """)
   if elsewhere is some(taken) {
     at = scan.serials.find_where(serial => serials.as_stored(serial) == taken)
       else panic("the query only returns a serial number that it was given")
@@ -96,7 +97,7 @@ fn seal(technician: Technician, edit tx: Tx, label: Label) -> Bin {
   find_in_state(edit tx, label, :open).seal_by(edit tx, technician.id)
 }
 
-fn Bin.seal_by(self, edit tx: Tx, account_id: Int) -> Bin {
+pub fn Bin.seal_by(self, edit tx: Tx, account_id: Int) -> Bin {
   tx.must_change("""
     update {access.bins()} set state = {State.sealed}, sealed_by = {account_id}, sealed_at = now()
     where id = {@id}

@@ -23,7 +23,7 @@ type Counted = Int where 0 <= it <= 1_000_000_000
 type Party = Text where not it.is_blank() and it.char_count() <= 200, "must be 1 to 200 characters"
 
 // The reply is the same whether or not the count matched, so that it can't be tuned until it does.
-data Recorded is Json { id: Int }
+pub data Recorded is Json { id: Int }
 
 data NewHandoff is Json { from: Party, to: Party, count: Counted }
 
@@ -83,8 +83,10 @@ data NewStrike is Json { reason: Reason }
 // real loss, the next honest count comes up short instead.
 fn strike(auditor: Auditor, edit tx: Tx, id: Int, new: NewStrike) {
   database.take_turn(edit tx)
-  if tx.one<Int>("select id from bin_count where id = {id}") is none {
-    fail error.not_found("no count has that id")
+  kind = tx.one<Kind>("select kind from bin_count where id = {id}")
+    else fail error.not_found("no count has that id")
+  if kind == :rescan {
+    fail error.conflict("a rescan is final", code: "rescan_is_final")
   }
 
   added = tx.execute_and_count("""

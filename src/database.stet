@@ -322,6 +322,45 @@ pub Migrations is db.Schema {
                 or new.disk_id is null and from_serial = old.serial))
         """,
     ),
+    // A disk has a stay in the bin that it's scanned into, and a new one for each rescan that finds
+    // it. `after_rescan` names a stay, by the id of the rescan that began it, or 0 for the first. A
+    // sighting is a report's reading or a rescan's find, and is of the stay that the disk was then
+    // in. An older build would go by a disk's first stay.
+    db.step(
+      "create_rescan",
+      """
+        create table rescan (
+          count_id bigint primary key references bin_count,
+          from_id bigint not null unique references bin,
+          into_id bigint not null unique references bin check (into_id > from_id),
+          unique (count_id, into_id));
+        create table found_disk (
+          count_id bigint not null,
+          disk_id bigint not null references disk,
+          after_rescan bigint not null check (after_rescan < count_id),
+          into_id bigint not null,
+          primary key (count_id, disk_id),
+          unique (disk_id, after_rescan),
+          foreign key (count_id, into_id) references rescan (count_id, into_id));
+        create index found_disk_by_bin on found_disk (into_id, disk_id);
+        alter table reading add after_rescan bigint not null default 0;
+
+        create view stay as
+          select id as disk_id, 0::bigint as after_rescan, bin_id, after_count from disk
+          union all select disk_id, count_id, into_id, count_id from found_disk;
+        create view located_disk as
+          select disk.*, coalesce(last_find.count_id, 0) as after_rescan,
+            coalesce(last_find.into_id, disk.bin_id) as present_bin_id
+          from disk left join lateral (
+            select count_id, into_id from found_disk where disk_id = disk.id
+            order by after_rescan desc limit 1) as last_find on true;
+        create or replace view standing_reading as
+          select * from reading where count_id not in (select count_id from strike);
+        create view standing_sighting as
+          select count_id, disk_id, after_rescan from standing_reading
+          union all select count_id, disk_id, after_rescan from found_disk
+        """,
+    ).block_rollback(),
   ]
 }
 

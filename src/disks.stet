@@ -38,19 +38,21 @@ pub data Disk is Json, Row {
   scanned_at: Moment,
 }
 
-// Every route takes a disk's status from here.
+// Every route takes a disk's status from here. Only its present stay bears on that.
 pub fn all_disks() -> sql.Rows<Disk> {
   """
     select disk.id, serial, bin.label as bin, person.name as scanned_by, scanned_at,
-      case when disk_id is null then unread_status else {Status.destroyed} end as status,
+      case when disk_id is null then present.unread_status else {Status.destroyed} end as status,
       case
         when disk_id is not null then {Basis.scanned}
-        when unread_status = {Status.destroyed} then {Basis.group_accounted_for}
+        when present.unread_status = {Status.destroyed} then {Basis.group_accounted_for}
       end as basis
-    from disk
+    from located_disk disk
     left join lateral (
-      select disk_id from standing_reading where disk_id = disk.id limit 1) as first_reading on true
+      select disk_id from standing_reading
+      where disk_id = disk.id and after_rescan = disk.after_rescan limit 1) as first_reading on true
     join {access.bins()} on bin.id = disk.bin_id
+    join {access.bins()} present on present.id = present_bin_id
     join {access.people()} person on person.id = disk.scanned_by
     """
 }

@@ -9,7 +9,7 @@ import ./database
 import ./load { Bin, Handoff, Load, Report, Status, Assessment, disks_in }
 import ./pile { Finding }
 
-pub type Kind = handoff | destruction
+pub type Kind = handoff | destruction | rescan
 pub Kind is Json
 pub Kind is Row
 
@@ -111,6 +111,10 @@ fn discrepancy_rows(load: Load, found: Assessment) -> List<DiscrepancyRow> {
   })
 }
 
+// A load is given each stay that began in one of its bins, as if it were a disk of its own. A
+// rescan is given as a report that read all that it counted, so it leaves no unread disk to be
+// certified.
+
 // `load_id` is the id of the load's last bin.
 data BinRow is Row { id: Int, merged_into: Int?, load_id: Int }
 
@@ -177,7 +181,7 @@ data Records {
 }
 
 fn Records.report(self) -> CountRow? {
-  @counts.first_where(row => row.kind == :destruction and not row.is_struck)
+  @counts.first_where(row => row.kind != :handoff and not row.is_struck)
 }
 
 fn Records.strays_in(self, report: CountRow) -> Int {
@@ -229,7 +233,8 @@ fn Records.load(self) -> Load {
 fn read_counts(edit tx: Tx, bin_ids: [Int]) -> List<CountRow> {
   tx.all<CountRow>("""
     select id, bin_id, kind, counted,
-      (select count(*) from reading where count_id = bin_count.id) as readings,
+      case when kind = {Kind.rescan} then counted
+        else (select count(*) from reading where count_id = bin_count.id) end as readings,
       exists (select from strike where count_id = bin_count.id) as is_struck
     from bin_count where bin_id = any({bin_ids}) order by id
     """)
@@ -238,23 +243,27 @@ fn read_counts(edit tx: Tx, bin_ids: [Int]) -> List<CountRow> {
 fn tally_disks(edit tx: Tx, bin_ids: [Int]) -> List<DisksRow> {
   tx.all<DisksRow>("""
     select bin_id, disks, read_by,
-      (select min(shredded_at) from standing_report where id = any(tally.read_by)) as shredded_at
+      least(
+        (select min(shredded_at) from standing_report where id = any(tally.read_by)),
+        (select min(count_id) from rescan where count_id = any(tally.read_by))) as shredded_at
     from (
       select bin_id, count(*) as disks,
-        array(select count_id from standing_reading where disk_id = disk.id) as read_by
-      from disk where bin_id = any({bin_ids}) group by bin_id, read_by) as tally
+        array(
+          select count_id from standing_sighting
+          where disk_id = stay.disk_id and after_rescan = stay.after_rescan) as read_by
+      from stay where bin_id = any({bin_ids}) group by bin_id, read_by) as tally
     """)
 }
 
 fn tally_readings(edit tx: Tx, report_ids: [Int]) -> List<ReadRow> {
   if report_ids.is_empty() { return [] }
   tx.all<ReadRow>("""
-    select report.bin_id, count(*) as disks, disk.bin_id as scanned_into, after_count
+    select report.bin_id, count(*) as disks, stay.bin_id as scanned_into, after_count
     from bin_count report
-    join reading on count_id = report.id
-    join disk on disk.id = disk_id
+    join standing_sighting on count_id = report.id
+    join stay using (disk_id, after_rescan)
     where report.id = any({report_ids})
-    group by report.bin_id, disk.bin_id, after_count
+    group by report.bin_id, stay.bin_id, after_count
     """)
 }
 

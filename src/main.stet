@@ -18,6 +18,7 @@ import ./counts
 import ./database
 import ./disks
 import ./findings
+import ./rescans
 
 // Nothing is written by a change that hasn't taken its turn.
 claim before Tx.execute(_, _) inside db.change, db.transaction { database.take_turn(_) returned _ }
@@ -41,6 +42,7 @@ fn add_routes(edit router: http.Router<Text>) {
   accounts.add_routes(edit router)
   bins.add_routes(edit router)
   counts.add_routes(edit router)
+  rescans.add_routes(edit router)
   corrections.add_routes(edit router)
   disks.add_routes(edit router)
   audit.add_routes(edit router)

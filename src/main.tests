@@ -810,6 +810,169 @@ test "a stray that turns out to be one of our disks stops explaining an earlier 
   })
 }
 
+// ## Rescans
+
+fn Crew.try_rescan(self, label: Str, into: Str, disks: Str) -> Reply {
+  body = json.object().put("serials", list_of(disks)).put("into", into).finish()
+  @technician.post("/bins/{label}/rescan", body)
+}
+
+// Returns the count's id.
+fn Crew.rescan(self, label: Str, into: Str, disks: Str) -> Int {
+  @try_rescan(label, into, disks).int_at("id")
+}
+
+// Returns the id of the short handoff.
+fn Crew.rescan_a_short_truck(self) -> Int {
+  @fill("A", "A1 A2 A3")
+  @fill("B", "B1 B2 B3")
+  @merge("A B", "T")
+  _ = @hand_off("T", 6)
+  short = @hand_off("T", 5)
+  expect @in_doubt_and_missing() == (6, 1)
+  _ = @rescan("T", "U", "A1 A2 A3 B1 B3")
+  short
+}
+
+test "a rescan shows which disk is missing, and the rest can then be certified" {
+  with_crew(crew => {
+    short = crew.rescan_a_short_truck()
+    expect crew.auditor.get("/summary").body
+      == `{"disks":6,"destroyed":0,"waiting":5,"in_doubt":1,"missing":1}`
+    expect crew.listed("missing in_doubt") == [[short, 1, 1]] and crew.group(short) == "B2"
+
+    _ = (crew.hand_off("U", 5), crew.shred("U", 5))
+    expect crew.disks("destroyed") == "A1 A2 A3 B1 B3" and crew.disks("in_doubt") == "B2"
+    expect list_of(column(crew.auditor.get("/disks?status=destroyed"), "items", "basis"))
+      == List.filled(5, Text("group_accounted_for"))
+  })
+}
+
+test "a disk that's lost after a rescan is a second loss" {
+  with_crew(crew => {
+    short = crew.rescan_a_short_truck()
+    _ = crew.hand_off("U", 5)
+    report = crew.shred("U", 4)
+    expect crew.in_doubt_and_missing() == (6, 2)
+    expect crew.listed("missing in_doubt") == [[short, 1, 1], [report, 1, 5]]
+  })
+}
+
+test "a rescan can be short, until the disk turns up in a rescan or a report" {
+  is_found_by_rescan = each(true, false)
+  with_crew(crew => {
+    crew.fill("C", "C1 C2 C3")
+    _ = crew.hand_off("C", 3)
+    rescan = crew.rescan("C", "D", "C1 c1 C2")
+    expect crew.listed("expected counted missing in_doubt") == [[rescan, 3, 2, 1, 1]]
+    expect column(crew.auditor.get("/discrepancies"), "items", "kind") == "rescan"
+
+    crew.fill("E", "")
+    if is_found_by_rescan {
+      _ = crew.rescan("E", "F", "C3")
+      expect crew.disks("waiting") == "C1 C2 C3"
+    } else {
+      _ = crew.shred("E", 1, "C3")
+      expect crew.disks("waiting") == "C1 C2" and crew.disks("destroyed") == "C3"
+    }
+
+    expect crew.listed("").is_empty()
+  })
+}
+
+test "a handoff that a rescan shows to be too low stays listed, and doesn't touch the new bin" {
+  with_crew(crew => {
+    crew.fill("G", "G1 G2 G3")
+    low = crew.hand_off("G", 2)
+    _ = crew.rescan("G", "GG", "G1 G2 G3")
+    expect crew.listed("undercount missing in_doubt") == [[low, 1, 0, 0]]
+    expect crew.disks("waiting") == "G1 G2 G3"
+
+    _ = crew.shred("GG", 3)
+    expect crew.disks("destroyed") == "G1 G2 G3"
+    crew.strike(low)
+    expect crew.listed("").is_empty()
+  })
+}
+
+test "a disk that a rescan finds in the wrong bin explains both bins' counts" {
+  with_crew(crew => {
+    crew.fill("H", "H1 H2 H3")
+    crew.fill("J", "J1 J2")
+    _ = (crew.hand_off("H", 2), crew.hand_off("J", 3))
+    expect crew.disks("in_doubt") == "H1 H2 H3 J1 J2"
+
+    _ = crew.rescan("J", "K", "J1 J2 H3")
+    expect crew.listed("").is_empty() and crew.disks("waiting") == "H1 H2 H3 J1 J2"
+    _ = crew.shred("H", 2)
+    expect crew.disks("destroyed") == "H1 H2"
+    _ = crew.shred("K", 3)
+    expect crew.disks("destroyed") == "H1 H2 H3 J1 J2"
+  })
+}
+
+test "a disk that a rescan has found isn't scanned back into the open bin that it came from" {
+  with_crew(crew => {
+    _ = (crew.open("A"), crew.scan("A", "a1 a2"))
+    crew.fill("B", "")
+    _ = crew.rescan("B", "C", "a2")
+    refused = crew.scan("A", "a1 a2")
+    expect is_refused(refused, "already_scanned") and refused.text_at("field") == "serials[1]"
+
+    _ = (crew.seal("A"), crew.shred("A", 1))
+    expect crew.disks("destroyed") == "A1" and crew.disks("waiting") == "A2"
+  })
+}
+
+test "a rescan that's refused changes nothing" {
+  with_crew(crew => {
+    crew.fill("Q", "Q1 Q2 Q8")
+    crew.correct("Q8", "Q3")
+    for (disks, at) in [("Q1 X9 Q2", 1), ("q1 Q1 x9 X8 X9", 2), ("Q8", 0)] {
+      refused = crew.try_rescan("Q", "W", disks)
+      expect is_refused(refused, "unknown_serial") and refused.text_at("field") == "serials[{at}]"
+    }
+
+    expect is_refused(crew.try_rescan("Q", "Q", "Q1"), "label_taken")
+    expect Crew { ..crew, technician: crew.handler }.try_rescan("Q", "W", "Q1").status() == 403
+    expect crew.try_rescan("Z", "W", "Q1").status() == 404
+    expect crew.try_rescan("Q", "W/1", "Q1").status() == 400
+    expect crew.try_rescan("Q", "W", "..").status() == 400
+    _ = crew.open("O")
+    expect is_refused(crew.try_rescan("O", "W", "Q1"), "bin_open")
+
+    history = crew.auditor.get("/bins/Q")
+    expect history.text_at("state") == "sealed" and history.json_at("counts") == "[]"
+    expect crew.auditor.get("/bins/W").status() == 404
+
+    crew.merge("Q", "M")
+    expect is_refused(crew.try_rescan("Q", "W", "Q1"), "bin_merged")
+    crew.strike(crew.shred("M", 3))
+    expect is_refused(crew.try_rescan("M", "W", "Q1"), "bin_shredded")
+    crew.restore("M")
+    expect crew.try_rescan("M", "W", "Q1 Q3").status() == 201 and crew.disks("in_doubt") == "Q2"
+  })
+}
+
+test "a rescan may find nothing, and is final" {
+  with_crew(crew => {
+    crew.fill("Q", "Q1 Q2")
+    reply = crew.try_rescan("Q", "W", "")
+    expect reply.status() == 201 and reply.body == `{"id":1}`
+    expect crew.in_doubt_and_missing() == (2, 2)
+
+    expect is_refused(crew.try_hand_off("Q", 2), "bin_rescanned")
+    expect is_refused(crew.try_merge("Q", "M"), "bin_rescanned")
+    expect is_refused(crew.try_shred("Q", 2), "bin_rescanned")
+    expect is_refused(crew.try_rescan("Q", "X", "Q1"), "bin_rescanned")
+    expect is_refused(crew.try_restore("Q"), "bin_rescanned")
+    expect is_refused(crew.scan("Q", "Q3"), "bin_rescanned")
+    expect is_refused(crew.try_strike(1), "rescan_is_final")
+    expect crew.auditor.get("/bins/Q").text_at("state") == "rescanned"
+    expect crew.auditor.get("/bins/W").text_at("state") == "sealed"
+  })
+}
+
 // ## Who may do what
 
 test "each route takes one role, and refuses the rest" {
@@ -831,6 +994,7 @@ test "each route takes one role, and refuses the rest" {
     (:auditor, "POST", "/counts/2/strike", `{"reason":"the wrong bin"}`),
     (:auditor, "POST", "/bins/M/restore", `{"reason":"the wrong bin"}`),
     (:auditor, "POST", "/corrections", `{"serial":"b1","to":"b2","reason":"mistyped"}`),
+    (:technician, "POST", "/bins/M/rescan", `{"serials":["b2"],"into":"R"}`),
     (:admin, "POST", "/accounts", `{"name":"eve","role":"auditor"}`),
     (:admin, "POST", "/accounts/2/token", ""),
   ]
@@ -863,10 +1027,15 @@ fn set_up_site(name: Str) -> Customer {
   crew.merge("{name}-a {name}-b", "{name}-m")
   _ = crew.shred("{name}-m", 4, "{name}-a1 {name}-c1")
   crew.correct("{name}-c2", "{name}-c3")
+  crew.fill("{name}-f", "{name}-f1 {name}-f2")
+  _ = crew.rescan("{name}-f", "{name}-g", "{name}-f1 {name}-b1")
   Customer {
     people: [crew.auditor, crew.technician, crew.handler, crew.contractor, admin()],
     refused: [
-      (crew.technician, "/* except /bins /bins/:label/disks /bins/:label/seal /healthz"),
+      (
+        crew.technician,
+        "/* except /bins /bins/:label/disks /bins/:label/seal /bins/:label/rescan /healthz",
+      ),
       (crew.handler, "/* except /merges /bins/:label/handoffs /healthz"),
       (crew.contractor, "/* except /bins/:label/destruction /healthz"),
       (
