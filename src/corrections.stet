@@ -14,7 +14,7 @@ import ./serials { Serial }
 pub fn add_routes(edit router: http.Router<Text>) { router.change("POST /corrections", correct) }
 
 data NewCorrection is Json { serial: Serial, to: Serial, reason: Reason }
-data ScannedDisk is Row { id: Int, bin_id: Int, after_count: Int }
+data ScannedDisk is Row { id: Int, after_count: Int }
 
 fn correct(auditor: Auditor, edit tx: Tx, new: NewCorrection) {
   database.take_turn(edit tx)
@@ -29,25 +29,30 @@ fn correct(auditor: Auditor, edit tx: Tx, new: NewCorrection) {
     values ({disk.id}, {from}, {to}, {new.reason}, {auditor.id})
     """)
   tx.must_change("update disk set serial = {to} where id = {disk.id}")
-  findings.reassess(edit tx, [disk.bin_id] + match_again(edit tx, disk, to))
+  own_bin_ids = tx.all<Int>("select bin_id from stay where disk_id = {disk.id}")
+  findings.reassess(edit tx, own_bin_ids + match_again(edit tx, disk, to))
 }
 
 fn find(edit tx: Tx, serial: Str) -> ScannedDisk? {
-  tx.one<ScannedDisk>("select id, bin_id, after_count from disk where serial = {serial}")
+  tx.one<ScannedDisk>("select id, after_count from disk where serial = {serial}")
 }
 
 // Gives a disk the readings that it would have had, if it had been scanned as `serial`. Returns the
 // bins whose reports that may bear on. A struck report's readings count for nothing, so they're
-// left.
+// left. So are a rescan's finds, which name disks and not numbers.
 fn match_again(edit tx: Tx, disk: ScannedDisk, serial: Str) -> List<Int> {
   bin_ids = tx.all<Int>("""
     select bin_id from standing_report where id = any(array(
       select count_id from reading
       where disk_id = {disk.id} or (disk_id is null and serial = {serial})))
     """)
-  tx.execute("update standing_reading set disk_id = null where disk_id = {disk.id}")
+  tx.execute(
+    "update standing_reading set disk_id = null, after_rescan = 0 where disk_id = {disk.id}"
+  )
   tx.execute("""
-    update reading set disk_id = {disk.id}
+    update reading set disk_id = {disk.id}, after_rescan = (
+      select coalesce(max(count_id), 0) from found_disk where disk_id = {disk.id}
+        and count_id < (select shredded_at from standing_report where id = reading.count_id))
     where disk_id is null and serial = {serial}
       and {disk.after_count} < (select shredded_at from standing_report where id = reading.count_id)
     """)

@@ -58,9 +58,12 @@ fn report(contractor: Contractor, edit tx: Tx, label: Label, new: NewReport) -> 
     """))
 
   // A report that replaces another can't have read a disk that was scanned in since the shredding.
+  // If a rescan has found a disk since then, the reading is of its earlier stay.
   tx.execute("""
-    insert into reading (count_id, serial, disk_id)
-    select {id}, sent.serial, disk.id
+    insert into reading (count_id, serial, disk_id, after_rescan)
+    select {id}, sent.serial, disk.id, (
+      select coalesce(max(count_id), 0) from found_disk where disk_id = disk.id
+        and count_id < (select shredded_at from standing_report where id = {id}))
     from unnest({readings}::text[]) as sent (serial)
     left join disk on disk.serial = sent.serial
       and disk.after_count < (select shredded_at from standing_report where id = {id})
@@ -124,7 +127,7 @@ fn bins_affected_by(edit tx: Tx, count_id: Int) -> List<Int> {
     select id from {access.bins()} where id in (
       select bin_id from bin_count where id = {count_id}
       union
-      select bin_id from reading join disk on disk.id = disk_id where count_id = {count_id})
+      select bin_id from reading join stay using (disk_id, after_rescan) where count_id = {count_id})
     order by id
     """)
 }

@@ -361,6 +361,33 @@ pub Migrations is db.Schema {
           union all select count_id, disk_id, after_rescan from found_disk
         """,
     ).block_rollback(),
+    // A sighting bears on the load of its own stay. A find also bears on the new bin, as a scan
+    // does.
+    db.step(
+      "mark_stale_by_stay",
+      """
+        create or replace trigger stale_on_insert after insert on reading referencing new table as added
+          execute function mark_stale($$
+            select bin_id from bin_count where id = any(array(select distinct count_id from added))
+            union select bin_id from added join stay using (disk_id, after_rescan) $$);
+        create or replace trigger stale_on_insert after insert on strike referencing new table as added
+          execute function mark_stale($$
+            select bin_id from added join bin_count on bin_count.id = count_id
+            union select bin_id
+            from added join reading using (count_id) join stay using (disk_id, after_rescan) $$);
+        create or replace trigger stale_on_update after update on reading for each row
+          execute function mark_stale($$
+            select bin_id from bin_count where id = $2.count_id
+            union select bin_id from stay
+            where (disk_id, after_rescan) in (($1.disk_id, $1.after_rescan), ($2.disk_id, $2.after_rescan)) $$);
+        create trigger stale_on_insert after insert on found_disk referencing new table as added
+          execute function mark_stale($$
+            select bin_id from bin_count where id = any(array(select distinct count_id from added))
+            union select bin_id from added join stay using (disk_id, after_rescan)
+            union select id from bin where id = any(array(select distinct into_id from added))
+              and (state <> 'open' or exists (select from bin_count where bin_id = bin.id)) $$)
+        """,
+    ),
   ]
 }
 

@@ -973,6 +973,97 @@ test "a rescan may find nothing, and is final" {
   })
 }
 
+// ## Reports and corrections, before and after a rescan
+
+test "a rescan withdraws the certificate of a disk that it finds, and shows the total was false" {
+  with_crew(crew => {
+    crew.fill("L", "L1 L2 L3")
+    crew.fill("N", "N1")
+    report = crew.shred("L", 3)
+    expect crew.disks("destroyed") == "L1 L2 L3"
+
+    _ = crew.rescan("N", "P", "N1 L3")
+    expect crew.disks("waiting") == "L3 N1"
+    expect crew.listed("expected counted surplus missing in_doubt") == [[report, 2, 3, 1, 0, 2]]
+
+    crew.strike(report)
+    _ = crew.shred("L", 2)
+    expect crew.listed("").is_empty()
+    expect crew.disks("destroyed") == "L1 L2" and crew.disks("waiting") == "L3 N1"
+  })
+}
+
+test "a report doesn't certify a disk that a rescan found since, even if it's made again" {
+  with_crew(crew => {
+    crew.fill("L", "L1 L2 L3")
+    crew.fill("N", "N1")
+    var report = crew.shred("L", 3, "L3")
+    _ = crew.rescan("N", "P", "N1 L3")
+    for _ in 0..2 {
+      expect crew.disks("waiting") == "L3 N1"
+      expect crew.listed("expected counted read_twice missing in_doubt")
+        == [[report, 3, 3, 1, 0, 2]]
+      crew.strike(report)
+      report = crew.shred("L", 3, "L3")
+    }
+  })
+}
+
+test "a reading that a rescan belies is a conflict in the load that the disk then belonged to" {
+  is_mistyped = each(false, true)
+  with_crew(crew => {
+    both = if is_mistyped { "typo a2" } else { "a1 a2" }
+    crew.fill("A", both)
+    crew.fill("X", "")
+    _ = crew.rescan("A", "B", both)
+    report = crew.shred("X", 1, "a1")
+    second = crew.rescan("B", "C", both)
+    _ = crew.rescan("C", "D", both)
+    if is_mistyped { crew.correct("typo", "a1") }
+    expect crew.listed("read_twice in_doubt") == [[second, 1, 0]]
+    expect crew.disks("waiting") == "A1 A2"
+
+    crew.strike(report)
+    expect crew.listed("").is_empty()
+  })
+}
+
+test "a found disk is a stray that explains only the handoffs after its rescan" {
+  with_crew(crew => {
+    crew.fill("A", "a1")
+    crew.fill("X", "x1")
+    early = crew.hand_off("X", 2)
+    _ = crew.rescan("A", "B", "a1")
+    late = crew.hand_off("X", 2)
+    _ = crew.shred("X", 2, "a1")
+    expect crew.listed("surplus") == [[early, 1], [late, 1]]
+
+    crew.strike(early)
+    expect crew.listed("").is_empty() and crew.disks("destroyed") == "A1 X1"
+  })
+}
+
+test "a rescan's bin is rescanned in turn, and a correction doesn't change what either found" {
+  with_crew(crew => {
+    crew.fill("R", "R1 R2 R8")
+    _ = crew.rescan("R", "S", "R1 R2 R8")
+    expect crew.listed("").is_empty()
+
+    short = crew.hand_off("S", 2)
+    crew.correct("R8", "R3")
+    _ = crew.rescan("S", "V", "R1 R3")
+    expect crew.disks("in_doubt") == "R2"
+
+    _ = crew.shred("V", 2, "R3")
+    expect crew.auditor.get("/summary").body
+      == `{"disks":3,"destroyed":2,"waiting":0,"in_doubt":1,"missing":1}`
+    expect crew.auditor.get("/disks/R3").text_at("basis") == "scanned"
+
+    crew.correct("R2", "R8")
+    expect crew.listed("missing") == [[short, 1]] and crew.disks("in_doubt") == "R8"
+  })
+}
+
 // ## Who may do what
 
 test "each route takes one role, and refuses the rest" {
@@ -1239,6 +1330,35 @@ test "the database lets a disk and its readings change by a correction, and no f
     for part in parts[1..] { expect change_by_hand([part], [1, 2, 3]) fails _ }
     for extra in more { expect change_by_hand(parts + [extra], [1, 2, 3]) fails _ }
     expect_to_need(parts, [1, 2, 3])
+  })
+}
+
+test "the database refuses a sighting until the load of the disk's own stay is reassessed" {
+  with_crew(crew => {
+    for label in ["A", "B", "C"] { crew.fill(label, "{label}1") }
+    _ = (crew.rescan("A", "D", "a1"), crew.rescan("B", "E", "b1"), crew.shred("C", 2))
+
+    expect_to_need(["insert into reading values (3, 'A1', 1, 1)"], [3, 4])
+    expect_to_need(["insert into strike values (3, 'mistaken', 5)"], [3, 4])
+    _ = crew.shred("C", 1, "x")
+    expect_to_need(
+      [
+        "insert into correction (disk_id, from_serial, to_serial, reason, corrected_by) values (2, 'B1', 'X', 'typo', 5)",
+        "update reading set disk_id = 2, after_rescan = 2 where serial = 'X'",
+      ],
+      [3, 5],
+    )
+
+    crew.fill("F", "")
+    crew.fill("G", "")
+    change_by_hand(
+      [
+        "insert into bin_count (bin_id, kind, counted, recorded_by) values (6, 'rescan', 1, 2)",
+        "insert into rescan values (5, 6, 7)",
+      ],
+      [6],
+    )
+    expect_to_need(["insert into found_disk values (5, 1, 1, 7)"], [4, 6, 7])
   })
 }
 
