@@ -73,7 +73,7 @@ fn show(_: Auditor, edit tx: Tx, id: Int) -> Investigation {
   }
 }
 
-// The disks that a discrepancy could involve.
+// The disks that a discrepancy could involve. One that a rescan has found has left its group.
 fn list_group(_: Auditor, edit tx: Tx, id: Int, paging: Paging) -> Page<Disk> {
   load = load_with_discrepancy(edit tx, id)
   is_within = load.bins_within([load.group_of(load.assess().discrepancy(id))])
@@ -84,7 +84,10 @@ fn list_group(_: Auditor, edit tx: Tx, id: Int, paging: Paging) -> Page<Disk> {
 
   rows = disks.all_disks().where("""
     status = {Status.in_doubt}
-      and bin in (select bin.label from {access.bins()} where bin.id = any({bin_ids}))
+      and id in (
+        select stay.disk_id from stay where stay.bin_id = any({bin_ids}) and not exists (
+          select from found_disk later
+          where later.disk_id = stay.disk_id and later.after_rescan = stay.after_rescan))
     """)
   tx.page<Disk>(rows, "id", paging.page())
 }
@@ -104,6 +107,8 @@ data BinRecord is Json, Row {
   sealed_by: Text?,
   sealed_at: Moment?,
   merged_into: Text?,
+  rescanned_into: Text?,
+  rescanned_from: Text?,
 }
 
 data Count is Json, Row {
@@ -140,7 +145,7 @@ fn show_bin(_: Auditor, edit tx: Tx, label: Label) -> BinHistory {
       "select label from {access.bins()} where merged_into = {bin.id} order by id"
     ),
     counts: read_counts(edit tx, count_ids),
-    strays: if bin.state == :shredded {
+    strays: if bin.state is :shredded | :rescanned {
       read_strays(edit tx, findings.read_load(edit tx, bin.id.value))
     } else {
       []
@@ -155,7 +160,11 @@ fn show_bin(_: Auditor, edit tx: Tx, label: Label) -> BinHistory {
 
 fn read_bins(edit tx: Tx, ids: [Int]) -> List<BinRecord> {
   tx.all<BinRecord>("""
-    select bin.label, bin.state, person.name as sealed_by, bin.sealed_at, next.label as merged_into
+    select bin.label, bin.state, person.name as sealed_by, bin.sealed_at, next.label as merged_into,
+      (select fresh.label from rescan join {access.bins()} fresh on fresh.id = into_id
+        where from_id = bin.id) as rescanned_into,
+      (select source.label from rescan join {access.bins()} source on source.id = from_id
+        where into_id = bin.id) as rescanned_from
     from {access.bins()}
     left join {access.bins()} next on next.id = bin.merged_into
     left join {access.people()} person on person.id = bin.sealed_by
@@ -180,25 +189,30 @@ fn read_counts(edit tx: Tx, ids: [Int]) -> List<Count> {
 fn read_strays(edit tx: Tx, load: Load) -> List<Text> {
   report = load.report else return []
   tx.all<Text>("""
-    select reading.serial from reading left join disk on disk.id = disk_id
-    where count_id = {report.count_id}
-      and (disk_id is null or bin_id <> all({load.bins.map(bin => bin.id)}))
-    order by reading.serial
+    select serial from reading where count_id = {report.count_id} and disk_id is null
+    union all
+    select serial from standing_sighting
+    join stay using (disk_id, after_rescan)
+    join disk on disk.id = disk_id
+    where count_id = {report.count_id} and stay.bin_id <> all({load.bins.map(bin => bin.id)})
+    order by serial
     """)
 }
 
-// `report` is the id of the count that read the disk, and `bin` is the one that was shredded.
+// `report` is the id of the count that read the disk, and `bin` is the one that was shredded or
+// rescanned.
 data Reading is Json, Row { serial: Text, bin: Text, report: Int }
 
-// Where the load's own disks were read, other than in its own report.
+// Where the load's own disks were read or found, other than in its own report or rescan.
 fn readings_elsewhere(edit tx: Tx, load: Load) -> List<Reading> {
   tx.all<Reading>("""
     select disk.serial, bin.label as bin, count_id as report
-    from disk
-    join standing_reading on disk_id = disk.id
+    from stay
+    join standing_sighting using (disk_id, after_rescan)
+    join disk on disk.id = disk_id
     join bin_count on bin_count.id = count_id
     join {access.bins()} on bin.id = bin_count.bin_id
-    where disk.bin_id = any({load.bins.map(bin => bin.id)})
+    where stay.bin_id = any({load.bins.map(bin => bin.id)})
       and count_id is distinct from {load.report?.count_id}
     order by disk.serial, count_id
     """)

@@ -62,7 +62,14 @@ data Filter is http.Query { status: Status? = none, bin: Label? = none }
 fn list(_: Auditor, edit tx: Tx, filter: Filter, paging: Paging) -> Page<Disk> {
   var rows = all_disks()
   if filter.status is some(status) { rows = rows.where("status = {status}") }
-  if filter.bin is some(label) { rows = rows.where("bin = {label}") }
+  if filter.bin is some(label) {
+    rows = rows.where("""
+      id in (
+        select stay.disk_id from stay
+        where stay.bin_id = (select bin.id from {access.bins()} where bin.label = {label}))
+      """)
+  }
+
   tx.page<Disk>(rows, "id", paging.page())
 }
 
@@ -75,7 +82,7 @@ data DiskHistory is Json {
 }
 
 data Correction is Json, Row { from: Text, to: Text, by: Text, at: Moment, reason: Text }
-data Stop is Row { id: Int, label: Text }
+data Stop is Row { id: Int, label: Text, is_of_present_stay: Bool }
 
 fn show(_: Auditor, edit tx: Tx, serial: WithSlashes) -> DiskHistory {
   stored = serials.as_stored(serial.text)
@@ -88,15 +95,9 @@ fn show(_: Auditor, edit tx: Tx, serial: WithSlashes) -> DiskHistory {
     """)
     else fail error.not_found("no disk has that serial number")
 
-  stops = tx.all<Stop>("""
-    with recursive onward as (
-      select id, label, merged_into from {access.bins()} where label = {disk.bin}
-      union all
-      select bin.id, bin.label, bin.merged_into
-      from {access.bins()} join onward on bin.id = onward.merged_into)
-    select id, label from onward order by id
-    """)
-  doubted_in: List<Int> = if disk.status == :in_doubt { stops.map(stop => stop.id) } else { [] }
+  stops = stops_of(edit tx, disk.id)
+  doubted_in =
+    stops.filter(stop => disk.status == :in_doubt and stop.is_of_present_stay).map(stop => stop.id)
   discrepancies = tx.all<Int>(
     "select count_id from discrepancy where group_id = any({doubted_in}) order by count_id"
   )
@@ -111,6 +112,21 @@ fn show(_: Auditor, edit tx: Tx, serial: WithSlashes) -> DiskHistory {
     discrepancies,
     corrections,
   }
+}
+
+// A stay goes on through merges, until a rescan finds the disk. A merge and a rescan each make a
+// new bin, so the bins' ids say which came first.
+fn stops_of(edit tx: Tx, disk_id: Int) -> List<Stop> {
+  tx.all<Stop>("""
+    with recursive onward as (
+      select id, label, merged_into, lead(id) over (order by id) as found_into
+      from {access.bins()} where id in (select bin_id from stay where disk_id = {disk_id})
+      union all
+      select bin.id, bin.label, bin.merged_into, found_into
+      from {access.bins()} join onward on bin.id = onward.merged_into
+      where found_into is null or bin.id < found_into)
+    select id, label, found_into is null as is_of_present_stay from onward order by id
+    """)
 }
 
 // The missing disks are among those in doubt.

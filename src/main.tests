@@ -904,6 +904,7 @@ test "a disk that a rescan finds in the wrong bin explains both bins' counts" {
 
     _ = crew.rescan("J", "K", "J1 J2 H3")
     expect crew.listed("").is_empty() and crew.disks("waiting") == "H1 H2 H3 J1 J2"
+    expect crew.auditor.get("/disks/H3").json_at("bins") == `["H","K"]`
     _ = crew.shred("H", 2)
     expect crew.disks("destroyed") == "H1 H2"
     _ = crew.shred("K", 3)
@@ -1057,10 +1058,107 @@ test "a rescan's bin is rescanned in turn, and a correction doesn't change what 
     _ = crew.shred("V", 2, "R3")
     expect crew.auditor.get("/summary").body
       == `{"disks":3,"destroyed":2,"waiting":0,"in_doubt":1,"missing":1}`
-    expect crew.auditor.get("/disks/R3").text_at("basis") == "scanned"
+    disk = crew.auditor.get("/disks/R3")
+    expect disk.text_at("basis") == "scanned" and disk.json_at("bins") == `["R","S","V"]`
 
     crew.correct("R2", "R8")
     expect crew.listed("missing") == [[short, 1]] and crew.disks("in_doubt") == "R8"
+  })
+}
+
+// ## What auditors see of a rescan
+
+fn Crew.disks_of(self, label: Str) -> Text {
+  column(@auditor.get("/disks?bin={label}"), "items", "serial")
+}
+
+test "a bin's history has its rescan, and the two bins name each other" {
+  with_crew(crew => {
+    crew.fill("Q", "q1 q2")
+    crew.fill("Z", "z8")
+    _ = crew.hand_off("Q", 3)
+    wait(1h)
+    _ = crew.rescan("Q", "W", "q1 z8")
+    crew.correct("z8", "z1")
+
+    (from, into) = (crew.auditor.get("/bins/Q"), crew.auditor.get("/bins/W"))
+    expect from.text_at("rescanned_into") == "W" and not from.contains("rescanned_from")
+    expect into.text_at("rescanned_from") == "Q" and not into.contains("rescanned_into")
+    expect ["kind", "counted", "recorded_by"].map(field => column(from, "counts", field))
+      == ["handoff rescan", "3 2", "hal tess"]
+    expect from.text_at("counts.1.recorded_at").starts_with("2027-03-01T10:")
+    expect from.json_at("strays") == `["Z1"]` and into.json_at("counts") == "[]"
+    expect into.text_at("sealed_by") == "tess"
+    expect not crew.auditor.get("/bins/Z").contains("rescanned")
+  })
+}
+
+test "a found disk keeps its record, and is listed under each bin that it was rescanned into" {
+  with_crew(crew => {
+    _ = crew.rescan_a_short_truck()
+    disk = crew.auditor.get("/disks/A1")
+    expect disk.text_at("bin") == "A" and disk.json_at("bins") == `["A","T","U"]`
+    expect crew.disks_of("U") == "A1 A2 A3 B1 B3" and crew.disks_of("B") == "B1 B2 B3"
+    expect crew.disks_of("T") == "" and crew.disks_of("unknown") == ""
+
+    wait(1h)
+    _ = Crew { ..crew, technician: hire("tom", :technician) }.rescan("U", "V", "A1 A2")
+    _ = crew.shred("V", 2)
+    for field in ["id", "bin", "scanned_by", "scanned_at"] {
+      expect crew.auditor.get("/disks/A1").json_at(field) == disk.json_at(field)
+    }
+
+    expect crew.auditor.get("/disks/A1").json_at("bins") == `["A","T","U","V"]`
+    expect crew.disks_of("V") == "A1 A2"
+    expect column(crew.auditor.get("/disks?bin=U"), "items", "status")
+      == "destroyed destroyed in_doubt in_doubt in_doubt"
+    expect column(crew.auditor.get("/disks?bin=U&status=in_doubt"), "items", "serial") == "A3 B1 B3"
+    expect column(crew.auditor.get("/disks"), "items", "serial") == "A1 A2 A3 B1 B2 B3"
+  })
+}
+
+test "a found disk is in doubt for its new bin's discrepancies, and not for its old one's" {
+  with_crew(crew => {
+    short = crew.rescan_a_short_truck()
+    report = crew.shred("U", 4)
+    expect crew.group(short) == "B2" and crew.group(report) == "A1 A2 A3 B1 B3"
+    expect crew.auditor.get("/disks/B1").json_at("discrepancies") == "[{report}]"
+    expect crew.auditor.get("/disks/B2").json_at("discrepancies") == "[{short}]"
+    expect crew.auditor.get("/disks/B2").json_at("bins") == `["B","T"]`
+    expect crew.auditor.get("/bins/U").json_at("strays") == "[]"
+  })
+}
+
+test "a found disk doesn't go on with its old bin, unless its new one is merged with that" {
+  with_crew(crew => {
+    crew.fill("H", "H1 H2 H3")
+    crew.fill("J", "J1 J2")
+    _ = crew.rescan("J", "K", "J1 J2 H3")
+    crew.merge("H", "L")
+    expect crew.auditor.get("/disks/H3").json_at("bins") == `["H","K"]`
+
+    short = crew.hand_off("L", 1)
+    crew.merge("K L", "M")
+    _ = crew.shred("M", 4, "H3")
+    expect crew.auditor.get("/disks/H3").json_at("bins") == `["H","K","M"]`
+    expect crew.listed("missing in_doubt") == [[short, 1, 2]] and crew.group(short) == "H1 H2"
+    expect crew.auditor.get("/bins/M").json_at("strays") == "[]"
+  })
+}
+
+test "a discrepancy shows where a rescan found its load's disks, and a rescan's own strays" {
+  with_crew(crew => {
+    crew.fill("L", "L1 L2 L3")
+    crew.fill("N", "N1 N2")
+    (handoff, report) = (crew.hand_off("N", 3), crew.shred("L", 3))
+    rescan = crew.rescan("N", "P", "N1 L3")
+    _ = crew.shred("P", 2, "N1 L3")
+    expect crew.auditor.get("/discrepancies/{report}").json_at("read_elsewhere")
+      == `[{"serial":"L3","bin":"N","report":3}]`
+
+    shown = crew.auditor.get("/discrepancies/{rescan}")
+    expect shown.json_at("strays") == `["L3"]` and shown.json_at("read_elsewhere") == "[]"
+    expect column(shown, "handoffs_to_examine", "id") == "{handoff}" and crew.group(rescan) == "N2"
   })
 }
 
