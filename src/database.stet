@@ -388,6 +388,20 @@ pub Migrations is db.Schema {
               and (state <> 'open' or exists (select from bin_count where bin_id = bin.id)) $$)
         """,
     ),
+    db_rules.on_update("rescan_is_final", "rescan", "false"),
+    db_rules.on_delete("rescan_is_kept", "rescan", "false"),
+    db_rules.on_update("find_is_final", "found_disk", "false"),
+    db_rules.on_delete("find_is_kept", "found_disk", "false"),
+    db_rules.on_insert(
+      "rescan_is_never_struck",
+      "strike",
+      "not exists (select from rescan where count_id = new.count_id)",
+    ),
+    db_rules.on_update(
+      "bin_stays_rescanned",
+      "bin",
+      "old.state <> 'rescanned' or new.state = 'rescanned'",
+    ),
   ]
 }
 

@@ -1295,6 +1295,26 @@ test "those who count can't tell what a bin holds, from any reply or refusal" {
   })
 }
 
+// The same disks are on record in both worlds, but only in one are they meant to be in A.
+test "a technician can't tell what a bin should have held, from a rescan's reply or refusal" {
+  found = each("", "a1", "a1 a2", "a1 b1")
+  var told = List<List<Text>>()
+  for (in_a, in_b) in [("a1 a2", "b1"), ("b1", "a1 a2"), ("", "a1 a2 b1")] {
+    with_crew(crew => {
+      crew.fill("A", in_a)
+      crew.fill("B", in_b)
+      tries = [("C", "{found} x9"), ("B", "{found}"), ("C", "{found}"), ("D", "{found}")]
+      told.push(tries.map(((into, disks)) => {
+        reply = crew.try_rescan("A", into, disks)
+        "{reply.status()} {reply.body}"
+      }))
+    })
+  }
+
+  expect told[0] == told[1] and told[0] == told[2]
+  expect told[0][2] == `201 {"id":1}`
+}
+
 // The bin is open, merged or shredded, so all of these are refused.
 fn Crew.try_everything_on(self, label: Str) {
   expect @try_hand_off(label, 2).status() == 409
@@ -1352,6 +1372,24 @@ test "the database refuses to change or remove a record" {
       expect db.execute(db.unchecked("update bin set unread_status = unread_status")) == 5
       for statement in statements { expect db.execute(db.unchecked(statement)) fails _ }
     }
+  })
+}
+
+test "the database refuses to change, remove or strike a rescan" {
+  statements: List<Sql> = [
+    "update rescan set from_id = 1 where count_id = 1",
+    "delete from rescan where count_id = 2",
+    "update found_disk set disk_id = 1",
+    "delete from found_disk",
+    "insert into strike values (1, 'mistaken', 5)",
+    "update bin set state = 'sealed' where label = 'B'",
+  ]
+  with_crew(crew => {
+    for label in ["A", "B", "C"] { crew.fill(label, "{label}1") }
+    _ = (crew.rescan("B", "D", "b1"), crew.rescan("C", "E", ""))
+
+    change_by_hand(["update bin set state = state"], [1, 2, 3, 4, 5])
+    for statement in statements { expect change_by_hand([statement], [1, 2, 3, 4, 5]) fails _ }
   })
 }
 
@@ -1654,6 +1692,64 @@ test "two reports at once that read each other's disks both take effect" {
     reports = [("A", "b1"), ("B", "a1")]
     _ = tasks.map_index(2, at => crew.shred(reports[at].0, 2, reports[at].1))
     expect crew.disks("destroyed") == "A1 A2 B1 B2" and crew.missing() == 0
+  })
+}
+
+test "a bin that's rescanned twice, merged and shredded at once goes one way" {
+  with_crew(crew => {
+    crew.fill("A", "a1")
+    statuses = tasks.map_index(4, at => {
+      reply = match at {
+        0 => crew.try_merge("A", "M")
+        1 => crew.try_shred("A", 1)
+        else => crew.try_rescan("A", "R{at}", "a1")
+      }
+
+      reply.status()
+    })
+
+    expect statuses.sorted() == [201, 409, 409, 409]
+  })
+}
+
+test "a disk that two rescans find at once ends up in the later one's bin" {
+  with_crew(crew => {
+    crew.fill("A", "a1")
+    for at in 0..2 { crew.fill("B{at}", "") }
+    ids = tasks.map_index(2, at => crew.rescan("B{at}", "C{at}", "a1"))
+    expect crew.auditor.get("/disks/a1").json_at("bins")
+      == if ids[0] < ids[1] { `["A","C0","C1"]` } else { `["A","C1","C0"]` }
+    expect crew.disks("waiting") == "A1" and crew.listed("").is_empty()
+  })
+}
+
+test "a disk that's read and found at once is certified just if it was read second" {
+  with_crew(crew => {
+    crew.fill("A", "a1")
+    crew.fill("B", "")
+    reader = each(0, 1)
+    ids = tasks.map_index(2, at => if at == reader {
+      crew.shred("B", 1, "a1")
+    } else {
+      crew.rescan("A", "C", "a1")
+    })
+
+    expect crew.disks(if ids[reader] > ids[1 - reader] { "destroyed" } else { "waiting" }) == "A1"
+  })
+}
+
+test "a rescan is recorded once, with its new bin and its findings, whatever fails" {
+  set_time_limit(5m)
+  with_crew(crew => {
+    crew.fill("A", "a1 a2")
+    retrying = Crew { ..crew, technician: crew.technician.with_header("idempotency-key", "k") }
+    _ = simulate(() => retrying.try_rescan("A", "B", "a1"))
+    expect crew.missing() == crew.auditor.get("/bins/A").int_at("counts.size")
+    expect crew.missing() == list_of(crew.disks_of("B")).size
+
+    _ = retrying.rescan("A", "B", "a1")
+    expect crew.auditor.get("/bins/A").int_at("counts.size") == 1
+    expect crew.disks("in_doubt") == "A2" and crew.disks_of("B") == "A1"
   })
 }
 
