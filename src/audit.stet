@@ -8,6 +8,7 @@ import server/http
 import server/verbs { Verbs }
 import ./access { Auditor }
 import ./bins { Label, State }
+import ./database
 import ./disks { Disk, Paging }
 import ./findings { Kind }
 import ./load { Load, Status }
@@ -61,6 +62,7 @@ data Investigation is Json {
 }
 
 fn show(_: Auditor, edit tx: Tx, id: Int) -> Investigation {
+  database.turn_off_jit(edit tx)
   load = load_with_discrepancy(edit tx, id)
   found = load.assess()
   leads = trail.follow(load, found, found.discrepancy(id))
@@ -75,6 +77,7 @@ fn show(_: Auditor, edit tx: Tx, id: Int) -> Investigation {
 
 // The disks that a discrepancy could involve. One that a rescan has found has left its group.
 fn list_group(_: Auditor, edit tx: Tx, id: Int, paging: Paging) -> Page<Disk> {
+  database.turn_off_jit(edit tx)
   load = load_with_discrepancy(edit tx, id)
   is_within = load.bins_within([load.group_of(load.assess().discrepancy(id))])
   var bin_ids = List<Int>()
@@ -84,10 +87,10 @@ fn list_group(_: Auditor, edit tx: Tx, id: Int, paging: Paging) -> Page<Disk> {
 
   rows = disks.all_disks().where("""
     status = {Status.in_doubt}
-      and id in (
+      and id = any(array(
         select stay.disk_id from stay where stay.bin_id = any({bin_ids}) and not exists (
-          select from found_disk later
-          where later.disk_id = stay.disk_id and later.after_rescan = stay.after_rescan))
+          select from standing_sighting seen
+          where seen.disk_id = stay.disk_id and seen.after_rescan = stay.after_rescan)))
     """)
   tx.page<Disk>(rows, "id", paging.page())
 }
@@ -188,12 +191,12 @@ fn read_counts(edit tx: Tx, ids: [Int]) -> List<Count> {
 
 fn read_strays(edit tx: Tx, load: Load) -> List<Text> {
   report = load.report else return []
+  if report.strays == 0 { return [] }
   tx.all<Text>("""
     select serial from reading where count_id = {report.count_id} and disk_id is null
     union all
-    select serial from standing_sighting
-    join stay using (disk_id, after_rescan)
-    join disk on disk.id = disk_id
+    select (select serial from disk where id = stay.disk_id)
+    from standing_sighting join stay using (disk_id, after_rescan)
     where count_id = {report.count_id} and stay.bin_id <> all({load.bins.map(bin => bin.id)})
     order by serial
     """)
@@ -206,14 +209,13 @@ data Reading is Json, Row { serial: Text, bin: Text, report: Int }
 // Where the load's own disks were read or found, other than in its own report or rescan.
 fn readings_elsewhere(edit tx: Tx, load: Load) -> List<Reading> {
   tx.all<Reading>("""
-    select disk.serial, bin.label as bin, count_id as report
+    select (select serial from disk where id = stay.disk_id), bin.label as bin, count_id as report
     from stay
     join standing_sighting using (disk_id, after_rescan)
-    join disk on disk.id = disk_id
     join bin_count on bin_count.id = count_id
     join {access.bins()} on bin.id = bin_count.bin_id
     where stay.bin_id = any({load.bins.map(bin => bin.id)})
       and count_id is distinct from {load.report?.count_id}
-    order by disk.serial, count_id
+    order by serial, count_id
     """)
 }

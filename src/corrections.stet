@@ -50,9 +50,10 @@ fn match_again(edit tx: Tx, disk: ScannedDisk, serial: Str) -> List<Int> {
     "update standing_reading set disk_id = null, after_rescan = 0 where disk_id = {disk.id}"
   )
   tx.execute("""
-    update reading set disk_id = {disk.id}, after_rescan = (
-      select coalesce(max(count_id), 0) from found_disk where disk_id = {disk.id}
-        and count_id < (select shredded_at from standing_report where id = reading.count_id))
+    update reading set disk_id = {disk.id}, after_rescan = coalesce((
+      select count_id from found_disk where disk_id = {disk.id}
+        and count_id < (select shredded_at from standing_report where id = reading.count_id)
+      order by after_rescan desc limit 1), 0)
     where disk_id is null and serial = {serial}
       and {disk.after_count} < (select shredded_at from standing_report where id = reading.count_id)
     """)

@@ -58,15 +58,20 @@ fn report(contractor: Contractor, edit tx: Tx, label: Label, new: NewReport) -> 
     """))
 
   // A report that replaces another can't have read a disk that was scanned in since the shredding.
-  // If a rescan has found a disk since then, the reading is of its earlier stay.
+  // If a rescan has found a disk since then, the reading is of its earlier stay. Asking for that by
+  // `max(count_id)` would let Postgres go through every find for each disk.
   tx.execute("""
+    with report as materialized (select shredded_at from standing_report where id = {id})
     insert into reading (count_id, serial, disk_id, after_rescan)
-    select {id}, sent.serial, disk.id, (
-      select coalesce(max(count_id), 0) from found_disk where disk_id = disk.id
-        and count_id < (select shredded_at from standing_report where id = {id}))
+    select {id}, sent.serial, disk.id, coalesce(
+      case when disk.after_rescan < (select shredded_at from report) then disk.after_rescan
+        when disk.id is not null then (
+          select count_id from found_disk
+          where disk_id = disk.id and count_id < (select shredded_at from report)
+          order by after_rescan desc limit 1) end, 0)
     from unnest({readings}::text[]) as sent (serial)
-    left join disk on disk.serial = sent.serial
-      and disk.after_count < (select shredded_at from standing_report where id = {id})
+    left join located_disk disk on disk.serial = sent.serial
+      and disk.after_count < (select shredded_at from report)
     """)
   findings.reassess(edit tx, bins_affected_by(edit tx, id))
   Created(Recorded { id })

@@ -325,7 +325,7 @@ pub Migrations is db.Schema {
     // A disk has a stay in the bin that it's scanned into, and a new one for each rescan that finds
     // it. `after_rescan` names a stay, by the id of the rescan that began it, or 0 for the first. A
     // sighting is a report's reading or a rescan's find, and is of the stay that the disk was then
-    // in. An older build would go by a disk's first stay.
+    // in. `located_disk` has each disk's present stay. An older build would go by its first.
     db.step(
       "create_rescan",
       """
@@ -344,16 +344,18 @@ pub Migrations is db.Schema {
           foreign key (count_id, into_id) references rescan (count_id, into_id));
         create index found_disk_by_bin on found_disk (into_id, disk_id);
         alter table reading add after_rescan bigint not null default 0;
+        analyze reading (after_rescan);
 
         create view stay as
           select id as disk_id, 0::bigint as after_rescan, bin_id, after_count from disk
           union all select disk_id, count_id, into_id, count_id from found_disk;
         create view located_disk as
-          select disk.*, coalesce(last_find.count_id, 0) as after_rescan,
+          select disk.*, coalesce(last_find.count_id, 0) as after_rescan, last_find.into_id,
             coalesce(last_find.into_id, disk.bin_id) as present_bin_id
-          from disk left join lateral (
-            select count_id, into_id from found_disk where disk_id = disk.id
-            order by after_rescan desc limit 1) as last_find on true;
+          from disk left join found_disk last_find on last_find.disk_id = disk.id
+            and last_find.count_id >= (
+              select count_id from found_disk where disk_id = last_find.disk_id
+              order by after_rescan desc limit 1);
         create or replace view standing_reading as
           select * from reading where count_id not in (select count_id from strike);
         create view standing_sighting as
@@ -416,3 +418,7 @@ pub fn take_turn(edit tx: Tx) {
   )
   _ = row.required(tx.one<Int>("select id from turn for update"))
 }
+
+// For a read that looks up each of many disks. Postgres would spend longer compiling it than it
+// saves.
+pub fn turn_off_jit(edit tx: Tx) { _ = tx.one<Text>("select set_config('jit', 'off', true)") }

@@ -10,6 +10,7 @@ import server/row
 import server/verbs { Verbs }
 import ./access { Auditor }
 import ./bins { Label }
+import ./database
 import ./load { Status }
 import ./serials
 
@@ -38,7 +39,8 @@ pub data Disk is Json, Row {
   scanned_at: Moment,
 }
 
-// Every route takes a disk's status from here. Only its present stay bears on that.
+// Every route takes a disk's status from here. Only its present stay bears on that. No reading is
+// of a later one, and `>=` keeps Postgres from guessing that few readings match.
 pub fn all_disks() -> sql.Rows<Disk> {
   """
     select disk.id, serial, bin.label as bin, person.name as scanned_by, scanned_at,
@@ -50,9 +52,10 @@ pub fn all_disks() -> sql.Rows<Disk> {
     from located_disk disk
     left join lateral (
       select disk_id from standing_reading
-      where disk_id = disk.id and after_rescan = disk.after_rescan limit 1) as first_reading on true
+      where disk_id = disk.id and after_rescan >= disk.after_rescan limit 1) as first_reading on true
     join {access.bins()} on bin.id = disk.bin_id
-    join {access.bins()} present on present.id = present_bin_id
+    left join {access.bins()} fresh on fresh.id = disk.into_id
+    cross join lateral (select coalesce(fresh.unread_status, bin.unread_status) as unread_status) present
     join {access.people()} person on person.id = disk.scanned_by
     """
 }
@@ -60,14 +63,19 @@ pub fn all_disks() -> sql.Rows<Disk> {
 data Filter is http.Query { status: Status? = none, bin: Label? = none }
 
 fn list(_: Auditor, edit tx: Tx, filter: Filter, paging: Paging) -> Page<Disk> {
+  database.turn_off_jit(edit tx)
   var rows = all_disks()
   if filter.status is some(status) { rows = rows.where("status = {status}") }
   if filter.bin is some(label) {
-    rows = rows.where("""
-      id in (
-        select stay.disk_id from stay
-        where stay.bin_id = (select bin.id from {access.bins()} where bin.label = {label}))
-      """)
+    // A bin is filled by scans or by a rescan, and never both.
+    rescan = tx.one<Int>(
+      "select count_id from rescan join {access.bins()} on bin.id = into_id where label = {label}"
+    )
+    if rescan is some(count_id) {
+      rows = rows.where("id in (select disk_id from found_disk where count_id = {count_id})")
+    } else {
+      rows = rows.where("bin = {label}")
+    }
   }
 
   tx.page<Disk>(rows, "id", paging.page())
@@ -133,6 +141,7 @@ fn stops_of(edit tx: Tx, disk_id: Int) -> List<Stop> {
 data Summary is Json, Row { disks: Int, destroyed: Int, waiting: Int, in_doubt: Int, missing: Int }
 
 fn summarize(_: Auditor, edit tx: Tx) -> Summary {
+  database.turn_off_jit(edit tx)
   row.required(tx.one<Summary>("""
     select count(*) as disks,
       count(*) filter (where status = {Status.destroyed}) as destroyed,

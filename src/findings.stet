@@ -242,16 +242,16 @@ fn read_counts(edit tx: Tx, bin_ids: [Int]) -> List<CountRow> {
 
 fn tally_disks(edit tx: Tx, bin_ids: [Int]) -> List<DisksRow> {
   tx.all<DisksRow>("""
-    select bin_id, disks, read_by,
-      least(
-        (select min(shredded_at) from standing_report where id = any(tally.read_by)),
-        (select min(count_id) from rescan where count_id = any(tally.read_by))) as shredded_at
+    select bin_id, disks, array_remove(reports || found_by, null) as read_by,
+      least(found_by, (
+        select min(shredded_at) from standing_report where id = any(tally.reports))) as shredded_at
     from (
-      select bin_id, count(*) as disks,
+      select bin_id, count(*) as disks, found_disk.count_id as found_by,
         array(
-          select count_id from standing_sighting
-          where disk_id = stay.disk_id and after_rescan = stay.after_rescan) as read_by
-      from stay where bin_id = any({bin_ids}) group by bin_id, read_by) as tally
+          select count_id from standing_reading
+          where disk_id = stay.disk_id and after_rescan = stay.after_rescan) as reports
+      from stay left join found_disk using (disk_id, after_rescan)
+      where bin_id = any({bin_ids}) group by bin_id, found_by, reports) as tally
     """)
 }
 

@@ -62,6 +62,10 @@ class Crew:
         body = {"total": total, "serials": serials}
         return call(self.contractor, "POST", f"/bins/{label}/destruction", body)["id"]
 
+    def rescan(self, label, into, serials):
+        body = {"serials": serials, "into": into}
+        return call(self.technician, "POST", f"/bins/{label}/rescan", body)["id"]
+
     def strike(self, count_id):
         call(self.auditor, "POST", f"/counts/{count_id}/strike", {"reason": "mistaken"})
 
@@ -136,6 +140,31 @@ def the_most_strays(crew):
     assert crew.get("/disks/HOST-1")["status"] == "destroyed"
 
 
+def the_largest_rescans(crew):
+    """A bin loses a disk. The rest are rescanned, and then found again in a bin that isn't theirs."""
+    serials = [f"RS-{n:013}" for n in range(100_000)]
+    before = crew.totals()
+    crew.fill("SHORT", serials)
+    short = crew.hand_off("SHORT", 99_999)
+    timed("a rescan of 99,999", lambda: crew.rescan("SHORT", "FRESH", serials[1:]))
+    assert [now - was for now, was in zip(crew.totals(), before)] == [0, 99_999, 1, 1]
+    assert timed("its shortfall", lambda: crew.get(f"/discrepancies/{short}"))["in_doubt"] == 1
+    group = timed("its group", lambda: crew.get(f"/discrepancies/{short}/disks"))
+    assert [disk["serial"] for disk in group["items"]] == serials[:1]
+    assert timed("its old bin", lambda: crew.get("/bins/SHORT"))["strays"] == []
+    assert timed("its new bin's disks", lambda: crew.get("/disks?bin=FRESH"))["items"]
+
+    crew.fill("OTHER", [])
+    timed("a rescan of 100,000 strays", lambda: crew.rescan("OTHER", "LAST", serials))
+    assert len(timed("its strays", lambda: crew.get("/bins/OTHER"))["strays"]) == 100_000
+    assert [now - was for now, was in zip(crew.totals(), before)] == [0, 100_000, 0, 0]
+    timed("their report", lambda: crew.shred("LAST", 100_000, serials[1:]))
+    timed("correcting one", lambda: crew.correct(serials[0], "RS-RIGHT"))
+    disk = timed("one disk", lambda: crew.get(f"/disks/{serials[1]}"))
+    assert disk["bins"] == ["SHORT", "FRESH", "LAST"]
+    assert [now - was for now, was in zip(crew.totals(), before)] == [100_000, 0, 0, 0]
+
+
 def a_large_bin_among_small_ones(crew):
     """A long change mustn't be starved by short ones, nor they by it."""
     is_done = threading.Event()
@@ -191,6 +220,10 @@ def a_report_that_lists_a_whole_log(crew):
     timed("striking it", lambda: crew.strike(report))
     assert crew.totals() == before
 
+    crew.fill("HEAP", [])
+    timed("a rescan from 20,000 loads", lambda: crew.rescan("HEAP", "SORTED", serials))
+    assert crew.totals() == before
+
 
 server = subprocess.Popen([os.environ["PROGRAM"]], env={**os.environ, "ADMIN_TOKEN": ADMIN_TOKEN})
 try:
@@ -203,6 +236,7 @@ try:
     a_report_that_bears_on_many_loads(crew)
     a_report_that_lists_a_whole_log(crew)
     the_most_strays(crew)
+    the_largest_rescans(crew)
 finally:
     server.terminate()
     server.wait()
