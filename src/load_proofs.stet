@@ -195,6 +195,17 @@ proof fn undoubted_are_poured_on(bins: [Bin], piles: [Pile], statuses: [Status],
   }
 }
 
+proof fn each_is_undoubted(bins: [Bin], statuses: [Status], end: Int) {
+  require 0 <= end <= bins.size and statuses.size == bins.size
+  decreases end
+  claim undoubted(bins, statuses, end) >= 0
+  claim every at in 0..end {
+    if statuses[at] != :in_doubt { bins[at].unread <= undoubted(bins, statuses, end) }
+  }
+
+  if end > 0 { each_is_undoubted(bins, statuses, end - 1) }
+}
+
 // ## Counts that match leave a group as it was
 
 proof fn kinds_are_in_order(bins: [Bin], disks: Disks, at: Int) {

@@ -128,6 +128,31 @@ pub proof fn no_disk_is_destroyed_twice(load: Load) {
   }
 }
 
+// ## When a bin is rescanned
+
+// A rescan is a report that read all that it counted. Whatever the handoffs say, each disk that's
+// left unread is then in doubt, so none is certified, and is counted as missing just once.
+pub proof fn no_disk_is_left_out_of_a_rescan(load: Load) {
+  require load.report is some(rescan)
+    and rescan.total - rescan.strays == load.bins.sum(bin => bin.read_here)
+  claim if load.assess() returns found {
+    every at, bin in load.bins {
+      if bin.unread > 0 { found.statuses[at] == :in_doubt }
+    }
+  }
+
+  claim if load.assess() returns found {
+    missing_in(found.discrepancies) == load.bins.sum(bin => bin.unread)
+  }
+
+  if load.assess() returns found { each_is_undoubted(load.bins, found.statuses, load.bins.size) }
+  prove every at in 0..load.bins.size { went_into(load.bins, at, load.bins.size - 1) } by {
+    all_go_into_the_last(load.bins, at)
+  }
+
+  prove disks_in(load.bins, :read_here, load.bins.size - 1) == load.bins.sum(bin => bin.read_here)
+}
+
 // ## Against what really happened
 
 // For each bin, how many of its due disks it really held at each of its handoffs, and at its end.
