@@ -1845,15 +1845,16 @@ fn Crew.expect_findings_to_agree(self) {
 }
 
 test "the server ends up knowing how many disks were lost, and certifies none of them" {
-  set_time_limit(2m)
+  set_time_limit(4m)
   var rng = random.new(each(0..12))
+  has_rescans = each(false, true)
   with_crew(crew => {
     var truth = Truth {}
     for step in 0..40 {
       if truth.bins.size < 3 { truth.fill(crew, "F{step}", rng.below(2), 1 + rng.below(4)) }
       at = rng.below(truth.bins.size)
       bin = copy truth.bins[at]
-      match rng.below(8) {
+      match rng.below(if has_rescans { 10 } else { 8 }) {
         0 => if truth.take_disk(at) is some(serial) { truth.lost.push(serial) }
         1 => if truth.bins.find_where(other => other.site != bin.site) is some(to) {
           if truth.take_disk(at) is some(serial) { truth.bins[to].disks.push(serial) }
@@ -1861,6 +1862,10 @@ test "the server ends up knowing how many disks were lost, and certifies none of
         2 => truth.merge(crew, "M{step}", bin.site)
         3 => truth.false_counts.push(crew.hand_off(bin.label, rng.below(9)))
         4 => truth.shred(crew, at, edit rng)
+        8 | 9 => {
+          _ = crew.rescan(bin.label, "R{step}", bin.disks.join(" "))
+          truth.bins[at].label = "R{step}"
+        }
         else => _ = crew.hand_off(bin.label, bin.disks.size)
       }
     }
