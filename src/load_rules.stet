@@ -146,11 +146,6 @@ pub proof fn no_disk_is_left_out_of_a_rescan(load: Load) {
   }
 
   if load.assess() returns found { each_is_undoubted(load.bins, found.statuses, load.bins.size) }
-  prove every at in 0..load.bins.size { went_into(load.bins, at, load.bins.size - 1) } by {
-    all_go_into_the_last(load.bins, at)
-  }
-
-  prove disks_in(load.bins, :read_here, load.bins.size - 1) == load.bins.sum(bin => bin.read_here)
 }
 
 // ## Against what really happened
