@@ -1,7 +1,7 @@
 # Notes
 
 ## Open questions
-None.
+- **Should a correction reach back into a rescan, if two disks had each other's numbers?** We say no, as the ticket on rescans does. A rescan that read the true number has then found the wrong disk, and stays that way once both are corrected. So rule 9 takes each rescan to have found the disks that it named. The disk that was really there is left in doubt until another rescan finds it, or a report reads it.
 
 ## Rules that must always hold
 1. A disk is certified only when it was scanned at destruction, or its entire group was accounted for.
@@ -12,7 +12,7 @@ None.
 6. No disk drops out of the records, and no record is changed or removed. A correction is a further record, which keeps the number that the disk had.
 7. Each record is made by someone whose job it is, and nobody who counts is told what to expect.
 8. A restoration or a correction stays on record, and removes no disk and no record.
-9. After one, every status, and every number missing or in doubt, is what it would have been had the slip never been made.
+9. After one, every status, and every number missing or in doubt, is what it would have been had the slip never been made, and each rescan had found the same disks.
 10. A stray never explains a count that was made before it was scanned in.
 11. A disk that a rescan finds is certified only by what happens after that rescan.
 12. A disk of a rescanned load that no rescan has found and no standing report has read is in doubt, and is counted as missing exactly once.

@@ -1,6 +1,6 @@
 # Retired drives to the shredder
 
-An HTTP service on Postgres that follows retired disks through sealed bins, and labels each one `destroyed`, `waiting` or `in_doubt`. A disk is certified as destroyed if the contractor read its serial number, or if its bin was shredded and the counts account for its entire group. When a count comes up short, auditors get the number missing, the disks that it could involve and the handoffs to examine. NOTES.md has the finer rules.
+An HTTP service on Postgres that follows retired disks through sealed bins, and labels each one `destroyed`, `waiting` or `in_doubt`. A disk is certified as destroyed if the contractor read its serial number, or if its bin was shredded and the counts account for its entire group. When a count comes up short, auditors get the number missing, the disks that it could involve and the handoffs to examine. A technician can then rescan the bin into a fresh one, to learn which disk is gone. NOTES.md has the finer rules.
 
 ## Running it
 It needs Postgres 14 or later. Build it with `stet build`, and start it:
@@ -8,7 +8,7 @@ It needs Postgres 14 or later. Build it with `stet build`, and start it:
     export ADMIN_TOKEN=$(openssl rand -hex 16)
     kit/bin/with-database tmp/main &
 
-That serves http://127.0.0.1:8080, on a development database. In production, run the program by itself, and set DATABASE_URL, and HOST, PORT and HOSTS as needed. Copies can share a database. When you upgrade from a build whose `disk` table has no `after_count` column, stop it first, since it would go on certifying by older rules. The new build assesses every shredded load again before it serves, and that can withdraw certificates. It puts the scans and counts that are already on record in order by their times, and takes a count to have come first if they're the same.
+That serves http://127.0.0.1:8080, on a development database. In production, run the program by itself, and set DATABASE_URL, and HOST, PORT and HOSTS as needed. Copies can share a database. When you upgrade from a build that has no rescans, stop it first, since it would go on certifying by older rules. If its `disk` table has no `after_count` column, the new build assesses every shredded load again before it serves, and that can withdraw certificates. It puts the scans and counts that are already on record in order by their times, and takes a count to have come first if they're the same.
 
 Here bin A loses a disk, and is then merged with bin B and shredded:
 
@@ -40,26 +40,29 @@ Here bin A loses a disk, and is then merged with bin B and shredded:
 | technician | `POST /bins` | `label` |
 | technician | `POST /bins/:label/disks` | `serials` |
 | technician | `POST /bins/:label/seal` | |
+| technician | `POST /bins/:label/rescan` | `serials`, every disk found in a sealed bin, and `into`, a new label. The reply has the count's `id` |
 | handler | `POST /merges` | `bins`, up to 1000, and `into`, a new label |
 | handler | `POST /bins/:label/handoffs` | `from`, `to`, `count`. The reply has the count's `id` |
 | contractor | `POST /bins/:label/destruction` | `total`, and the `serials` that could be read. The reply has the count's `id` |
-| auditor | `POST /counts/:id/strike` | `reason`. Sets aside a mistaken handoff count or report |
+| auditor | `POST /counts/:id/strike` | `reason`. Sets aside a mistaken handoff count or report, but not a rescan |
 | auditor | `POST /bins/:label/restore` | `reason`. Makes a shredded bin sealed again, once all of its reports are struck |
 | auditor | `POST /corrections` | `serial`, `to`, `reason`. Gives a mistyped disk its right number, and judges every report by that |
 | auditor | `GET /summary` | How many disks have each status, and how many are missing |
-| auditor | `GET /disks?status=&bin=` | Disks, by status or by the bin that they were scanned into |
+| auditor | `GET /disks?status=&bin=` | Disks, by status or by a bin that they were scanned or rescanned into |
 | auditor | `GET /disks/:serial` | Its status, its bins, its `corrections`, and the `basis` of its certificate or the `discrepancies` that put it in doubt |
-| auditor | `GET /bins/:label` | Its merges, counts, strays and `restorations` |
+| auditor | `GET /bins/:label` | Its merges, counts, strays and `restorations`, and any `rescanned_into` or `rescanned_from` |
 | auditor | `GET /discrepancies` | Each count that's short, or that conflicts with the other records |
 | auditor | `GET /discrepancies/:id` | One of those, with `handoffs_to_examine` and `bins_to_examine`, its load's `strays`, and where its load's disks were `read_elsewhere` |
 | auditor | `GET /discrepancies/:id/disks` | The disks that it could involve |
 
 A discrepancy has its count's id. It gives the number `missing` apart from the number `in_doubt`. The first adds up across discrepancies, and the second doesn't, since groups overlap. A conflict has a `surplus` of disks that nothing explains, an `undercount` of disks that were later read, or disks that were `read_twice`, in two reports. A report's `counted` includes `strays`, the serial numbers that don't belong in the bin, and its `expected` doesn't.
 
-A list has up to 1000 `items`. Pass its `next` as `after` for more. A body may be 2 MiB. To retry a write safely, send the same `Idempotency-Key` header. Writes happen one at a time, and a report of 100,000 serial numbers holds the others up for a few seconds.
+A rescan is a count of the `kind` `rescan`. It's judged like a report that read all that it counted, and `read_twice`, `strays` and `read_elsewhere` take it for one. But it certifies nothing. Each disk that it finds is waiting in the new bin, which starts a new load, even if the disk had been certified.
+
+A list has up to 1000 `items`. Pass its `next` as `after` for more. A body may be 2 MiB. To retry a write safely, send the same `Idempotency-Key` header. Writes happen one at a time, and a report or a rescan of 100,000 serial numbers holds the others up for a few seconds.
 
 ## What's proved, and what's tested
-A load is a bin and all that was merged into it. The proofs about loads begin once a load has been put together from the database's rows, and end with the values that are to be saved or looked up.
+A load is a bin and all that was merged into it. The proofs about loads begin once a load has been put together from the database's rows, and end with the values that are to be saved or looked up. They take a rescan for a report that read all that it counted, and a disk that it found for a new disk of the new bin.
 
 **Proved for any merges and any counts, true or false** (src/load.stet, src/findings.stet and src/trail.stet):
 - A count is listed just when it's short or in conflict, with its own bin and the right numbers. Its group is that bin, or the whole load for a conflict.
@@ -73,6 +76,7 @@ A load is a bin and all that was merged into it. The proofs about loads begin on
 - A load whose handoffs find all of its disks, and whose report matches with no disk read twice, has no discrepancy, and is certified once it's shredded.
 - If a handoff counts more disks than its bin had left unshredded, and strays don't make up the difference, every unscanned disk of the load is in doubt. A stray that was scanned in after that handoff makes up none of it. That supposes that counts' ids are in the order that they were made. Finding when each stray was scanned in is only tested.
 - The same goes for a shredded load, if two reports read one of its disks.
+- In a rescanned load, each disk that no rescan has found and no report has read is in doubt, and the number missing is the number of those. Working out which disks those are is only tested.
 - If the report is true and no handoff is too low, every bin that lost a disk is in doubt, and the number missing is the number lost. So a handoff that's too high can't hide a loss.
 - If all that goes wrong is that disks are lost, true counts raise no conflict.
 
@@ -81,22 +85,25 @@ The last two suppose that no disk moves between two bins of the load, or comes b
 It's also proved that a request writes nothing until it has called for the lock that writers share.
 
 **Checked by the database at each commit:**
-- No disk, count, reading, strike, restoration or correction is removed. None is changed, but for a disk's serial number and which disk a reading is matched to.
+- No disk, count, reading, strike, restoration, correction, rescan or record of what a rescan found is removed. None is changed, but for a disk's serial number and what a reading is matched to.
 - A disk's number only changes by a correction that has the old number and the new. A reading only leaves or joins a disk as its latest correction says. That all of the right readings do is only tested.
 - No bin is removed, reopened or relabeled, and who opened and sealed it stays on record.
 - A shredded bin is only sealed again by a restoration, and no bin is restored while it has a report that stands.
+- A rescan is never struck, and its bin stays rescanned.
 - A change that bears on a load, or touches its findings, has then reassessed that load. Triggers mark it in `stale_bin`, and the check trusts that only `findings.reassess` clears a mark.
 
 **Only tested:**
 - All of the SQL, and the code that sorts its rows into loads. It reads a load's records, works out when a bin was shredded, matches readings to disks, saves the findings, certifies the disks that were read, lists and counts the disks in doubt, marks loads as stale, and takes the lock.
 - What moved disks and false counts lead to, in thousands of simulated warehouses where it's known which disks were lost. A disk that moves to another load and is read there raises no conflict. Given a true report, moves within a load and false handoffs never make the number missing too low, and only make it too high along with a conflict. A false total doesn't clear a loss that a handoff noticed.
 - That handoffs are in conflict just when no order of disks leaving could explain them, in small loads with no strays. And that high handoffs are in conflict just when no placing of the strays could explain them, in small loads with no losses.
-- That no reply or refusal tells a handler or a contractor what a bin holds. How long a reply takes isn't compared, and a very large bin's does take longer.
+- That a disk which a rescan finds is certified only by what happens afterward, and that the loads are otherwise judged as if its bin had been shredded. Random histories are played with rescans, and with reports and scans in their place.
+- That no reply or refusal tells a handler or a contractor what a bin holds, and that a rescan's doesn't tell a technician. How long a reply takes isn't compared, and a very large bin's does take longer.
 - That once its slips are set right, a history has the statuses and numbers that it would have had without them. Random histories are played both ways.
 - The roles, races, retries and crashes, and the built server at full size.
 
 **What counts can't show:**
 - Restorations and corrections are taken on trust. An auditor who corrects a lost disk to a number that a report read certifies it, and one can restore a bin that really was shredded. Each stays on record, with who made it and why.
+- Rescans are taken on trust too, and can't be struck. A technician who lists a disk that isn't there clears its old bin's shortfall, and the loss only shows if the new bin is then counted short. One who lists a disk that really was shredded withdraws its certificate. Each stays on record, with who made it and when.
 - A lost disk is certified if it's swapped for another whose serial number is never read, or if no handoff missed it and the contractor's total wrongly includes it.
 - A misread serial number that happens to be a lost disk's certifies that disk, and clears its bin's shortfall. The bin that it was read in comes up short instead.
 - A disk that moves between two bins of one load looks like a loss from one and a stranger in the other. If bins of 3 and 3 are honestly counted as 2 and 4, merged, and shredded as 6, all are in doubt and 1 is reported missing, until an auditor strikes those counts.
