@@ -1,7 +1,7 @@
 # Notes
 
 ## Open questions
-- **Should a correction reach back into a rescan, if two disks had each other's numbers?** We say no, as the ticket on rescans does. A rescan that read the true number has then found the wrong disk, and stays that way once both are corrected. So rule 9 takes each rescan to have found the disks that it named. The disk that was really there is left in doubt until another rescan finds it, or a report reads it.
+- **Should a bin's certificate name a disk of its own that was read in another load?** We say yes, since the disk is certified, and the other load's certificates leave it out as a stray. But `shredded_in` and `report` are then not where that disk was destroyed, and the certificate doesn't say so.
 
 ## Rules that must always hold
 1. A disk is certified only when it was scanned at destruction, or its entire group was accounted for.
@@ -17,6 +17,8 @@
 11. A disk that a rescan finds is certified only by what happens after that rescan.
 12. A disk of a rescanned load that no rescan has found and no standing report has read is in doubt, and is counted as missing exactly once.
 13. A rescan removes no disk and no record, and tells the technician nothing of what the bin should have held.
+14. Asking for a certificate changes no record and no status.
+15. A certificate names no disk twice, and `disks` is the number that it names.
 
 ## Other rules
 A load is a bin and all the bins that were merged into it.
@@ -50,6 +52,8 @@ A load is a bin and all the bins that were merged into it.
 - But a rescan certifies nothing. Each disk that it finds leaves its old groups, and is judged from then on as if it had first been scanned into the new bin, at that moment. So as a stray, it explains only later handoffs. The new bin starts a new load.
 - A discrepancy of a rescanned load stays listed while its count is short or in conflict, even with no disk left in doubt.
 - A report doesn't certify a disk that a rescan found after the report's bin was shredded, even if the report is replaced later. If it read that disk, the disk was read twice, in the load that it belonged to when that bin was shredded.
-- A rescan names disks, and a later correction doesn't change which. Its strays are shown by the numbers that they have now.
+- A rescan names disks, and a later correction doesn't change which, even if two disks had each other's numbers. The one that was really there is then in doubt until another rescan finds it, or a report reads it. A rescan's strays are shown by the numbers that they have now.
 - A found disk's `bins` are those that it belonged in up to the rescan, and then the new bin. They leave out a bin that it was only a stray in, and one that its old bin was merged into afterward.
+- A bin has a certificate while its load has a standing report and none of its own disks is in doubt, whatever discrepancies are listed. A rescan isn't a report, so a rescanned load's bins never have one.
+- A certificate's disks are those that now belong in the bin, or in one that was merged into it. So a disk that a rescan has found goes with its new bin. Its old bin's certificate doesn't name it, and isn't held up by its status.
 - A request that had begun when its token was replaced may still be saved, for up to 30 seconds.
