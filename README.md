@@ -31,6 +31,8 @@ Here bin A loses a disk, and is then merged with bin B and shredded:
     get /summary                # {"disks":6,"destroyed":4,"waiting":0,"in_doubt":2,"missing":1}
     get /discrepancies/2        # the two handoffs of A
     get /discrepancies/2/disks  # A2 and A3
+    get /bins/B/certificate     # B1, B2 and B3, shredded in M
+    get /bins/A/certificate     # 409 in_doubt
 
 ## Routes
 | Role | Route | Body, or what it shows |
@@ -51,6 +53,7 @@ Here bin A loses a disk, and is then merged with bin B and shredded:
 | auditor | `GET /disks?status=&bin=` | Disks, by status or by a bin that they were scanned or rescanned into |
 | auditor | `GET /disks/:serial` | Its status, its bins, its `corrections`, and the `basis` of its certificate or the `discrepancies` that put it in doubt |
 | auditor | `GET /bins/:label` | Its merges, counts, strays and `restorations`, and any `rescanned_into` or `rescanned_from` |
+| auditor | `GET /bins/:label/certificate` | Its certificate of destruction: `bin`, `shredded_in`, the `report` with its `recorded_by` and `recorded_at`, the `serials` and the number of `disks` |
 | auditor | `GET /discrepancies` | Each count that's short, or that conflicts with the other records |
 | auditor | `GET /discrepancies/:id` | One of those, with `handoffs_to_examine` and `bins_to_examine`, its load's `strays`, and where its load's disks were `read_elsewhere` |
 | auditor | `GET /discrepancies/:id/disks` | The disks that it could involve |
@@ -58,6 +61,8 @@ Here bin A loses a disk, and is then merged with bin B and shredded:
 A discrepancy has its count's id. It gives the number `missing` apart from the number `in_doubt`. The first adds up across discrepancies, and the second doesn't, since groups overlap. A conflict has a `surplus` of disks that nothing explains, an `undercount` of disks that were later read, or disks that were `read_twice`, in two reports. A report's `counted` includes `strays`, the serial numbers that don't belong in the bin, and its `expected` doesn't.
 
 A rescan is a count of the `kind` `rescan`. It's judged like a report that read all that it counted, and `read_twice`, `strays` and `read_elsewhere` take it for one. But it certifies nothing. Each disk that it finds is waiting in the new bin, which starts a new load, even if the disk had been certified.
+
+A certificate is for a bin that was shredded, or was merged at any depth into one that was. It names the disks of that bin and of all that were merged into it, by their present numbers, in ASCII order and in one reply. It leaves out the report's strays, and any disk that a rescan has taken into a bin that isn't one of those. It's refused with 409 `not_shredded` if the load has no standing report, and otherwise with 409 `in_doubt` if any of its disks is. It isn't stored, so a later record can change or withdraw it.
 
 A list has up to 1000 `items`. Pass its `next` as `after` for more. A body may be 2 MiB. To retry a write safely, send the same `Idempotency-Key` header. Writes happen one at a time, and a report or a rescan of 100,000 serial numbers holds the others up for a few seconds.
 

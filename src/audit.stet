@@ -1,4 +1,4 @@
-// Auditors read the discrepancies, and the records behind them.
+// Auditors read the discrepancies and the records behind them, and get bins' certificates.
 import error
 import format { Flat }
 import json { Json }
@@ -19,6 +19,7 @@ pub fn add_routes(edit router: http.Router<Text>) {
   router.query("GET /discrepancies/:id", show)
   router.query("GET /discrepancies/:id/disks", list_group)
   router.query("GET /bins/:label", show_bin)
+  router.query("GET /bins/:label/certificate", show_certificate)
 }
 
 // ## Discrepancies
@@ -75,7 +76,7 @@ fn show(_: Auditor, edit tx: Tx, id: Int) -> Investigation {
   }
 }
 
-// The disks that a discrepancy could involve. One that a rescan has found has left its group.
+// The disks that a discrepancy could involve.
 fn list_group(_: Auditor, edit tx: Tx, id: Int, paging: Paging) -> Page<Disk> {
   database.turn_off_jit(edit tx)
   load = load_with_discrepancy(edit tx, id)
@@ -85,14 +86,18 @@ fn list_group(_: Auditor, edit tx: Tx, id: Int, paging: Paging) -> Page<Disk> {
     if is_within[at] { bin_ids.push(bin.id) }
   }
 
-  rows = disks.all_disks().where("""
+  tx.page<Disk>(disks_in_doubt(bin_ids), "id", paging.page())
+}
+
+// Those whose present stay began in one of these bins. One that a rescan has found has left it.
+fn disks_in_doubt(bin_ids: [Int]) -> sql.Rows<Disk> {
+  disks.all_disks().where("""
     status = {Status.in_doubt}
       and id = any(array(
         select stay.disk_id from stay where stay.bin_id = any({bin_ids}) and not exists (
           select from standing_sighting seen
           where seen.disk_id = stay.disk_id and seen.after_rescan = stay.after_rescan)))
     """)
-  tx.page<Disk>(rows, "id", paging.page())
 }
 
 fn load_with_discrepancy(edit tx: Tx, count_id: Int) -> Load {
@@ -217,5 +222,87 @@ fn readings_elsewhere(edit tx: Tx, load: Load) -> List<Reading> {
     where stay.bin_id = any({load.bins.map(bin => bin.id)})
       and count_id is distinct from {load.report?.count_id}
     order by serial, count_id
+    """)
+}
+
+// ## Certificates
+
+data Certificate is Json {
+  bin: Text,
+  shredded_in: Text,
+  report: Int,
+  recorded_by: Text,
+  recorded_at: Moment,
+  disks: Size,
+  serials: List<Text>,
+}
+
+fn show_certificate(_: Auditor, edit tx: Tx, label: Label) -> Certificate {
+  database.turn_off_jit(edit tx)
+  bin = bins.find(edit tx, label)
+  report = report_on_load(edit tx, bin.id.value)
+    else fail error.conflict("the bin's load has no standing report", code: "not_shredded")
+
+  sources = sources_of(edit tx, bin.id.value)
+  if has_disk_in_doubt(edit tx, sources) {
+    fail error.conflict("one of the bin's disks is in doubt", code: "in_doubt")
+  }
+
+  certify(label, report, serials_in(edit tx, sources.map(source => source.id)))
+}
+
+// The numbers are sorted here, since the database's order needn't be ASCII's.
+fn certify(label: Str, report: Count, take serials: List<Text>) -> Certificate {
+  serials.sort()
+  serials.dedup()
+  Certificate {
+    bin: label,
+    shredded_in: report.bin,
+    report: report.id,
+    recorded_by: report.recorded_by,
+    recorded_at: report.recorded_at,
+    disks: serials.size,
+    serials,
+  }
+}
+
+// The standing report on the last bin of this one's load. A rescan isn't one.
+fn report_on_load(edit tx: Tx, bin_id: Int) -> Count? {
+  id = try tx.one<Int>("""
+    with recursive onward as (
+      select id, merged_into from {access.bins()} where id = {bin_id}
+      union all
+      select bin.id, bin.merged_into from {access.bins()} join onward on bin.id = onward.merged_into)
+    select id from standing_report where bin_id = (select id from onward where merged_into is null)
+    """)
+  [report] = read_counts(edit tx, [id]) else panic("the report was found in this snapshot")
+  report
+}
+
+data Source is Row { id: Int, unread_status: Status }
+
+// A bin, and all that were merged into it at any depth.
+fn sources_of(edit tx: Tx, bin_id: Int) -> List<Source> {
+  tx.all<Source>("""
+    with recursive source as (
+      select id, unread_status from {access.bins()} where id = {bin_id}
+      union all
+      select bin.id, bin.unread_status from {access.bins()} join source on bin.merged_into = source.id)
+    select id, unread_status from source
+    """)
+}
+
+// A bin's status is only that of its unread disks, and it may have none.
+fn has_disk_in_doubt(edit tx: Tx, sources: [Source]) -> Bool {
+  doubted = sources.filter(source => source.unread_status != :destroyed).map(source => source.id)
+  tx.one<Int>("select id from {disks_in_doubt(doubted)} disk limit 1") is not none
+}
+
+// The disks whose present stay began in one of these bins.
+fn serials_in(edit tx: Tx, bin_ids: [Int]) -> List<Text> {
+  tx.all<Text>("""
+    select serial from stay join disk on disk.id = disk_id
+    where stay.bin_id = any({bin_ids}) and not exists (
+      select from found_disk where disk_id = stay.disk_id and after_rescan = stay.after_rescan)
     """)
 }

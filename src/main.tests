@@ -1162,6 +1162,126 @@ test "a discrepancy shows where a rescan found its load's disks, and a rescan's 
   })
 }
 
+// ## Certificates
+
+fn Crew.certificate(self, label: Str) -> Reply { @auditor.get("/bins/{label}/certificate") }
+
+// The serial numbers on a bin's certificate, with spaces between them, or the code of its refusal.
+fn Crew.certified(self, label: Str) -> Text {
+  reply = @certificate(label)
+  if reply.status() == 409 { return reply.text_at("code") }
+  expect reply.status() == 200 and reply.text_at("bin") == label
+  expect reply.int_at("disks") == reply.int_at("serials.size")
+  List.filled_by(reply.int_at("disks"), at => reply.text_at("serials.{at}")).join(" ")
+}
+
+test "a shredded bin's certificate has its report, and its disks in ASCII order" {
+  with_crew(crew => {
+    crew.fill("A", "A3 a1 A10 A2")
+    expect crew.certified("A") == "not_shredded"
+
+    wait(1h)
+    report = Crew { ..crew, contractor: hire("Cory", :contractor) }.shred("A", 4, "A2")
+    wait(1h)
+    expected = json.object()
+      .put("bin", "A")
+      .put("shredded_in", "A")
+      .put("report", report)
+      .put("recorded_by", "Cory")
+      .put("recorded_at", crew.auditor.get("/bins/A").text_at("counts.0.recorded_at"))
+      .put("disks", 4)
+      .put("serials", list_of("A1 A10 A2 A3"))
+    expect crew.certificate("A").status() == 200 and crew.certificate("A").body == expected.finish()
+
+    for other in [admin(), crew.technician, crew.handler, crew.contractor] {
+      expect other.get("/bins/A/certificate").status() == 403
+    }
+
+    expect crew.certificate("NOPE").status() == 404
+  })
+}
+
+fn Crew.fill_b_c_and_d(self) {
+  for (label, disks) in [("B", "B1 B2 B3"), ("C", "C1 C2 C3"), ("D", "D1")] { @fill(label, disks) }
+}
+
+test "a merged bin's certificate has the disks that went into it, and its load's report" {
+  with_crew(crew => {
+    crew.fill_b_c_and_d()
+    crew.merge("B C", "M")
+    crew.merge("M D", "N")
+    expect crew.certified("B") == "not_shredded"
+
+    report = crew.shred("N", 7)
+    expect ["B", "M", "N"].map(label => crew.certified(label))
+      == ["B1 B2 B3", "B1 B2 B3 C1 C2 C3", "B1 B2 B3 C1 C2 C3 D1"]
+    for label in ["B", "M", "N"] {
+      certificate = crew.certificate(label)
+      expect certificate.text_at("shredded_in") == "N" and certificate.int_at("report") == report
+    }
+  })
+}
+
+test "a shortfall holds up the certificates of just the bins that have its disks" {
+  with_crew(crew => {
+    crew.fill_b_c_and_d()
+    _ = crew.hand_off("B", 2)
+    crew.merge("B C", "M")
+    crew.merge("M D", "N")
+    expect crew.certified("B") == "not_shredded"
+
+    _ = crew.shred("N", 6, "B1")
+    for label in ["B", "M", "N"] { expect crew.certified(label) == "in_doubt" }
+    expect crew.certified("C") == "C1 C2 C3" and crew.certified("D") == "D1"
+  })
+}
+
+test "a struck report gives no certificate, and the one that replaces it does" {
+  with_crew(crew => {
+    crew.fill("E", "E1 E2")
+    short = crew.shred("E", 1)
+    expect crew.certified("E") == "in_doubt"
+    crew.strike(short)
+    expect crew.certified("E") == "not_shredded"
+
+    wait(1h)
+    report = crew.shred("E", 2)
+    expect crew.certified("E") == "E1 E2" and crew.certificate("E").int_at("report") == report
+    expect crew.certificate("E").text_at("recorded_at")
+      == crew.auditor.get("/bins/E").text_at("counts.1.recorded_at")
+  })
+}
+
+test "a certificate has its disks' present numbers, and no strays" {
+  with_crew(crew => {
+    crew.fill("F", "F1 F8")
+    _ = crew.shred("F", 3, "X9")
+    expect crew.certified("F") == "F1 F8"
+    crew.correct("F8", "F0")
+    expect crew.certified("F") == "F0 F1"
+  })
+}
+
+test "a rescan's new bin gets the certificate, and its old one gets none" {
+  with_crew(crew => {
+    crew.fill("G", "G1 G2")
+    _ = crew.rescan("G", "H", "G1 G2")
+    _ = crew.shred("H", 2)
+    expect crew.certified("H") == "G1 G2" and crew.certified("G") == "not_shredded"
+  })
+}
+
+test "an empty bin's certificate names no disks, and an open bin has none" {
+  with_crew(crew => {
+    crew.fill("J", "")
+    _ = crew.shred("J", 0)
+    expect crew.certificate("J").int_at("disks") == 0
+    expect crew.certificate("J").json_at("serials") == "[]"
+    _ = crew.open("K")
+    expect crew.certified("K") == "not_shredded"
+  })
+}
+
 // ## Who may do what
 
 test "each route takes one role, and refuses the rest" {
@@ -1184,6 +1304,8 @@ test "each route takes one role, and refuses the rest" {
     (:auditor, "POST", "/bins/M/restore", `{"reason":"the wrong bin"}`),
     (:auditor, "POST", "/corrections", `{"serial":"b1","to":"b2","reason":"mistyped"}`),
     (:technician, "POST", "/bins/M/rescan", `{"serials":["b2"],"into":"R"}`),
+    (:contractor, "POST", "/bins/R/destruction", `{"total":1,"serials":[]}`),
+    (:auditor, "GET", "/bins/R/certificate", ""),
     (:admin, "POST", "/accounts", `{"name":"eve","role":"auditor"}`),
     (:admin, "POST", "/accounts/2/token", ""),
   ]
