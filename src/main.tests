@@ -1282,6 +1282,90 @@ test "an empty bin's certificate names no disks, and an open bin has none" {
   })
 }
 
+test "a certificate's order is ASCII's, for punctuation too and across bins" {
+  with_crew(crew => {
+    crew.fill("A", "a_ ~1 a1 -b")
+    crew.fill("B", "aa 9 a-2 10")
+    crew.merge("A B", "M")
+    _ = crew.shred("M", 8)
+    expect crew.certified("M") == "-B 10 9 A-2 A1 AA A_ ~1"
+  })
+}
+
+test "a conflict holds up no certificate whose disks were all read" {
+  with_crew(crew => {
+    for (label, disks) in [("A", "A1 A2"), ("B", "B1"), ("C", "")] { crew.fill(label, disks) }
+    crew.merge("A B C", "M")
+    _ = crew.shred("M", 4, "A1 A2")
+    expect ["A", "B", "C", "M"].map(label => crew.certified(label))
+      == ["A1 A2", "in_doubt", "", "in_doubt"]
+  })
+}
+
+test "a disk that's read in another load is on its own bin's certificate, while that report stands" {
+  with_crew(crew => {
+    crew.fill("A", "A1 A2")
+    crew.fill("B", "B1")
+    other = crew.shred("B", 2, "A2")
+    expect crew.certified("A") == "not_shredded"
+
+    _ = crew.shred("A", 1)
+    expect crew.certified("A") == "A1 A2" and crew.certified("B") == "B1"
+    crew.strike(other)
+    expect crew.certified("A") == "in_doubt"
+  })
+}
+
+test "a restored bin's certificate is from the load that it goes on to" {
+  with_crew(crew => {
+    crew.fill("A", "A1")
+    crew.strike(crew.shred("A", 1))
+    crew.restore("A")
+    expect crew.certified("A") == "not_shredded"
+
+    crew.merge("A", "M")
+    report = crew.shred("M", 1)
+    expect crew.certified("A") == "A1" and crew.certificate("A").int_at("report") == report
+  })
+}
+
+test "a disk that a rescan finds isn't on its old bin's certificate, and doesn't hold it up" {
+  with_crew(crew => {
+    crew.fill("H", "H1 H2 H3")
+    crew.fill("J", "J1")
+    _ = crew.rescan("J", "K", "J1 H3")
+    _ = crew.shred("H", 2)
+    expect crew.certified("H") == "H1 H2" and crew.certified("K") == "not_shredded"
+
+    short = crew.shred("K", 1)
+    expect crew.certified("H") == "H1 H2" and crew.certified("K") == "in_doubt"
+    crew.strike(short)
+    _ = crew.shred("K", 2)
+    expect crew.certified("H") == "H1 H2" and crew.certified("K") == "H3 J1"
+  })
+}
+
+test "a disk that has been in several bins of a load is named once, and by its last" {
+  with_crew(crew => {
+    for (label, disks) in [("H", "H1 H2"), ("X", ""), ("Y", "")] { crew.fill(label, disks) }
+    _ = (crew.rescan("X", "K", "H2"), crew.rescan("Y", "L", "H2"))
+    crew.merge("H K L", "M")
+    _ = crew.shred("M", 2)
+    expect ["H", "K", "L", "M"].map(label => crew.certified(label)) == ["H1", "", "H2", "H1 H2"]
+  })
+}
+
+test "a disk that's found after it was read is taken off its certificate" {
+  with_crew(crew => {
+    crew.fill("L", "L1 L2")
+    crew.fill("N", "")
+    _ = crew.shred("L", 2, "L1 L2")
+    expect crew.certified("L") == "L1 L2"
+    _ = crew.rescan("N", "P", "L2")
+    expect crew.certified("L") == "L1"
+  })
+}
+
 // ## Who may do what
 
 test "each route takes one role, and refuses the rest" {
@@ -1860,6 +1944,26 @@ test "a disk that's read and found at once is certified just if it was read seco
   })
 }
 
+test "a certificate is of one moment, even while its report is being replaced" {
+  with_crew(crew => {
+    crew.fill("A", "a1 a2")
+    short = crew.shred("A", 1)
+    _ = tasks.map_index(4, at => if at == 0 {
+      crew.strike(short)
+      _ = crew.shred("A", 2)
+    } else {
+      for _ in 0..6 {
+        reply = crew.certificate("A")
+        expect is_refused(reply, "in_doubt")
+          or is_refused(reply, "not_shredded")
+          or (reply.int_at("report") != short and reply.json_at("serials") == `["A1","A2"]`)
+      }
+    })
+
+    expect crew.certified("A") == "A1 A2"
+  })
+}
+
 test "a rescan is recorded once, with its new bin and its findings, whatever fails" {
   set_time_limit(5m)
   with_crew(crew => {
@@ -2286,4 +2390,87 @@ test "a rescan has the findings of a report that read all that it found, and a s
   set_time_limit(3m)
   seed = each(0..12)
   expect play_rescans(seed, is_model: false) == play_rescans(seed, is_model: true)
+}
+
+// ## Certificates, against an auditor's own work
+// Before there were certificates, an auditor pasted one together from the other routes.
+
+// The history of the last bin of this one's load.
+fn Crew.last_bin_of(self, label: Str) -> Reply {
+  history = @auditor.get("/bins/{label}")
+  if history.text_at("state") != "merged" { return history }
+  @last_bin_of(history.text_at("merged_into"))
+}
+
+// A disk, and the bins that it has been in since it was scanned, or a rescan last found it.
+data Placed { serial: Text, status: Text, bins: List<Text> }
+
+fn Crew.place(self, serial: Str, made_by_rescans: Set<Text>) -> Placed {
+  disk = @auditor.get("/disks/{serial}")
+  bins = List.filled_by(disk.int_at("bins.size"), at => disk.text_at("bins.{at}"))
+  since = bins.find_last_where(label => made_by_rescans.has(label)) else 0
+  Placed { serial, status: disk.text_at("status"), bins: bins[since..] }
+}
+
+fn Crew.expect_certificate_by_hand(self, label: Str, all_placed: [Placed]) {
+  last = @last_bin_of(label)
+  report = standing_report_in(last) else {
+    expect @certified(label) == "not_shredded"
+    return
+  }
+
+  held = all_placed.filter(disk => disk.bins.has(label))
+  if held.any(disk => disk.status == "in_doubt") {
+    expect @certified(label) == "in_doubt"
+    return
+  }
+
+  expect held.all(disk => disk.status == "destroyed")
+  expect @certified(label) == held.map(disk => copy disk.serial).sorted().join(" ")
+  certificate = @certificate(label)
+  expect certificate.text_at("shredded_in") == last.text_at("label")
+  expect certificate.int_at("report") == report
+  expect held.all(disk => not last.json_at("strays").contains(json.quote(disk.serial)))
+}
+
+// The id of the report in a bin's history that hasn't been struck.
+fn standing_report_in(history: Reply) -> Int? {
+  for at in 0..history.int_at("counts.size") {
+    count = history.json_at("counts.{at}")
+    if count.contains(`"kind":"destruction"`) and not count.contains("struck_by") {
+      return history.int_at("counts.{at}.id")
+    }
+  }
+
+  none
+}
+
+// Every row of every table.
+fn all_rows() -> List<List<Text?>> {
+  test_db.rows("""
+    select query_to_xml(format('select * from %I t order by t::text', tablename), true, false, '')::text
+    from pg_tables where schemaname = 'public' order by tablename
+    """)
+}
+
+test "every bin's certificate is the one that an auditor would put together, and changes nothing" {
+  set_time_limit(3m)
+  var rng = random.new(each(0..12))
+  with_crew(crew => {
+    var history = Rescanning { is_model: false }
+    for step in 1..=60 {
+      history.step(crew, "B{step}", edit rng)
+      if step == 40 { history.correct_all(crew) }
+    }
+
+    labels = test_db.rows("select label from bin order by id").filter_map(row => copy row[0])
+    made_by_rescans =
+      Set.of(labels.filter(label => crew.auditor.get("/bins/{label}").contains("rescanned_from")))
+    placed = list_of(column(crew.auditor.get("/disks"), "items", "serial"))
+      .map(serial => crew.place(serial, made_by_rescans))
+
+    before = all_rows()
+    for label in labels { crew.expect_certificate_by_hand(label, placed) }
+    expect all_rows() == before
+  })
 }
