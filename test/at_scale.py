@@ -1,86 +1,9 @@
 #!/usr/bin/env python3
 """Runs the built server on the largest requests that it takes, and with many callers at once."""
-import http.client
-import json
-import os
-import subprocess
 import threading
-import time
 from concurrent.futures import ThreadPoolExecutor
 
-ADMIN_TOKEN = "the-admin-token-for-this-script"
-PORT = int(os.environ["PORT"])
-
-
-def call(token, method, path, body=None):
-    connection = http.client.HTTPConnection("127.0.0.1", PORT, timeout=60)
-    headers = {"authorization": f"Bearer {token}", "content-type": "application/json"}
-    connection.request(method, path, None if body is None else json.dumps(body), headers)
-    reply = connection.getresponse()
-    text = reply.read()
-    connection.close()
-    assert reply.status < 300, (method, path, reply.status, text)
-    return json.loads(text) if text else None
-
-
-def timed(what, action):
-    began = time.monotonic()
-    result = action()
-    print(f"{time.monotonic() - began:6.2f} s  {what}", flush=True)
-    return result
-
-
-def wait_for_server():
-    for _ in range(300):
-        try:
-            return http.client.HTTPConnection("127.0.0.1", PORT).connect()
-        except ConnectionRefusedError:
-            time.sleep(0.1)
-    raise SystemExit("the server didn't start")
-
-
-class Crew:
-    def __init__(self):
-        self.technician, self.handler, self.contractor, self.auditor = (
-            call(ADMIN_TOKEN, "POST", "/accounts", {"name": role, "role": role})["token"]
-            for role in ["technician", "handler", "contractor", "auditor"]
-        )
-
-    def fill(self, label, serials):
-        call(self.technician, "POST", "/bins", {"label": label})
-        call(self.technician, "POST", f"/bins/{label}/disks", {"serials": serials})
-        call(self.technician, "POST", f"/bins/{label}/seal")
-
-    def merge(self, labels, into):
-        call(self.handler, "POST", "/merges", {"bins": labels, "into": into})
-
-    def hand_off(self, label, count):
-        body = {"from": "Hall", "to": "Dock", "count": count}
-        return call(self.handler, "POST", f"/bins/{label}/handoffs", body)["id"]
-
-    def shred(self, label, total, serials):
-        body = {"total": total, "serials": serials}
-        return call(self.contractor, "POST", f"/bins/{label}/destruction", body)["id"]
-
-    def rescan(self, label, into, serials):
-        body = {"serials": serials, "into": into}
-        return call(self.technician, "POST", f"/bins/{label}/rescan", body)["id"]
-
-    def strike(self, count_id):
-        call(self.auditor, "POST", f"/counts/{count_id}/strike", {"reason": "mistaken"})
-
-    def restore(self, label):
-        call(self.auditor, "POST", f"/bins/{label}/restore", {"reason": "the wrong bin"})
-
-    def correct(self, serial, to):
-        call(self.auditor, "POST", "/corrections", {"serial": serial, "to": to, "reason": "typo"})
-
-    def get(self, path):
-        return call(self.auditor, "GET", path)
-
-    def totals(self):
-        summary = timed("the summary", lambda: self.get("/summary"))
-        return [summary[name] for name in ["destroyed", "waiting", "in_doubt", "missing"]]
+from harness import run_sql, running_server, timed
 
 
 def many_callers_and_the_widest_merge(crew):
@@ -205,13 +128,13 @@ def a_report_that_bears_on_many_loads(crew):
 def a_report_that_lists_a_whole_log(crew):
     """A contractor sends every serial number that it has ever read, and an auditor strikes that."""
     loads = 20_000
-    subprocess.run(["psql", os.environ["DATABASE_URL"], "-qc", f"""
+    run_sql(f"""
         insert into bin (label, state, opened_by)
         select 'LOG-' || n, 'open', 2 from generate_series(1, {loads}) n;
         insert into disk (serial, bin_id, scanned_by)
         select label, id, 2 from bin where label like 'LOG-%';
         update bin set state = 'sealed', sealed_by = 2, sealed_at = now() where label like 'LOG-%'
-        """], check=True)
+        """)
     before = crew.totals()
     crew.fill("WRONG", [])
     serials = [f"LOG-{n + 1}" for n in range(loads)]
@@ -225,10 +148,7 @@ def a_report_that_lists_a_whole_log(crew):
     assert crew.totals() == before
 
 
-server = subprocess.Popen([os.environ["PROGRAM"]], env={**os.environ, "ADMIN_TOKEN": ADMIN_TOKEN})
-try:
-    wait_for_server()
-    crew = Crew()
+with running_server() as crew:
     many_callers_and_the_widest_merge(crew)
     the_largest_scan_and_report(crew)
     slips_in_the_largest_bin(crew)
@@ -237,6 +157,3 @@ try:
     a_report_that_lists_a_whole_log(crew)
     the_most_strays(crew)
     the_largest_rescans(crew)
-finally:
-    server.terminate()
-    server.wait()
