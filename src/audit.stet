@@ -19,7 +19,11 @@ pub fn add_routes(edit router: http.Router<Text>) {
   router.query("GET /discrepancies/:id", show)
   router.query("GET /discrepancies/:id/disks", list_group)
   router.query("GET /bins/:label", show_bin)
-  router.query("GET /bins/:label/certificate", show_certificate)
+
+  // A certificate is one reply, however many disks the bin has.
+  router.with(http.Options { cpu: 10s, memory: 2 << 30 }, group => {
+    group.query("GET /bins/:label/certificate", show_certificate)
+  })
 }
 
 // ## Discrepancies
@@ -76,7 +80,7 @@ fn show(_: Auditor, edit tx: Tx, id: Int) -> Investigation {
   }
 }
 
-// The disks that a discrepancy could involve.
+// The disks that a discrepancy could involve. One that a rescan has found has left its group.
 fn list_group(_: Auditor, edit tx: Tx, id: Int, paging: Paging) -> Page<Disk> {
   database.turn_off_jit(edit tx)
   load = load_with_discrepancy(edit tx, id)
@@ -86,18 +90,14 @@ fn list_group(_: Auditor, edit tx: Tx, id: Int, paging: Paging) -> Page<Disk> {
     if is_within[at] { bin_ids.push(bin.id) }
   }
 
-  tx.page<Disk>(disks_in_doubt(bin_ids), "id", paging.page())
-}
-
-// Those whose present stay began in one of these bins. One that a rescan has found has left it.
-fn disks_in_doubt(bin_ids: [Int]) -> sql.Rows<Disk> {
-  disks.all_disks().where("""
+  rows = disks.all_disks().where("""
     status = {Status.in_doubt}
       and id = any(array(
         select stay.disk_id from stay where stay.bin_id = any({bin_ids}) and not exists (
           select from standing_sighting seen
           where seen.disk_id = stay.disk_id and seen.after_rescan = stay.after_rescan)))
     """)
+  tx.page<Disk>(rows, "id", paging.page())
 }
 
 fn load_with_discrepancy(edit tx: Tx, count_id: Int) -> Load {
@@ -238,21 +238,21 @@ data Certificate is Json {
 }
 
 fn show_certificate(_: Auditor, edit tx: Tx, label: Label) -> Certificate {
-  database.turn_off_jit(edit tx)
+  database.plan_afresh(edit tx)
   bin = bins.find(edit tx, label)
   report = report_on_load(edit tx, bin.id.value)
     else fail error.conflict("the bin's load has no standing report", code: "not_shredded")
-
-  sources = sources_of(edit tx, bin.id.value)
-  if has_disk_in_doubt(edit tx, sources) {
-    fail error.conflict("one of the bin's disks is in doubt", code: "in_doubt")
-  }
-
-  certify(label, report, serials_in(edit tx, sources.map(source => source.id)))
+  certify(label, report, disks_of(edit tx, sources_of(edit tx, bin.id.value)))
+    else fail error.conflict("one of the bin's disks is in doubt", code: "in_doubt")
 }
 
-// The numbers are sorted here, since the database's order needn't be ASCII's.
-fn certify(label: Str, report: Count, take serials: List<Text>) -> Certificate {
+data HeldDisk is Row { serial: Text, is_destroyed: Bool }
+
+fn certify(label: Str, report: Count, held: [HeldDisk]) -> Certificate? {
+  if not held.all(disk => disk.is_destroyed) { return none }
+
+  // They're sorted here, since the database's order needn't be ASCII's.
+  var serials = held.map(disk => copy disk.serial)
   serials.sort()
   serials.dedup()
   Certificate {
@@ -292,17 +292,23 @@ fn sources_of(edit tx: Tx, bin_id: Int) -> List<Source> {
     """)
 }
 
-// A bin's status is only that of its unread disks, and it may have none.
-fn has_disk_in_doubt(edit tx: Tx, sources: [Source]) -> Bool {
-  doubted = sources.filter(source => source.unread_status != :destroyed).map(source => source.id)
-  tx.one<Int>("select id from {disks_in_doubt(doubted)} disk limit 1") is not none
-}
-
-// The disks whose present stay began in one of these bins.
-fn serials_in(edit tx: Tx, bin_ids: [Int]) -> List<Text> {
-  tx.all<Text>("""
-    select serial from stay join disk on disk.id = disk_id
-    where stay.bin_id = any({bin_ids}) and not exists (
-      select from found_disk where disk_id = stay.disk_id and after_rescan = stay.after_rescan)
+// The disks whose present stay began in one of these bins, judged as `disks.all_disks` does. Going
+// through that, or through `stay`, takes longer than a report, and far longer if Postgres's
+// statistics are out of date.
+fn disks_of(edit tx: Tx, sources: [Source]) -> List<HeldDisk> {
+  ids = sources.map(source => source.id)
+  accounted_for =
+    sources.filter(source => source.unread_status == :destroyed).map(source => source.id)
+  tx.all<HeldDisk>("""
+    select serial, bin_id = any({accounted_for}) or exists (
+      select from standing_reading
+      where disk_id = held.id and after_rescan >= held.after_rescan) as is_destroyed
+    from (
+      select id, serial, bin_id, 0::bigint as after_rescan from disk
+      where bin_id = any({ids}) and not exists (select from found_disk where disk_id = disk.id)
+      union all
+      select id, serial, into_id, count_id from found_disk find join disk on disk.id = disk_id
+      where into_id = any({ids}) and not exists (
+        select from found_disk where disk_id = find.disk_id and after_rescan = find.count_id)) as held
     """)
 }

@@ -412,11 +412,15 @@ pub Migrations is db.Schema {
 // Serializable transactions would, but a large load's is then retried until it fails, for as long
 // as small ones keep arriving.
 pub fn take_turn(edit tx: Tx) {
-  // Bins differ so much in size that a plan which is kept for one can scan every disk for the next.
+  plan_afresh(edit tx)
+  _ = row.required(tx.one<Int>("select id from turn for update"))
+}
+
+// Bins differ so much in size that a plan which is kept for one can scan every disk for the next.
+pub fn plan_afresh(edit tx: Tx) {
   _ = tx.one<Text>(
     "select set_config('plan_cache_mode', 'force_custom_plan', true) || set_config('jit', 'off', true)"
   )
-  _ = row.required(tx.one<Int>("select id from turn for update"))
 }
 
 // For a read that looks up each of many disks. Postgres would spend longer compiling it than it

@@ -39,8 +39,9 @@ pub data Disk is Json, Row {
   scanned_at: Moment,
 }
 
-// Every route takes a disk's status from here. Only its present stay bears on that. No reading is
-// of a later one, and `>=` keeps Postgres from guessing that few readings match.
+// Every route that shows a disk's status takes it from here, and `audit.disks_of` has to agree.
+// Only its present stay bears on that. No reading is of a later one, and `>=` keeps Postgres from
+// guessing that few readings match.
 pub fn all_disks() -> sql.Rows<Disk> {
   """
     select disk.id, serial, bin.label as bin, person.name as scanned_by, scanned_at,

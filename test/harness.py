@@ -10,14 +10,15 @@ ADMIN_TOKEN = "the-admin-token-for-this-script"
 PORT = int(os.environ["PORT"])
 
 
-def call(token, method, path, body=None):
+def call(token, method, path, body=None, status=None):
     connection = http.client.HTTPConnection("127.0.0.1", PORT, timeout=60)
     headers = {"authorization": f"Bearer {token}", "content-type": "application/json"}
     connection.request(method, path, None if body is None else json.dumps(body), headers)
     reply = connection.getresponse()
     text = reply.read()
     connection.close()
-    assert reply.status < 300, (method, path, reply.status, text)
+    is_expected = reply.status < 300 if status is None else reply.status == status
+    assert is_expected, (method, path, reply.status, text)
     return json.loads(text) if text else None
 
 
@@ -73,8 +74,8 @@ class Crew:
     def correct(self, serial, to):
         call(self.auditor, "POST", "/corrections", {"serial": serial, "to": to, "reason": "typo"})
 
-    def get(self, path):
-        return call(self.auditor, "GET", path)
+    def get(self, path, status=None):
+        return call(self.auditor, "GET", path, status=status)
 
     def totals(self):
         summary = timed("the summary", lambda: self.get("/summary"))

@@ -1,0 +1,94 @@
+#!/usr/bin/env python3
+"""Asks the built server for the certificates of very large bins."""
+import random
+import time
+
+from harness import run_sql, running_server, timed
+
+
+def shuffled_serials(prefix, count=100_000):
+    serials = [f"{prefix}-{n:013}" for n in range(count)]
+    random.Random(1).shuffle(serials)
+    return serials
+
+
+def seconds_for(what, action):
+    began = time.monotonic()
+    timed(what, action)
+    return time.monotonic() - began
+
+
+def expect_certificate(crew, label, serials):
+    """Returns how long it took."""
+    certificate = {}
+    path = f"/bins/{label}/certificate"
+    seconds = seconds_for("its certificate", lambda: certificate.update(crew.get(path)))
+    assert certificate["serials"] == sorted(serials) and certificate["disks"] == len(serials)
+    return seconds
+
+
+def plans_for_a_tiny_database(crew):
+    """Leaves Postgres with statistics, and any plans that it keeps, that suit no later bin."""
+    for table in ["bin", "disk", "reading", "found_disk"]:
+        run_sql(f"alter table {table} set (autovacuum_enabled = false)")
+    crew.fill("TINY", ["TINY-1"])
+    crew.shred("TINY", 1, [])
+    run_sql("analyze")
+    for _ in range(200):
+        assert crew.get("/bins/TINY/certificate")["serials"] == ["TINY-1"]
+
+
+def the_largest_report(crew):
+    """Its total is too high, so each disk is certified only by its own reading."""
+    serials = shuffled_serials("RD")
+    crew.fill("READ", serials)
+    limit = seconds_for("a report that reads 100,000", lambda: crew.shred("READ", 100_001, serials))
+    assert expect_certificate(crew, "READ", serials) < limit
+    return limit
+
+
+def the_largest_rescan(crew, limit):
+    serials = shuffled_serials("RS")
+    crew.fill("OLD", serials)
+    crew.rescan("OLD", "FRESH", serials)
+    timed("a report on 100,000 that were found", lambda: crew.shred("FRESH", 100_000, []))
+    assert expect_certificate(crew, "FRESH", serials) < limit
+
+
+def a_refusal_and_then_a_certificate(crew, limit):
+    serials = shuffled_serials("UN")
+    crew.fill("UNREAD", serials)
+    short = crew.shred("UNREAD", 99_999, [])
+
+    def expect_refusal():
+        assert crew.get("/bins/UNREAD/certificate", status=409)["code"] == "in_doubt"
+
+    assert seconds_for("a refusal for 100,000", expect_refusal) < limit
+    crew.strike(short)
+    timed("a report that reads none", lambda: crew.shred("UNREAD", 100_000, []))
+    assert expect_certificate(crew, "UNREAD", serials) < limit
+
+
+def a_million_disks_in_many_bins(crew):
+    """Nothing limits a load. This one is more than a request's usual CPU time would allow."""
+    run_sql("""
+        insert into bin (label, state, opened_by)
+        select 'P' || n, 'open', 2 from generate_series(0, 999) n;
+        insert into disk (serial, bin_id, scanned_by, after_count)
+        select label || '-' || n, id, 2, (select last_count())
+        from bin, generate_series(0, 999) n where state = 'open';
+        update bin set state = 'sealed', sealed_by = 2, sealed_at = now() where state = 'open';
+        analyze
+        """)
+    crew.merge([f"P{n}" for n in range(1000)], "TRUCK")
+    timed("a report on a million", lambda: crew.shred("TRUCK", 1_000_000, []))
+    expect_certificate(crew, "TRUCK", [f"P{bin}-{n}" for bin in range(1000) for n in range(1000)])
+    expect_certificate(crew, "P7", [f"P7-{n}" for n in range(1000)])
+
+
+with running_server() as crew:
+    plans_for_a_tiny_database(crew)
+    limit = the_largest_report(crew)
+    the_largest_rescan(crew, limit)
+    a_refusal_and_then_a_certificate(crew, limit)
+    a_million_disks_in_many_bins(crew)
