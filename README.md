@@ -1,6 +1,6 @@
 # Retired drives to the shredder
 
-An HTTP service on Postgres that follows retired disks through sealed bins, and labels each one `destroyed`, `waiting` or `in_doubt`. A disk is certified as destroyed if the contractor read its serial number, or if its bin was shredded and the counts account for its entire group. When a count comes up short, auditors get the number missing, the disks that it could involve and the handoffs to examine. A technician can then rescan the bin into a fresh one, to learn which disk is gone. NOTES.md has the finer rules.
+An HTTP service on Postgres that follows retired disks through sealed bins, and labels each one `destroyed`, `waiting` or `in_doubt`. A disk is certified as destroyed if the contractor read its serial number, or if its bin was shredded and the counts account for its entire group. When a count comes up short, auditors get the number missing, the disks that it could involve and the handoffs to examine. A technician can then rescan the bin into a fresh one, to learn which disk is gone. Once a bin is shredded, an auditor can get its certificate of destruction in one request. NOTES.md has the finer rules.
 
 ## Running it
 It needs Postgres 14 or later. Build it with `stet build`, and start it:
@@ -62,7 +62,7 @@ A discrepancy has its count's id. It gives the number `missing` apart from the n
 
 A rescan is a count of the `kind` `rescan`. It's judged like a report that read all that it counted, and `read_twice`, `strays` and `read_elsewhere` take it for one. But it certifies nothing. Each disk that it finds is waiting in the new bin, which starts a new load, even if the disk had been certified.
 
-A certificate is for a bin that was shredded, or was merged at any depth into one that was. It names the disks of that bin and of all that were merged into it, by their present numbers, in ASCII order and in one reply. It leaves out the report's strays, and any disk that a rescan has taken into a bin that isn't one of those. It's refused with 409 `not_shredded` if the load has no standing report, and otherwise with 409 `in_doubt` if any of its disks is. It isn't stored, so a later record can change or withdraw it.
+A certificate is for a bin that was shredded, or was merged at any depth into one that was. It names the disks of that bin and of all that were merged into it, by their present numbers, in ASCII order and in one reply. It leaves out the report's strays, and any disk that a rescan has taken into a bin that isn't one of those. It's refused with 409 `not_shredded` if the load has no standing report, and otherwise with 409 `in_doubt` if any of its disks is. It isn't stored, so a later record can change or withdraw it. One of 100,000 disks takes 0.1 to 0.3 s. A request for one may use 10 s of CPU time and 2 GiB, which is enough for three million.
 
 A list has up to 1000 `items`. Pass its `next` as `after` for more. A body may be 2 MiB. To retry a write safely, send the same `Idempotency-Key` header. Writes happen one at a time, and a report or a rescan of 100,000 serial numbers holds the others up for a few seconds.
 
@@ -87,7 +87,11 @@ A load is a bin and all that was merged into it. The proofs about loads begin on
 
 The last two suppose that no disk moves between two bins of the load, or comes back after it has left, and that the contractor read every disk that didn't belong. An honest total that includes an unread stranger isn't a true report.
 
-It's also proved that a request writes nothing until it has called for the lock that writers share.
+**Proved of a certificate, once its disks and their statuses have been read from the database** (src/audit.stet):
+- It's given only if all of those disks are destroyed, and it names them and no others.
+- It names none twice, they're in ASCII order, and `disks` is how many it names.
+
+It's also proved that a request writes nothing until it has called for the lock that writers share, and that asking for a certificate makes no call that writes.
 
 **Checked by the database at each commit:**
 - No disk, count, reading, strike, restoration, correction, rescan or record of what a rescan found is removed. None is changed, but for a disk's serial number and what a reading is matched to.
@@ -102,6 +106,7 @@ It's also proved that a request writes nothing until it has called for the lock 
 - What moved disks and false counts lead to, in thousands of simulated warehouses where it's known which disks were lost. A disk that moves to another load and is read there raises no conflict. Given a true report, moves within a load and false handoffs never make the number missing too low, and only make it too high along with a conflict. A false total doesn't clear a loss that a handoff noticed.
 - That handoffs are in conflict just when no order of disks leaving could explain them, in small loads with no strays. And that high handoffs are in conflict just when no placing of the strays could explain them, in small loads with no losses.
 - That a disk which a rescan finds is certified only by what happens afterward, and that the loads are otherwise judged as if its bin had been shredded. Random histories are played with rescans, and with reports and scans in their place.
+- Which report and which disks a certificate has, and whether those disks are destroyed. After random histories, each bin's certificate is compared with one that's put together from the other routes, and no row may have changed.
 - That no reply or refusal tells a handler or a contractor what a bin holds, and that a rescan's doesn't tell a technician. How long a reply takes isn't compared, and a very large bin's does take longer.
 - That once its slips are set right, a history has the statuses and numbers that it would have had without them. Random histories are played both ways.
 - The roles, races, retries and crashes, and the built server at full size.

@@ -3,7 +3,7 @@ import error
 import format { Flat }
 import json { Json }
 import sql { Row }
-import server/db { Page, Tx }
+import server/db { Db, Page, Tx }
 import server/http
 import server/verbs { Verbs }
 import ./access { Auditor }
@@ -238,6 +238,14 @@ data Certificate is Json {
 }
 
 fn show_certificate(_: Auditor, edit tx: Tx, label: Label) -> Certificate {
+  // Asking for one changes nothing.
+  claim never uses Db.write
+
+  // The reply is just what `certify` made.
+  claim if succeeds {
+    any certify(_, _, _) returned made { made == result }
+  }
+
   database.plan_afresh(edit tx)
   bin = bins.find(edit tx, label)
   report = report_on_load(edit tx, bin.id.value)
@@ -249,6 +257,21 @@ fn show_certificate(_: Auditor, edit tx: Tx, label: Label) -> Certificate {
 data HeldDisk is Row { serial: Text, is_destroyed: Bool }
 
 fn certify(label: Str, report: Count, held: [HeldDisk]) -> Certificate? {
+  // It's given just when every disk is destroyed, and names those disks and no others.
+  claim (result is not none) == every disk in held { disk.is_destroyed }
+  claim if result is some(given) {
+    every serial: Text {
+      given.serials.has(serial) == any disk in held { disk.serial == serial }
+    }
+  }
+
+  // They're in order, none is named twice, and `disks` is how many there are.
+  claim if result is some(given) {
+    given.disks == given.serials.size and every later, serial in given.serials {
+      every earlier in 0..later { given.serials[earlier] < serial }
+    }
+  }
+
   if not held.all(disk => disk.is_destroyed) { return none }
 
   // They're sorted here, since the database's order needn't be ASCII's.
