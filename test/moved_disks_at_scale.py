@@ -1,0 +1,71 @@
+#!/usr/bin/env python3
+"""Runs the built server on the largest reports of strays, and the largest rescans."""
+from harness import run_sql, running_server, timed
+
+
+def a_report_that_lists_a_whole_log(crew):
+    """A contractor sends every serial number that it has ever read, and an auditor strikes that."""
+    loads = 20_000
+    run_sql(f"""
+        insert into bin (label, state, opened_by)
+        select 'LOG-' || n, 'open', 2 from generate_series(1, {loads}) n;
+        insert into disk (serial, bin_id, scanned_by)
+        select label, id, 2 from bin where label like 'LOG-%';
+        update bin set state = 'sealed', sealed_by = 2, sealed_at = now() where label like 'LOG-%'
+        """)
+    before = crew.totals()
+    crew.fill("WRONG", [])
+    serials = [f"LOG-{n + 1}" for n in range(loads)]
+    report = timed("a report on 20,000 loads", lambda: crew.shred("WRONG", loads, serials))
+    assert [now - was for now, was in zip(crew.totals(), before)] == [loads, -loads, 0, 0]
+    timed("striking it", lambda: crew.strike(report))
+    assert crew.totals() == before
+
+    crew.fill("HEAP", [])
+    timed("a rescan from 20,000 loads", lambda: crew.rescan("HEAP", "SORTED", serials))
+    assert crew.totals() == before
+
+
+def the_most_strays(crew):
+    """Half of them are scanned in after a handoff that needs just one of those."""
+    early, late = ([f"{half}-{n}" for n in range(50_000)] for half in ["EARLY", "LATE"])
+    crew.fill("HOST", ["HOST-1"])
+    crew.fill("EARLY", early)
+    high = crew.hand_off("HOST", 50_002)
+    crew.fill("LATE", late)
+    crew.hand_off("HOST", 100_001)
+    timed("a report of 100,000 strays", lambda: crew.shred("HOST", 100_001, early + late))
+    assert timed("its conflict", lambda: crew.get(f"/discrepancies/{high}"))["in_doubt"] == 1
+    timed("correcting a stray", lambda: crew.correct(late[0], "ANOTHER"))
+    assert crew.get("/disks/HOST-1")["status"] == "destroyed"
+
+
+def the_largest_rescans(crew):
+    """A bin loses a disk. The rest are rescanned, and then found again in a bin that isn't theirs."""
+    serials = [f"RS-{n:013}" for n in range(100_000)]
+    before = crew.totals()
+    crew.fill("SHORT", serials)
+    short = crew.hand_off("SHORT", 99_999)
+    timed("a rescan of 99,999", lambda: crew.rescan("SHORT", "FRESH", serials[1:]))
+    assert [now - was for now, was in zip(crew.totals(), before)] == [0, 99_999, 1, 1]
+    assert timed("its shortfall", lambda: crew.get(f"/discrepancies/{short}"))["in_doubt"] == 1
+    group = timed("its group", lambda: crew.get(f"/discrepancies/{short}/disks"))
+    assert [disk["serial"] for disk in group["items"]] == serials[:1]
+    assert timed("its old bin", lambda: crew.get("/bins/SHORT"))["strays"] == []
+    assert timed("its new bin's disks", lambda: crew.get("/disks?bin=FRESH"))["items"]
+
+    crew.fill("OTHER", [])
+    timed("a rescan of 100,000 strays", lambda: crew.rescan("OTHER", "LAST", serials))
+    assert len(timed("its strays", lambda: crew.get("/bins/OTHER"))["strays"]) == 100_000
+    assert [now - was for now, was in zip(crew.totals(), before)] == [0, 100_000, 0, 0]
+    timed("their report", lambda: crew.shred("LAST", 100_000, serials[1:]))
+    timed("correcting one", lambda: crew.correct(serials[0], "RS-RIGHT"))
+    disk = timed("one disk", lambda: crew.get(f"/disks/{serials[1]}"))
+    assert disk["bins"] == ["SHORT", "FRESH", "LAST"]
+    assert [now - was for now, was in zip(crew.totals(), before)] == [100_000, 0, 0, 0]
+
+
+with running_server() as crew:
+    a_report_that_lists_a_whole_log(crew)
+    the_most_strays(crew)
+    the_largest_rescans(crew)
