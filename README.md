@@ -67,31 +67,40 @@ A certificate is for a bin that was shredded, or was merged at any depth into on
 A list has up to 1000 `items`. Pass its `next` as `after` for more. A body may be 2 MiB. To retry a write safely, send the same `Idempotency-Key` header. Writes happen one at a time, and a report or a rescan of 100,000 serial numbers holds the others up for a few seconds.
 
 ## What's proved, and what's tested
-A load is a bin and all that was merged into it. The proofs about loads begin once a load has been put together from the database's rows, and end with the values that are to be saved or looked up. They take a rescan for a report that read all that it counted, and a disk that it found for a new disk of the new bin.
+A load is a bin and all that was merged into it. A disk is unread if no standing report has read its serial number, and no rescan has found it. A count's group is the disks of its own bin, or of the whole load if it's in conflict.
+
+The proofs cover the reasoning about one load, and not the database work on either side of it. So it's only tested that the right records are gathered and the answers saved. That includes working out which disks were read, read twice or found by a rescan, and when each stray was scanned in. To the proofs, a rescan is a report that read all that it counted, and each disk that it found is a new disk of the new bin.
 
 **Proved for any merges and any counts, true or false** (src/load.stet, src/findings.stet and src/trail.stet):
-- A count is listed just when it's short or in conflict, with its own bin and the right numbers. Its group is that bin, or the whole load for a conflict.
-- An unscanned disk is in doubt just when it's in the group of a listed discrepancy. The rest wait until the load is shredded, and are then certified.
-- A discrepancy's `in_doubt` is the number of its group's disks that were never read.
-- No more unscanned disks are certified than the contractor shredded without reading.
-- At every stage, and in a conflict too, the number missing is what's lost if each short count is taken at its word, as far as the readings allow. It's never more than the number in doubt. In a shredded load with no conflict, it's exactly the disks that should have been shredded there, less those that were.
-- The handoffs to examine include the short one, and go back to the last count in each merged bin that had an unscanned disk to lose. For a conflict they include all of the load's. That they go further back when disks have moved between loads, and no further otherwise, is only tested.
+- A count is listed as a discrepancy just when it's short or in conflict, with the right bin, group and numbers. It isn't short if disks that turned up in other loads explain it.
+- An unread disk is in doubt just when it's in the group of a listed discrepancy. The rest wait until the load is shredded, and are then certified.
+- A discrepancy's `in_doubt` is the number of unread disks in its group.
+- No more unread disks are certified than the report says were shredded unread.
+- The number missing takes each short count at its word, except that a disk which was read is never missing. It's never more than the number in doubt. In a shredded load with no conflict, it's exactly the disks that should have been shredded there, less the report's total without its strays.
+- The handoffs to examine include the short one, and go back to the last count in each merged bin that had an unread disk to lose. For a conflict they include all of the load's. That they go further back when disks have moved between loads, and no further otherwise, is only tested.
+
+**Proved of counts that match, and of those that can't be right** (src/load_rules.stet):
+- A load whose handoffs find all of its disks, and whose report matches with no disk read twice, has no discrepancy, and is certified once it's shredded.
+- If a handoff counts more disks than its bin had left unshredded, and strays don't make up the difference, every unread disk of the load is in doubt. A stray that was scanned in between that handoff and the shredding makes up none of it. Counts' ids are taken to give their order.
+- If two reports read one disk of a shredded load, every unread disk of that load is in doubt.
+- In a rescanned load, each unread disk is in doubt, and the number missing is the number of those.
 
 **Proved about what really happened** (src/load_rules.stet):
-- A load whose handoffs find all of its disks, and whose report matches with no disk read twice, has no discrepancy, and is certified once it's shredded.
-- If a handoff counts more disks than its bin had left unshredded, and strays don't make up the difference, every unscanned disk of the load is in doubt. A stray that was scanned in after that handoff makes up none of it. That supposes that counts' ids are in the order that they were made. Finding when each stray was scanned in is only tested.
-- The same goes for a shredded load, if two reports read one of its disks.
-- In a rescanned load, each disk that no rescan has found and no report has read is in doubt, and the number missing is the number of those. Working out which disks those are is only tested.
-- If the report is true and no handoff is too low, every bin that lost a disk is in doubt, and the number missing is the number lost. So a handoff that's too high can't hide a loss.
-- If all that goes wrong is that disks are lost, true counts raise no conflict.
+- If the report's total is true and no handoff is too low, the unread disks of every bin that lost one are in doubt, and the number missing is the number lost. That holds even if a handoff is too high.
+- If all that goes wrong is that disks are lost for good, true counts raise no conflict. The case where one turns up in another load is only tested.
 
-The last two suppose that no disk moves between two bins of the load, or comes back after it has left, and that the contractor read every disk that didn't belong. An honest total that includes an unread stranger isn't a true report.
+Both suppose that:
+- No disk moves between two bins of the load, or comes back after it has left.
+- The contractor read every disk that didn't belong in the load.
+- Every serial number that a report or a rescan lists was really there, in other loads too.
+
+"What counts can't show", below, says what can happen otherwise.
 
 **Proved of a certificate, once its disks and their statuses have been read from the database** (src/audit.stet):
-- It's given only if all of those disks are destroyed, and it names them and no others.
+- It's given just when all of those disks are destroyed, and it names them and no others.
 - It names none twice, they're in ASCII order, and `disks` is how many it names.
 
-It's also proved that a request writes nothing until it has called for the lock that writers share, and that asking for a certificate makes no call that writes.
+It's also proved that a request changes no record until it has called for the lock that writers share, and that asking for a certificate makes no call that writes.
 
 **Checked by the database at each commit:**
 - No disk, count, reading, strike, restoration, correction, rescan or record of what a rescan found is removed. None is changed, but for a disk's serial number and what a reading is matched to.
