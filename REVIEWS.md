@@ -41,3 +41,50 @@ Records that disagree with each other, or with what happened:
 - Strangers and each role asking for a certificate, and retries with an `Idempotency-Key`, across a restart too.
 - 5500 certificates from a second copy of the server, while the report was struck and replaced 400 times. Five reports of 100,000 at once, and `kill -9` during another, which was then retried.
 - A scan, a rescan and a report of 290,000 disks, a load of 30,000 bins, a report that bears on 100,000 loads, merges 1200 deep, and 1.4 million disks on record. No such request took over 11 s.
+
+## 2027-01-09, a second review, of commit c945f26
+Two bugs, both seen through the API alone, on Postgres 15 with autovacuum on. The bug above is still open, and wasn't tried again.
+
+### Bug 1: after one large report, the next large load's report can't be saved
+1. On an empty database, fill 2000 bins with 100 disks each, and hand each off 8 times as 100.
+2. Merge 1000 of them into T, and shred T as 100,000, with 90 of each bin's disks read. That takes 3 s.
+3. Wait 70 s, by when autovacuum has analyzed `reading`.
+4. Merge the other 1000 into U, hand U off as 100,000, and report on it as on T.
+
+The right answer is 201 in a few seconds, as for T. Every count is true, and README.md allows merges and reports of this size, and says that such a report holds other writes up for a few seconds.
+
+The merge took 19 s and the handoff 22 s. The report got 503 `it can't be done now` after 30 s, so U's disks weren't certified. It didn't pass with time, as the first review's bug did: the report failed again 70 s later, and again after `vacuum analyze` and a restart of the server. Each try held up another caller's `POST /bins` for 29 s.
+
+- With 5 handoffs for each bin, the report failed in one run and took 28 s in another. `GET /bins/T` went from 0.5 s before step 3 to 11 s after it, and a shortfall of T's from 0.2 s to 14 s.
+- With two reports like T's on record, U's merge itself got 503.
+- It wasn't seen with three such reports on record, at 5 handoffs, or with ten small ones beside T's. So it's a young database that's at risk.
+
+### Bug 2: on a busy server, counts are recorded out of the order that they arrive
+1. Fill A with A1 to A3, and B with B1 to B3. Fill a third bin with 100,000 disks.
+2. Report on the third, with all read. While that runs, send 15 other writes, such as `POST /bins`.
+3. Without waiting for replies, hand A off as 3, and a second later as 2.
+4. Once all have been answered, merge A and B into M, and shred M as 5.
+
+NOTES.md says that counts are taken to have happened in the order that they arrive, and bear the time of arrival. So the right answer is one shortfall, with A's three disks in doubt, and a certificate for B.
+
+In 5 of 12 runs the program recorded the 2 before the 3. It listed a conflict that never happened, put all six disks in doubt, and refused B's certificate as `in_doubt`. In all 12, the two counts' `recorded_at` were within about a millisecond, though they arrived a second apart. The first's was 1.7 to 2.5 s late.
+
+A count can also be turned away. If step 3 is a handoff of A as 2, and a second later the merge of A and B, the handoff got 409 `bin_merged` in 7 of 12 runs. That short count can then never be recorded against A. With up to 12 writes waiting, the order was kept.
+
+### For the owner to decide
+Each was seen on the running server. Bins A and B hold A1 to A3 and B1 to B3. The numbers go on from the first review's.
+
+11. **A rescan under the wrong label can't be undone.** A technician lists A's disks in a rescan of B. B's three are then missing, and B can't be reported on or restored, nor the rescan struck.
+12. **One wrong number in a rescan withdraws another bin's certificate.** A is shredded as 3 with A1 read, and has its certificate. A rescan of B lists A1 in place of one of its own. A then gives `in_doubt`, and once the new bin is shredded, its certificate names A1.
+13. **A disk that moves unread hides a loss.** A loses A3, and B3 falls into A. A is counted and shredded as 3, and B as 2, with none read. A's certificate names A3, and only B is in doubt. README.md names this gap.
+14. **`recorded_by` doesn't show who made a report.** An admin can replace a contractor's token and report with it, and the certificate has the contractor's name. Two accounts can have the same name, and a name can be a single space.
+15. **An account can be left with nobody knowing its id.** If the reply to `POST /accounts` is lost, a retry with the same `Idempotency-Key` gives 409 `already_done`, and says to fetch the current state. No route lists accounts.
+16. **A bin can be too large to rescan, or to report on in full.** 100,000 serial numbers of 20 characters can be scanned in two requests. Their rescan and their report each give 413, and neither can be sent in parts.
+17. **An empty list can pass for a clean bin.** `GET /disks?bin=` gives 200 with no items for an unknown label, a label in the wrong case, and a bin that a merge made, whatever that holds.
+
+### What else was tried, and held
+- 1500 honest histories with 2823 lost disks, and with disks that moved, merges and rescans, against what really happened. Each loss was in doubt, and lay in a bin and between handoffs that its discrepancy said to examine. Each disk's `bins` and each `read_elsewhere` was right, and so was the number missing.
+- Upgrades from the builds of f86fd31, 06d92bc and 7e43436, each after 200 random histories. Statuses, discrepancies and certificates matched those of a new database. So did the answers sampled after `pg_dump` and `pg_restore`.
+- 600 handoffs, retried with keys while the database's connections were cut 22 times. Each was recorded once. A key that's used again for another request, a body cut short, and a token that's replaced during a slow upload.
+- 1967 serial numbers full of quotes, braces, slashes and percent signs, through a scan, a rescan, a report and a certificate. No lookup found the wrong disk. 20 with a dot beside a slash, a backslash or a semicolon can't be looked up by path, much as the first review found.
+- The lists and lookups on a bin of 100,000, among 300 and 4000 small ones, before and after an analysis, and after many small requests. None took over 1.5 s.
