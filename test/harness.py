@@ -29,6 +29,14 @@ def timed(what, action):
     return result
 
 
+def promptly(what, action):
+    """The ticket asks for a few seconds. This allows for a machine that's running other scripts."""
+    began = time.monotonic()
+    result = timed(what, action)
+    assert time.monotonic() - began < 15, f"{what} was slow"
+    return result
+
+
 def wait_for_server():
     for _ in range(300):
         try:
@@ -83,12 +91,37 @@ class Crew:
 
 
 def run_sql(statements):
-    subprocess.run(["psql", os.environ["DATABASE_URL"], "-qc", statements], check=True)
+    quietly = f"set client_min_messages = error; {statements}"
+    subprocess.run(["psql", os.environ["DATABASE_URL"], "-qc", quietly], check=True)
+
+
+def add_sealed_bins(prefix, bins, disks, handoffs):
+    """Fills bins and counts them truly, sooner than requests could. P7 holds P7-0 and so on."""
+    run_sql(f"""
+        insert into bin (label, state, opened_by)
+        select '{prefix}' || n, 'open', 2 from generate_series(0, {bins - 1}) n;
+        insert into disk (serial, bin_id, scanned_by, after_count)
+        select label || '-' || n, id, 2, (select last_count())
+        from bin, generate_series(0, {disks - 1}) n where state = 'open' order by id, n;
+        insert into bin_count (bin_id, kind, counted, from_party, to_party, recorded_by)
+        select id, 'handoff', {disks}, 'Hall', 'Dock', 3
+        from bin, generate_series(1, {handoffs}) where state = 'open' order by id;
+        update bin set state = 'sealed', sealed_by = 2, sealed_at = now() where state = 'open';
+        delete from stale_bin
+        """)
+    return [f"{prefix}{n}" for n in range(bins)]
+
+
+def stop_autovacuum():
+    """Postgres's statistics then stay as they are, until the script runs `analyze`."""
+    for table in ["bin", "disk", "bin_count", "reading", "rescan", "found_disk", "discrepancy"]:
+        run_sql(f"alter table {table} set (autovacuum_enabled = false)")
 
 
 @contextmanager
 def running_server():
-    """Gives a crew for a server that's stopped afterward."""
+    """Gives a crew for a server that starts on an empty database, and is stopped afterward."""
+    run_sql("drop owned by current_user")
     server = subprocess.Popen([os.environ["PROGRAM"]], env={**os.environ, "ADMIN_TOKEN": ADMIN_TOKEN})
     try:
         wait_for_server()

@@ -1,0 +1,47 @@
+#!/usr/bin/env python3
+"""Sends large loads to a database that has seen few. `analyze` stands for a wait for autovacuum."""
+from harness import add_sealed_bins, promptly, run_sql, running_server, stop_autovacuum
+
+
+def shred_a_truck(crew, truck, labels):
+    read = [f"{label}-{n}" for label in labels for n in range(90)]
+    promptly("a merge of 1000", lambda: crew.merge(labels, truck))
+    promptly("its handoff", lambda: crew.hand_off(truck, 100_000))
+    promptly("its report", lambda: crew.shred(truck, 100_000, read))
+    promptly("the first load", lambda: crew.get("/bins/T"))
+
+
+def a_second_large_load(crew):
+    labels = add_sealed_bins("B", bins=2000, disks=100, handoffs=8)
+    run_sql("analyze bin, disk, bin_count")
+    shred_a_truck(crew, "T", labels[:1000])
+    run_sql("analyze")
+    promptly("the first load", lambda: crew.get("/bins/T"))
+    shred_a_truck(crew, "U", labels[1000:])
+    assert crew.totals() == [200_000, 0, 0, 0]
+
+
+def a_first_large_shortfall(crew):
+    for n in range(60):
+        serials = [f"S{n}-{disk}" for disk in range(5)]
+        crew.fill(f"S{n}", serials)
+        crew.hand_off(f"S{n}", 5)
+        if n % 4 == 0:
+            crew.rescan(f"S{n}", f"R{n}", serials)
+        else:
+            crew.shred(f"S{n}", 5, serials[:2])
+    run_sql("analyze")
+
+    serials = [f"C-{n}" for n in range(100_000)]
+    crew.fill("C", serials)
+    promptly("a rescan of 100,000", lambda: crew.rescan("C", "D", serials))
+    report = promptly("their report", lambda: crew.shred("D", 99_999, serials[:50_000]))
+    for query, size in [("", 1000), ("?limit=1", 1)]:
+        page = promptly("its group", lambda: crew.get(f"/discrepancies/{report}/disks{query}"))
+        assert [disk["serial"] for disk in page["items"]] == serials[50_000:][:size]
+
+
+for case in [a_second_large_load, a_first_large_shortfall]:
+    with running_server() as crew:
+        stop_autovacuum()
+        case(crew)
