@@ -8,6 +8,7 @@ from contextlib import contextmanager
 
 ADMIN_TOKEN = "the-admin-token-for-this-script"
 PORT = int(os.environ["PORT"])
+TABLES = ["bin", "disk", "bin_count", "reading", "strike", "rescan", "found_disk", "discrepancy"]
 
 
 def call(token, method, path, body=None, status=None):
@@ -91,8 +92,8 @@ class Crew:
 
 
 def run_sql(statements):
-    quietly = f"set client_min_messages = error; {statements}"
-    subprocess.run(["psql", os.environ["DATABASE_URL"], "-qc", quietly], check=True)
+    quietly = ["-qc", "set client_min_messages = error"]
+    subprocess.run(["psql", os.environ["DATABASE_URL"], *quietly, "-c", statements], check=True)
 
 
 def add_sealed_bins(prefix, bins, disks, handoffs):
@@ -114,7 +115,7 @@ def add_sealed_bins(prefix, bins, disks, handoffs):
 
 def stop_autovacuum():
     """Postgres's statistics then stay as they are, until the script runs `analyze`."""
-    for table in ["bin", "disk", "bin_count", "reading", "rescan", "found_disk", "discrepancy"]:
+    for table in TABLES:
         run_sql(f"alter table {table} set (autovacuum_enabled = false)")
 
 
