@@ -64,7 +64,7 @@ A rescan is a count of the `kind` `rescan`. It's judged like a report that read 
 
 A certificate is for a bin that was shredded, or was merged at any depth into one that was. It names the disks of that bin and of all that were merged into it, by their present numbers, in ASCII order and in one reply. It leaves out the report's strays, and any disk that a rescan has taken into a bin that isn't one of those. It's refused with 409 `not_shredded` if the load has no standing report, and otherwise with 409 `in_doubt` if any of its disks is. It isn't stored, so a later record can change or withdraw it. One of 100,000 disks takes 0.1 to 0.3 s. A request for one may use 10 s of CPU time and 2 GiB, which is enough for three million.
 
-A list has up to 1000 `items`. Pass its `next` as `after` for more. A body may be 2 MiB. To retry a write safely, send the same `Idempotency-Key` header. Writes happen one at a time, and a report or a rescan of 100,000 serial numbers holds the others up for a few seconds.
+A list has up to 1000 `items`. Pass its `next` as `after` for more. A body may be 2 MiB. To retry a write safely, send the same `Idempotency-Key` header. Writes happen one at a time, and a report or a rescan of 100,000 serial numbers holds the others up for a few seconds. Such times don't hang on the database's age, or on how fresh Postgres's statistics are. The exception is a table that Postgres last saw with pages but no rows, as when it's analyzed by hand during its very first write. Large requests can then time out until it's next analyzed.
 
 ## What's proved, and what's tested
 A load is a bin and all that was merged into it. A disk is unread if no standing report has read its serial number, and no rescan has found it. A count's group is the disks of its own bin, or of the whole load if it's in conflict.
@@ -118,7 +118,7 @@ It's also proved that a request changes no record until it has called for the lo
 - Which report and which disks a certificate has, and whether those disks are destroyed. After random histories, each bin's certificate is compared with one that's put together from the other routes, and no row may have changed.
 - That no reply or refusal tells a handler or a contractor what a bin holds, and that a rescan's doesn't tell a technician. How long a reply takes isn't compared, and a very large bin's does take longer.
 - That once its slips are set right, a history has the statuses and numbers that it would have had without them. Random histories are played both ways.
-- The roles, races, retries and crashes, and the built server at full size.
+- The roles, races, retries and crashes, and the built server at full size, with statistics that are missing, stale or lopsided.
 
 **What counts can't show:**
 - Restorations and corrections are taken on trust. An auditor who corrects a lost disk to a number that a report read certifies it, and one can restore a bin that really was shredded. Each stays on record, with who made it and why.

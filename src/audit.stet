@@ -55,6 +55,7 @@ fn all_discrepancies() -> sql.Rows<Discrepancy> {
 }
 
 fn list(_: Auditor, edit tx: Tx, paging: Paging) -> Page<Discrepancy> {
+  database.plan_by_index(edit tx)
   tx.page<Discrepancy>(all_discrepancies(), "id", paging.page())
 }
 
@@ -67,7 +68,7 @@ data Investigation is Json {
 }
 
 fn show(_: Auditor, edit tx: Tx, id: Int) -> Investigation {
-  database.turn_off_jit(edit tx)
+  database.plan_by_index(edit tx)
   load = load_with_discrepancy(edit tx, id)
   found = load.assess()
   leads = trail.follow(load, found, found.discrepancy(id))
@@ -82,7 +83,7 @@ fn show(_: Auditor, edit tx: Tx, id: Int) -> Investigation {
 
 // The disks that a discrepancy could involve. One that a rescan has found has left its group.
 fn list_group(_: Auditor, edit tx: Tx, id: Int, paging: Paging) -> Page<Disk> {
-  database.turn_off_jit(edit tx)
+  database.plan_by_index(edit tx)
   load = load_with_discrepancy(edit tx, id)
   is_within = load.bins_within([load.group_of(load.assess().discrepancy(id))])
   var bin_ids = List<Int>()
@@ -90,14 +91,12 @@ fn list_group(_: Auditor, edit tx: Tx, id: Int, paging: Paging) -> Page<Disk> {
     if is_within[at] { bin_ids.push(bin.id) }
   }
 
-  rows = disks.all_disks().where("""
-    status = {Status.in_doubt}
-      and id = any(array(
-        select stay.disk_id from stay where stay.bin_id = any({bin_ids}) and not exists (
-          select from standing_sighting seen
-          where seen.disk_id = stay.disk_id and seen.after_rescan = stay.after_rescan)))
+  unread = disks.disks_among("""
+    select disk_id from stay where stay.bin_id = any({bin_ids}) and not exists (
+      select from standing_sighting seen
+      where seen.disk_id = stay.disk_id and seen.after_rescan = stay.after_rescan offset 0)
     """)
-  tx.page<Disk>(rows, "id", paging.page())
+  tx.page<Disk>(unread.where("status = {Status.in_doubt}"), "id", paging.page())
 }
 
 fn load_with_discrepancy(edit tx: Tx, count_id: Int) -> Load {
@@ -144,6 +143,7 @@ data BinHistory is Json {
 }
 
 fn show_bin(_: Auditor, edit tx: Tx, label: Label) -> BinHistory {
+  database.plan_by_index(edit tx)
   bin = bins.find(edit tx, label)
   [record] = read_bins(edit tx, [bin.id.value]) else panic("the bin was found in this snapshot")
   count_ids = tx.all<Int>("select id from bin_count where bin_id = {bin.id}")
@@ -201,7 +201,7 @@ fn read_strays(edit tx: Tx, load: Load) -> List<Text> {
     select serial from reading where count_id = {report.count_id} and disk_id is null
     union all
     select (select serial from disk where id = stay.disk_id)
-    from standing_sighting join stay using (disk_id, after_rescan)
+    from standing_sighting, stay_of(disk_id, after_rescan) as stay
     where count_id = {report.count_id} and stay.bin_id <> all({load.bins.map(bin => bin.id)})
     order by serial
     """)
@@ -213,12 +213,17 @@ data Reading is Json, Row { serial: Text, bin: Text, report: Int }
 
 // Where the load's own disks were read or found, other than in its own report or rescan.
 fn readings_elsewhere(edit tx: Tx, load: Load) -> List<Reading> {
+  if (load.report?.read_twice else 0) == 0 and load.bins.all(bin => bin.read_elsewhere.is_empty()) {
+    return []
+  }
+
   tx.all<Reading>("""
-    select (select serial from disk where id = stay.disk_id), bin.label as bin, count_id as report
-    from stay
-    join standing_sighting using (disk_id, after_rescan)
-    join bin_count on bin_count.id = count_id
-    join {access.bins()} on bin.id = bin_count.bin_id
+    select (select serial from disk where id = stay.disk_id), count_id as report,
+      (select label from {access.bins()}
+        where id = (select bin_id from bin_count where id = seen.count_id)) as bin
+    from stay, lateral (
+      select count_id from standing_sighting seen
+      where seen.disk_id = stay.disk_id and seen.after_rescan = stay.after_rescan offset 0) as seen
     where stay.bin_id = any({load.bins.map(bin => bin.id)})
       and count_id is distinct from {load.report?.count_id}
     order by serial, count_id
@@ -246,7 +251,7 @@ fn show_certificate(_: Auditor, edit tx: Tx, label: Label) -> Certificate {
     any certify(_, _, _) returned made { made == result }
   }
 
-  database.plan_afresh(edit tx)
+  database.plan_by_index(edit tx)
   bin = bins.find(edit tx, label)
   report = report_on_load(edit tx, bin.id.value)
     else fail error.conflict("the bin's load has no standing report", code: "not_shredded")
@@ -295,7 +300,8 @@ fn report_on_load(edit tx: Tx, bin_id: Int) -> Count? {
     with recursive onward as (
       select id, merged_into from {access.bins()} where id = {bin_id}
       union all
-      select bin.id, bin.merged_into from {access.bins()} join onward on bin.id = onward.merged_into)
+      select next.* from onward, lateral (
+        select id, merged_into from {access.bins()} where id = onward.merged_into offset 0) as next)
     select id from standing_report where bin_id = (select id from onward where merged_into is null)
     """)
   [report] = read_counts(edit tx, [id]) else panic("the report was found in this snapshot")
@@ -310,7 +316,8 @@ fn sources_of(edit tx: Tx, bin_id: Int) -> List<Source> {
     with recursive source as (
       select id, unread_status from {access.bins()} where id = {bin_id}
       union all
-      select bin.id, bin.unread_status from {access.bins()} join source on bin.merged_into = source.id)
+      select merged.* from source, lateral (
+        select id, unread_status from {access.bins()} where merged_into = source.id offset 0) as merged)
     select id, unread_status from source
     """)
 }
@@ -328,10 +335,12 @@ fn disks_of(edit tx: Tx, sources: [Source]) -> List<HeldDisk> {
       where disk_id = held.id and after_rescan >= held.after_rescan) as is_destroyed
     from (
       select id, serial, bin_id, 0::bigint as after_rescan from disk
-      where bin_id = any({ids}) and not exists (select from found_disk where disk_id = disk.id)
+      where bin_id = any({ids})
+        and not exists (select from found_disk where disk_id = disk.id offset 0)
       union all
-      select id, serial, into_id, count_id from found_disk find join disk on disk.id = disk_id
-      where into_id = any({ids}) and not exists (
-        select from found_disk where disk_id = find.disk_id and after_rescan = find.count_id)) as held
+      select disk_id, (select serial from disk where id = find.disk_id), into_id, count_id
+      from found_disk find where into_id = any({ids}) and not exists (
+        select from found_disk where disk_id = find.disk_id and after_rescan = find.count_id offset 0)
+      ) as held
     """)
 }

@@ -70,8 +70,8 @@ fn report(contractor: Contractor, edit tx: Tx, label: Label, new: NewReport) -> 
           where disk_id = disk.id and count_id < (select shredded_at from report)
           order by after_rescan desc limit 1) end, 0)
     from unnest({readings}::text[]) as sent (serial)
-    left join located_disk disk on disk.serial = sent.serial
-      and disk.after_count < (select shredded_at from report)
+    left join lateral (select * from located_disk where serial = sent.serial offset 0) as disk
+      on disk.after_count < (select shredded_at from report)
     """)
   findings.reassess(edit tx, bins_affected_by(edit tx, id))
   Created(Recorded { id })
@@ -129,10 +129,8 @@ fn restore(auditor: Auditor, edit tx: Tx, label: Label, new: NewRestoration) {
 // A count bears on its own bin, and on the bin of each disk that it read, in whatever load.
 fn bins_affected_by(edit tx: Tx, count_id: Int) -> List<Int> {
   tx.all<Int>("""
-    select id from {access.bins()} where id in (
-      select bin_id from bin_count where id = {count_id}
-      union
-      select bin_id from reading join stay using (disk_id, after_rescan) where count_id = {count_id})
-    order by id
+    select bin_id from bin_count where id = {count_id}
+    union select bin_id from reading, stay_of(disk_id, after_rescan) where count_id = {count_id}
+    order by bin_id
     """)
 }

@@ -404,6 +404,38 @@ pub Migrations is db.Schema {
       "bin",
       "old.state <> 'rescanned' or new.state = 'rescanned'",
     ),
+    // These give the same rows as before, in ways that don't hang on statistics (`plan_by_index`).
+    // With a plain `min(id)`, Postgres may go through every bin's counts to find one bin's first.
+    db.step(
+      "look_up_by_index",
+      """
+        create function stay_of(disk_id bigint, after_rescan bigint) returns setof stay
+          language sql stable
+          as 'select * from stay where disk_id = $1 and after_rescan = $2 offset 0';
+        create or replace view standing_report as
+          select id, bin_id, (
+            select min(id + 0) from bin_count where bin_id = report.bin_id and kind = 'destruction'
+              and id > all (select after_count from restoration where bin_id = report.bin_id)
+            ) as shredded_at
+          from standing_count report where kind = 'destruction';
+
+        create or replace trigger stale_on_insert after insert on reading referencing new table as added
+          execute function mark_stale($$
+            select bin_id from bin_count where id = any(array(select distinct count_id from added))
+            union select bin_id from added, stay_of(disk_id, after_rescan) $$);
+        create or replace trigger stale_on_insert after insert on strike referencing new table as added
+          execute function mark_stale($$
+            select bin_id from bin_count where id = any(array(select count_id from added))
+            union select bin_id from reading, stay_of(disk_id, after_rescan)
+            where count_id = any(array(select count_id from added)) $$);
+        create or replace trigger stale_on_insert after insert on found_disk referencing new table as added
+          execute function mark_stale($$
+            select bin_id from bin_count where id = any(array(select distinct count_id from added))
+            union select bin_id from added, stay_of(disk_id, after_rescan)
+            union select id from bin where id = any(array(select distinct into_id from added))
+              and (state <> 'open' or exists (select from bin_count where bin_id = bin.id)) $$)
+        """,
+    ),
   ]
 }
 
@@ -412,17 +444,23 @@ pub Migrations is db.Schema {
 // Serializable transactions would, but a large load's is then retried until it fails, for as long
 // as small ones keep arriving.
 pub fn take_turn(edit tx: Tx) {
-  plan_afresh(edit tx)
+  plan_by_index(edit tx)
   _ = row.required(tx.one<Int>("select id from turn for update"))
 }
 
-// Bins differ so much in size that a plan which is kept for one can scan every disk for the next.
-pub fn plan_afresh(edit tx: Tx) {
-  _ = tx.one<Text>(
-    "select set_config('plan_cache_mode', 'force_custom_plan', true) || set_config('jit', 'off', true)"
-  )
+// Bins differ so much in size that Postgres's statistics, and a plan that's kept from one bin, say
+// nothing of the next. So it's left no choice that could cost much. It reads by index, and a
+// statement that goes through a load's disks looks up what it needs for each in a subquery.
+// `offset 0` keeps Postgres from making that a join, which it might then run by reading all of one
+// side again for each row of the other.
+pub fn plan_by_index(edit tx: Tx) {
+  _ = tx.one<Text>("""
+    select set_config('plan_cache_mode', 'force_custom_plan', true)
+      || set_config('enable_seqscan', 'off', true) || set_config('enable_material', 'off', true)
+      || set_config('jit', 'off', true)
+    """)
 }
 
-// For a read that looks up each of many disks. Postgres would spend longer compiling it than it
+// For a read of every disk, which no index helps. Postgres would spend longer compiling it than it
 // saves.
-pub fn turn_off_jit(edit tx: Tx) { _ = tx.one<Text>("select set_config('jit', 'off', true)") }
+pub fn plan_for_all_disks(edit tx: Tx) { _ = tx.one<Text>("select set_config('jit', 'off', true)") }

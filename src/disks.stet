@@ -61,24 +61,35 @@ pub fn all_disks() -> sql.Rows<Disk> {
     """
 }
 
+pub data DiskId is Row { disk_id: Int }
+
+// The disks that have these ids. A page looks up only as many as it needs.
+pub fn disks_among(ids: sql.Rows<DiskId>) -> sql.Rows<Disk> {
+  """
+    select disk_id as id, serial, status, basis, bin, scanned_by, scanned_at
+    from (select disk_id from {ids} listed order by disk_id) as wanted,
+      lateral (select * from {all_disks()} disk where id = wanted.disk_id offset 0) as disk
+    """
+}
+
 data Filter is http.Query { status: Status? = none, bin: Label? = none }
 
 fn list(_: Auditor, edit tx: Tx, filter: Filter, paging: Paging) -> Page<Disk> {
-  database.turn_off_jit(edit tx)
+  database.plan_by_index(edit tx)
   var rows = all_disks()
-  if filter.status is some(status) { rows = rows.where("status = {status}") }
   if filter.bin is some(label) {
     // A bin is filled by scans or by a rescan, and never both.
     rescan = tx.one<Int>(
       "select count_id from rescan join {access.bins()} on bin.id = into_id where label = {label}"
     )
     if rescan is some(count_id) {
-      rows = rows.where("id in (select disk_id from found_disk where count_id = {count_id})")
+      rows = disks_among("select disk_id from found_disk where count_id = {count_id}")
     } else {
       rows = rows.where("bin = {label}")
     }
   }
 
+  if filter.status is some(status) { rows = rows.where("status = {status}") }
   tx.page<Disk>(rows, "id", paging.page())
 }
 
@@ -94,6 +105,7 @@ data Correction is Json, Row { from: Text, to: Text, by: Text, at: Moment, reaso
 data Stop is Row { id: Int, label: Text, is_of_present_stay: Bool }
 
 fn show(_: Auditor, edit tx: Tx, serial: WithSlashes) -> DiskHistory {
+  database.plan_by_index(edit tx)
   stored = serials.as_stored(serial.text)
 
   // If no disk has that number now, it's the one that last had it.
@@ -142,7 +154,7 @@ fn stops_of(edit tx: Tx, disk_id: Int) -> List<Stop> {
 data Summary is Json, Row { disks: Int, destroyed: Int, waiting: Int, in_doubt: Int, missing: Int }
 
 fn summarize(_: Auditor, edit tx: Tx) -> Summary {
-  database.turn_off_jit(edit tx)
+  database.plan_for_all_disks(edit tx)
   row.required(tx.one<Summary>("""
     select count(*) as disks,
       count(*) filter (where status = {Status.destroyed}) as destroyed,

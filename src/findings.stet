@@ -145,12 +145,13 @@ fn read_loads(edit tx: Tx, bin_ids: [Int]) -> List<Load> {
       onward as (
         select id, merged_into from {access.bins()} where id = any({bin_ids})
         union
-        select bin.id, bin.merged_into from {access.bins()} join onward on bin.id = onward.merged_into),
+        select next.* from onward, lateral (
+          select id, merged_into from {access.bins()} where id = onward.merged_into offset 0) as next),
       load as (
         select id, merged_into, id as load_id from onward where merged_into is null
         union all
-        select bin.id, bin.merged_into, load_id
-        from {access.bins()} join load on bin.merged_into = load.id)
+        select source.*, load_id from load, lateral (
+          select id, merged_into from {access.bins()} where merged_into = load.id offset 0) as source)
     select id, merged_into, load_id from load order by id
     """)
   ids = bins.map(row => row.id)
@@ -233,7 +234,7 @@ fn Records.load(self) -> Load {
 fn read_counts(edit tx: Tx, bin_ids: [Int]) -> List<CountRow> {
   tx.all<CountRow>("""
     select id, bin_id, kind, counted,
-      case when kind = {Kind.rescan} then counted
+      case when kind = {Kind.handoff} then 0 when kind = {Kind.rescan} then counted
         else (select count(*) from reading where count_id = bin_count.id) end as readings,
       exists (select from strike where count_id = bin_count.id) as is_struck
     from bin_count where bin_id = any({bin_ids}) order by id
@@ -246,24 +247,23 @@ fn tally_disks(edit tx: Tx, bin_ids: [Int]) -> List<DisksRow> {
       least(found_by, (
         select min(shredded_at) from standing_report where id = any(tally.reports))) as shredded_at
     from (
-      select bin_id, count(*) as disks, found_disk.count_id as found_by,
+      select bin_id, count(*) as disks,
+        (select count_id from found_disk
+          where disk_id = stay.disk_id and after_rescan = stay.after_rescan) as found_by,
         array(
           select count_id from standing_reading
           where disk_id = stay.disk_id and after_rescan = stay.after_rescan) as reports
-      from stay left join found_disk using (disk_id, after_rescan)
-      where bin_id = any({bin_ids}) group by bin_id, found_by, reports) as tally
+      from stay where bin_id = any({bin_ids}) group by bin_id, found_by, reports) as tally
     """)
 }
 
 fn tally_readings(edit tx: Tx, report_ids: [Int]) -> List<ReadRow> {
   if report_ids.is_empty() { return [] }
   tx.all<ReadRow>("""
-    select report.bin_id, count(*) as disks, stay.bin_id as scanned_into, after_count
-    from bin_count report
-    join standing_sighting on count_id = report.id
-    join stay using (disk_id, after_rescan)
-    where report.id = any({report_ids})
-    group by report.bin_id, stay.bin_id, after_count
+    select (select bin_id from bin_count where id = seen.count_id), count(*) as disks,
+      stay.bin_id as scanned_into, after_count
+    from standing_sighting seen, stay_of(disk_id, after_rescan) as stay
+    where count_id = any({report_ids}) group by count_id, stay.bin_id, after_count
     """)
 }
 

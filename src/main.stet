@@ -30,6 +30,14 @@ claim before Tx.insert_all_into(_, _, _) inside db.change, db.transaction {
   database.take_turn(_) returned _
 }
 
+// No read leaves its plan to Postgres's statistics, unless it's of every disk.
+claim before Tx.one(_, _) inside db.snapshot {
+  database.plan_by_index(_) called or database.plan_for_all_disks(_) called
+}
+
+claim before Tx.all(_, _) inside db.snapshot { database.plan_by_index(_) called }
+claim before Tx.page(_, _, _, _) inside db.snapshot { database.plan_by_index(_) called }
+
 claim never uses Db.write except [
   Tx.execute,
   Tx.execute_one,

@@ -50,15 +50,16 @@ def one_large_load(crew, size):
 
 
 def a_write_that_was_rolled_back(crew, size):
-    """An analysis finds many pages and no rows, as it does while a first large write is running."""
+    """An analysis finds many pages and few rows, as it does while a first large write is running."""
+    small_loads(crew, size)
     run_sql(f"""
         begin;
         insert into bin (label, state, opened_by) select n, 'open', 2 from generate_series(1, 2000) n;
         insert into disk (serial, bin_id, scanned_by) select n, 1, 2 from generate_series(1, {size}) n;
-        insert into bin_count (bin_id, kind, counted, recorded_by) select id, 'rescan', 0, 2 from bin;
-        insert into rescan values (1, 1, 2);
-        insert into found_disk select 1, id, 0, 2 from disk;
-        insert into reading select 2, serial, id from disk;
+        insert into bin_count (bin_id, kind, counted, recorded_by) select id, 'handoff', 0, 3 from bin;
+        insert into found_disk select count_id, id, 0, into_id
+        from disk, (select * from rescan limit 1) as rescan where serial !~ 'SMALL';
+        insert into reading select 1, serial, id from disk;
         rollback;
         analyze
         """)
