@@ -437,6 +437,44 @@ test "a disk that's scanned in after a report isn't the stray that it read" {
   })
 }
 
+// ## A stray that was already shredded
+
+fn Crew.fill_p_q_and_r(self) {
+  for (label, disks) in [("P", "P1 P2 P3"), ("Q", "Q1 Q2 Q3"), ("R", "R1")] { @fill(label, disks) }
+}
+
+test "a stray that an earlier report read explains no handoff, while that report stands" {
+  with_crew(crew => {
+    crew.fill_p_q_and_r()
+    var earlier = crew.shred("R", 2, "Q1")
+    high = crew.hand_off("P", 4)
+    _ = crew.shred("P", 4, "Q1")
+    for _ in 0..2 {
+      expect crew.listed("expected counted surplus missing in_doubt") == [[high, 3, 4, 1, 0, 3]]
+      expect crew.certified("P") == "in_doubt"
+      expect crew.disks("destroyed") == "Q1 R1" and crew.disks("waiting") == "Q2 Q3"
+
+      crew.strike(earlier)
+      expect crew.listed("").is_empty() and crew.certified("P") == "P1 P2 P3"
+      earlier = crew.shred("R", 2, "Q1")
+    }
+  })
+}
+
+test "a stray that a later report reads again still explains a handoff" {
+  with_crew(crew => {
+    crew.fill_p_q_and_r()
+    _ = crew.hand_off("P", 4)
+    first = crew.shred("P", 4, "Q1")
+    _ = crew.shred("R", 2, "Q1")
+    expect crew.listed("").is_empty() and crew.certified("P") == "P1 P2 P3"
+
+    crew.strike(first)
+    _ = crew.shred("P", 4, "Q1")
+    expect crew.listed("").is_empty() and crew.certified("P") == "P1 P2 P3"
+  })
+}
+
 // ## Audits
 
 fn Crew.group(self, count_id: Int) -> Text {
