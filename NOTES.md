@@ -19,6 +19,7 @@
 13. A rescan removes no disk and no record, and tells the technician nothing of what the bin should have held.
 14. Asking for a certificate changes no record and no status.
 15. A certificate names no disk twice, and `disks` is the number that it names.
+16. A disk that an earlier report read, and no rescan has found since, never explains another load's extra disk.
 
 ## Other rules
 A load is a bin and all the bins that were merged into it.
@@ -34,7 +35,7 @@ A load is a bin and all the bins that were merged into it.
 - A count that's too high, unless strays explain it, is a conflict. It cancels no other bin's shortfall, and clears no earlier one.
 - A bin is shredded whole, in one report. Its total includes the disks that were read, and a serial number that's listed twice counts once.
 - A bin was shredded at its first report, even if that has been struck and replaced. If it has been restored, it's the first report since then.
-- A stray is a serial number in a report that wasn't scanned into that bin or one that was merged into it. It doesn't count toward the bin's total, and it explains one extra disk at the bin's handoffs. If it's one of our disks, that's only at those recorded after it was scanned in.
+- A stray is a serial number in a report that wasn't scanned into that bin or one that was merged into it. It doesn't count toward the bin's total, and it explains one extra disk at the bin's handoffs. If it's one of our disks, that's only at those recorded after it was scanned in. And it's at none if a standing report on a bin that was shredded earlier also read it, unless a rescan found it in between.
 - If a load's strays can't explain all of its extra disks, each handoff that's too high is a conflict.
 - A stray that's one of our disks is certified, and explains its own bin's earliest shortfall. If that bin was shredded with no shortfall, its total was false, and its unscanned disks go from destroyed to in doubt.
 - Such a disk isn't expected at any handoff after the bin that it was read in was shredded. A later handoff that still includes it is too high.

@@ -8,7 +8,7 @@ It needs Postgres 14 or later. Build it with `stet build`, and start it:
     export ADMIN_TOKEN=$(openssl rand -hex 16)
     kit/bin/with-database tmp/main &
 
-That serves http://127.0.0.1:8080, on a development database. In production, run the program by itself, and set DATABASE_URL, and HOST, PORT and HOSTS as needed. Copies can share a database. When you upgrade from a build that has no rescans, stop it first, since it would go on certifying by older rules. If its `disk` table has no `after_count` column, the new build assesses every shredded load again before it serves, and that can withdraw certificates. It puts the scans and counts that are already on record in order by their times, and takes a count to have come first if they're the same.
+That serves http://127.0.0.1:8080, on a development database. In production, run the program by itself, and set DATABASE_URL, and HOST, PORT and HOSTS as needed. Copies can share a database. When you upgrade from a build whose certificates have no `taken_by_rescan`, stop it first, since it would go on certifying by older rules. The new build assesses every shredded or rescanned load again before it serves, and that can withdraw certificates. If the `disk` table has no `after_count` column, it puts the scans and counts that are already on record in order by their times, and takes a count to have come first if they're the same.
 
 Here bin A loses a disk, and is then merged with bin B and shredded:
 
@@ -69,7 +69,7 @@ A list has up to 1000 `items`. Pass its `next` as `after` for more. A body may b
 ## What's proved, and what's tested
 A load is a bin and all that was merged into it. A disk is unread if no standing report has read its serial number, and no rescan has found it. A count's group is the disks of its own bin, or of the whole load if it's in conflict.
 
-The proofs cover the reasoning about one load, and not the database work on either side of it. So it's only tested that the right records are gathered and the answers saved. That includes working out which disks were read, read twice or found by a rescan, and when each stray was scanned in. To the proofs, a rescan is a report that read all that it counted, and each disk that it found is a new disk of the new bin.
+The proofs cover the reasoning about one load, and not the database work on either side of it. So it's only tested that the right records are gathered and the answers saved. That includes working out which disks were read, read twice or found by a rescan, when each stray was scanned in, and whether it had already been shredded. To the proofs, a rescan is a report that read all that it counted, and each disk that it found is a new disk of the new bin.
 
 **Proved for any merges and any counts, true or false** (src/load.stet, src/findings.stet and src/trail.stet):
 - A count is listed as a discrepancy just when it's short or in conflict, with the right bin, group and numbers. It isn't short if disks that turned up in other loads explain it.
@@ -81,7 +81,7 @@ The proofs cover the reasoning about one load, and not the database work on eith
 
 **Proved of counts that match, and of those that can't be right** (src/load_rules.stet):
 - A load whose handoffs find all of its disks, and whose report matches with no disk read twice, has no discrepancy, and is certified once it's shredded.
-- If a handoff counts more disks than its bin had left unshredded, and strays don't make up the difference, every unread disk of the load is in doubt. A stray that was scanned in between that handoff and the shredding makes up none of it. Counts' ids are taken to give their order.
+- If a handoff counts more disks than its bin had left unshredded, and strays don't make up the difference, every unread disk of the load is in doubt. A stray that an earlier report read makes up none of it, and nor does one that was scanned in between that handoff and the shredding. Counts' ids are taken to give their order.
 - If two reports read one disk of a shredded load, every unread disk of that load is in doubt.
 - In a rescanned load, each unread disk is in doubt, and the number missing is the number of those.
 
@@ -114,6 +114,7 @@ It's also proved that a request changes no record until it has called for the lo
 - All of the SQL, and the code that sorts its rows into loads. It reads a load's records, works out when a bin was shredded, matches readings to disks, saves the findings, certifies the disks that were read, lists and counts the disks in doubt, marks loads as stale, and takes the lock.
 - What moved disks and false counts lead to, in thousands of simulated warehouses where it's known which disks were lost. A disk that moves to another load and is read there raises no conflict. Given a true report, moves within a load and false handoffs never make the number missing too low, and only make it too high along with a conflict. A false total doesn't clear a loss that a handoff noticed.
 - That handoffs are in conflict just when no order of disks leaving could explain them, in small loads with no strays. And that high handoffs are in conflict just when no placing of the strays could explain them, in small loads with no losses.
+- That a stray explains a handoff just when it could have been there, in random histories where reports and rescans share the same few disks.
 - That a disk which a rescan finds is certified only by what happens afterward, and that the loads are otherwise judged as if its bin had been shredded. Random histories are played with rescans, and with reports and scans in their place.
 - Which report and which disks a certificate has, and whether those disks are destroyed. After random histories, each bin's certificate is compared with one that's put together from the other routes, and no row may have changed.
 - That no reply or refusal tells a handler or a contractor what a bin holds, and that a rescan's doesn't tell a technician. How long a reply takes isn't compared, and a very large bin's does take longer.

@@ -29,8 +29,14 @@ fn correct(auditor: Auditor, edit tx: Tx, new: NewCorrection) {
     values ({disk.id}, {from}, {to}, {new.reason}, {auditor.id})
     """)
   tx.must_change("update disk set serial = {to} where id = {disk.id}")
-  own_bin_ids = tx.all<Int>("select bin_id from stay where disk_id = {disk.id}")
-  findings.reassess(edit tx, own_bin_ids + match_again(edit tx, disk, to))
+
+  // It bears on the bins that the disk has belonged in, and those where a rescan found it.
+  bin_ids = tx.all<Int>("""
+    select bin_id from stay where disk_id = {disk.id}
+    union select from_id from rescan
+    where count_id = any(array(select count_id from found_disk where disk_id = {disk.id}))
+    """)
+  findings.reassess(edit tx, bin_ids + match_again(edit tx, disk, to))
 }
 
 fn find(edit tx: Tx, serial: Str) -> ScannedDisk? {

@@ -126,11 +126,13 @@ fn restore(auditor: Auditor, edit tx: Tx, label: Label, new: NewRestoration) {
   findings.reassess(edit tx, [bin.id.value])
 }
 
-// A count bears on its own bin, and on the bin of each disk that it read, in whatever load.
+// A count bears on its own bin. For each disk that it read, in whatever load, it also bears on that
+// disk's bin, and on any other where the disk was read or found.
 fn bins_affected_by(edit tx: Tx, count_id: Int) -> List<Int> {
   tx.all<Int>("""
     select bin_id from bin_count where id = {count_id}
-    union select bin_id from reading, stay_of(disk_id, after_rescan) where count_id = {count_id}
+    union select bin_id from reading, bins_sharing(count_id, disk_id, after_rescan)
+    where count_id = {count_id}
     order by bin_id
     """)
 }

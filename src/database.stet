@@ -436,6 +436,38 @@ pub Migrations is db.Schema {
               and (state <> 'open' or exists (select from bin_count where bin_id = bin.id)) $$)
         """,
     ),
+    // A reading decides whether its disk can explain a handoff of another load that read or found
+    // it. `bins_sharing` gives the bins of those, and the disk's own. An older build would let a
+    // disk that was already shredded explain one.
+    db.step(
+      "mark_stale_by_shared_stay",
+      """
+        create function bins_sharing(count_id bigint, disk_id bigint, after_rescan bigint)
+          returns table (bin_id bigint) language sql stable as '
+            select bin_id from stay_of($2, $3)
+            union all select (select bin_id from bin_count where id = seen.count_id)
+            from standing_sighting seen where count_id <> $1 and disk_id = $2 and after_rescan = $3
+            offset 0';
+
+        create or replace trigger stale_on_insert after insert on reading referencing new table as added
+          execute function mark_stale($$
+            select bin_id from bin_count where id = any(array(select distinct count_id from added))
+            union select bin_id from added, bins_sharing(count_id, disk_id, after_rescan) $$);
+        create or replace trigger stale_on_insert after insert on strike referencing new table as added
+          execute function mark_stale($$
+            select bin_id from bin_count where id = any(array(select count_id from added))
+            union select bin_id from reading, bins_sharing(count_id, disk_id, after_rescan)
+            where count_id = any(array(select count_id from added)) $$);
+        create or replace trigger stale_on_update after update on reading for each row
+          execute function mark_stale($$
+            select bin_id from bin_count where id = $2.count_id
+            union select bin_id from bins_sharing($1.count_id, $1.disk_id, $1.after_rescan)
+            union select bin_id from bins_sharing($2.count_id, $2.disk_id, $2.after_rescan) $$);
+
+        insert into outdated_load select id from bin where state in ('shredded', 'rescanned')
+          on conflict do nothing
+        """,
+    ).block_rollback(),
   ]
 }
 

@@ -121,8 +121,15 @@ data BinRow is Row { id: Int, merged_into: Int?, load_id: Int }
 // How many of a bin's disks were read by just these reports, and when the first was shredded.
 data DisksRow is Row { bin_id: Int, disks: Size, read_by: List<Int>, shredded_at: Int? }
 
-// How many disks the report on `bin_id` read that were scanned into one bin, after one count.
-data ReadRow is Row { bin_id: Int, disks: Size, scanned_into: Int, after_count: Int }
+// How many disks the report on `bin_id` read that were scanned into one bin, after one count, and
+// whether a report on a bin that was shredded earlier read them too.
+data ReadRow is Row {
+  bin_id: Int,
+  disks: Size,
+  scanned_into: Int,
+  after_count: Int,
+  was_shredded: Bool,
+}
 
 data CountRow is Row {
   id: Int,
@@ -223,7 +230,10 @@ fn Records.load(self) -> Load {
       count_id: row.id,
       total: row.counted,
       strays: @strays_in(row),
-      strays_scanned_after: @strays.flat_map(read => List.filled(read.disks, read.after_count)),
+      strays_already_shredded: @strays.sum(read => if read.was_shredded { read.disks } else { 0 }),
+      strays_scanned_after: @strays
+        .filter(read => not read.was_shredded)
+        .flat_map(read => List.filled(read.disks, read.after_count)),
       read_twice,
     }
   })
@@ -257,13 +267,21 @@ fn tally_disks(edit tx: Tx, bin_ids: [Int]) -> List<DisksRow> {
     """)
 }
 
+// A rescan ends a disk's stay, so two readings of one stay had no rescan find it in between.
 fn tally_readings(edit tx: Tx, report_ids: [Int]) -> List<ReadRow> {
   if report_ids.is_empty() { return [] }
   tx.all<ReadRow>("""
-    select (select bin_id from bin_count where id = seen.count_id), count(*) as disks,
-      stay.bin_id as scanned_into, after_count
-    from standing_sighting seen, stay_of(disk_id, after_rescan) as stay
-    where count_id = any({report_ids}) group by count_id, stay.bin_id, after_count
+    select (select bin_id from bin_count where id = tally.count_id), disks, scanned_into, after_count,
+      coalesce((select shredded_at from standing_report where id = tally.count_id), count_id)
+        > any (select shredded_at from standing_report where id = any(tally.reports)) as was_shredded
+    from (
+      select count_id, count(*) as disks, stay.bin_id as scanned_into, after_count,
+        array(
+          select count_id from standing_reading
+          where disk_id = seen.disk_id and after_rescan = seen.after_rescan) as reports
+      from standing_sighting seen, stay_of(disk_id, after_rescan) as stay
+      where count_id = any({report_ids})
+      group by count_id, scanned_into, after_count, reports) as tally
     """)
 }
 

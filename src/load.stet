@@ -30,11 +30,17 @@ pub data Report {
   count_id: Int,
   total: Size,
   strays: Size = 0,
-  // For each stray that's one of our disks, the id of the last count before it was scanned in.
+  // How many of them are disks of ours that an earlier report read, and so explain no handoff.
+  strays_already_shredded: Size = 0,
+  // For each other stray that's one of our disks, the id of the last count before it was scanned
+  // in.
   strays_scanned_after: List<Int> = [],
   // How many of the load's own disks are in more than one report, of whatever bins.
   read_twice: Size = 0,
-} where strays_scanned_after.size <= strays <= total
+} where strays_already_shredded + strays_scanned_after.size <= strays <= total
+
+// The strays that could have been at one of the load's handoffs.
+fn Report.possible_strangers(self) -> Int { @strays - @strays_already_shredded }
 
 // Each bin comes before the one that it was merged into, so the last is the one to be shredded.
 pub data Load { bins: List<Bin>, report: Report? = none } where is_tree(bins)
@@ -186,7 +192,8 @@ fn Load.reconcile(self) -> (List<Pile>, List<Discrepancy>) {
   var (piles, counts) = @count_handoffs()
   report = @report else return (piles, worth_a_look(counts))
 
-  has_enough = piles[@last()].strangers <= report.strays and report.has_strays_in_time(counts)
+  has_enough =
+    piles[@last()].strangers <= report.possible_strangers() and report.has_strays_in_time(counts)
   prove @has_enough_strays() == has_enough
   if has_enough { counts = @with_surpluses_explained(counts) }
   finding = piles[@last()].shred(report.count_id, report.total - report.strays)
@@ -341,10 +348,10 @@ fn Report.has_strays_in_time(self, counts: [Discrepancy]) -> Bool {
     needed += count.new_strangers
     too_late = scans.size - scans.partition_point(id => id < count.count_id)
     prove too_late == scans.count(id => id >= count.count_id)
-    prove @strays - too_late == @strays_at(count.count_id)
+    prove @possible_strangers() - too_late == @strays_at(count.count_id)
     prove every done in in_order[..at + 1] { done.count_id <= count.count_id }
     prove needed == needed_by(in_order[..at + 1], count.count_id)
-    if needed > @strays - too_late { return false }
+    if needed > @possible_strangers() - too_late { return false }
   }
 
   true

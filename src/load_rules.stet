@@ -45,11 +45,12 @@ pub proof fn matching_counts_certify(load: Load) {
 // ## When a count can't be right
 
 // A handoff that found more of the load's disks than were still in being leaves nothing certified,
-// unless the contractor read enough strays to make up the difference.
+// unless the contractor read enough strays to make up the difference. Those that had been shredded
+// before make up none of it.
 pub proof fn no_shredded_disk_is_counted(load: Load, at: Size, nth: Size) {
   require at < load.bins.size and nth < load.bins[at].handoffs.size
   require load.bins[at].handoffs[nth].counted is some(counted)
-    and counted - (load.report?.strays else 0)
+    and counted - (load.report?.strays else 0) + (load.report?.strays_already_shredded else 0)
       > disks_in(load.bins, :in_being_at(load.bins[at].handoffs[nth].count_id), at)
   claim if load.assess() returns found {
     every status in found.statuses { status == :in_doubt }

@@ -136,9 +136,10 @@ spec fn strangers_by(bins: [Bin], time: Int, end: Int) -> Int {
   strangers_by(bins, time, end - 1) + joined_by(bins, time, end - 1, bin.handoffs.size)
 }
 
-// The strays that could have been at the count with this id: all but those scanned in after it.
+// The strays that could have been at the count with this id: all but those that an earlier report
+// read, and those scanned in after it.
 spec fn Report.strays_at(self, time: Int) -> Int {
-  @strays - @strays_scanned_after.count(id => id >= time)
+  @strays - @strays_already_shredded - @strays_scanned_after.count(id => id >= time)
 }
 
 // Whether the contractor read as many strays as there were strangers, in all and at every time.
@@ -146,7 +147,8 @@ spec fn Load.has_enough_strays(self) -> Bool {
   last = @bins.size - 1
   brought = strangers_brought(@bins, last, last)
   @report is some(report)
-    and strangers_after(@bins, last, @bins[last].handoffs.size, brought) <= report.strays
+    and strangers_after(@bins, last, @bins[last].handoffs.size, brought)
+      <= report.strays - report.strays_already_shredded
     and every time: Int {
       strangers_by(@bins, time, @bins.size) <= report.strays_at(time)
     }

@@ -1742,6 +1742,23 @@ test "the database refuses a sighting until the load of the disk's own stay is r
   })
 }
 
+test "the database refuses to change a reading until each load that saw its disk is reassessed" {
+  with_crew(crew => {
+    for (label, disks) in [("A", "a1"), ("B", ""), ("C", ""), ("D", "")] { crew.fill(label, disks) }
+    _ = (crew.shred("B", 1), crew.shred("C", 1, "a1"), crew.rescan("D", "E", "a1"))
+
+    expect_to_need(["insert into reading values (1, 'A1', 1)"], [1, 2, 3, 4])
+    expect_to_need(["insert into strike values (1, 'mistaken', 5)"], [1, 2, 3, 4])
+    expect_to_need(
+      [
+        "insert into correction (disk_id, from_serial, to_serial, reason, corrected_by) values (1, 'A1', 'X', 'typo', 5)",
+        "update reading set disk_id = null where count_id = 2",
+      ],
+      [1, 3, 4],
+    )
+  })
+}
+
 test "the database refuses findings that don't come from an assessment" {
   statements: List<Sql> = [
     "update bin set unread_status = 'destroyed'",
@@ -1807,6 +1824,33 @@ test "a load that's already on record is judged by when its stray was scanned in
   test_db.run(main, older, inserts: [certified], () => {
     crew = hire_crew()
     expect crew.disks("in_doubt") == "A1" and crew.disks("destroyed") == "B1 Y1 Z1"
+  })
+}
+
+test "a load that's already on record is judged by whether its stray had been shredded" {
+  older = database.Migrations.steps[..52]  // those before mark_stale_by_shared_stay
+
+  // R's report read Q1. Then P's did, and a rescan of S found it. Both were handed off with one
+  // over.
+  certified: Sql = """
+    do $$ begin
+      insert into bin (label, state, opened_by, sealed_by, sealed_at, unread_status)
+      values ('Q', 'sealed', 1, 1, now(), 'waiting'), ('R', 'shredded', 1, 1, now(), 'destroyed'),
+        ('P', 'shredded', 1, 1, now(), 'destroyed'), ('S', 'rescanned', 1, 1, now(), 'destroyed'),
+        ('T', 'sealed', 1, 1, now(), 'waiting');
+      insert into disk (serial, bin_id, scanned_by) values ('Q1', 1, 1), ('P1', 3, 1);
+      insert into bin_count (bin_id, kind, counted, recorded_by)
+      values (2, 'destruction', 1, 1), (3, 'handoff', 2, 1), (3, 'destruction', 2, 1),
+        (4, 'handoff', 1, 1), (4, 'rescan', 1, 1);
+      insert into reading values (1, 'Q1', 1), (3, 'Q1', 1);
+      insert into rescan values (5, 4, 5);
+      insert into found_disk values (5, 1, 0, 5);
+      delete from stale_bin;
+    end $$
+    """
+  test_db.run(main, older, inserts: [certified], () => {
+    crew = hire_crew()
+    expect crew.listed("surplus") == [[2, 1], [4, 1]] and crew.certified("P") == "in_doubt"
   })
 }
 
