@@ -1404,6 +1404,20 @@ test "a disk that's found after it was read is taken off its certificate" {
   })
 }
 
+test "a certificate lists a disk that a rescan took, with its present status" {
+  with_crew(crew => {
+    crew.fill("A", "A1 A2")
+    crew.fill("B", "B1 B2 B3")
+    _ = (crew.rescan("B", "H", "B1 B2 B3 A1"), crew.shred("A", 1))
+    before = crew.certificate("A")
+    expect crew.certified("A") == "A2"
+    expect before.json_at("taken_by_rescan") == `[{"serial":"A1","status":"waiting","bin":"H"}]`
+
+    _ = crew.shred("H", 3, "B1 B2 B3")
+    expect crew.certificate("A").body == before.body.replace("waiting", "in_doubt")
+  })
+}
+
 // ## Who may do what
 
 test "each route takes one role, and refuses the rest" {
