@@ -2587,14 +2587,20 @@ fn Crew.last_bin_of(self, label: Str) -> Reply {
   @last_bin_of(history.text_at("merged_into"))
 }
 
-// A disk, and the bins that it has been in since it was scanned, or a rescan last found it.
-data Placed { serial: Text, status: Text, bins: List<Text> }
+// A disk, the bins that it has been in since it was scanned or a rescan last found it, and the bins
+// that it was in before.
+data Placed { serial: Text, status: Text, bins: List<Text>, earlier_bins: List<Text> }
 
 fn Crew.place(self, serial: Str, made_by_rescans: Set<Text>) -> Placed {
   disk = @auditor.get("/disks/{serial}")
   bins = List.filled_by(disk.int_at("bins.size"), at => disk.text_at("bins.{at}"))
   since = bins.find_last_where(label => made_by_rescans.has(label)) else 0
-  Placed { serial, status: disk.text_at("status"), bins: bins[since..] }
+  Placed {
+    serial,
+    status: disk.text_at("status"),
+    bins: bins[since..],
+    earlier_bins: bins[..since],
+  }
 }
 
 fn Crew.expect_certificate_by_hand(self, label: Str, all_placed: [Placed]) {
@@ -2616,6 +2622,29 @@ fn Crew.expect_certificate_by_hand(self, label: Str, all_placed: [Placed]) {
   expect certificate.text_at("shredded_in") == last.text_at("label")
   expect certificate.int_at("report") == report
   expect held.all(disk => not last.json_at("strays").contains(json.quote(disk.serial)))
+
+  // Each other disk that ever belonged in it is listed, once.
+  sources = @sources_of(label)
+  taken = all_placed
+    .filter(disk => not disk.bins.has(label) and disk.earlier_bins.any(bin => sources.has(bin)))
+    .sorted_by(disk => copy disk.serial)
+  expect ["serial", "status", "bin"].map(field => column(certificate, "taken_by_rescan", field))
+    == [
+      taken.map(disk => copy disk.serial).join(" "),
+      taken.map(disk => copy disk.status).join(" "),
+      taken.map(disk => copy disk.bins[0]).join(" "),
+    ]
+}
+
+// A bin, and all that were merged into it.
+fn Crew.sources_of(self, label: Str) -> List<Text> {
+  history = @auditor.get("/bins/{label}")
+  var labels: List<Text> = [label]
+  for at in 0..history.int_at("merged_from.size") {
+    labels.append(@sources_of(history.text_at("merged_from.{at}")))
+  }
+
+  labels
 }
 
 // The id of the report in a bin's history that hasn't been struck.
