@@ -20,6 +20,7 @@
 14. Asking for a certificate changes no record and no status.
 15. A certificate names no disk twice, and `disks` is the number that it names.
 16. A disk that an earlier report read, and no rescan has found since, never explains another load's extra disk.
+17. Every disk that ever belonged in a bin is in its certificate's `serials` or `taken_by_rescan`, and never both.
 
 ## Other rules
 A load is a bin and all the bins that were merged into it.
@@ -56,5 +57,5 @@ A load is a bin and all the bins that were merged into it.
 - A rescan names disks, and a later correction doesn't change which, even if two disks had each other's numbers. The one that was really there is then in doubt until another rescan finds it, or a report reads it. A rescan's strays are shown by the numbers that they have now.
 - A found disk's `bins` are those that it belonged in up to the rescan, and then the new bin. They leave out a bin that it was only a stray in, and one that its old bin was merged into afterward.
 - A bin has a certificate while its load has a standing report and none of its own disks is in doubt, whatever discrepancies are listed. A rescan isn't a report, so a rescanned load's bins never have one.
-- A certificate's disks are those that now belong in the bin, or in one that was merged into it. So a disk that a rescan has found goes with its new bin. Its old bin's certificate doesn't name it, and isn't held up by its status.
+- A certificate's disks are those that now belong in the bin, or in one that was merged into it. So a disk that a rescan has found goes with its new bin. Its old bin's certificate lists it as taken, and isn't held up by its status. So does that of a bin that the old one is merged into, even afterward, unless the new one is merged into it too.
 - A request that had begun when its token was replaced may still be saved, for up to 30 seconds.

@@ -240,7 +240,11 @@ data Certificate is Json {
   recorded_at: Moment,
   disks: Size,
   serials: List<Text>,
+  taken_by_rescan: List<TakenDisk>,
 }
+
+// `bin` is the one that it was last rescanned into.
+data TakenDisk is Json, Row { serial: Text, status: Status, bin: Text }
 
 fn show_certificate(_: Auditor, edit tx: Tx, label: Label) -> Certificate {
   // Asking for one changes nothing.
@@ -248,20 +252,25 @@ fn show_certificate(_: Auditor, edit tx: Tx, label: Label) -> Certificate {
 
   // The reply is just what `certify` made.
   claim if succeeds {
-    any certify(_, _, _) returned made { made == result }
+    any certify(_, _, _, _) returned made { made == result }
   }
 
   database.plan_by_index(edit tx)
   bin = bins.find(edit tx, label)
   report = report_on_load(edit tx, bin.id.value)
     else fail error.conflict("the bin's load has no standing report", code: "not_shredded")
-  certify(label, report, disks_of(edit tx, sources_of(edit tx, bin.id.value)))
+  sources = sources_of(edit tx, bin.id.value)
+  var stays = stays_in(edit tx, sources)
+  taken = disks_taken(edit tx, sources, stays.filter(stay => stay.has_ended).map(stay => stay.disk_id))
+  stays.retain(stay => not stay.has_ended)
+  certify(label, report, stays, taken)
     else fail error.conflict("one of the bin's disks is in doubt", code: "in_doubt")
 }
 
-data HeldDisk is Row { serial: Text, is_destroyed: Bool }
+// A stay ends when a rescan finds its disk. Until then, `is_destroyed` is the disk's status.
+data Stay is Row { disk_id: Int, serial: Text, has_ended: Bool, is_destroyed: Bool }
 
-fn certify(label: Str, report: Count, held: [HeldDisk]) -> Certificate? {
+fn certify(label: Str, report: Count, held: [Stay], taken: [TakenDisk]) -> Certificate? {
   // It's given just when every disk is destroyed, and names those disks and no others.
   claim (result is not none) == every disk in held { disk.is_destroyed }
   claim if result is some(given) {
@@ -291,6 +300,7 @@ fn certify(label: Str, report: Count, held: [HeldDisk]) -> Certificate? {
     recorded_at: report.recorded_at,
     disks: serials.size,
     serials,
+    taken_by_rescan: taken.sorted_by(disk => disk.serial[..]),
   }
 }
 
@@ -322,25 +332,37 @@ fn sources_of(edit tx: Tx, bin_id: Int) -> List<Source> {
     """)
 }
 
-// The disks whose present stay began in one of these bins, judged as `disks.all_disks` does. Going
-// through that, or through `stay`, takes longer than a report, and far longer if Postgres's
-// statistics are out of date.
-fn disks_of(edit tx: Tx, sources: [Source]) -> List<HeldDisk> {
+// The stays that began in these bins, judged as `disks.all_disks` does. Going through that, or
+// looking up each one's serial number, takes longer than a report.
+fn stays_in(edit tx: Tx, sources: [Source]) -> List<Stay> {
   ids = sources.map(source => source.id)
   accounted_for =
     sources.filter(source => source.unread_status == :destroyed).map(source => source.id)
-  tx.all<HeldDisk>("""
-    select serial, bin_id = any({accounted_for}) or exists (
-      select from standing_reading
-      where disk_id = held.id and after_rescan >= held.after_rescan) as is_destroyed
+  tx.all<Stay>("""
+    select id as disk_id, serial,
+      exists (
+        select from found_disk
+        where disk_id = held.id and after_rescan = held.after_rescan offset 0) as has_ended,
+      bin_id = any({accounted_for}) or exists (
+        select from standing_reading
+        where disk_id = held.id and after_rescan >= held.after_rescan) as is_destroyed
     from (
-      select id, serial, bin_id, 0::bigint as after_rescan from disk
-      where bin_id = any({ids})
-        and not exists (select from found_disk where disk_id = disk.id offset 0)
+      select id, serial, bin_id, 0::bigint as after_rescan from disk where bin_id = any({ids})
       union all
       select disk_id, (select serial from disk where id = find.disk_id), into_id, count_id
-      from found_disk find where into_id = any({ids}) and not exists (
-        select from found_disk where disk_id = find.disk_id and after_rescan = find.count_id offset 0)
-      ) as held
+      from found_disk find where into_id = any({ids})) as held
+    """)
+}
+
+// These disks have been found by rescans. Returns those whose last new bin isn't one of `sources`.
+fn disks_taken(edit tx: Tx, sources: [Source], disk_ids: [Int]) -> List<TakenDisk> {
+  if disk_ids.is_empty() { return [] }
+  tx.all<TakenDisk>("""
+    select serial, status, (select label from {access.bins()} where id = last_find.into_id) as bin
+    from (
+      select distinct on (disk_id) disk_id, into_id from found_disk where disk_id = any({disk_ids})
+      order by disk_id desc, after_rescan desc) as last_find,
+      lateral (select * from {disks.all_disks()} disk where id = last_find.disk_id offset 0) as disk
+    where into_id <> all({sources.map(source => source.id)})
     """)
 }

@@ -1229,6 +1229,7 @@ test "a shredded bin's certificate has its report, and its disks in ASCII order"
       .put("recorded_at", crew.auditor.get("/bins/A").text_at("counts.0.recorded_at"))
       .put("disks", 4)
       .put("serials", list_of("A1 A10 A2 A3"))
+      .put("taken_by_rescan", List<Text>())
     expect crew.certificate("A").status() == 200 and crew.certificate("A").body == expected.finish()
 
     for other in [admin(), crew.technician, crew.handler, crew.contractor] {
@@ -1415,6 +1416,22 @@ test "a certificate lists a disk that a rescan took, with its present status" {
 
     _ = crew.shred("H", 3, "B1 B2 B3")
     expect crew.certificate("A").body == before.body.replace("waiting", "in_doubt")
+  })
+}
+
+test "a disk that rescans moved about is listed once, by each bin that doesn't name it" {
+  with_crew(crew => {
+    for (label, disks) in [("H", "H9 H2 H3"), ("X", ""), ("Y", "")] { crew.fill(label, disks) }
+    _ = (crew.rescan("X", "K", "H9 H2 H3"), crew.rescan("Y", "L", "H9 H2"))
+    crew.merge("H K", "M")
+    crew.correct("H9", "H10")
+    _ = (crew.shred("M", 1), crew.shred("L", 2))
+    taken = ["H", "K", "M", "L"].map(label => {
+      ["serial", "bin"].map(field => column(crew.certificate(label), "taken_by_rescan", field))
+    })
+
+    expect taken == [["H10 H2 H3", "L L K"], ["H10 H2", "L L"], ["H10 H2", "L L"], ["", ""]]
+    expect ["H", "K", "M", "L"].map(label => crew.certified(label)) == ["", "H3", "H3", "H10 H2"]
   })
 }
 
