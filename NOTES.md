@@ -1,7 +1,7 @@
 # Notes
 
 ## Open questions
-- **Should a bin's certificate name a disk of its own that was read in another load?** We say yes, since the disk is certified, and the other load's certificates leave it out as a stray. But `shredded_in` and `report` are then not where that disk was destroyed, and the certificate doesn't say so.
+None.
 
 ## Rules that must always hold
 1. A disk is certified only when it was scanned at destruction, or its entire group was accounted for.

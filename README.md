@@ -53,7 +53,7 @@ Here bin A loses a disk, and is then merged with bin B and shredded:
 | auditor | `GET /disks?status=&bin=` | Disks, by status or by a bin that they were scanned or rescanned into |
 | auditor | `GET /disks/:serial` | Its status, its bins, its `corrections`, and the `basis` of its certificate or the `discrepancies` that put it in doubt |
 | auditor | `GET /bins/:label` | Its merges, counts, strays and `restorations`, and any `rescanned_into` or `rescanned_from` |
-| auditor | `GET /bins/:label/certificate` | Its certificate of destruction: `bin`, `shredded_in`, the `report` with its `recorded_by` and `recorded_at`, the `serials`, the number of `disks`, and the disks `taken_by_rescan` |
+| auditor | `GET /bins/:label/certificate` | Its certificate of destruction: `bin`, `shredded_in`, the `report` with its `recorded_by` and `recorded_at`, the `serials`, the number of `disks`, those `taken_by_rescan`, and where any were `read_elsewhere` |
 | auditor | `GET /discrepancies` | Each count that's short, or that conflicts with the other records |
 | auditor | `GET /discrepancies/:id` | One of those, with `handoffs_to_examine` and `bins_to_examine`, its load's `strays`, and where its load's disks were `read_elsewhere` |
 | auditor | `GET /discrepancies/:id/disks` | The disks that it could involve |
@@ -62,7 +62,7 @@ A discrepancy has its count's id. It gives the number `missing` apart from the n
 
 A rescan is a count of the `kind` `rescan`. It's judged like a report that read all that it counted, and `read_twice`, `strays` and `read_elsewhere` take it for one. But it certifies nothing. Each disk that it finds is waiting in the new bin, which starts a new load, even if the disk had been certified.
 
-A certificate is for a bin that was shredded, or was merged at any depth into one that was. It names the disks of that bin and of all that were merged into it, by their present numbers, in ASCII order and in one reply. It leaves out the report's strays. A disk that a rescan has taken into a bin that isn't one of those is in `taken_by_rescan` instead, with its present `serial` and `status`, and the `bin` that it was last rescanned into. It's refused with 409 `not_shredded` if the load has no standing report, and otherwise with 409 `in_doubt` if any of its disks is. It isn't stored, so a later record can change or withdraw it. One of 100,000 disks takes 0.1 to 0.3 s. A request for one may use 10 s of CPU time and 2 GiB, which is enough for three million.
+A certificate is for a bin that was shredded, or was merged at any depth into one that was. It names the disks of that bin and of all that were merged into it, by their present numbers, in ASCII order and in one reply. It leaves out the report's strays. A disk that a rescan has taken into a bin that isn't one of those is in `taken_by_rescan` instead, with its present `serial` and `status`, and the `bin` that it was last rescanned into. A disk that was read in another load is still named, and `read_elsewhere` has the `serial`, `report` and `bin` of each such reading that certifies it. Both lists are in ASCII order, and readings of one disk are in order of report. It's refused with 409 `not_shredded` if the load has no standing report, and otherwise with 409 `in_doubt` if any of its disks is. It isn't stored, so a later record can change or withdraw it. One of 100,000 disks takes 0.1 to 0.3 s. A request for one may use 10 s of CPU time and 2 GiB, which is enough for three million.
 
 A list has up to 1000 `items`. Pass its `next` as `after` for more. A body may be 2 MiB. To retry a write safely, send the same `Idempotency-Key` header. Writes happen one at a time, and a report or a rescan of 100,000 serial numbers holds the others up for a few seconds. Such times don't hang on the database's age, or on how fresh Postgres's statistics are. The exception is a table that Postgres last saw with pages but no rows, as when it's analyzed by hand during its very first write. Large requests can then time out until it's next analyzed.
 
@@ -116,7 +116,7 @@ It's also proved that a request changes no record until it has called for the lo
 - That handoffs are in conflict just when no order of disks leaving could explain them, in small loads with no strays. And that high handoffs are in conflict just when no placing of the strays could explain them, in small loads with no losses.
 - That a stray explains a handoff just when it could have been there, in random histories where reports and rescans share the same few disks.
 - That a disk which a rescan finds is certified only by what happens afterward, and that the loads are otherwise judged as if its bin had been shredded. Random histories are played with rescans, and with reports and scans in their place.
-- Which report and which disks a certificate has, whether those disks are destroyed, and which were taken by rescans. After random histories, each bin's certificate is compared with one that's put together from the other routes, and no row may have changed.
+- Which report and which disks a certificate has, whether those disks are destroyed, and which were taken by rescans or read elsewhere. After random histories, each bin's certificate is compared with one that's put together from the other routes, and no row may have changed.
 - That no reply or refusal tells a handler or a contractor what a bin holds, and that a rescan's doesn't tell a technician. How long a reply takes isn't compared, and a very large bin's does take longer.
 - That once its slips are set right, a history has the statuses and numbers that it would have had without them. Random histories are played both ways.
 - The roles, races, retries and crashes, and the built server at full size, with statistics that are missing, stale or lopsided.

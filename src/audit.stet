@@ -241,6 +241,7 @@ data Certificate is Json {
   disks: Size,
   serials: List<Text>,
   taken_by_rescan: List<TakenDisk>,
+  read_elsewhere: List<Reading>,
 }
 
 // `bin` is the one that it was last rescanned into.
@@ -252,7 +253,7 @@ fn show_certificate(_: Auditor, edit tx: Tx, label: Label) -> Certificate {
 
   // The reply is just what `certify` made.
   claim if succeeds {
-    any certify(_, _, _, _) returned made { made == result }
+    any certify(_, _, _, _, _) returned made { made == result }
   }
 
   database.plan_by_index(edit tx)
@@ -263,14 +264,14 @@ fn show_certificate(_: Auditor, edit tx: Tx, label: Label) -> Certificate {
   var stays = stays_in(edit tx, sources)
   taken = disks_taken(edit tx, sources, stays.filter(stay => stay.has_ended).map(stay => stay.disk_id))
   stays.retain(stay => not stay.has_ended)
-  certify(label, report, stays, taken)
+  certify(label, report, stays, taken, other_readings(edit tx, sources, report.id))
     else fail error.conflict("one of the bin's disks is in doubt", code: "in_doubt")
 }
 
 // A stay ends when a rescan finds its disk. Until then, `is_destroyed` is the disk's status.
 data Stay is Row { disk_id: Int, serial: Text, has_ended: Bool, is_destroyed: Bool }
 
-fn certify(label: Str, report: Count, held: [Stay], taken: [TakenDisk]) -> Certificate? {
+fn certify(label: Str, report: Count, held: [Stay], taken: [TakenDisk], readings: [Reading]) -> Certificate? {
   // It's given just when every disk is destroyed, and names those disks and no others.
   claim (result is not none) == every disk in held { disk.is_destroyed }
   claim if result is some(given) {
@@ -301,6 +302,7 @@ fn certify(label: Str, report: Count, held: [Stay], taken: [TakenDisk]) -> Certi
     disks: serials.size,
     serials,
     taken_by_rescan: taken.sorted_by(disk => disk.serial[..]),
+    read_elsewhere: readings.sorted_by(reading => (reading.serial[..], reading.report)),
   }
 }
 
@@ -364,5 +366,21 @@ fn disks_taken(edit tx: Tx, sources: [Source], disk_ids: [Int]) -> List<TakenDis
       order by disk_id desc, after_rescan desc) as last_find,
       lateral (select * from {disks.all_disks()} disk where id = last_find.disk_id offset 0) as disk
     where into_id <> all({sources.map(source => source.id)})
+    """)
+}
+
+// The readings that certify disks which are now in these bins, other than those in this report. One
+// search for all of the disks is much quicker than one for each.
+fn other_readings(edit tx: Tx, sources: [Source], report_id: Int) -> List<Reading> {
+  ids = sources.map(source => source.id)
+  tx.all<Reading>("""
+    select disk.serial, count_id as report,
+      (select label from {access.bins()}
+        where id = (select bin_id from bin_count where id = seen.count_id)) as bin
+    from standing_reading seen,
+      lateral (select * from located_disk where id = seen.disk_id offset 0) as disk
+    where seen.disk_id = any(array(select disk_id from stay where bin_id = any({ids})))
+      and count_id <> {report_id}
+      and seen.after_rescan = disk.after_rescan and present_bin_id = any({ids})
     """)
 }

@@ -1213,6 +1213,14 @@ fn Crew.certified(self, label: Str) -> Text {
   List.filled_by(reply.int_at("disks"), at => reply.text_at("serials.{at}")).join(" ")
 }
 
+fn read_elsewhere_on(certificate: Reply) -> List<Text> {
+  List.filled_by(certificate.int_at("read_elsewhere.size"), at => {
+    ["serial", "bin", "report"]
+      .map(field => certificate.text_at("read_elsewhere.{at}.{field}"))
+      .join(" ")
+  })
+}
+
 test "a shredded bin's certificate has its report, and its disks in ASCII order" {
   with_crew(crew => {
     crew.fill("A", "A3 a1 A10 A2")
@@ -1230,6 +1238,7 @@ test "a shredded bin's certificate has its report, and its disks in ASCII order"
       .put("disks", 4)
       .put("serials", list_of("A1 A10 A2 A3"))
       .put("taken_by_rescan", List<Text>())
+      .put("read_elsewhere", List<Text>())
     expect crew.certificate("A").status() == 200 and crew.certificate("A").body == expected.finish()
 
     for other in [admin(), crew.technician, crew.handler, crew.contractor] {
@@ -1413,6 +1422,7 @@ test "a certificate lists a disk that a rescan took, with its present status" {
     before = crew.certificate("A")
     expect crew.certified("A") == "A2"
     expect before.json_at("taken_by_rescan") == `[{"serial":"A1","status":"waiting","bin":"H"}]`
+    expect before.json_at("read_elsewhere") == "[]"
 
     _ = crew.shred("H", 3, "B1 B2 B3")
     expect crew.certificate("A").body == before.body.replace("waiting", "in_doubt")
@@ -1432,6 +1442,37 @@ test "a disk that rescans moved about is listed once, by each bin that doesn't n
 
     expect taken == [["H10 H2 H3", "L L K"], ["H10 H2", "L L"], ["H10 H2", "L L"], ["", ""]]
     expect ["H", "K", "M", "L"].map(label => crew.certified(label)) == ["", "H3", "H3", "H10 H2"]
+  })
+}
+
+test "a certificate says where a disk that it names was read in another load" {
+  with_crew(crew => {
+    crew.fill("A", "A1 A2 A3")
+    crew.fill("W", "")
+    (own, other) = (crew.shred("A", 2), crew.shred("W", 1, "A3"))
+    (of_a, of_w) = (crew.certificate("A"), crew.certificate("W"))
+    expect crew.certified("A") == "A1 A2 A3" and of_a.int_at("report") == own
+    expect read_elsewhere_on(of_a) == ["A3 W {other}"]
+    expect of_a.json_at("taken_by_rescan") == "[]" and of_w.int_at("disks") == 0
+    expect of_w.json_at("taken_by_rescan") == "[]" and of_w.json_at("read_elsewhere") == "[]"
+  })
+}
+
+test "a certificate has its disks' standing readings in order, and none from before a rescan" {
+  with_crew(crew => {
+    for (label, disks) in [("A", "A2 A10 A3"), ("B", "B1"), ("C", "C1")] { crew.fill(label, disks) }
+    for label in list_of("V W X") { crew.fill(label, "") }
+    (struck, second) = (crew.shred("V", 1, "A3"), crew.shred("W", 4, "A2 A10 B1 C1"))
+    crew.strike(struck)
+    third = crew.shred("V", 1, "A2")
+    _ = crew.rescan("X", "R", "C1")
+    crew.merge("A R", "M")
+    crew.merge("M B", "N")
+    _ = crew.shred("N", 3, "A2 A3 C1")
+
+    expect crew.certified("M") == "A10 A2 A3 C1"
+    expect read_elsewhere_on(crew.certificate("M"))
+      == ["A10 W {second}", "A2 W {second}", "A2 V {third}"]
   })
 }
 
@@ -2639,6 +2680,10 @@ fn Crew.expect_certificate_by_hand(self, label: Str, all_placed: [Placed]) {
   expect certificate.text_at("shredded_in") == last.text_at("label")
   expect certificate.int_at("report") == report
   expect held.all(disk => not last.json_at("strays").contains(json.quote(disk.serial)))
+  expect read_elsewhere_on(certificate)
+    == readings_since_rescans()
+      .filter(row => row[2] != "{report}" and held.any(disk => disk.serial == row[0]))
+      .map(row => row.join(" "))
 
   // Each other disk that ever belonged in it is listed, once.
   sources = @sources_of(label)
@@ -2651,6 +2696,19 @@ fn Crew.expect_certificate_by_hand(self, label: Str, all_placed: [Placed]) {
       taken.map(disk => copy disk.status).join(" "),
       taken.map(disk => copy disk.bins[0]).join(" "),
     ]
+}
+
+// The serial number, bin and report of each standing reading of a disk that no rescan has found
+// since.
+fn readings_since_rescans() -> List<List<Text>> {
+  test_db.rows("""
+    select serial, label, count_id::text
+    from reading join standing_report on standing_report.id = count_id join bin on bin.id = bin_id
+    where disk_id is not null
+      and shredded_at > all (select count_id from found_disk where disk_id = reading.disk_id)
+    order by serial, reading.count_id
+    """)
+    .map(row => row.filter_map(cell => copy cell))
 }
 
 // A bin, and all that were merged into it.

@@ -69,6 +69,20 @@ def a_refusal_and_then_a_certificate(crew, limit):
     assert expect_certificate(crew, "UNREAD", serials) < limit
 
 
+def disks_that_went_elsewhere(crew, limit):
+    serials = shuffled_serials("EL")
+    taken, read = serials[:10_000], serials[10_000:20_000]
+    crew.fill("HOME", serials)
+    crew.fill("HEAP", [])
+    crew.rescan("HEAP", "SORTED", taken)
+    crew.shred("SORTED", 20_000, read)
+    crew.shred("HOME", 80_000, [])
+    assert expect_certificate(crew, "HOME", serials[10_000:]) < limit
+    certificate = crew.get("/bins/HOME/certificate")
+    assert [disk["serial"] for disk in certificate["taken_by_rescan"]] == sorted(taken)
+    assert [reading["serial"] for reading in certificate["read_elsewhere"]] == sorted(read)
+
+
 def a_million_disks_in_many_bins(crew):
     """Nothing limits a load. This one is more than a request's usual CPU time would allow."""
     run_sql("""
@@ -91,4 +105,5 @@ with running_server() as crew:
     limit = the_largest_report(crew)
     the_largest_rescan(crew, limit)
     a_refusal_and_then_a_certificate(crew, limit)
+    disks_that_went_elsewhere(crew, limit)
     a_million_disks_in_many_bins(crew)
