@@ -13,6 +13,7 @@ import ./disks { Disk, Paging }
 import ./findings { Kind }
 import ./load { Load, Status }
 import ./trail
+import ./whereabouts { Whereabouts }
 
 pub fn add_routes(edit router: http.Router<Text>) {
   router.query("GET /discrepancies", list)
@@ -245,7 +246,7 @@ data Certificate is Json {
 }
 
 // `bin` is the one that it was last rescanned into.
-data TakenDisk is Json, Row { serial: Text, status: Status, bin: Text }
+data TakenDisk is Json { serial: Text, status: Status, bin: Text }
 
 fn show_certificate(_: Auditor, edit tx: Tx, label: Label) -> Certificate {
   // Asking for one changes nothing.
@@ -253,30 +254,35 @@ fn show_certificate(_: Auditor, edit tx: Tx, label: Label) -> Certificate {
 
   // The reply is just what `certify` made.
   claim if succeeds {
-    any certify(_, _, _, _, _) returned made { made == result }
+    any certify(_, _, _) returned made { made == result }
   }
 
   database.plan_by_index(edit tx)
   bin = bins.find(edit tx, label)
   report = report_on_load(edit tx, bin.id.value)
     else fail error.conflict("the bin's load has no standing report", code: "not_shredded")
-  sources = sources_of(edit tx, bin.id.value)
-  var stays = stays_in(edit tx, sources)
-  taken = disks_taken(edit tx, sources, stays.filter(stay => stay.has_ended).map(stay => stay.disk_id))
-  stays.retain(stay => not stay.has_ended)
-  certify(label, report, stays, taken, other_readings(edit tx, sources, report.id))
+  certify(label, report, whereabouts.of_disks_from(edit tx, sources_of(edit tx, bin.id.value)))
     else fail error.conflict("one of the bin's disks is in doubt", code: "in_doubt")
 }
 
-// A stay ends when a rescan finds its disk. Until then, `is_destroyed` is the disk's status.
-data Stay is Row { disk_id: Int, serial: Text, has_ended: Bool, is_destroyed: Bool }
+fn certify(label: Str, report: Count, found: [Whereabouts]) -> Certificate? {
+  // It's given just when each disk that's still held is destroyed, and names those and no others.
+  claim (result is not none)
+    == every disk in found { disk.taken_into is not none or disk.status == :destroyed }
 
-fn certify(label: Str, report: Count, held: [Stay], taken: [TakenDisk], readings: [Reading]) -> Certificate? {
-  // It's given just when every disk is destroyed, and names those disks and no others.
-  claim (result is not none) == every disk in held { disk.is_destroyed }
   claim if result is some(given) {
     every serial: Text {
-      given.serials.has(serial) == any disk in held { disk.serial == serial }
+      given.serials.has(serial)
+        == any disk in found { disk.serial == serial and disk.taken_into is none }
+    }
+  }
+
+  // It lists the rest as taken, and no others.
+  claim if result is some(given) {
+    every taken: TakenDisk {
+      given.taken_by_rescan.has(taken) == any disk in found {
+        disk.serial == taken.serial and disk.status == taken.status and disk.taken_into == taken.bin
+      }
     }
   }
 
@@ -287,12 +293,26 @@ fn certify(label: Str, report: Count, held: [Stay], taken: [TakenDisk], readings
     }
   }
 
-  if not held.all(disk => disk.is_destroyed) { return none }
+  var serials = List<Text>(), taken_by_rescan = List<TakenDisk>(), read_elsewhere = List<Reading>()
+  for disk in found {
+    if disk.taken_into is some(bin) {
+      taken_by_rescan.push(TakenDisk { serial: disk.serial, status: disk.status, bin })
+      continue
+    }
+
+    if disk.status != :destroyed { return none }
+    serials.push(disk.serial)
+    for other in disk.read_by {
+      if other.id == report.id { continue }
+      read_elsewhere.push(Reading { serial: disk.serial, bin: other.bin, report: other.id })
+    }
+  }
 
   // They're sorted here, since the database's order needn't be ASCII's.
-  var serials = held.map(disk => copy disk.serial)
   serials.sort()
   serials.dedup()
+  taken_by_rescan.sort_by(disk => disk.serial[..])
+  read_elsewhere.sort_by(reading => (reading.serial[..], reading.report))
   Certificate {
     bin: label,
     shredded_in: report.bin,
@@ -301,8 +321,8 @@ fn certify(label: Str, report: Count, held: [Stay], taken: [TakenDisk], readings
     recorded_at: report.recorded_at,
     disks: serials.size,
     serials,
-    taken_by_rescan: taken.sorted_by(disk => disk.serial[..]),
-    read_elsewhere: readings.sorted_by(reading => (reading.serial[..], reading.report)),
+    taken_by_rescan,
+    read_elsewhere,
   }
 }
 
@@ -320,67 +340,14 @@ fn report_on_load(edit tx: Tx, bin_id: Int) -> Count? {
   report
 }
 
-data Source is Row { id: Int, unread_status: Status }
-
 // A bin, and all that were merged into it at any depth.
-fn sources_of(edit tx: Tx, bin_id: Int) -> List<Source> {
-  tx.all<Source>("""
+fn sources_of(edit tx: Tx, bin_id: Int) -> List<Int> {
+  tx.all<Int>("""
     with recursive source as (
-      select id, unread_status from {access.bins()} where id = {bin_id}
+      select id from {access.bins()} where id = {bin_id}
       union all
-      select merged.* from source, lateral (
-        select id, unread_status from {access.bins()} where merged_into = source.id offset 0) as merged)
-    select id, unread_status from source
-    """)
-}
-
-// The stays that began in these bins, judged as `disks.all_disks` does. Going through that, or
-// looking up each one's serial number, takes longer than a report.
-fn stays_in(edit tx: Tx, sources: [Source]) -> List<Stay> {
-  ids = sources.map(source => source.id)
-  accounted_for =
-    sources.filter(source => source.unread_status == :destroyed).map(source => source.id)
-  tx.all<Stay>("""
-    select id as disk_id, serial,
-      exists (
-        select from found_disk
-        where disk_id = held.id and after_rescan = held.after_rescan offset 0) as has_ended,
-      bin_id = any({accounted_for}) or exists (
-        select from standing_reading
-        where disk_id = held.id and after_rescan >= held.after_rescan) as is_destroyed
-    from (
-      select id, serial, bin_id, 0::bigint as after_rescan from disk where bin_id = any({ids})
-      union all
-      select disk_id, (select serial from disk where id = find.disk_id), into_id, count_id
-      from found_disk find where into_id = any({ids})) as held
-    """)
-}
-
-// These disks have been found by rescans. Returns those whose last new bin isn't one of `sources`.
-fn disks_taken(edit tx: Tx, sources: [Source], disk_ids: [Int]) -> List<TakenDisk> {
-  if disk_ids.is_empty() { return [] }
-  tx.all<TakenDisk>("""
-    select serial, status, (select label from {access.bins()} where id = last_find.into_id) as bin
-    from (
-      select distinct on (disk_id) disk_id, into_id from found_disk where disk_id = any({disk_ids})
-      order by disk_id desc, after_rescan desc) as last_find,
-      lateral (select * from {disks.all_disks()} disk where id = last_find.disk_id offset 0) as disk
-    where into_id <> all({sources.map(source => source.id)})
-    """)
-}
-
-// The readings that certify disks which are now in these bins, other than those in this report. One
-// search for all of the disks is much quicker than one for each.
-fn other_readings(edit tx: Tx, sources: [Source], report_id: Int) -> List<Reading> {
-  ids = sources.map(source => source.id)
-  tx.all<Reading>("""
-    select disk.serial, count_id as report,
-      (select label from {access.bins()}
-        where id = (select bin_id from bin_count where id = seen.count_id)) as bin
-    from standing_reading seen,
-      lateral (select * from located_disk where id = seen.disk_id offset 0) as disk
-    where seen.disk_id = any(array(select disk_id from stay where bin_id = any({ids})))
-      and count_id <> {report_id}
-      and seen.after_rescan = disk.after_rescan and present_bin_id = any({ids})
+      select merged.id from source, lateral (
+        select id from {access.bins()} where merged_into = source.id offset 0) as merged)
+    select id from source
     """)
 }

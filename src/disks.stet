@@ -39,7 +39,7 @@ pub data Disk is Json, Row {
   scanned_at: Moment,
 }
 
-// Every route that shows a disk's status takes it from here, and `audit.stays_in` has to agree.
+// Every route that shows a disk's status takes it from here, and whereabouts.stet has to agree.
 // Only its present stay bears on that. No reading is of a later one, and `>=` keeps Postgres from
 // guessing that few readings match.
 pub fn all_disks() -> sql.Rows<Disk> {
