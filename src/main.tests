@@ -2763,3 +2763,94 @@ test "every bin's certificate is the one that an auditor would put together, and
     expect all_rows() == before
   })
 }
+
+// ## Against the same writes on an idle server
+// Writes of every kind are sent a second apart. The second time, they and many others are all held
+// up by a long change. They name few bins and disks, so most hang on those before them.
+
+data Write { role: Role, path: Text, body: Text }
+
+fn random_write(edit rng: random.Rng, new_label: Str) -> Write {
+  bin = ["A", "B", "C", "D"][rng.below(4)]
+  (disk, count) = ("D{rng.below(4)}", rng.below(3))
+  serials = json.object().put("serials", [copy disk])
+  reason = json.object().put("reason", "a slip")
+  (role, path, body): (Role, Text, json.Writer) = match rng.below(13) {
+    0 => (:technician, "/bins", json.object().put("label", "D"))
+    1 => (:technician, "/bins/{["C", "D"][rng.below(2)]}/disks", serials)
+    2 => (:technician, "/bins/{["C", "D"][rng.below(2)]}/seal", json.object())
+    3 => (:technician, "/bins/{bin}/rescan", serials.put("into", new_label))
+    4 => (:handler, "/merges", json.object().put("bins", [Text(bin)]).put("into", new_label))
+    5 | 6 => (:contractor, "/bins/{bin}/destruction", serials.put("total", 1 + count))
+    7 | 8 => (:auditor, "/counts/{1 + rng.below(3)}/strike", reason)
+    9 => (:auditor, "/bins/{bin}/restore", reason)
+    10 => (:auditor, "/corrections", reason.put("serial", disk).put("to", "D{rng.below(5)}"))
+    else => (
+      :handler,
+      "/bins/{bin}/handoffs",
+      json.object().put("from", "Hall").put("to", "Dock").put("count", count),
+    )
+  }
+
+  Write { role, path, body: body.finish() }
+}
+
+fn hold_up_writes(time: Duration) {
+  with db.Pool = db.new_pool(), Db = test_db.of_scene() {
+    db.bulk_transaction((edit tx) => {
+      database.take_turn(edit tx)
+      _ = tasks.sleep(time)
+    })
+  }
+}
+
+// The time of every record since `began`, in whole seconds from then.
+fn times_on_record(began: Moment) -> List<List<Text?>> {
+  test_db.rows("""
+    select floor(extract(epoch from at - {began}::timestamptz))::text from (
+      select opened_at from bin union all select sealed_at from bin
+      union all select scanned_at from disk union all select recorded_at from bin_count
+      union all select struck_at from strike union all select restored_at from restoration
+      union all select corrected_at from correction) as record (at)
+    where at >= {began}::timestamptz order by at
+    """)
+}
+
+// Returns each reply, and then the findings and the times.
+fn play_writes(seed: Int, is_busy: Bool) -> List<Text> {
+  var rng = random.new(seed), seen = List<Text>()
+  writes = List.filled_by(20, at => random_write(edit rng, "N{at}"))
+  with_crew(crew => {
+    crew.fill("A", "D0 D1")
+    crew.fill("B", "D2")
+    _ = crew.open("C")
+    clients = [crew.technician, crew.handler, crew.contractor, crew.auditor]
+    began = Clock.now()
+    seen = tasks.map_index(writes.size + 21, at => {
+      if writes.get(at) is some(write) {
+        wait(1s * (at + 1))
+        reply = clients[Int(write.role)].post(write.path, write.body)
+        return "{write.path} {reply.status()} {reply.body}"
+      }
+
+      if is_busy and at == writes.size { hold_up_writes(22s) }
+      if is_busy and at > writes.size {
+        wait(500ms)
+        expect is_refused(crew.seal("A"), "bin_sealed")
+      }
+
+      ""
+    })
+
+    seen.append(crew.findings())
+    seen.push("{times_on_record(began).filter_map(row => copy row[0])}")
+  })
+
+  seen
+}
+
+test "how busy the server is changes no reply, no finding and no record's time" {
+  set_time_limit(3m)
+  seed = each(0..8)
+  expect play_writes(seed, is_busy: true) == play_writes(seed, is_busy: false)
+}
