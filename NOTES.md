@@ -21,6 +21,7 @@ None.
 15. A certificate names no disk twice, and `disks` is the number that it names.
 16. A disk that an earlier report read, and no rescan has found since, never explains another load's extra disk.
 17. Every disk that ever belonged in a bin is in its certificate's `serials` or `taken_by_rescan`, and never both.
+18. How busy the server is changes no status, within the limits that README.md gives.
 
 ## Other rules
 A load is a bin and all the bins that were merged into it.
@@ -30,7 +31,7 @@ A load is a bin and all the bins that were merged into it.
 - Serial numbers are compared without regard to case, and shown in capitals. Labels are compared exactly. A serial number with `.` or `..` as a part between slashes can't be looked up by its path, and is only found in lists.
 - Scanning a disk again into the same open bin does nothing. If any disk of a scan is in another bin, the whole scan is refused. That includes one that was scanned into this bin, and that a rescan has since found.
 - A merge empties sealed bins into a new bin, which is then sealed. Merging one bin gives it a new label. A bin is never split, though a rescan can find its disks in another.
-- Counts are taken to have happened in the order that they arrive, and bear the time of arrival. So a bin's handoffs have to be recorded before it's merged or shredded.
+- Counts are taken to have happened in the order that they arrive. So a bin's handoffs have to be recorded before it's merged or shredded.
 - A group is the disks that were in the bin when it was counted.
 - A short handoff puts its group in doubt at once, before anything is shredded.
 - A count that's too high, unless strays explain it, is a conflict. It cancels no other bin's shortfall, and clears no earlier one.

@@ -66,6 +66,12 @@ A certificate is for a bin that was shredded, or was merged at any depth into on
 
 A list has up to 1000 `items`. Pass its `next` as `after` for more. A body may be 2 MiB. To retry a write safely, send the same `Idempotency-Key` header. Writes happen one at a time, and a report or a rescan of 100,000 serial numbers holds the others up for a few seconds. Such times don't hang on the database's age, or on how fresh Postgres's statistics are. The exception is a table that Postgres last saw with pages but no rows, as when it's analyzed by hand during its very first write. Large requests can then time out until it's next analyzed.
 
+Writes take effect in the order that they arrive, however many are waiting, and each record bears the time that its request arrived, by the server's clock. The limits are these:
+- A write arrives once the server has all of its body and has looked up its token. That takes milliseconds, so writes that are sent a second apart keep their order. But a slow upload can be overtaken, and so can a write that reaches a server or a database that's stalled for a second or more. A certificate of a million disks can stall one of the server's cores for that long.
+- Each copy of the server keeps its own order. Between copies, a write is only sure to follow another if it's sent after that one's reply. So send all writes to one copy, or have callers wait for each reply.
+- A write has 30 s, including its wait. If that runs out, it gets 503, and later writes go ahead without it. A retry arrives anew.
+- The server has room for some 3,000 waiting writes for each GiB of its memory. Any more get in as there's room, in no set order.
+
 ## What's proved, and what's tested
 A load is a bin and all that was merged into it. A disk is unread if no standing report has read its serial number, and no rescan has found it. A count's group is the disks of its own bin, or of the whole load if it's in conflict.
 
@@ -120,6 +126,7 @@ It's also proved that a request changes no record until it has called for the lo
 - Which report and which disks a certificate has, whether those disks are destroyed, and which were taken by rescans or read elsewhere. After random histories, each bin's certificate is compared with one that's put together from the other routes, and no row may have changed.
 - That no reply or refusal tells a handler or a contractor what a bin holds, and that a rescan's doesn't tell a technician. How long a reply takes isn't compared, and a very large bin's does take longer.
 - That once its slips are set right, a history has the statuses and numbers that it would have had without them. Random histories are played both ways.
+- That writes keep their order and their times. Random ones are sent to an idle server and to one that's held up, and the built server is tried with 700 waiting.
 - The roles, races, retries and crashes, and the built server at full size, with statistics that are missing, stale or lopsided.
 
 **What counts can't show:**

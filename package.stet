@@ -7,4 +7,4 @@ limits src/main.stet
 
   only src/access may use server/tables, http.SignedIn.admit, http.Anyone.admit
   only src/audit may use src/findings.read_load, src/disks.all_disks, src/whereabouts.of_disks_from
-  nobody may use db.unchecked
+  nobody may use db.unchecked, verbs.Verbs.change

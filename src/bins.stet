@@ -5,17 +5,17 @@ import sql { Row }
 import server/db { Tx }
 import server/http { Created }
 import server/row_ids { Id }
-import server/verbs { Verbs }
 import ./access { Bins, Handler, Technician }
+import ./arrivals
 import ./database
 import ./findings
 import ./serials { Serial }
 
 pub fn add_routes(edit router: http.Router<Text>) {
-  router.change("POST /bins", open)
-  router.change("POST /bins/:label/disks", scan)
-  router.change("POST /bins/:label/seal", seal)
-  router.change("POST /merges", merge)
+  arrivals.add_change(edit router, "POST /bins", open)
+  arrivals.add_change(edit router, "POST /bins/:label/disks", scan)
+  arrivals.add_change(edit router, "POST /bins/:label/seal", seal)
+  arrivals.add_change(edit router, "POST /merges", merge)
 }
 
 const label_characters = ascii_set_where(c => c is 'a'..='z' | 'A'..='Z' | '0'..='9' | '-' | '_')
@@ -99,7 +99,7 @@ fn seal(technician: Technician, edit tx: Tx, label: Label) -> Bin {
 
 pub fn Bin.seal_by(self, edit tx: Tx, account_id: Int) -> Bin {
   tx.must_change("""
-    update {access.bins()} set state = {State.sealed}, sealed_by = {account_id}, sealed_at = now()
+    update {access.bins()} set state = {State.sealed}, sealed_by = {account_id}, sealed_at = arrival()
     where id = {@id}
     """)
   Bin { ..self, state: :sealed }

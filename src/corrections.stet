@@ -4,14 +4,16 @@ import json { Json }
 import sql { Row }
 import server/db { Tx }
 import server/http
-import server/verbs { Verbs }
 import ./access { Auditor }
+import ./arrivals
 import ./counts { Reason }
 import ./database
 import ./findings
 import ./serials { Serial }
 
-pub fn add_routes(edit router: http.Router<Text>) { router.change("POST /corrections", correct) }
+pub fn add_routes(edit router: http.Router<Text>) {
+  arrivals.add_change(edit router, "POST /corrections", correct)
+}
 
 data NewCorrection is Json { serial: Serial, to: Serial, reason: Reason }
 data ScannedDisk is Row { id: Int, after_count: Int }

@@ -5,18 +5,18 @@ import json { Json }
 import server/db { Tx }
 import server/http { Created }
 import server/row
-import server/verbs { Verbs }
 import ./access { Auditor, Contractor, Handler }
+import ./arrivals
 import ./bins { Bin, Label, State }
 import ./database
 import ./findings { Kind }
 import ./serials { Serial }
 
 pub fn add_routes(edit router: http.Router<Text>) {
-  router.change("POST /bins/:label/handoffs", hand_off)
-  router.change("POST /bins/:label/destruction", report)
-  router.change("POST /counts/:id/strike", strike)
-  router.change("POST /bins/:label/restore", restore)
+  arrivals.add_change(edit router, "POST /bins/:label/handoffs", hand_off)
+  arrivals.add_change(edit router, "POST /bins/:label/destruction", report)
+  arrivals.add_change(edit router, "POST /counts/:id/strike", strike)
+  arrivals.add_change(edit router, "POST /bins/:label/restore", restore)
 }
 
 type Counted = Int where 0 <= it <= 1_000_000_000

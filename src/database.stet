@@ -468,6 +468,21 @@ pub Migrations is db.Schema {
           on conflict do nothing
         """,
     ).block_rollback(),
+    // A record bears the time that its request arrived, which `set_arrival` gives. Its transaction
+    // may begin long after that.
+    db.step(
+      "record_arrivals",
+      """
+        create function arrival() returns timestamptz language sql stable
+          as $$ select coalesce(nullif(current_setting('request.arrival', true), '')::timestamptz, now()) $$;
+        alter table bin alter opened_at set default arrival();
+        alter table disk alter scanned_at set default arrival();
+        alter table bin_count alter recorded_at set default arrival();
+        alter table strike alter struck_at set default arrival();
+        alter table restoration alter restored_at set default arrival();
+        alter table correction alter corrected_at set default arrival()
+        """,
+    ),
   ]
 }
 
@@ -478,6 +493,11 @@ pub Migrations is db.Schema {
 pub fn take_turn(edit tx: Tx) {
   plan_by_index(edit tx)
   _ = row.required(tx.one<Int>("select id from turn for update"))
+}
+
+// Sets what `arrival()` gives, for the rest of the transaction.
+pub fn set_arrival(edit tx: Tx, time: Moment) {
+  _ = tx.one<Text>("select set_config('request.arrival', {time}::timestamptz::text, true)")
 }
 
 // Bins differ so much in size that Postgres's statistics, and a plan that's kept from one bin, say

@@ -9,8 +9,10 @@ import system
 import server/config
 import server/db { Db, Tx }
 import server/http
+import server/kept_replies
 import ./access { Role }
 import ./accounts
+import ./arrivals { Line }
 import ./audit
 import ./bins
 import ./corrections
@@ -30,12 +32,11 @@ claim before Tx.insert_all_into(_, _, _) inside db.change, db.transaction {
   database.take_turn(_) returned _
 }
 
-// No read leaves its plan to Postgres's statistics, unless it's of every disk.
-claim before Tx.one(_, _) inside db.snapshot {
-  database.plan_by_index(_) called or database.plan_for_all_disks(_) called
+// No statement that reads many rows leaves its plan to Postgres's statistics.
+claim before Tx.all(_, _) inside db.snapshot, db.change, db.transaction {
+  database.plan_by_index(_) called
 }
 
-claim before Tx.all(_, _) inside db.snapshot { database.plan_by_index(_) called }
 claim before Tx.page(_, _, _, _) inside db.snapshot { database.plan_by_index(_) called }
 
 claim never uses Db.write except [
@@ -54,6 +55,7 @@ fn add_routes(edit router: http.Router<Text>) {
   corrections.add_routes(edit router)
   disks.add_routes(edit router)
   audit.add_routes(edit router)
+  kept_replies.delete_when_expired(edit router)
   router.health("/healthz", () => true)
 }
 
@@ -81,16 +83,18 @@ fn main() {
   // Up to four cores serve requests. They share what's created above, and the database's
   // connections. Each has its own copy of anything that's created inside this call
   // (`stet doc SERVICE.cores`).
-  cores.each(config.core_count(port), _ => {
-    with Db = opened {
-      http.serve(
-        host,
-        port,
-        http_config,
-        request => access.sign_in(request, admin_token),
-        http.json_errors,
-        add_routes,
-      )
-    }
-  })
+  with Line = arrivals.Waiting.new() {
+    cores.each(config.core_count(port), _ => {
+      with Db = opened {
+        http.serve(
+          host,
+          port,
+          http_config,
+          request => access.sign_in(request, admin_token),
+          http.json_errors,
+          add_routes,
+        )
+      }
+    })
+  }
 }

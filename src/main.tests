@@ -2854,3 +2854,32 @@ test "how busy the server is changes no reply, no finding and no record's time" 
   seed = each(0..8)
   expect play_writes(seed, is_busy: true) == play_writes(seed, is_busy: false)
 }
+
+test "a write that waits too long is refused and not saved, and those behind it go on in order" {
+  with_crew(crew => {
+    crew.fill("A", "a1 a2 a3")
+    statuses = tasks.map_index(4, at => {
+      wait(3s * at)
+      if at == 0 { hold_up_writes(35s) }
+      if at == 0 { 0 } else { crew.try_hand_off("A", 4 - at).status() }
+    })
+
+    expect statuses[1..] == [503, 201, 201]
+    expect column(crew.auditor.get("/bins/A"), "counts", "counted") == "2 1"
+  })
+}
+
+test "a write arrives with the end of its body, and a slow sender holds nobody up" {
+  with_crew(crew => {
+    crew.fill("A", "a1 a2 a3")
+    slow = Crew { ..crew, handler: crew.handler.with_slow_body(10s) }
+    began = Clock.now()
+    _ = tasks.map_index(2, at => {
+      wait(2s * at)
+      if at == 0 { slow.hand_off("A", 2) } else { crew.hand_off("A", 3) }
+    })
+
+    expect column(crew.auditor.get("/bins/A"), "counts", "counted") == "3 2"
+    expect times_on_record(began) == [["2"], ["10"]]
+  })
+}

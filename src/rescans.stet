@@ -5,8 +5,8 @@ import sql { Row }
 import server/db { Tx }
 import server/http { Created }
 import server/row
-import server/verbs { Verbs }
 import ./access { Technician }
+import ./arrivals
 import ./bins { Label, State }
 import ./counts { Recorded }
 import ./database
@@ -14,7 +14,7 @@ import ./findings { Kind }
 import ./serials { Serial }
 
 pub fn add_routes(edit router: http.Router<Text>) {
-  router.change("POST /bins/:label/rescan", rescan)
+  arrivals.add_change(edit router, "POST /bins/:label/rescan", rescan)
 }
 
 data NewRescan is Json { serials: List<Serial>, into: Label }

@@ -19,7 +19,7 @@ def while_busy(crew, run, waiting, first, second):
         time.sleep(0.3)
         for n in range(waiting):
             others.append(pool.submit(call, crew.technician, "POST", "/bins", {"label": f"N{run}-{n}"}))
-        time.sleep(0.2)
+        time.sleep(1)
         sent = [(pool.submit(first), time.time())]
         time.sleep(1)
         sent.append((pool.submit(second), time.time()))
