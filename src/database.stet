@@ -504,15 +504,12 @@ pub fn set_arrival(edit tx: Tx, time: Moment) {
 // nothing of the next. So it's left no choice that could cost much. It reads by index, and a
 // statement that goes through a load's disks looks up what it needs for each in a subquery.
 // `offset 0` keeps Postgres from making that a join, which it might then run by reading all of one
-// side again for each row of the other.
+// side again for each row of the other. Merge joins are off since, with an old range of ids, it
+// expects one to end at once, and doesn't care what feeds it.
 pub fn plan_by_index(edit tx: Tx) {
   _ = tx.one<Text>("""
     select set_config('plan_cache_mode', 'force_custom_plan', true)
       || set_config('enable_seqscan', 'off', true) || set_config('enable_material', 'off', true)
-      || set_config('jit', 'off', true)
+      || set_config('enable_mergejoin', 'off', true) || set_config('jit', 'off', true)
     """)
 }
-
-// For a read of every disk, which no index helps. Postgres would spend longer compiling it than it
-// saves.
-pub fn plan_for_all_disks(edit tx: Tx) { _ = tx.one<Text>("select set_config('jit', 'off', true)") }

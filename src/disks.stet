@@ -78,15 +78,9 @@ fn list(_: Auditor, edit tx: Tx, filter: Filter, paging: Paging) -> Page<Disk> {
   database.plan_by_index(edit tx)
   var rows = all_disks()
   if filter.bin is some(label) {
-    // A bin is filled by scans or by a rescan, and never both.
-    rescan = tx.one<Int>(
-      "select count_id from rescan join {access.bins()} on bin.id = into_id where label = {label}"
-    )
-    if rescan is some(count_id) {
-      rows = disks_among("select disk_id from found_disk where count_id = {count_id}")
-    } else {
-      rows = rows.where("bin = {label}")
-    }
+    rows = disks_among("""
+      select disk_id from stay where bin_id = (select id from {access.bins()} where label = {label})
+      """)
   }
 
   if filter.status is some(status) { rows = rows.where("status = {status}") }
@@ -154,7 +148,7 @@ fn stops_of(edit tx: Tx, disk_id: Int) -> List<Stop> {
 data Summary is Json, Row { disks: Int, destroyed: Int, waiting: Int, in_doubt: Int, missing: Int }
 
 fn summarize(_: Auditor, edit tx: Tx) -> Summary {
-  database.plan_for_all_disks(edit tx)
+  database.plan_by_index(edit tx)
   row.required(tx.one<Summary>("""
     select count(*) as disks,
       count(*) filter (where status = {Status.destroyed}) as destroyed,

@@ -41,7 +41,18 @@ def a_first_large_shortfall(crew):
         assert [disk["serial"] for disk in page["items"]] == serials[50_000:][:size]
 
 
-for case in [a_second_large_load, a_first_large_shortfall]:
+def a_summary_after_only_disks_were_analyzed(crew):
+    """Postgres then takes every disk's bin to be newer than any bin that there is."""
+    crew.fill("ONE", ["ONE-1"])
+    crew.rescan("ONE", "AGAIN", ["ONE-1"])
+    run_sql("analyze")
+    labels = add_sealed_bins("B", bins=1000, disks=50, handoffs=0)
+    run_sql("analyze disk")
+    crew.rescan("B0", "FRESH", [f"{label}-{n}" for label in labels for n in range(50)])
+    assert promptly("the summary", lambda: crew.get("/summary"))["waiting"] == 50_001
+
+
+for case in [a_second_large_load, a_first_large_shortfall, a_summary_after_only_disks_were_analyzed]:
     with running_server() as crew:
         stop_autovacuum()
         case(crew)
