@@ -62,7 +62,7 @@ A discrepancy has its count's id. It gives the number `missing` apart from the n
 
 A rescan is a count of the `kind` `rescan`. It's judged like a report that read all that it counted, and `read_twice`, `strays` and `read_elsewhere` take it for one. But it certifies nothing. Each disk that it finds is waiting in the new bin, which starts a new load, even if the disk had been certified.
 
-A certificate is for a bin that was shredded, or was merged at any depth into one that was. It names the disks of that bin and of all that were merged into it, by their present numbers, in ASCII order and in one reply. It leaves out the report's strays. A disk that a rescan has taken into a bin that isn't one of those is in `taken_by_rescan` instead, with its present `serial` and `status`, and the `bin` that it was last rescanned into. A disk that was read in another load is still named, and `read_elsewhere` has the `serial`, `report` and `bin` of each such reading that certifies it. Both lists are in ASCII order, and readings of one disk are in order of report. It's refused with 409 `not_shredded` if the load has no standing report, and otherwise with 409 `in_doubt` if any of its disks is. It isn't stored, so a later record can change or withdraw it. One of 100,000 disks takes 0.1 to 0.5 s. A request for one may use 10 s of CPU time and 2 GiB, which is enough for three million.
+A certificate is for a bin that was shredded, or was merged at any depth into one that was. It names the disks of that bin and of all that were merged into it, by their present numbers, in ASCII order and in one reply. It leaves out the report's strays. A disk that a rescan has taken into a bin that isn't one of those is in `taken_by_rescan` instead, with its present `serial` and `status`, and the `bin` that it was last rescanned into. A disk that was read in another load is still named, and `read_elsewhere` has the `serial`, `report` and `bin` of each such reading that certifies it. Both lists are in ASCII order, and readings of one disk are in order of report. It's refused with 409 `not_shredded` if the load has no standing report, and otherwise with 409 `in_doubt` if any of its disks is. It isn't stored, so a later record can change or withdraw it. One of 100,000 disks takes 0.1 to 0.5 s, or up to a second if each was scanned in between other bins' disks. A request for one may use 10 s of CPU time and 2 GiB, which is enough for three million.
 
 A list has up to 1000 `items`. Pass its `next` as `after` for more. A body may be 2 MiB. To retry a write safely, send the same `Idempotency-Key` header. Writes happen one at a time, and a report or a rescan of 100,000 serial numbers holds the others up for a few seconds. Such times don't hang on the database's age, or on how fresh Postgres's statistics are. The exception is a table that Postgres last saw with pages but no rows, as when it's analyzed by hand during its very first write. Large requests can then time out until it's next analyzed.
 
