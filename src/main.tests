@@ -1,6 +1,5 @@
 // These tests run the real server beside an empty database, on a simulated network and clock.
 import json
-import keys { FakeKeys }
 import random
 import sql
 import tasks
@@ -10,103 +9,12 @@ import server/request_search
 import server/scenarios { Reply, TestClient, anonymous, as_user, checkpoint, kill, start, wait }
 import server/test_db
 import server/two_worlds
-
-with scenarios
-
-const admin_token: Str = "the admin's token for tests"
-
-// The test database accepts any client, so its password is empty.
-with Keys, KeyChecks =
-  FakeKeys.with_keys([("DATABASE_URL", "".bytes), ("ADMIN_TOKEN", admin_token.bytes)])
-
-fn with_server(scene: fn()) { test_db.run(main, database.Migrations.steps, scene) }
-
-fn with_token(name: Str, token: Str) -> TestClient {
-  as_user(name).with_header("authorization", "Bearer {token}")
+import ./scenes/crew {
+  Crew, admin, column, hire, hire_crew, is_refused, list_of, read_elsewhere_on, with_crew,
+  with_token,
 }
 
-fn admin() -> TestClient { with_token("admin", admin_token) }
-
-fn hire(name: Str, role: Role) -> TestClient {
-  body = json.object().put("name", name).put("role", role.name).finish()
-  with_token(name, admin().post("/accounts", body).text_at("token"))
-}
-
-// Someone in each role. The methods that return nothing expect to succeed.
-data Crew {
-  technician: TestClient,
-  handler: TestClient,
-  contractor: TestClient,
-  auditor: TestClient,
-}
-
-fn hire_crew() -> Crew {
-  Crew {
-    technician: hire("tess", :technician),
-    handler: hire("hal", :handler),
-    contractor: hire("cory", :contractor),
-    auditor: hire("ada", :auditor),
-  }
-}
-
-fn with_crew(scene: fn(Crew)) { with_server(() => scene(hire_crew())) }
-
-fn list_of(words: Str) -> List<Text> { words.words().map(word => Text(word)) }
-
-fn Crew.open(self, label: Str) -> Reply {
-  @technician.post("/bins", json.object().put("label", label).finish())
-}
-
-fn Crew.scan(self, label: Str, disks: Str) -> Reply {
-  @technician.post("/bins/{label}/disks", json.object().put("serials", list_of(disks)).finish())
-}
-
-fn Crew.seal(self, label: Str) -> Reply { @technician.post("/bins/{label}/seal", "") }
-
-fn Crew.fill(self, label: Str, disks: Str) {
-  expect @open(label).status() == 201
-  expect @scan(label, disks).status() == 200
-  expect @seal(label).status() == 200
-}
-
-fn Crew.try_merge(self, labels: Str, into: Str) -> Reply {
-  @handler.post("/merges", json.object().put("bins", list_of(labels)).put("into", into).finish())
-}
-
-fn Crew.merge(self, labels: Str, into: Str) { expect @try_merge(labels, into).status() == 201 }
-
-fn Crew.try_hand_off(self, label: Str, count: Int) -> Reply {
-  body = json.object().put("from", "Hall 1").put("to", "Dock").put("count", count).finish()
-  @handler.post("/bins/{label}/handoffs", body)
-}
-
-// Returns the count's id.
-fn Crew.hand_off(self, label: Str, count: Int) -> Int { @try_hand_off(label, count).int_at("id") }
-
-fn Crew.try_shred(self, label: Str, total: Int, disks: Str = "") -> Reply {
-  body = json.object().put("total", total).put("serials", list_of(disks)).finish()
-  @contractor.post("/bins/{label}/destruction", body)
-}
-
-// Returns the count's id.
-fn Crew.shred(self, label: Str, total: Int, disks: Str = "") -> Int {
-  @try_shred(label, total, disks).int_at("id")
-}
-
-// One field of each item of a list in a reply, with spaces between them.
-fn column(reply: Reply, list: Str, field: Str) -> Text {
-  List.filled_by(reply.int_at("{list}.size"), at => reply.text_at("{list}.{at}.{field}")).join(" ")
-}
-
-fn Crew.disks(self, status: Str) -> Text {
-  column(@auditor.get("/disks?status={status}"), "items", "serial")
-}
-
-fn Crew.missing(self) -> Int { @auditor.get("/summary").int_at("missing") }
-
-fn is_refused(reply: Reply, code: Str) -> Bool {
-  reply.status() == 409 and reply.text_at("code") == code
-}
+with main
 
 // ## Accounts
 
@@ -379,14 +287,6 @@ test "a reading doesn't certify a disk that's scanned in afterward" {
 
 // ## When a stray was scanned in
 
-// Each listed count's id, and what's said of it.
-fn Crew.listed(self, fields: Str) -> List<List<Int>> {
-  reply = @auditor.get("/discrepancies")
-  List.filled_by(reply.int_at("items.size"), at => {
-    list_of("id {fields}").map(field => reply.int_at("items.{at}.{field}"))
-  })
-}
-
 test "a stray doesn't explain a handoff from before it was scanned in" {
   with_crew(crew => {
     crew.fill("A", "a1 a2 a3")
@@ -439,13 +339,10 @@ test "a disk that's scanned in after a report isn't the stray that it read" {
 
 // ## A stray that was already shredded
 
-fn Crew.fill_p_q_and_r(self) {
-  for (label, disks) in [("P", "P1 P2 P3"), ("Q", "Q1 Q2 Q3"), ("R", "R1")] { @fill(label, disks) }
-}
-
 test "a stray that an earlier report read explains no handoff, while that report stands" {
   with_crew(crew => {
-    crew.fill_p_q_and_r()
+    crew.fill_with_three_each("P Q")
+    crew.fill("R", "R1")
     var earlier = crew.shred("R", 2, "Q1")
     high = crew.hand_off("P", 4)
     _ = crew.shred("P", 4, "Q1")
@@ -463,7 +360,8 @@ test "a stray that an earlier report read explains no handoff, while that report
 
 test "a stray that a later report reads again still explains a handoff" {
   with_crew(crew => {
-    crew.fill_p_q_and_r()
+    crew.fill_with_three_each("P Q")
+    crew.fill("R", "R1")
     _ = crew.hand_off("P", 4)
     first = crew.shred("P", 4, "Q1")
     _ = crew.shred("R", 2, "Q1")
@@ -476,10 +374,6 @@ test "a stray that a later report reads again still explains a handoff" {
 }
 
 // ## Audits
-
-fn Crew.group(self, count_id: Int) -> Text {
-  column(@auditor.get("/discrepancies/{count_id}/disks"), "items", "serial")
-}
 
 test "a shortfall shows its group, the handoffs to examine, and both numbers" {
   with_crew(crew => {
@@ -547,12 +441,6 @@ test "a bin's history has its merges, counts and strays" {
 }
 
 // ## Strikes
-
-fn Crew.try_strike(self, count_id: Int) -> Reply {
-  @auditor.post("/counts/{count_id}/strike", `{"reason":"a slip of the pen"}`)
-}
-
-fn Crew.strike(self, count_id: Int) { expect @try_strike(count_id).status() == 204 }
 
 test "a miscount leaves doubt until an auditor strikes it, and then stays on record" {
   with_crew(crew => {
@@ -640,12 +528,6 @@ test "replacing a report doesn't change when its disks were shredded" {
 
 // ## Restorations
 
-fn Crew.try_restore(self, label: Str, reason: Str = "the wrong label") -> Reply {
-  @auditor.post("/bins/{label}/restore", json.object().put("reason", reason).finish())
-}
-
-fn Crew.restore(self, label: Str) { expect @try_restore(label).status() == 204 }
-
 test "a bin that was reported on by mistake is restored, and goes on its way" {
   with_crew(crew => {
     crew.fill("C", "c1 c2 c3")
@@ -728,17 +610,6 @@ test "that's so even if the next report is struck and replaced" {
 }
 
 // ## Corrections
-
-fn Crew.try_correct(self, serial: Str, to: Str, reason: Str = "mistyped") -> Reply {
-  body = json.object().put("serial", serial).put("to", to).put("reason", reason).finish()
-  @auditor.post("/corrections", body)
-}
-
-fn Crew.correct(self, serial: Str, to: Str) { expect @try_correct(serial, to).status() == 204 }
-
-fn Crew.in_doubt_and_missing(self) -> (Int, Int) {
-  (@auditor.get("/summary").int_at("in_doubt"), @missing())
-}
 
 test "a mistyped serial number is corrected, and corrected back" {
   with_crew(crew => {
@@ -849,16 +720,6 @@ test "a stray that turns out to be one of our disks stops explaining an earlier 
 }
 
 // ## Rescans
-
-fn Crew.try_rescan(self, label: Str, into: Str, disks: Str) -> Reply {
-  body = json.object().put("serials", list_of(disks)).put("into", into).finish()
-  @technician.post("/bins/{label}/rescan", body)
-}
-
-// Returns the count's id.
-fn Crew.rescan(self, label: Str, into: Str, disks: Str) -> Int {
-  @try_rescan(label, into, disks).int_at("id")
-}
 
 // Returns the id of the short handoff.
 fn Crew.rescan_a_short_truck(self) -> Int {
@@ -1106,10 +967,6 @@ test "a rescan's bin is rescanned in turn, and a correction doesn't change what 
 
 // ## What auditors see of a rescan
 
-fn Crew.disks_of(self, label: Str) -> Text {
-  column(@auditor.get("/disks?bin={label}"), "items", "serial")
-}
-
 test "a bin's history has its rescan, and the two bins name each other" {
   with_crew(crew => {
     crew.fill("Q", "q1 q2")
@@ -1202,25 +1059,6 @@ test "a discrepancy shows where a rescan found its load's disks, and a rescan's 
 
 // ## Certificates
 
-fn Crew.certificate(self, label: Str) -> Reply { @auditor.get("/bins/{label}/certificate") }
-
-// The serial numbers on a bin's certificate, with spaces between them, or the code of its refusal.
-fn Crew.certified(self, label: Str) -> Text {
-  reply = @certificate(label)
-  if reply.status() == 409 { return reply.text_at("code") }
-  expect reply.status() == 200 and reply.text_at("bin") == label
-  expect reply.int_at("disks") == reply.int_at("serials.size")
-  List.filled_by(reply.int_at("disks"), at => reply.text_at("serials.{at}")).join(" ")
-}
-
-fn read_elsewhere_on(certificate: Reply) -> List<Text> {
-  List.filled_by(certificate.int_at("read_elsewhere.size"), at => {
-    ["serial", "bin", "report"]
-      .map(field => certificate.text_at("read_elsewhere.{at}.{field}"))
-      .join(" ")
-  })
-}
-
 test "a shredded bin's certificate has its report, and its disks in ASCII order" {
   with_crew(crew => {
     crew.fill("A", "A3 a1 A10 A2")
@@ -1249,13 +1087,10 @@ test "a shredded bin's certificate has its report, and its disks in ASCII order"
   })
 }
 
-fn Crew.fill_b_c_and_d(self) {
-  for (label, disks) in [("B", "B1 B2 B3"), ("C", "C1 C2 C3"), ("D", "D1")] { @fill(label, disks) }
-}
-
 test "a merged bin's certificate has the disks that went into it, and its load's report" {
   with_crew(crew => {
-    crew.fill_b_c_and_d()
+    crew.fill_with_three_each("B C")
+    crew.fill("D", "D1")
     crew.merge("B C", "M")
     crew.merge("M D", "N")
     expect crew.certified("B") == "not_shredded"
@@ -1272,7 +1107,8 @@ test "a merged bin's certificate has the disks that went into it, and its load's
 
 test "a shortfall holds up the certificates of just the bins that have its disks" {
   with_crew(crew => {
-    crew.fill_b_c_and_d()
+    crew.fill_with_three_each("B C")
+    crew.fill("D", "D1")
     _ = crew.hand_off("B", 2)
     crew.merge("B C", "M")
     crew.merge("M D", "N")
@@ -2208,22 +2044,6 @@ fn Truth.shred(edit self, crew: Crew, at: Size, edit rng: random.Rng) {
   _ = crew.shred(bin.label, bin.disks.size, readable.join(" "))
 }
 
-// The discrepancies, their groups and the totals tell one story, whether or not the counts are
-// true.
-fn Crew.expect_findings_to_agree(self) {
-  var involved = Set<Text>(), missing = 0
-  listed = @auditor.get("/discrepancies")
-  for at in 0..listed.int_at("items.size") {
-    group = list_of(@group(listed.int_at("items.{at}.id")))
-    expect listed.int_at("items.{at}.in_doubt") == group.size
-    missing += listed.int_at("items.{at}.missing")
-    involved.extend(group)
-  }
-
-  expect involved == Set.of(list_of(@disks("in_doubt")))
-  expect @missing() == missing and missing <= involved.size
-}
-
 test "the server ends up knowing how many disks were lost, and certifies none of them" {
   set_time_limit(4m)
   var rng = random.new(each(0..12))
@@ -2347,16 +2167,6 @@ fn History.step(edit self, crew: Crew, new_label: Str, edit rng: random.Rng) {
 fn History.set_right(edit self, crew: Crew) {
   for label in copy @sealed { @restore(crew, label) }
   while @mistyped.pop() is some((wrong, right)) { crew.correct(wrong, right) }
-}
-
-// All that an auditor is told of the disks and the discrepancies, but for counts' ids and times.
-fn Crew.findings(self) -> List<Text> {
-  (all_disks, listed) = (@auditor.get("/disks"), @auditor.get("/discrepancies"))
-  numbers = "expected counted missing in_doubt surplus undercount read_twice"
-  [@auditor.get("/summary").body]
-    + ["serial", "status", "bin"].map(field => column(all_disks, "items", field))
-    + ["kind", "bin", "group"].map(field => column(listed, "items", field))
-    + @listed(numbers).map(row => "{row[1..]}")
 }
 
 fn play(seed: Int, has_slips: Bool) -> List<List<Text>> {
