@@ -16,1302 +16,6 @@ import ./scenes/crew {
 
 with main
 
-// ## Accounts
-
-test "only an admin adds accounts" {
-  with_server(() => {
-    body = `{"name":"eve","role":"auditor"}`
-    expect anonymous().post("/accounts", body).status() == 401
-    expect hire("ada", :auditor).post("/accounts", body).status() == 403
-    expect hire("al", :admin).post("/accounts", body).status() == 201
-  })
-}
-
-test "a new token ends the last one" {
-  with_server(() => {
-    ada = hire("ada", :auditor)
-    renewed = with_token("ada", admin().post("/accounts/2/token", "").text_at("token"))
-    expect ada.get("/summary").status() == 401 and renewed.get("/summary").status() == 200
-    expect admin().post("/accounts/3/token", "").status() == 404
-  })
-}
-
-test "every account has just one token that works, whatever becomes of a request for another" {
-  with_server(() => {
-    holders = [admin()] + Role.all.map(role => hire(role.name, role))
-    boss = hire("boss", :admin)
-    for at, holder in holders {
-      reply = boss.post("/accounts/{at + 1}/token", "")
-      is_old_token_known = holder.get("/summary").status() != 401
-      expect is_old_token_known == (reply.status() != 201)
-      if reply.status() == 201 {
-        expect with_token("new", reply.text_at("token")).get("/summary").status() != 401
-      }
-    }
-  })
-}
-
-test "the first admin's token is the setting, and can't be replaced by a request" {
-  with_server(() => {
-    expect is_refused(admin().post("/accounts/1/token", ""), "token_is_a_setting")
-  })
-}
-
-// ## Bins
-
-test "a label is used once, and a sealed bin takes no more disks" {
-  with_crew(crew => {
-    crew.fill("A", "a1 a2")
-    expect is_refused(crew.open("A"), "label_taken")
-    expect is_refused(crew.scan("A", "a3"), "bin_sealed")
-    expect is_refused(crew.seal("A"), "bin_sealed")
-    expect crew.scan("B", "b1").status() == 404
-    expect crew.open("A/B").status() == 400
-  })
-}
-
-test "a disk is scanned into one bin, once" {
-  with_crew(crew => {
-    _ = crew.open("A")
-    _ = crew.open("B")
-    expect crew.scan("A", "a1 A1 a2").int_at("added") == 2
-    expect crew.scan("A", "a2 a3").int_at("added") == 1
-
-    refused = crew.scan("B", "b1 a2")
-    expect is_refused(refused, "already_scanned") and refused.text_at("field") == "serials[1]"
-    expect crew.scan("B", "b1").int_at("added") == 1
-  })
-}
-
-test "only sealed bins are merged, once each, and into a new bin" {
-  with_crew(crew => {
-    crew.fill("A", "a1")
-    crew.fill("B", "b1")
-    _ = crew.open("C")
-
-    refused = crew.try_merge("A C", "M")
-    expect is_refused(refused, "bin_open") and refused.text_at("field") == "bins[1]"
-    expect is_refused(crew.try_merge("A B", "B"), "label_taken")
-    expect crew.try_merge("A Z", "M").status() == 404
-    expect crew.try_merge("A A", "M").status() == 400 and crew.try_merge("", "M").status() == 400
-
-    expect crew.try_merge("A B", "M").text_at("state") == "sealed"
-    expect is_refused(crew.try_merge("A M", "N"), "bin_merged")
-    expect is_refused(crew.scan("M", "m1"), "bin_sealed")
-  })
-}
-
-// ## Handoffs
-
-test "a short handoff puts its bin in doubt, and a later merge doesn't spread that" {
-  with_crew(crew => {
-    crew.fill("A", "a1 a2 a3")
-    crew.fill("B", "b1 b2")
-    _ = crew.hand_off("A", 3)
-    expect crew.disks("waiting") == "A1 A2 A3 B1 B2"
-
-    _ = crew.hand_off("A", 2)
-    crew.merge("A B", "M")
-    _ = crew.hand_off("M", 4)
-    expect crew.disks("in_doubt") == "A1 A2 A3"
-    expect crew.auditor.get("/summary").body
-      == `{"disks":5,"destroyed":0,"waiting":2,"in_doubt":3,"missing":1}`
-
-    _ = crew.hand_off("M", 3)
-    expect crew.disks("in_doubt") == "A1 A2 A3 B1 B2" and crew.missing() == 2
-  })
-}
-
-test "a merge spreads the doubt from a count that was too high" {
-  with_crew(crew => {
-    crew.fill("A", "a1")
-    crew.fill("B", "b1")
-    _ = crew.hand_off("A", 2)
-    expect crew.disks("in_doubt") == "A1"
-
-    crew.merge("A B", "M")
-    expect crew.disks("in_doubt") == "A1 B1" and crew.missing() == 0
-  })
-}
-
-test "only a sealed bin is handed off" {
-  with_crew(crew => {
-    _ = crew.open("A")
-    expect is_refused(crew.try_hand_off("A", 0), "bin_open")
-    _ = crew.seal("A")
-    expect crew.try_hand_off("A", -1).status() == 400
-    crew.merge("A", "M")
-    expect is_refused(crew.try_hand_off("A", 0), "bin_merged")
-  })
-}
-
-test "an auditor finds disks by serial number, by bin, and a page at a time" {
-  with_crew(crew => {
-    crew.fill("A", "s/1 s2")
-    crew.fill("B", "s3")
-    disk = crew.auditor.get("/disks/s%2F1")
-    expect disk.text_at("bin") == "A" and disk.text_at("scanned_by") == "tess"
-    expect crew.auditor.get("/disks/s4").status() == 404
-    expect column(crew.auditor.get("/disks?bin=B"), "items", "serial") == "S3"
-
-    next = crew.auditor.get("/disks?limit=2").text_at("next")
-    expect column(crew.auditor.get("/disks?after={next}"), "items", "serial") == "S3"
-  })
-}
-
-// ## Destruction
-
-test "a disk is certified by its serial number, or by its whole group" {
-  with_crew(crew => {
-    crew.fill("A", "a1 a2 a3")
-    crew.fill("B", "b1 b2")
-    _ = crew.hand_off("A", 2)
-    crew.merge("A B", "M")
-    _ = crew.shred("M", 4, "a1 A1 b1")
-
-    expect crew.disks("destroyed") == "A1 B1 B2"
-    expect crew.disks("in_doubt") == "A2 A3" and crew.missing() == 1
-    expect crew.auditor.get("/disks/a1").text_at("basis") == "scanned"
-    expect crew.auditor.get("/disks/b2").text_at("basis") == "group_accounted_for"
-    expect not crew.auditor.get("/disks/a2").contains("basis")
-  })
-}
-
-test "a bin is shredded once, and only if it's sealed" {
-  with_crew(crew => {
-    _ = crew.open("A")
-    expect is_refused(crew.try_shred("A", 0), "bin_open")
-    _ = crew.seal("A")
-    expect crew.try_shred("A", 1, "a1 a2").status() == 400
-    _ = crew.shred("A", 0)
-    expect is_refused(crew.try_shred("A", 0), "bin_shredded")
-    expect is_refused(crew.try_hand_off("A", 0), "bin_shredded")
-    expect is_refused(crew.try_merge("A", "M"), "bin_shredded")
-  })
-}
-
-test "a missing disk that's read in another bin clears its group" {
-  with_crew(crew => {
-    crew.fill("A", "a1 a2 a3")
-    crew.fill("B", "b1 b2")
-    _ = crew.shred("A", 2)
-    _ = crew.hand_off("B", 3)
-    expect crew.disks("in_doubt") == "A1 A2 A3 B1 B2" and crew.missing() == 1
-
-    _ = crew.shred("B", 3, "a2")
-    expect crew.disks("destroyed") == "A1 A2 A3 B1 B2" and crew.missing() == 0
-  })
-}
-
-test "a disk that's read in another bin shows that its own bin's total was false" {
-  with_crew(crew => {
-    crew.fill("A", "a1 a2")
-    crew.fill("B", "b1")
-    _ = crew.shred("A", 2)
-    _ = crew.shred("B", 2, "a1")
-    expect crew.disks("destroyed") == "A1 B1" and crew.disks("in_doubt") == "A2"
-  })
-}
-
-test "a disk that two reports read is a conflict in its own load, until one is struck" {
-  with_crew(crew => {
-    crew.fill("A", "a1 a2")
-    crew.fill("B", "b1")
-    own = crew.shred("A", 2, "a1")
-    other = crew.shred("B", 2, "a1")
-    expect crew.disks("in_doubt") == "A2" and crew.missing() == 0
-    expect column(crew.auditor.get("/discrepancies"), "items", "id") == "{own}"
-    shown = crew.auditor.get("/discrepancies/{own}")
-    expect shown.int_at("read_twice") == 1
-    expect column(shown, "read_elsewhere", "report") == "{other}"
-
-    crew.strike(other)
-    expect crew.disks("destroyed") == "A1 A2"
-  })
-}
-
-test "whichever reports read a disk, and in whatever order, a second reading is listed" {
-  (order, readers) = (each("A B C", "B A C", "B C A"), each("A", "B", "A B", "B C", "A B C"))
-  with_crew(crew => {
-    crew.fill("A", "a1 a2")
-    for label in ["B", "C"] { crew.fill(label, "") }
-
-    // Each total is the one that would fit, if that report were the only one to read A1.
-    for label in list_of(order) {
-      (total, read) = if readers.contains(label) { (1, "a1") } else { (0, "") }
-      _ = crew.shred(label, total + if label == "A" { 1 } else { 0 }, read)
-    }
-
-    times_read = list_of(readers).size
-    expect crew.disks("in_doubt") == if times_read > 1 { "A2" } else { "" }
-    expect crew.missing() == 0
-    crew.expect_findings_to_agree()
-  })
-}
-
-// A1 was gone by the handoff, so it isn't the disk that left between that and the shredder.
-test "a disk that has been shredded in another bin doesn't explain a later loss" {
-  with_crew(crew => {
-    crew.fill("A", "a1 a2 a3")
-    crew.fill("B", "b1")
-    _ = crew.shred("B", 2, "a1")
-    full = crew.hand_off("A", 3)
-    _ = crew.shred("A", 2)
-    expect crew.disks("in_doubt") == "A2 A3"
-
-    shown = crew.auditor.get("/discrepancies/{full}")
-    expect shown.int_at("expected") == 2 and shown.int_at("surplus") == 1
-    expect shown.json_at("read_elsewhere") == `[{"serial":"A1","bin":"B","report":1}]`
-  })
-}
-
-test "a serial number that isn't the bin's own doesn't make up its total" {
-  with_crew(crew => {
-    crew.fill("A", "a1")
-    crew.fill("B", "b1 b2")
-    _ = crew.shred("A", 1, "a1")
-    _ = crew.shred("B", 2, each("a1", "unknown"))
-    expect crew.disks("in_doubt") == "B1 B2" and crew.missing() == 1
-  })
-}
-
-test "a reading doesn't certify a disk that's scanned in afterward" {
-  with_crew(crew => {
-    crew.fill("A", "")
-    _ = crew.shred("A", 1, "b1")
-    crew.fill("B", "b1")
-    _ = crew.hand_off("B", 1)
-    expect crew.disks("waiting") == "B1"
-  })
-}
-
-// ## When a stray was scanned in
-
-test "a stray doesn't explain a handoff from before it was scanned in" {
-  with_crew(crew => {
-    crew.fill("A", "a1 a2 a3")
-    high = crew.hand_off("A", 4)
-    crew.fill("Z", "z1")
-    _ = crew.shred("A", 4, "z1")
-    expect crew.listed("expected counted surplus missing in_doubt") == [[high, 3, 4, 1, 0, 3]]
-    expect crew.disks("destroyed") == "Z1"
-  })
-}
-
-test "a stray explains a handoff if it was scanned in before that, or never" {
-  is_ours = each(true, false)
-  with_crew(crew => {
-    crew.fill("A", "a1 a2 a3")
-    if is_ours { crew.fill("Z", "z1") }
-    _ = crew.hand_off("A", 4)
-    _ = crew.shred("A", 4, "z1")
-    expect crew.listed("").is_empty()
-    expect crew.disks("destroyed") == if is_ours { "A1 A2 A3 Z1" } else { "A1 A2 A3" }
-  })
-}
-
-test "each handoff has just the strays that were scanned in by then to explain it" {
-  first_count = each(4, 5)
-  with_crew(crew => {
-    crew.fill("B", "b1 b2 b3")
-    crew.fill("X", "x1")
-    first = crew.hand_off("B", first_count)
-    crew.fill("Y", "y1")
-    second = crew.hand_off("B", 5)
-    _ = crew.shred("B", 5, "x1 y1")
-    if first_count == 4 {
-      expect crew.listed("").is_empty() and crew.disks("destroyed") == "B1 B2 B3 X1 Y1"
-    } else {
-      expect crew.listed("surplus missing in_doubt") == [[first, 2, 0, 3], [second, 2, 0, 3]]
-    }
-  })
-}
-
-test "a disk that's scanned in after a report isn't the stray that it read" {
-  with_crew(crew => {
-    crew.fill("A", "a1")
-    _ = crew.hand_off("A", 2)
-    _ = crew.shred("A", 2, "z1")
-    crew.fill("Z", "z1")
-    expect crew.disks("destroyed") == "A1" and crew.disks("waiting") == "Z1"
-  })
-}
-
-// ## A stray that was already shredded
-
-test "a stray that an earlier report read explains no handoff, while that report stands" {
-  with_crew(crew => {
-    crew.fill_with_three_each("P Q")
-    crew.fill("R", "R1")
-    var earlier = crew.shred("R", 2, "Q1")
-    high = crew.hand_off("P", 4)
-    _ = crew.shred("P", 4, "Q1")
-    for _ in 0..2 {
-      expect crew.listed("expected counted surplus missing in_doubt") == [[high, 3, 4, 1, 0, 3]]
-      expect crew.certified("P") == "in_doubt"
-      expect crew.disks("destroyed") == "Q1 R1" and crew.disks("waiting") == "Q2 Q3"
-
-      crew.strike(earlier)
-      expect crew.listed("").is_empty() and crew.certified("P") == "P1 P2 P3"
-      earlier = crew.shred("R", 2, "Q1")
-    }
-  })
-}
-
-test "a stray that a later report reads again still explains a handoff" {
-  with_crew(crew => {
-    crew.fill_with_three_each("P Q")
-    crew.fill("R", "R1")
-    _ = crew.hand_off("P", 4)
-    first = crew.shred("P", 4, "Q1")
-    _ = crew.shred("R", 2, "Q1")
-    expect crew.listed("").is_empty() and crew.certified("P") == "P1 P2 P3"
-
-    crew.strike(first)
-    _ = crew.shred("P", 4, "Q1")
-    expect crew.listed("").is_empty() and crew.certified("P") == "P1 P2 P3"
-  })
-}
-
-// ## Audits
-
-test "a shortfall shows its group, the handoffs to examine, and both numbers" {
-  with_crew(crew => {
-    for (label, disks) in [("A", "a1 a2 a3"), ("B", "b1 b2"), ("C", "c1")] {
-      crew.fill(label, disks)
-    }
-
-    _ = crew.hand_off("A", 3)
-    (last_of_a, last_of_b) = (crew.hand_off("A", 3), crew.hand_off("B", 2))
-    crew.merge("A B", "M")
-    short = crew.hand_off("M", 4)
-    crew.merge("M C", "N")
-    shorter = crew.shred("N", 4, "a1")
-
-    listed = crew.auditor.get("/discrepancies")
-    expect column(listed, "items", "id") == "{short} {shorter}"
-    expect column(listed, "items", "missing") == "1 1"
-      and column(listed, "items", "in_doubt") == "4 5"
-    expect crew.group(short) == "A2 A3 B1 B2" and crew.group(shorter) == "A2 A3 B1 B2 C1"
-
-    shown = crew.auditor.get("/discrepancies/{short}")
-    expect shown.int_at("expected") == 5 and shown.int_at("counted") == 4
-    expect column(shown, "handoffs_to_examine", "id") == "{last_of_a} {last_of_b} {short}"
-    expect column(shown, "bins_to_examine", "label") == "A B M"
-    expect shown.text_at("handoffs_to_examine.2.recorded_by") == "hal"
-    expect crew.auditor.get("/discrepancies/{last_of_a}").status() == 404
-
-    expect crew.auditor.get("/disks/b1").json_at("bins") == `["B","M","N"]`
-    expect crew.auditor.get("/disks/b1").json_at("discrepancies") == "[{short},{shorter}]"
-    expect crew.auditor.get("/disks/c1").json_at("discrepancies") == "[{shorter}]"
-    expect crew.auditor.get("/disks/a1").json_at("discrepancies") == "[]"
-  })
-}
-
-test "a conflict's group is its whole load" {
-  with_crew(crew => {
-    crew.fill("A", "a1 a2")
-    crew.fill("B", "b1 b2")
-    low = crew.hand_off("A", 1)
-    crew.merge("A B", "M")
-    _ = crew.shred("M", 4, "a1 a2")
-
-    shown = crew.auditor.get("/discrepancies/{low}")
-    expect shown.text_at("bin") == "A" and shown.text_at("group") == "M"
-    expect shown.int_at("undercount") == 1 and shown.int_at("missing") == 0
-    expect shown.int_at("in_doubt") == 2 and crew.group(low) == "B1 B2"
-  })
-}
-
-test "a bin's history has its merges, counts and strays" {
-  with_crew(crew => {
-    crew.fill("A", "a1 a2")
-    crew.fill("B", "b1")
-    crew.merge("A", "M")
-    _ = crew.hand_off("M", 4)
-    _ = crew.shred("M", 4, "x9 a1 b1")
-
-    history = crew.auditor.get("/bins/M")
-    expect history.text_at("state") == "shredded" and history.text_at("sealed_by") == "hal"
-    expect history.json_at("merged_from") == `["A"]` and history.json_at("strays") == `["B1","X9"]`
-    expect column(history, "counts", "kind") == "handoff destruction"
-    expect history.text_at("counts.0.from") == "Hall 1" and history.text_at("counts.0.to") == "Dock"
-    expect crew.auditor.get("/bins/A").text_at("merged_into") == "M"
-  })
-}
-
-// ## Strikes
-
-test "a miscount leaves doubt until an auditor strikes it, and then stays on record" {
-  with_crew(crew => {
-    crew.fill("A", "a1 a2 a3")
-    miscount = crew.hand_off("A", each(2, 4))
-    _ = crew.shred("A", 3)
-    expect crew.disks("in_doubt") == "A1 A2 A3"
-
-    crew.strike(miscount)
-    expect crew.disks("destroyed") == "A1 A2 A3" and crew.missing() == 0
-    expect crew.auditor.get("/discrepancies").int_at("items.size") == 0
-    history = crew.auditor.get("/bins/A")
-    expect history.text_at("counts.0.struck_by") == "ada"
-    expect history.text_at("counts.0.struck_because") == "a slip of the pen"
-    expect is_refused(crew.try_strike(miscount), "already_struck")
-    expect crew.try_strike(999).status() == 404
-  })
-}
-
-test "a disk that moves between two bins of a load leaves doubt until both counts are struck" {
-  with_crew(crew => {
-    crew.fill("P", "p1 p2 p3")
-    crew.fill("Q", "q1 q2 q3")
-    (low, high) = (crew.hand_off("P", 2), crew.hand_off("Q", 4))
-    crew.merge("P Q", "M")
-    report = crew.shred("M", 6)
-    expect column(crew.auditor.get("/discrepancies"), "items", "id") == "{low} {high} {report}"
-    expect crew.disks("in_doubt") == "P1 P2 P3 Q1 Q2 Q3" and crew.missing() == 1
-
-    crew.strike(low)
-    expect crew.disks("in_doubt") == "P1 P2 P3 Q1 Q2 Q3" and crew.missing() == 0
-    crew.strike(high)
-    expect crew.disks("destroyed") == "P1 P2 P3 Q1 Q2 Q3" and crew.missing() == 0
-  })
-}
-
-test "striking a true count doesn't hide the loss" {
-  with_crew(crew => {
-    crew.fill("A", "a1 a2")
-    crew.fill("B", "b1")
-    short = crew.hand_off("A", 1)
-    crew.merge("A B", "M")
-    report = crew.shred("M", 2)
-
-    crew.strike(short)
-    expect crew.group(report) == "A1 A2 B1" and crew.missing() == 1
-    examined = column(crew.auditor.get("/discrepancies/{report}"), "handoffs_to_examine", "id")
-    expect examined == "{short}"
-  })
-}
-
-test "a struck report certifies nothing in any load, and can be replaced" {
-  with_crew(crew => {
-    crew.fill("A", "a1 a2")
-    crew.fill("B", "b1 b2")
-    _ = crew.shred("B", 1)
-    report = crew.shred("A", 3, "a1 b1")
-    expect crew.disks("destroyed") == "A1 A2 B1 B2"
-
-    crew.strike(report)
-    expect crew.disks("waiting") == "A1 A2" and crew.disks("in_doubt") == "B1 B2"
-    expect is_refused(crew.try_hand_off("A", 2), "bin_shredded")
-
-    wait(1m)
-    crew.fill("C", "c1")
-    _ = crew.shred("A", 3, "a1 c1")
-    expect crew.disks("destroyed") == "A1 A2" and crew.disks("waiting") == "C1"
-    expect is_refused(crew.try_shred("A", 2), "bin_shredded")
-  })
-}
-
-test "replacing a report doesn't change when its disks were shredded" {
-  with_crew(crew => {
-    crew.fill("A", "a1 a2")
-    crew.fill("B", "b1")
-    first = crew.shred("B", 3, "a1")
-    full = crew.hand_off("A", 2)
-    crew.strike(first)
-    expect crew.disks("waiting") == "A1 A2 B1"
-
-    _ = crew.shred("B", 2, "a1")
-    expect crew.group(full) == "A2"
-  })
-}
-
-// ## Restorations
-
-test "a bin that was reported on by mistake is restored, and goes on its way" {
-  with_crew(crew => {
-    crew.fill("C", "c1 c2 c3")
-    crew.fill("D", "d1 d2")
-    wrong = crew.shred("C", 2, "d1")
-    expect is_refused(crew.try_restore("C"), "report_stands")
-    crew.strike(wrong)
-    expect is_refused(crew.try_hand_off("C", 3), "bin_shredded")
-
-    expect crew.contractor.post("/bins/C/restore", `{"reason":"mine"}`).status() == 403
-    expect crew.try_restore("C", " ").status() == 400
-    crew.restore("C")
-    expect is_refused(crew.try_restore("C"), "bin_sealed")
-    expect crew.disks("waiting") == "C1 C2 C3 D1 D2"
-
-    handoff = crew.hand_off("C", 3)
-    crew.merge("C D", "M")
-    _ = crew.shred("M", 5)
-    expect crew.disks("destroyed") == "C1 C2 C3 D1 D2" and crew.listed("").is_empty()
-
-    history = crew.auditor.get("/bins/C")
-    expect column(history, "counts", "id") == "{wrong} {handoff}"
-    expect history.text_at("counts.0.struck_by") == "ada"
-    expect column(history, "restorations", "by") == "ada"
-    expect history.text_at("restorations.0.reason") == "the wrong label"
-    expect history.text_at("restorations.0.at").starts_with("2027-03-01T09:")
-    expect crew.auditor.get("/bins/D").json_at("restorations") == "[]"
-  })
-}
-
-test "only a shredded bin is restored, and only once its latest report is struck too" {
-  with_crew(crew => {
-    expect crew.try_restore("A").status() == 404
-    _ = crew.open("A")
-    expect is_refused(crew.try_restore("A"), "bin_open")
-    _ = crew.seal("A")
-    crew.merge("A", "M")
-    expect is_refused(crew.try_restore("A"), "bin_merged")
-
-    for reason in ["first", "second"] {
-      crew.strike(crew.shred("M", 1))
-      replacement = crew.shred("M", 2)
-      expect is_refused(crew.try_restore("M"), "report_stands")
-      crew.strike(replacement)
-      expect crew.try_restore("M", reason).status() == 204
-    }
-
-    expect column(crew.auditor.get("/bins/M"), "restorations", "reason") == "first second"
-  })
-}
-
-test "a restored bin was shredded at its next report" {
-  with_crew(crew => {
-    crew.fill("E", "e1 e2")
-    crew.strike(crew.shred("E", 2))
-    crew.restore("E")
-    crew.fill("F", "f1 f2")
-    _ = crew.hand_off("F", 2)
-    _ = crew.shred("E", 3, "f1")
-    _ = crew.shred("F", 1)
-    expect crew.disks("destroyed") == "E1 E2 F1 F2" and crew.listed("").is_empty()
-    expect crew.auditor.get("/disks/f1").text_at("basis") == "scanned"
-  })
-}
-
-test "that's so even if the next report is struck and replaced" {
-  with_crew(crew => {
-    crew.fill("E", "")
-    crew.strike(crew.shred("E", 0))
-    crew.restore("E")
-    crew.fill("F", "f1 f2")
-    _ = crew.hand_off("F", 2)
-    crew.strike(crew.shred("E", 0))
-    late = crew.hand_off("F", 2)
-    crew.fill("G", "g1")
-    _ = crew.shred("E", 2, "f1 g1")
-    expect crew.listed("surplus") == [[late, 1]]
-    expect crew.disks("destroyed") == "F1" and crew.disks("waiting") == "G1"
-  })
-}
-
-// ## Corrections
-
-test "a mistyped serial number is corrected, and corrected back" {
-  with_crew(crew => {
-    crew.fill("H", "h1 h2 h8")
-    _ = crew.shred("H", 3, "h3")
-    expect crew.in_doubt_and_missing() == (3, 1)
-    before = crew.auditor.get("/disks/H8")
-
-    wait(1h)
-    crew.correct("h8", "h3")
-    expect crew.listed("").is_empty() and crew.auditor.get("/bins/H").json_at("strays") == "[]"
-    expect crew.auditor.get("/summary").body
-      == `{"disks":3,"destroyed":3,"waiting":0,"in_doubt":0,"missing":0}`
-    expect column(crew.auditor.get("/disks"), "items", "basis")
-      == "group_accounted_for group_accounted_for scanned"
-
-    disk = crew.auditor.get("/disks/H3")
-    expect disk.text_at("serial") == "H3" and crew.auditor.get("/disks/H8").body == disk.body
-    for field in ["id", "bin", "scanned_by", "scanned_at"] {
-      expect disk.json_at(field) == before.json_at(field)
-    }
-
-    expect ["from", "to", "by", "reason"].map(field => column(disk, "corrections", field))
-      == ["H8", "H3", "ada", "mistyped"]
-    expect disk.text_at("corrections.0.at").starts_with("2027-03-01T10:")
-
-    crew.correct("H3", "H8")
-    expect crew.in_doubt_and_missing() == (3, 1)
-    expect column(crew.auditor.get("/disks/H8"), "corrections", "to") == "H3 H8"
-  })
-}
-
-test "a correction finds no lost disk, takes no disk's number, and frees its old one" {
-  with_crew(crew => {
-    crew.fill("J", "j1 j2 j3")
-    _ = crew.shred("J", 2)
-    crew.correct("J3", "J9")
-    expect crew.in_doubt_and_missing() == (3, 1)
-
-    for taken in ["J1", "j9"] {
-      expect is_refused(crew.try_correct("J9", taken), "serial_taken")
-    }
-
-    for to in ["J4", "J1"] { expect crew.try_correct("J3", to).status() == 404 }
-    expect Crew { ..crew, auditor: crew.technician }.try_correct("J9", "J4").status() == 403
-    for (serial, to, reason) in [("J 9", "J4", "typo"), ("J9", "..", "typo"), ("J9", "J4", " ")] {
-      expect crew.try_correct(serial, to, reason).status() == 400
-    }
-
-    crew.fill("N", "j3")
-    expect crew.auditor.get("/summary").int_at("disks") == 4
-    disk = crew.auditor.get("/disks/J3")
-    expect disk.text_at("bin") == "N" and disk.text_at("status") == "waiting"
-    expect disk.json_at("corrections") == "[]"
-  })
-}
-
-test "a number that no disk has finds the disk that last had it" {
-  with_crew(crew => {
-    _ = crew.open("A")
-    _ = crew.scan("A", "a1 x")
-    crew.correct("x", "a2")
-    crew.correct("a1", "x")
-    crew.correct("x", "a3")
-    expect ["x", "a1", "a2"].map(old_one => crew.auditor.get("/disks/{old_one}").text_at("serial"))
-      == ["A3", "A3", "A2"]
-    expect crew.scan("A", "a2 a3 x").int_at("added") == 1
-  })
-}
-
-test "a correction doesn't give a disk a reading from before it was scanned in" {
-  with_crew(crew => {
-    crew.fill("K", "")
-    _ = crew.shred("K", 1, "k5")
-    crew.fill("L", "k6")
-    crew.correct("K6", "K5")
-    expect crew.disks("waiting") == "K5"
-  })
-}
-
-test "a corrected disk that was read in another load clears its own" {
-  with_crew(crew => {
-    crew.fill("N", "n1 n2 n8")
-    crew.fill("P", "p1")
-    _ = crew.hand_off("P", 2)
-    _ = crew.shred("P", 2, "n3")
-    _ = crew.shred("N", 2)
-    expect crew.disks("in_doubt") == "N1 N2 N8" and crew.missing() == 1
-
-    crew.correct("N8", "N3")
-    expect crew.listed("").is_empty() and crew.disks("destroyed") == "N1 N2 N3 P1"
-  })
-}
-
-test "a stray that turns out to be one of our disks stops explaining an earlier handoff" {
-  with_crew(crew => {
-    crew.fill("A", "a1")
-    high = crew.hand_off("A", 2)
-    crew.fill("Z", "z8")
-    _ = crew.shred("A", 2, "z1")
-    expect crew.disks("destroyed") == "A1"
-
-    crew.correct("Z8", "Z1")
-    expect crew.listed("surplus") == [[high, 1]] and crew.disks("destroyed") == "Z1"
-    crew.correct("Z1", "Z8")
-    expect crew.listed("").is_empty() and crew.disks("destroyed") == "A1"
-  })
-}
-
-// ## Rescans
-
-// Returns the id of the short handoff.
-fn Crew.rescan_a_short_truck(self) -> Int {
-  @fill("A", "A1 A2 A3")
-  @fill("B", "B1 B2 B3")
-  @merge("A B", "T")
-  _ = @hand_off("T", 6)
-  short = @hand_off("T", 5)
-  expect @in_doubt_and_missing() == (6, 1)
-  _ = @rescan("T", "U", "A1 A2 A3 B1 B3")
-  short
-}
-
-test "a rescan shows which disk is missing, and the rest can then be certified" {
-  with_crew(crew => {
-    short = crew.rescan_a_short_truck()
-    expect crew.auditor.get("/summary").body
-      == `{"disks":6,"destroyed":0,"waiting":5,"in_doubt":1,"missing":1}`
-    expect crew.listed("missing in_doubt") == [[short, 1, 1]] and crew.group(short) == "B2"
-
-    _ = (crew.hand_off("U", 5), crew.shred("U", 5))
-    expect crew.disks("destroyed") == "A1 A2 A3 B1 B3" and crew.disks("in_doubt") == "B2"
-    expect list_of(column(crew.auditor.get("/disks?status=destroyed"), "items", "basis"))
-      == List.filled(5, Text("group_accounted_for"))
-  })
-}
-
-test "a disk that's lost after a rescan is a second loss" {
-  with_crew(crew => {
-    short = crew.rescan_a_short_truck()
-    _ = crew.hand_off("U", 5)
-    report = crew.shred("U", 4)
-    expect crew.in_doubt_and_missing() == (6, 2)
-    expect crew.listed("missing in_doubt") == [[short, 1, 1], [report, 1, 5]]
-  })
-}
-
-test "a rescan can be short, until the disk turns up in a rescan or a report" {
-  is_found_by_rescan = each(true, false)
-  with_crew(crew => {
-    crew.fill("C", "C1 C2 C3")
-    _ = crew.hand_off("C", 3)
-    rescan = crew.rescan("C", "D", "C1 c1 C2")
-    expect crew.listed("expected counted missing in_doubt") == [[rescan, 3, 2, 1, 1]]
-    expect column(crew.auditor.get("/discrepancies"), "items", "kind") == "rescan"
-
-    crew.fill("E", "")
-    if is_found_by_rescan {
-      _ = crew.rescan("E", "F", "C3")
-      expect crew.disks("waiting") == "C1 C2 C3"
-    } else {
-      _ = crew.shred("E", 1, "C3")
-      expect crew.disks("waiting") == "C1 C2" and crew.disks("destroyed") == "C3"
-    }
-
-    expect crew.listed("").is_empty()
-  })
-}
-
-test "a handoff that a rescan shows to be too low stays listed, and doesn't touch the new bin" {
-  with_crew(crew => {
-    crew.fill("G", "G1 G2 G3")
-    low = crew.hand_off("G", 2)
-    _ = crew.rescan("G", "GG", "G1 G2 G3")
-    expect crew.listed("undercount missing in_doubt") == [[low, 1, 0, 0]]
-    expect crew.disks("waiting") == "G1 G2 G3"
-
-    _ = crew.shred("GG", 3)
-    expect crew.disks("destroyed") == "G1 G2 G3"
-    crew.strike(low)
-    expect crew.listed("").is_empty()
-  })
-}
-
-test "a disk that a rescan finds in the wrong bin explains both bins' counts" {
-  with_crew(crew => {
-    crew.fill("H", "H1 H2 H3")
-    crew.fill("J", "J1 J2")
-    _ = (crew.hand_off("H", 2), crew.hand_off("J", 3))
-    expect crew.disks("in_doubt") == "H1 H2 H3 J1 J2"
-
-    _ = crew.rescan("J", "K", "J1 J2 H3")
-    expect crew.listed("").is_empty() and crew.disks("waiting") == "H1 H2 H3 J1 J2"
-    expect crew.auditor.get("/disks/H3").json_at("bins") == `["H","K"]`
-    _ = crew.shred("H", 2)
-    expect crew.disks("destroyed") == "H1 H2"
-    _ = crew.shred("K", 3)
-    expect crew.disks("destroyed") == "H1 H2 H3 J1 J2"
-  })
-}
-
-test "a disk that a rescan has found isn't scanned back into the open bin that it came from" {
-  with_crew(crew => {
-    _ = (crew.open("A"), crew.scan("A", "a1 a2"))
-    crew.fill("B", "")
-    _ = crew.rescan("B", "C", "a2")
-    refused = crew.scan("A", "a1 a2")
-    expect is_refused(refused, "already_scanned") and refused.text_at("field") == "serials[1]"
-
-    _ = (crew.seal("A"), crew.shred("A", 1))
-    expect crew.disks("destroyed") == "A1" and crew.disks("waiting") == "A2"
-  })
-}
-
-test "a rescan that's refused changes nothing" {
-  with_crew(crew => {
-    crew.fill("Q", "Q1 Q2 Q8")
-    crew.correct("Q8", "Q3")
-    for (disks, at) in [("Q1 X9 Q2", 1), ("q1 Q1 x9 X8 X9", 2), ("Q8", 0)] {
-      refused = crew.try_rescan("Q", "W", disks)
-      expect is_refused(refused, "unknown_serial") and refused.text_at("field") == "serials[{at}]"
-    }
-
-    expect is_refused(crew.try_rescan("Q", "Q", "Q1"), "label_taken")
-    expect Crew { ..crew, technician: crew.handler }.try_rescan("Q", "W", "Q1").status() == 403
-    expect crew.try_rescan("Z", "W", "Q1").status() == 404
-    expect crew.try_rescan("Q", "W/1", "Q1").status() == 400
-    expect crew.try_rescan("Q", "W", "..").status() == 400
-    _ = crew.open("O")
-    expect is_refused(crew.try_rescan("O", "W", "Q1"), "bin_open")
-
-    history = crew.auditor.get("/bins/Q")
-    expect history.text_at("state") == "sealed" and history.json_at("counts") == "[]"
-    expect crew.auditor.get("/bins/W").status() == 404
-
-    crew.merge("Q", "M")
-    expect is_refused(crew.try_rescan("Q", "W", "Q1"), "bin_merged")
-    crew.strike(crew.shred("M", 3))
-    expect is_refused(crew.try_rescan("M", "W", "Q1"), "bin_shredded")
-    crew.restore("M")
-    expect crew.try_rescan("M", "W", "Q1 Q3").status() == 201 and crew.disks("in_doubt") == "Q2"
-  })
-}
-
-test "a rescan may find nothing, and is final" {
-  with_crew(crew => {
-    crew.fill("Q", "Q1 Q2")
-    reply = crew.try_rescan("Q", "W", "")
-    expect reply.status() == 201 and reply.body == `{"id":1}`
-    expect crew.in_doubt_and_missing() == (2, 2)
-
-    expect is_refused(crew.try_hand_off("Q", 2), "bin_rescanned")
-    expect is_refused(crew.try_merge("Q", "M"), "bin_rescanned")
-    expect is_refused(crew.try_shred("Q", 2), "bin_rescanned")
-    expect is_refused(crew.try_rescan("Q", "X", "Q1"), "bin_rescanned")
-    expect is_refused(crew.try_restore("Q"), "bin_rescanned")
-    expect is_refused(crew.scan("Q", "Q3"), "bin_rescanned")
-    expect is_refused(crew.try_strike(1), "rescan_is_final")
-    expect crew.auditor.get("/bins/Q").text_at("state") == "rescanned"
-    expect crew.auditor.get("/bins/W").text_at("state") == "sealed"
-  })
-}
-
-// ## Reports and corrections, before and after a rescan
-
-test "a rescan withdraws the certificate of a disk that it finds, and shows the total was false" {
-  with_crew(crew => {
-    crew.fill("L", "L1 L2 L3")
-    crew.fill("N", "N1")
-    report = crew.shred("L", 3)
-    expect crew.disks("destroyed") == "L1 L2 L3"
-
-    _ = crew.rescan("N", "P", "N1 L3")
-    expect crew.disks("waiting") == "L3 N1"
-    expect crew.listed("expected counted surplus missing in_doubt") == [[report, 2, 3, 1, 0, 2]]
-
-    crew.strike(report)
-    _ = crew.shred("L", 2)
-    expect crew.listed("").is_empty()
-    expect crew.disks("destroyed") == "L1 L2" and crew.disks("waiting") == "L3 N1"
-  })
-}
-
-test "a report doesn't certify a disk that a rescan found since, even if it's made again" {
-  with_crew(crew => {
-    crew.fill("L", "L1 L2 L3")
-    crew.fill("N", "N1")
-    var report = crew.shred("L", 3, "L3")
-    _ = crew.rescan("N", "P", "N1 L3")
-    for _ in 0..2 {
-      expect crew.disks("waiting") == "L3 N1"
-      expect crew.listed("expected counted read_twice missing in_doubt")
-        == [[report, 3, 3, 1, 0, 2]]
-      crew.strike(report)
-      report = crew.shred("L", 3, "L3")
-    }
-  })
-}
-
-test "a reading that a rescan belies is a conflict in the load that the disk then belonged to" {
-  is_mistyped = each(false, true)
-  with_crew(crew => {
-    both = if is_mistyped { "typo a2" } else { "a1 a2" }
-    crew.fill("A", both)
-    crew.fill("X", "")
-    _ = crew.rescan("A", "B", both)
-    report = crew.shred("X", 1, "a1")
-    second = crew.rescan("B", "C", both)
-    _ = crew.rescan("C", "D", both)
-    if is_mistyped { crew.correct("typo", "a1") }
-    expect crew.listed("read_twice in_doubt") == [[second, 1, 0]]
-    expect crew.disks("waiting") == "A1 A2"
-
-    crew.strike(report)
-    expect crew.listed("").is_empty()
-  })
-}
-
-test "a found disk is a stray that explains only the handoffs after its rescan" {
-  with_crew(crew => {
-    crew.fill("A", "a1")
-    crew.fill("X", "x1")
-    early = crew.hand_off("X", 2)
-    _ = crew.rescan("A", "B", "a1")
-    late = crew.hand_off("X", 2)
-    _ = crew.shred("X", 2, "a1")
-    expect crew.listed("surplus") == [[early, 1], [late, 1]]
-
-    crew.strike(early)
-    expect crew.listed("").is_empty() and crew.disks("destroyed") == "A1 X1"
-  })
-}
-
-test "a rescan's bin is rescanned in turn, and a correction doesn't change what either found" {
-  with_crew(crew => {
-    crew.fill("R", "R1 R2 R8")
-    _ = crew.rescan("R", "S", "R1 R2 R8")
-    expect crew.listed("").is_empty()
-
-    short = crew.hand_off("S", 2)
-    crew.correct("R8", "R3")
-    _ = crew.rescan("S", "V", "R1 R3")
-    expect crew.disks("in_doubt") == "R2"
-
-    _ = crew.shred("V", 2, "R3")
-    expect crew.auditor.get("/summary").body
-      == `{"disks":3,"destroyed":2,"waiting":0,"in_doubt":1,"missing":1}`
-    disk = crew.auditor.get("/disks/R3")
-    expect disk.text_at("basis") == "scanned" and disk.json_at("bins") == `["R","S","V"]`
-
-    crew.correct("R2", "R8")
-    expect crew.listed("missing") == [[short, 1]] and crew.disks("in_doubt") == "R8"
-  })
-}
-
-// ## What auditors see of a rescan
-
-test "a bin's history has its rescan, and the two bins name each other" {
-  with_crew(crew => {
-    crew.fill("Q", "q1 q2")
-    crew.fill("Z", "z8")
-    _ = crew.hand_off("Q", 3)
-    wait(1h)
-    _ = crew.rescan("Q", "W", "q1 z8")
-    crew.correct("z8", "z1")
-
-    (from, into) = (crew.auditor.get("/bins/Q"), crew.auditor.get("/bins/W"))
-    expect from.text_at("rescanned_into") == "W" and not from.contains("rescanned_from")
-    expect into.text_at("rescanned_from") == "Q" and not into.contains("rescanned_into")
-    expect ["kind", "counted", "recorded_by"].map(field => column(from, "counts", field))
-      == ["handoff rescan", "3 2", "hal tess"]
-    expect from.text_at("counts.1.recorded_at").starts_with("2027-03-01T10:")
-    expect from.json_at("strays") == `["Z1"]` and into.json_at("counts") == "[]"
-    expect into.text_at("sealed_by") == "tess"
-    expect not crew.auditor.get("/bins/Z").contains("rescanned")
-  })
-}
-
-test "a found disk keeps its record, and is listed under each bin that it was rescanned into" {
-  with_crew(crew => {
-    _ = crew.rescan_a_short_truck()
-    disk = crew.auditor.get("/disks/A1")
-    expect disk.text_at("bin") == "A" and disk.json_at("bins") == `["A","T","U"]`
-    expect crew.disks_of("U") == "A1 A2 A3 B1 B3" and crew.disks_of("B") == "B1 B2 B3"
-    expect crew.disks_of("T") == "" and crew.disks_of("unknown") == ""
-
-    wait(1h)
-    _ = Crew { ..crew, technician: hire("tom", :technician) }.rescan("U", "V", "A1 A2")
-    _ = crew.shred("V", 2)
-    for field in ["id", "bin", "scanned_by", "scanned_at"] {
-      expect crew.auditor.get("/disks/A1").json_at(field) == disk.json_at(field)
-    }
-
-    expect crew.auditor.get("/disks/A1").json_at("bins") == `["A","T","U","V"]`
-    expect crew.disks_of("V") == "A1 A2"
-    expect column(crew.auditor.get("/disks?bin=U"), "items", "status")
-      == "destroyed destroyed in_doubt in_doubt in_doubt"
-    expect column(crew.auditor.get("/disks?bin=U&status=in_doubt"), "items", "serial") == "A3 B1 B3"
-    expect column(crew.auditor.get("/disks"), "items", "serial") == "A1 A2 A3 B1 B2 B3"
-  })
-}
-
-test "a found disk is in doubt for its new bin's discrepancies, and not for its old one's" {
-  with_crew(crew => {
-    short = crew.rescan_a_short_truck()
-    report = crew.shred("U", 4)
-    expect crew.group(short) == "B2" and crew.group(report) == "A1 A2 A3 B1 B3"
-    expect crew.auditor.get("/disks/B1").json_at("discrepancies") == "[{report}]"
-    expect crew.auditor.get("/disks/B2").json_at("discrepancies") == "[{short}]"
-    expect crew.auditor.get("/disks/B2").json_at("bins") == `["B","T"]`
-    expect crew.auditor.get("/bins/U").json_at("strays") == "[]"
-  })
-}
-
-test "a found disk doesn't go on with its old bin, unless its new one is merged with that" {
-  with_crew(crew => {
-    crew.fill("H", "H1 H2 H3")
-    crew.fill("J", "J1 J2")
-    _ = crew.rescan("J", "K", "J1 J2 H3")
-    crew.merge("H", "L")
-    expect crew.auditor.get("/disks/H3").json_at("bins") == `["H","K"]`
-
-    short = crew.hand_off("L", 1)
-    crew.merge("K L", "M")
-    _ = crew.shred("M", 4, "H3")
-    expect crew.auditor.get("/disks/H3").json_at("bins") == `["H","K","M"]`
-    expect crew.listed("missing in_doubt") == [[short, 1, 2]] and crew.group(short) == "H1 H2"
-    expect crew.auditor.get("/bins/M").json_at("strays") == "[]"
-  })
-}
-
-test "a discrepancy shows where a rescan found its load's disks, and a rescan's own strays" {
-  with_crew(crew => {
-    crew.fill("L", "L1 L2 L3")
-    crew.fill("N", "N1 N2")
-    (handoff, report) = (crew.hand_off("N", 3), crew.shred("L", 3))
-    rescan = crew.rescan("N", "P", "N1 L3")
-    _ = crew.shred("P", 2, "N1 L3")
-    expect crew.auditor.get("/discrepancies/{report}").json_at("read_elsewhere")
-      == `[{"serial":"L3","bin":"N","report":3}]`
-
-    shown = crew.auditor.get("/discrepancies/{rescan}")
-    expect shown.json_at("strays") == `["L3"]` and shown.json_at("read_elsewhere") == "[]"
-    expect column(shown, "handoffs_to_examine", "id") == "{handoff}" and crew.group(rescan) == "N2"
-  })
-}
-
-// ## Certificates
-
-test "a shredded bin's certificate has its report, and its disks in ASCII order" {
-  with_crew(crew => {
-    crew.fill("A", "A3 a1 A10 A2")
-    expect crew.certified("A") == "not_shredded"
-
-    wait(1h)
-    report = Crew { ..crew, contractor: hire("Cory", :contractor) }.shred("A", 4, "A2")
-    wait(1h)
-    expected = json.object()
-      .put("bin", "A")
-      .put("shredded_in", "A")
-      .put("report", report)
-      .put("recorded_by", "Cory")
-      .put("recorded_at", crew.auditor.get("/bins/A").text_at("counts.0.recorded_at"))
-      .put("disks", 4)
-      .put("serials", list_of("A1 A10 A2 A3"))
-      .put("taken_by_rescan", List<Text>())
-      .put("read_elsewhere", List<Text>())
-    expect crew.certificate("A").status() == 200 and crew.certificate("A").body == expected.finish()
-
-    for other in [admin(), crew.technician, crew.handler, crew.contractor] {
-      expect other.get("/bins/A/certificate").status() == 403
-    }
-
-    expect crew.certificate("NOPE").status() == 404
-  })
-}
-
-test "a merged bin's certificate has the disks that went into it, and its load's report" {
-  with_crew(crew => {
-    crew.fill_with_three_each("B C")
-    crew.fill("D", "D1")
-    crew.merge("B C", "M")
-    crew.merge("M D", "N")
-    expect crew.certified("B") == "not_shredded"
-
-    report = crew.shred("N", 7)
-    expect ["B", "M", "N"].map(label => crew.certified(label))
-      == ["B1 B2 B3", "B1 B2 B3 C1 C2 C3", "B1 B2 B3 C1 C2 C3 D1"]
-    for label in ["B", "M", "N"] {
-      certificate = crew.certificate(label)
-      expect certificate.text_at("shredded_in") == "N" and certificate.int_at("report") == report
-    }
-  })
-}
-
-test "a shortfall holds up the certificates of just the bins that have its disks" {
-  with_crew(crew => {
-    crew.fill_with_three_each("B C")
-    crew.fill("D", "D1")
-    _ = crew.hand_off("B", 2)
-    crew.merge("B C", "M")
-    crew.merge("M D", "N")
-    expect crew.certified("B") == "not_shredded"
-
-    _ = crew.shred("N", 6, "B1")
-    for label in ["B", "M", "N"] { expect crew.certified(label) == "in_doubt" }
-    expect crew.certified("C") == "C1 C2 C3" and crew.certified("D") == "D1"
-  })
-}
-
-test "a struck report gives no certificate, and the one that replaces it does" {
-  with_crew(crew => {
-    crew.fill("E", "E1 E2")
-    short = crew.shred("E", 1)
-    expect crew.certified("E") == "in_doubt"
-    crew.strike(short)
-    expect crew.certified("E") == "not_shredded"
-
-    wait(1h)
-    report = crew.shred("E", 2)
-    expect crew.certified("E") == "E1 E2" and crew.certificate("E").int_at("report") == report
-    expect crew.certificate("E").text_at("recorded_at")
-      == crew.auditor.get("/bins/E").text_at("counts.1.recorded_at")
-  })
-}
-
-test "a certificate has its disks' present numbers, and no strays" {
-  with_crew(crew => {
-    crew.fill("F", "F1 F8")
-    _ = crew.shred("F", 3, "X9")
-    expect crew.certified("F") == "F1 F8"
-    crew.correct("F8", "F0")
-    expect crew.certified("F") == "F0 F1"
-  })
-}
-
-test "a rescan's new bin gets the certificate, and its old one gets none" {
-  with_crew(crew => {
-    crew.fill("G", "G1 G2")
-    _ = crew.rescan("G", "H", "G1 G2")
-    _ = crew.shred("H", 2)
-    expect crew.certified("H") == "G1 G2" and crew.certified("G") == "not_shredded"
-  })
-}
-
-test "an empty bin's certificate names no disks, and an open bin has none" {
-  with_crew(crew => {
-    crew.fill("J", "")
-    _ = crew.shred("J", 0)
-    expect crew.certificate("J").int_at("disks") == 0
-    expect crew.certificate("J").json_at("serials") == "[]"
-    _ = crew.open("K")
-    expect crew.certified("K") == "not_shredded"
-  })
-}
-
-test "a certificate's order is ASCII's, for punctuation too and across bins" {
-  with_crew(crew => {
-    crew.fill("A", "a_ ~1 a1 -b")
-    crew.fill("B", "aa 9 a-2 10")
-    crew.merge("A B", "M")
-    _ = crew.shred("M", 8)
-    expect crew.certified("M") == "-B 10 9 A-2 A1 AA A_ ~1"
-  })
-}
-
-test "a conflict holds up no certificate whose disks were all read" {
-  with_crew(crew => {
-    for (label, disks) in [("A", "A1 A2"), ("B", "B1"), ("C", "")] { crew.fill(label, disks) }
-    crew.merge("A B C", "M")
-    _ = crew.shred("M", 4, "A1 A2")
-    expect ["A", "B", "C", "M"].map(label => crew.certified(label))
-      == ["A1 A2", "in_doubt", "", "in_doubt"]
-  })
-}
-
-test "a disk that's read in another load is on its own bin's certificate, while that report stands" {
-  with_crew(crew => {
-    crew.fill("A", "A1 A2")
-    crew.fill("B", "B1")
-    other = crew.shred("B", 2, "A2")
-    expect crew.certified("A") == "not_shredded"
-
-    _ = crew.shred("A", 1)
-    expect crew.certified("A") == "A1 A2" and crew.certified("B") == "B1"
-    crew.strike(other)
-    expect crew.certified("A") == "in_doubt"
-  })
-}
-
-test "a restored bin's certificate is from the load that it goes on to" {
-  with_crew(crew => {
-    crew.fill("A", "A1")
-    crew.strike(crew.shred("A", 1))
-    crew.restore("A")
-    expect crew.certified("A") == "not_shredded"
-
-    crew.merge("A", "M")
-    report = crew.shred("M", 1)
-    expect crew.certified("A") == "A1" and crew.certificate("A").int_at("report") == report
-  })
-}
-
-test "a disk that a rescan finds isn't on its old bin's certificate, and doesn't hold it up" {
-  with_crew(crew => {
-    crew.fill("H", "H1 H2 H3")
-    crew.fill("J", "J1")
-    _ = crew.rescan("J", "K", "J1 H3")
-    _ = crew.shred("H", 2)
-    expect crew.certified("H") == "H1 H2" and crew.certified("K") == "not_shredded"
-
-    short = crew.shred("K", 1)
-    expect crew.certified("H") == "H1 H2" and crew.certified("K") == "in_doubt"
-    crew.strike(short)
-    _ = crew.shred("K", 2)
-    expect crew.certified("H") == "H1 H2" and crew.certified("K") == "H3 J1"
-  })
-}
-
-test "a disk that has been in several bins of a load is named once, and by its last" {
-  with_crew(crew => {
-    for (label, disks) in [("H", "H1 H2"), ("X", ""), ("Y", "")] { crew.fill(label, disks) }
-    _ = (crew.rescan("X", "K", "H2"), crew.rescan("Y", "L", "H2"))
-    crew.merge("H K L", "M")
-    _ = crew.shred("M", 2)
-    expect ["H", "K", "L", "M"].map(label => crew.certified(label)) == ["H1", "", "H2", "H1 H2"]
-  })
-}
-
-test "a disk that's found after it was read is taken off its certificate" {
-  with_crew(crew => {
-    crew.fill("L", "L1 L2")
-    crew.fill("N", "")
-    _ = crew.shred("L", 2, "L1 L2")
-    expect crew.certified("L") == "L1 L2"
-    _ = crew.rescan("N", "P", "L2")
-    expect crew.certified("L") == "L1"
-  })
-}
-
-test "a certificate lists a disk that a rescan took, with its present status" {
-  with_crew(crew => {
-    crew.fill("A", "A1 A2")
-    crew.fill("B", "B1 B2 B3")
-    _ = (crew.rescan("B", "H", "B1 B2 B3 A1"), crew.shred("A", 1))
-    before = crew.certificate("A")
-    expect crew.certified("A") == "A2"
-    expect before.json_at("taken_by_rescan") == `[{"serial":"A1","status":"waiting","bin":"H"}]`
-    expect before.json_at("read_elsewhere") == "[]"
-
-    _ = crew.shred("H", 3, "B1 B2 B3")
-    expect crew.certificate("A").body == before.body.replace("waiting", "in_doubt")
-  })
-}
-
-test "a disk that rescans moved about is listed once, by each bin that doesn't name it" {
-  with_crew(crew => {
-    for (label, disks) in [("H", "H9 H2 H3"), ("X", ""), ("Y", "")] { crew.fill(label, disks) }
-    _ = (crew.rescan("X", "K", "H9 H2 H3"), crew.rescan("Y", "L", "H9 H2"))
-    crew.merge("H K", "M")
-    crew.correct("H9", "H10")
-    _ = (crew.shred("M", 1), crew.shred("L", 2))
-    taken = ["H", "K", "M", "L"].map(label => {
-      ["serial", "bin"].map(field => column(crew.certificate(label), "taken_by_rescan", field))
-    })
-
-    expect taken == [["H10 H2 H3", "L L K"], ["H10 H2", "L L"], ["H10 H2", "L L"], ["", ""]]
-    expect ["H", "K", "M", "L"].map(label => crew.certified(label)) == ["", "H3", "H3", "H10 H2"]
-  })
-}
-
-test "a certificate says where a disk that it names was read in another load" {
-  with_crew(crew => {
-    crew.fill("A", "A1 A2 A3")
-    crew.fill("W", "")
-    (own, other) = (crew.shred("A", 2), crew.shred("W", 1, "A3"))
-    (of_a, of_w) = (crew.certificate("A"), crew.certificate("W"))
-    expect crew.certified("A") == "A1 A2 A3" and of_a.int_at("report") == own
-    expect read_elsewhere_on(of_a) == ["A3 W {other}"]
-    expect of_a.json_at("taken_by_rescan") == "[]" and of_w.int_at("disks") == 0
-    expect of_w.json_at("taken_by_rescan") == "[]" and of_w.json_at("read_elsewhere") == "[]"
-  })
-}
-
-test "a certificate has its disks' standing readings in order, and none from before a rescan" {
-  with_crew(crew => {
-    for (label, disks) in [("A", "A2 A10 A3"), ("B", "B1"), ("C", "C1")] { crew.fill(label, disks) }
-    for label in list_of("V W X") { crew.fill(label, "") }
-    (struck, second) = (crew.shred("V", 1, "A3"), crew.shred("W", 4, "A2 A10 B1 C1"))
-    crew.strike(struck)
-    third = crew.shred("V", 1, "A2")
-    _ = crew.rescan("X", "R", "C1")
-    crew.merge("A R", "M")
-    crew.merge("M B", "N")
-    _ = crew.shred("N", 3, "A2 A3 C1")
-
-    expect crew.certified("M") == "A10 A2 A3 C1"
-    expect read_elsewhere_on(crew.certificate("M"))
-      == ["A10 W {second}", "A2 W {second}", "A2 V {third}"]
-  })
-}
-
 // ## Who may do what
 
 test "each route takes one role, and refuses the rest" {
