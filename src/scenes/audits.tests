@@ -1,6 +1,6 @@
 // What auditors see of disks, discrepancies and bins.
 import /src/main
-import ./crew { column, with_crew }
+import ./crew { Crew, column, with_crew }
 
 with main
 
@@ -80,5 +80,29 @@ test "a bin's history has its merges, counts and strays" {
     expect column(history, "counts", "kind") == "handoff destruction"
     expect history.text_at("counts.0.from") == "Hall 1" and history.text_at("counts.0.to") == "Dock"
     expect crew.auditor.get("/bins/A").text_at("merged_into") == "M"
+  })
+}
+
+// One field of each item, on each of a list's pages. `path` ends in its query.
+fn Crew.pages(self, path: Str, field: Str) -> List<Text> {
+  var page = @auditor.get(path)
+  var pages: List<Text> = [column(page, "items", field)]
+  while page.contains(`"next"`) {
+    page = @auditor.get("{path}&after={page.text_at("next")}")
+    pages.push(column(page, "items", field))
+  }
+
+  pages
+}
+
+test "discrepancies, a group and a bin's disks are each listed a page at a time" {
+  with_crew(crew => {
+    crew.fill("A", "A1 A2 A3 A4 A5")
+    (first, second) = (crew.hand_off("A", 4), crew.hand_off("A", 3))
+    report = crew.shred("A", 2, "A2")
+
+    expect crew.pages("/discrepancies?limit=2", "id") == ["{first} {second}", "{report}"]
+    expect crew.pages("/discrepancies/{first}/disks?limit=3", "serial") == ["A1 A3 A4", "A5"]
+    expect crew.pages("/disks?bin=A&status=in_doubt&limit=3", "serial") == ["A1 A3 A4", "A5"]
   })
 }

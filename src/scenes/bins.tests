@@ -45,3 +45,13 @@ test "only sealed bins are merged, once each, and into a new bin" {
     expect is_refused(crew.scan("M", "m1"), "bin_sealed")
   })
 }
+
+test "labels that differ only in case are of different bins" {
+  with_crew(crew => {
+    crew.fill_with_three_each("A")
+    crew.fill("a", "X1")
+    _ = crew.shred("a", 1)
+    expect crew.certified("a") == "X1" and crew.certified("A") == "not_shredded"
+    expect crew.disks_of("a") == "X1"
+  })
+}

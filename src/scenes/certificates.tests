@@ -258,3 +258,16 @@ test "a certificate has its disks' standing readings in order, and none from bef
       == ["A10 W {second}", "A2 W {second}", "A2 V {third}"]
   })
 }
+
+test "a disk that a rescan missed, and that's then read in an empty bin, is on no certificate" {
+  with_crew(crew => {
+    crew.fill_with_three_each("A")
+    _ = (crew.rescan("A", "H", "A1 A2"), crew.shred("H", 2))
+    crew.fill("W", "")
+    _ = crew.shred("W", 1, "A3")
+
+    expect crew.disks("destroyed") == "A1 A2 A3" and crew.missing() == 0
+    expect crew.listed("").is_empty()
+    expect ["A", "H", "W"].map(label => crew.certified(label)) == ["not_shredded", "A1 A2", ""]
+  })
+}

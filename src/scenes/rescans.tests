@@ -97,6 +97,17 @@ test "a disk that a rescan finds in the wrong bin explains both bins' counts" {
   })
 }
 
+test "a rescan under the wrong label is short, until the other bin is rescanned with its disks" {
+  with_crew(crew => {
+    crew.fill_with_three_each("A B")
+    mislabeled = crew.rescan("B", "H", "A1 A2 A3")
+    expect crew.listed("missing in_doubt") == [[mislabeled, 3, 3]]
+
+    _ = crew.rescan("A", "J", "B1 B2 B3")
+    expect crew.listed("").is_empty() and crew.disks("waiting") == "A1 A2 A3 B1 B2 B3"
+  })
+}
+
 test "a disk that a rescan has found isn't scanned back into the open bin that it came from" {
   with_crew(crew => {
     _ = (crew.open("A"), crew.scan("A", "a1 a2"))

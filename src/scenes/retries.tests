@@ -1,9 +1,31 @@
 // A write that's sent again with the same `Idempotency-Key` takes effect once.
 import server/scenarios { kill, start }
-import /src/main
-import ./crew { Crew, list_of, with_crew }
+import /src/main { with_server }
+import ./crew { Crew, admin, is_refused, list_of, with_crew }
 
 with main
+
+test "a repeated handoff gets its first reply, and another one can't use its key" {
+  with_crew(crew => {
+    crew.fill_with_three_each("A")
+    retrying = Crew { ..crew, handler: crew.handler.with_header("idempotency-key", "k") }
+    first = retrying.hand_off("A", 3)
+    again = retrying.try_hand_off("A", 3)
+    expect again.status() == 201 and again.int_at("id") == first
+    expect is_refused(retrying.try_hand_off("A", 2), "key_reused")
+    expect crew.auditor.get("/bins/A").int_at("counts.size") == 1
+  })
+}
+
+// The first reply had a token, and those are never stored.
+test "a repeated request for an account is refused" {
+  with_server(() => {
+    retrying = admin().with_header("idempotency-key", "k")
+    body = `{"name":"ada","role":"auditor"}`
+    expect retrying.post("/accounts", body).status() == 201
+    expect is_refused(retrying.post("/accounts", body), "already_done")
+  })
+}
 
 test "a rescan is recorded once, with its new bin and its findings, whatever fails" {
   set_time_limit(5m)

@@ -46,6 +46,20 @@ test "a disk that two reports read is a conflict in its own load, until one is s
   })
 }
 
+test "a disk that two other loads' reports read isn't listed until its own load is reported on" {
+  with_crew(crew => {
+    crew.fill_with_three_each("A B C")
+    _ = (crew.shred("B", 4, "A1"), crew.shred("C", 4, "A1"))
+    expect crew.listed("").is_empty()
+    expect crew.disks("destroyed") == "A1 B1 B2 B3 C1 C2 C3" and crew.disks("waiting") == "A2 A3"
+
+    own = crew.shred("A", 2)
+    expect crew.listed("read_twice missing in_doubt") == [[own, 1, 0, 2]]
+    expect ["A", "B", "C"].map(label => crew.certified(label))
+      == ["in_doubt", "B1 B2 B3", "C1 C2 C3"]
+  })
+}
+
 test "whichever reports read a disk, and in whatever order, a second reading is listed" {
   (order, readers) = (each("A B C", "B A C", "B C A"), each("A", "B", "A B", "B C", "A B C"))
   with_crew(crew => {
