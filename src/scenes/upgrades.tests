@@ -8,7 +8,6 @@ import ./crew { hire_crew }
 with main
 
 test "findings that were saved under older rules are replaced at startup" {
-  older = database.Migrations.steps[..24]  // those before add_read_twice
   read_twice: Sql = """
     do $$ begin
       insert into bin (label, state, opened_by, sealed_by, sealed_at, unread_status)
@@ -20,7 +19,7 @@ test "findings that were saved under older rules are replaced at startup" {
       delete from stale_bin;
     end $$
     """
-  with_upgraded_server(older, read_twice, () => {
+  with_upgraded_server(database.steps_before_read_twice, read_twice, () => {
     crew = hire_crew()
     expect crew.disks("in_doubt") == "A2" and crew.disks("destroyed") == "A1 B1"
     expect test_db.rows("select id from outdated_load").is_empty()
@@ -28,8 +27,6 @@ test "findings that were saved under older rules are replaced at startup" {
 }
 
 test "a load that's already on record is judged by when its stray was scanned in" {
-  older = database.Migrations.steps[..27]  // those before add_after_count
-
   // Both bins are handed off with a disk too many. Y1 is scanned in between, and Z1 afterward.
   certified: Sql = """
     do $$ begin
@@ -46,15 +43,13 @@ test "a load that's already on record is judged by when its stray was scanned in
       delete from stale_bin;
     end $$
     """
-  with_upgraded_server(older, certified, () => {
+  with_upgraded_server(database.steps_before_after_count, certified, () => {
     crew = hire_crew()
     expect crew.disks("in_doubt") == "A1" and crew.disks("destroyed") == "B1 Y1 Z1"
   })
 }
 
 test "a load that's already on record is judged by whether its stray had been shredded" {
-  older = database.Migrations.steps[..52]  // those before mark_stale_by_shared_stay
-
   // R's report read Q1. Then P's did, and a rescan of S found it. Both were handed off with one
   // over.
   certified: Sql = """
@@ -73,7 +68,7 @@ test "a load that's already on record is judged by whether its stray had been sh
       delete from stale_bin;
     end $$
     """
-  with_upgraded_server(older, certified, () => {
+  with_upgraded_server(database.steps_before_shared_stays, certified, () => {
     crew = hire_crew()
     expect crew.listed("surplus") == [[2, 1], [4, 1]] and crew.certified("P") == "in_doubt"
   })
