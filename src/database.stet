@@ -1,4 +1,5 @@
-// What a request begins with, before it reads or writes. migrations.stet builds the tables.
+// What a request begins with, before it reads or writes. schema.stet shows today's tables, and
+// migrations.stet has the steps that build them.
 part migrations
 
 import server/db { Tx }

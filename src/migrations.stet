@@ -1,6 +1,9 @@
-// The steps that have built the database, oldest first. At startup the server runs any that it
-// hasn't run before. To change a table, add a step at the very end, and never edit one that has
-// run. They're cut into lists where scenes/upgrades.tests starts from an older database.
+// The history of the database, oldest first. Later steps replace parts of earlier ones, so read
+// schema.stet for today's tables and their terms. The comments here only say why a step was needed.
+//
+// At startup the server runs any step that it hasn't run before. To change a table, add one at the
+// very end, and change schema.stet to match. Never edit one that has run. They're cut into lists
+// where scenes/upgrades.tests starts from an older database.
 part of database
 
 pub const steps_before_read_twice: List<db.Step> = [
@@ -76,7 +79,6 @@ pub const steps_before_read_twice: List<db.Step> = [
   ),
   db_rules.on_update("count_is_final", "bin_count", "false"),
   db_rules.on_delete("count_is_kept", "bin_count", "false"),
-  // These aren't records. findings.stet works them out, and rewrites them.
   db.step(
     "add_findings",
     """
@@ -92,8 +94,6 @@ pub const steps_before_read_twice: List<db.Step> = [
       create index discrepancy_by_group on discrepancy (group_id)
       """,
   ),
-  // A reading is matched to its disk when it's reported, so it never certifies a disk that's
-  // scanned in afterward.
   db.step(
     "create_reading",
     """
@@ -122,7 +122,6 @@ pub const steps_before_read_twice: List<db.Step> = [
   db_rules.on_update("strike_is_final", "strike", "false"),
   db_rules.on_delete("strike_is_kept", "strike", "false"),
   db.step("create_turn", "create table turn (id int primary key); insert into turn values (1)"),
-  // This is asked about each disk in turn. As a join, it can read every count for each of them.
   db.step(
     "create_standing_reading",
     """
@@ -130,10 +129,7 @@ pub const steps_before_read_twice: List<db.Step> = [
         select * from reading where count_id not in (select count_id from strike)
       """,
   ),
-  // Any write to a load's records or findings marks a bin of it as stale. `findings.reassess`
-  // clears the marks, and nothing commits while one is left. Each trigger's argument is a query
-  // for the bins to mark, where $1 is the old row and $2 the new. An older build wouldn't clear
-  // them.
+  // An older build wouldn't clear the marks.
   db.step(
     "create_stale_bin",
     """
@@ -182,7 +178,8 @@ pub const steps_before_read_twice: List<db.Step> = [
 
 pub const steps_before_after_count: List<db.Step> = steps_before_read_twice + [
   db.step("add_read_twice", "alter table discrepancy add read_twice bigint not null default 0"),
-  // The loads whose findings were saved under older rules. An older build would put those back.
+  // Every load is assessed again, for disks that were read twice. An older build would put the old
+  // findings back.
   db.step(
     "create_outdated_load",
     """
@@ -190,7 +187,6 @@ pub const steps_before_after_count: List<db.Step> = steps_before_read_twice + [
       insert into outdated_load select id from bin where merged_into is null
       """,
   ).block_rollback(),
-  // The first admin's token is a setting, and a stored one would outlast a change of that.
   db.step(
     "first_admin_has_no_stored_token",
     """
@@ -225,8 +221,7 @@ pub const steps_before_shared_stays: List<db.Step> = steps_before_after_count + 
       """,
   ).block_rollback(),
   db_rules.on_update("scan_is_final", "disk", "false"),
-  // `shredded_at` is the id of the bin's first report since it was last restored, even if that
-  // one has been struck. An older build would go by its first report of all.
+  // An older build would take a restored bin to have been shredded at its first report of all.
   db.step(
     "create_restoration",
     """
@@ -271,8 +266,7 @@ pub const steps_before_shared_stays: List<db.Step> = steps_before_after_count + 
             select id from bin_count where bin_id = new.id)))
       """,
   ),
-  // A disk's `serial` is now its latest number, and its corrections keep the earlier ones. A
-  // reading's `disk_id` follows from those. An older build would show no corrections.
+  // An older build would show no corrections.
   db.step(
     "create_correction",
     """
@@ -322,10 +316,7 @@ pub const steps_before_shared_stays: List<db.Step> = steps_before_after_count + 
               or new.disk_id is null and from_serial = old.serial))
       """,
   ),
-  // A disk has a stay in the bin that it's scanned into, and a new one for each rescan that finds
-  // it. `after_rescan` names a stay, by the id of the rescan that began it, or 0 for the first. A
-  // sighting is a report's reading or a rescan's find, and is of the stay that the disk was then
-  // in. `located_disk` has each disk's present stay. An older build would go by its first.
+  // An older build would go by each disk's first stay.
   db.step(
     "create_rescan",
     """
@@ -363,8 +354,6 @@ pub const steps_before_shared_stays: List<db.Step> = steps_before_after_count + 
         union all select count_id, disk_id, after_rescan from found_disk
       """,
   ).block_rollback(),
-  // A sighting bears on the load of its own stay. A find also bears on the new bin, as a scan
-  // does.
   db.step(
     "mark_stale_by_stay",
     """
@@ -404,8 +393,7 @@ pub const steps_before_shared_stays: List<db.Step> = steps_before_after_count + 
     "bin",
     "old.state <> 'rescanned' or new.state = 'rescanned'",
   ),
-  // These give the same rows as before, in ways that don't hang on statistics (`plan_by_index`).
-  // With a plain `min(id)`, Postgres may go through every bin's counts to find one bin's first.
+  // These give the same rows as before, in ways that don't hang on statistics.
   db.step(
     "look_up_by_index",
     """
@@ -442,9 +430,8 @@ pub type Migrations {}
 
 pub Migrations is db.Schema {
   steps = steps_before_shared_stays + [
-    // A reading decides whether its disk can explain a handoff of another load that read or found
-    // it. `bins_sharing` gives the bins of those, and the disk's own. An older build would let a
-    // disk that was already shredded explain one.
+    // Shredded and rescanned loads are assessed again. An older build would let a disk that was
+    // already shredded explain a handoff.
     db.step(
       "mark_stale_by_shared_stay",
       """
@@ -474,8 +461,6 @@ pub Migrations is db.Schema {
           on conflict do nothing
         """,
     ).block_rollback(),
-    // A record bears the time that its request arrived, which `set_arrival` gives. Its transaction
-    // may begin long after that.
     db.step(
       "record_arrivals",
       """
