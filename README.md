@@ -102,7 +102,7 @@ Both suppose that:
 
 "What counts can't show", below, says what can happen otherwise.
 
-**Proved of a certificate, once the disks that ever belonged in its bin, their statuses and where they are now have been worked out** (src/audit.stet):
+**Proved of a certificate, once the disks that ever belonged in its bin, their statuses and where they are now have been worked out** (src/certificates.stet):
 - It's given just when all of the disks that the bin still holds are destroyed, and it names them and no others.
 - It lists the rest as taken by rescans, each with its status and bin, and lists no others.
 - It names none twice, they're in ASCII order, and `disks` is how many it names.

@@ -6,5 +6,5 @@ limits src/main.stet
   may connect to $DATABASE_URL
 
   only src/access may use server/tables, http.SignedIn.admit, http.Anyone.admit
-  only src/audit may use src/findings.read_load, src/disks.all_disks, src/whereabouts.of_disks_from
+  only src/bin_histories, src/discrepancies may use src/findings.read_load
   nobody may use db.unchecked, verbs.Verbs.change

@@ -39,10 +39,14 @@ pub data Disk is Json, Row {
   scanned_at: Moment,
 }
 
-// Every route that shows a disk's status takes it from here, and whereabouts.stet has to agree.
+// `report` is the id of the count that read the disk, and `bin` is the one that was shredded or
+// rescanned.
+pub data Reading is Json, Row { serial: Text, bin: Text, report: Int }
+
+// Every route that shows a disk's status takes it from here, and certificates.stet has to agree.
 // Only its present stay bears on that. No reading is of a later one, and `>=` keeps Postgres from
 // guessing that few readings match.
-pub fn all_disks() -> sql.Rows<Disk> {
+fn all_disks() -> sql.Rows<Disk> {
   """
     select disk.id, serial, bin.label as bin, person.name as scanned_by, scanned_at,
       case when disk_id is null then present.unread_status else {Status.destroyed} end as status,

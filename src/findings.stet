@@ -116,14 +116,14 @@ fn discrepancy_rows(load: Load, found: Assessment) -> List<DiscrepancyRow> {
 // certified.
 
 // `load_id` is the id of the load's last bin.
-data BinRow is Row { id: Int, merged_into: Int?, load_id: Int }
+data LoadBinRow is Row { id: Int, merged_into: Int?, load_id: Int }
 
 // How many of a bin's disks were read by just these reports, and when the first was shredded.
-data DisksRow is Row { bin_id: Int, disks: Size, read_by: List<Int>, shredded_at: Int? }
+data DiskTally is Row { bin_id: Int, disks: Size, read_by: List<Int>, shredded_at: Int? }
 
 // How many disks the report on `bin_id` read that were scanned into one bin, after one count, and
 // whether a report on a bin that was shredded earlier read them too.
-data ReadRow is Row {
+data ReadingTally is Row {
   bin_id: Int,
   disks: Size,
   scanned_into: Int,
@@ -147,7 +147,7 @@ pub fn read_load(edit tx: Tx, bin_id: Int) -> Load {
 
 fn read_loads(edit tx: Tx, bin_ids: [Int]) -> List<Load> {
   // A bin is merged into a newer one, so the order of ids is the order that a Load needs.
-  bins = tx.all<BinRow>("""
+  bins = tx.all<LoadBinRow>("""
     with recursive
       onward as (
         select id, merged_into from {access.bins()} where id = any({bin_ids})
@@ -169,7 +169,7 @@ fn read_loads(edit tx: Tx, bin_ids: [Int]) -> List<Load> {
     records.get_or_insert(row.load_id, Records {}).bins.push(row)
   }
 
-  for row in read_counts(edit tx, ids) { records[load_of[row.bin_id]].counts.push(row) }
+  for row in read_counts_of_bins(edit tx, ids) { records[load_of[row.bin_id]].counts.push(row) }
   for row in tally_disks(edit tx, ids) { records[load_of[row.bin_id]].tallies.push(row) }
   reports_with_strays = records.filter_map((_, of_one_load) => of_one_load.report_with_strays())
   for row in tally_readings(edit tx, reports_with_strays) {
@@ -182,10 +182,10 @@ fn read_loads(edit tx: Tx, bin_ids: [Int]) -> List<Load> {
 
 // The rows of one load.
 data Records {
-  bins: List<BinRow> = [],
+  bins: List<LoadBinRow> = [],
   counts: List<CountRow> = [],
-  tallies: List<DisksRow> = [],
-  strays: List<ReadRow> = [],
+  tallies: List<DiskTally> = [],
+  strays: List<ReadingTally> = [],
 }
 
 fn Records.report(self) -> CountRow? {
@@ -241,7 +241,7 @@ fn Records.load(self) -> Load {
   Load { bins, report }
 }
 
-fn read_counts(edit tx: Tx, bin_ids: [Int]) -> List<CountRow> {
+fn read_counts_of_bins(edit tx: Tx, bin_ids: [Int]) -> List<CountRow> {
   tx.all<CountRow>("""
     select id, bin_id, kind, counted,
       case when kind = {Kind.handoff} then 0 when kind = {Kind.rescan} then counted
@@ -251,8 +251,8 @@ fn read_counts(edit tx: Tx, bin_ids: [Int]) -> List<CountRow> {
     """)
 }
 
-fn tally_disks(edit tx: Tx, bin_ids: [Int]) -> List<DisksRow> {
-  tx.all<DisksRow>("""
+fn tally_disks(edit tx: Tx, bin_ids: [Int]) -> List<DiskTally> {
+  tx.all<DiskTally>("""
     select bin_id, disks, array_remove(reports || found_by, null) as read_by,
       least(found_by, (
         select min(shredded_at) from standing_report where id = any(tally.reports))) as shredded_at
@@ -268,9 +268,9 @@ fn tally_disks(edit tx: Tx, bin_ids: [Int]) -> List<DisksRow> {
 }
 
 // A rescan ends a disk's stay, so two readings of one stay had no rescan find it in between.
-fn tally_readings(edit tx: Tx, report_ids: [Int]) -> List<ReadRow> {
+fn tally_readings(edit tx: Tx, report_ids: [Int]) -> List<ReadingTally> {
   if report_ids.is_empty() { return [] }
-  tx.all<ReadRow>("""
+  tx.all<ReadingTally>("""
     select (select bin_id from bin_count where id = tally.count_id), disks, scanned_into, after_count,
       coalesce((select shredded_at from standing_report where id = tally.count_id), count_id)
         > any (select shredded_at from standing_report where id = any(tally.reports)) as was_shredded

@@ -13,11 +13,13 @@ import server/kept_replies
 import ./access { Role }
 import ./accounts
 import ./arrivals { Line }
-import ./audit
+import ./bin_histories
 import ./bins
+import ./certificates
 import ./corrections
 import ./counts
 import ./database
+import ./discrepancies
 import ./disks
 import ./findings
 import ./rescans
@@ -54,7 +56,9 @@ fn add_routes(edit router: http.Router<Text>) {
   rescans.add_routes(edit router)
   corrections.add_routes(edit router)
   disks.add_routes(edit router)
-  audit.add_routes(edit router)
+  discrepancies.add_routes(edit router)
+  bin_histories.add_routes(edit router)
+  certificates.add_routes(edit router)
   kept_replies.delete_when_expired(edit router)
   router.health("/healthz", () => true)
 }
