@@ -12,6 +12,7 @@ import ./bins { Label }
 import ./database
 import ./disks { Reading }
 import ./load { Status }
+import ./merges
 
 pub fn add_routes(edit router: http.Router<Text>) {
   // A certificate is one reply, however many disks the bin has.
@@ -48,7 +49,9 @@ fn show(_: Auditor, edit tx: Tx, label: Label) -> Certificate {
   bin = bins.find(edit tx, label)
   report = report_on_load(edit tx, bin.id.value)
     else fail error.conflict("the bin's load has no standing report", code: "not_shredded")
-  certify(label, report, whereabouts_of_disks_from(edit tx, sources_of(edit tx, bin.id.value)))
+  sources = merges.with_sources(merges.links_of([bin.id.value]))
+  source_ids = tx.all<Int>("select id from {sources} as source")
+  certify(label, report, whereabouts_of_disks_from(edit tx, source_ids))
     else fail error.conflict("one of the bin's disks is in doubt", code: "in_doubt")
 }
 
@@ -116,28 +119,12 @@ fn certify(label: Str, report: Count, found: [Whereabouts]) -> Certificate? {
 // The standing report on the last bin of this one's load. A rescan isn't one.
 fn report_on_load(edit tx: Tx, bin_id: Int) -> Count? {
   id = try tx.one<Int>("""
-    with recursive onward as (
-      select id, merged_into from {access.bins()} where id = {bin_id}
-      union all
-      select next.* from onward, lateral (
-        select id, merged_into from {access.bins()} where id = onward.merged_into offset 0) as next)
-    select id from standing_report where bin_id = (select id from onward where merged_into is null)
+    select id from standing_report
+    where bin_id = (select id from {merges.last_bins_of([bin_id])} as last)
     """)
   [report] =
     bin_histories.counts_with_ids(edit tx, [id]) else panic("the report was found in this snapshot")
   report
-}
-
-// A bin, and all that were merged into it at any depth.
-fn sources_of(edit tx: Tx, bin_id: Int) -> List<Int> {
-  tx.all<Int>("""
-    with recursive source as (
-      select id from {access.bins()} where id = {bin_id}
-      union all
-      select merged.id from source, lateral (
-        select id from {access.bins()} where merged_into = source.id offset 0) as merged)
-    select id from source
-    """)
 }
 
 // ## What has become of the disks that ever belonged in some bins

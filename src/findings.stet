@@ -7,6 +7,7 @@ import server/db { Tx }
 import ./access
 import ./database
 import ./load { Bin, Handoff, Load, Report, Status, Assessment, disks_in }
+import ./merges
 import ./pile { Finding }
 
 pub type Kind = handoff | destruction | rescan
@@ -147,20 +148,10 @@ pub fn read_load(edit tx: Tx, bin_id: Int) -> Load {
 
 fn read_loads(edit tx: Tx, bin_ids: [Int]) -> List<Load> {
   // A bin is merged into a newer one, so the order of ids is the order that a Load needs.
-  bins = tx.all<LoadBinRow>("""
-    with recursive
-      onward as (
-        select id, merged_into from {access.bins()} where id = any({bin_ids})
-        union
-        select next.* from onward, lateral (
-          select id, merged_into from {access.bins()} where id = onward.merged_into offset 0) as next),
-      load as (
-        select id, merged_into, id as load_id from onward where merged_into is null
-        union all
-        select source.*, load_id from load, lateral (
-          select id, merged_into from {access.bins()} where merged_into = load.id offset 0) as source)
-    select id, merged_into, load_id from load order by id
-    """)
+  in_loads = merges.with_sources(merges.last_bins_of(bin_ids))
+  bins = tx.all<LoadBinRow>(
+    "select id, merged_into, group_id as load_id from {in_loads} as bin order by id"
+  )
   ids = bins.map(row => row.id)
   load_of = Map.of(bins, row => (row.id, row.load_id))
 
