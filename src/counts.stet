@@ -10,6 +10,7 @@ import ./arrivals
 import ./bins { Bin, Label, State }
 import ./database
 import ./findings { Kind }
+import ./readings
 import ./serials { Serial }
 
 pub fn add_routes(edit router: http.Router<Text>) {
@@ -44,37 +45,32 @@ data NewReport is Json { total: Counted, serials: List<Serial> }
 
 fn report(contractor: Contractor, edit tx: Tx, label: Label, new: NewReport) -> Created<Recorded> {
   database.take_turn(edit tx)
-  readings = serials.distinct(new.serials)
-  if readings.size > new.total {
-    fail error.with_field(error.bad_request("there are more serial numbers than disks"), "total")
-  }
-
+  read = new.distinct_serials()
   bin = bins.find(edit tx, label)
-  if not awaits_new_report(edit tx, bin) { bin.must_be(:sealed) }
-  tx.must_change("update {access.bins()} set state = {State.shredded} where id = {bin.id}")
+  mark_shredded(edit tx, bin)
   id = row.required(tx.execute_one<Int>("""
     insert into bin_count (bin_id, kind, counted, recorded_by)
     values ({bin.id}, {Kind.destruction}, {new.total}, {contractor.id}) returning id
     """))
-
-  // A report that replaces another can't have read a disk that was scanned in since the shredding.
-  // If a rescan has found a disk since then, the reading is of its earlier stay. Asking for that by
-  // `max(count_id)` would let Postgres go through every find for each disk.
-  tx.execute("""
-    with report as materialized (select shredded_at from standing_report where id = {id})
-    insert into reading (count_id, serial, disk_id, after_rescan)
-    select {id}, sent.serial, disk.id, coalesce(
-      case when disk.after_rescan < (select shredded_at from report) then disk.after_rescan
-        when disk.id is not null then (
-          select count_id from found_disk
-          where disk_id = disk.id and count_id < (select shredded_at from report)
-          order by after_rescan desc limit 1) end, 0)
-    from unnest({readings}::text[]) as sent (serial)
-    left join lateral (select * from located_disk where serial = sent.serial offset 0) as disk
-      on disk.after_count < (select shredded_at from report)
-    """)
+  readings.add(edit tx, id, read)
   findings.reassess(edit tx, bins_affected_by(edit tx, id))
   Created(Recorded { id })
+}
+
+// It fails if the total is too low to include them.
+fn NewReport.distinct_serials(self) -> List<Text> {
+  read = serials.distinct(@serials)
+  if read.size > @total {
+    fail error.with_field(error.bad_request("there are more serial numbers than disks"), "total")
+  }
+
+  read
+}
+
+// It fails unless the bin is sealed, or its report is being replaced.
+fn mark_shredded(edit tx: Tx, bin: Bin) {
+  if not awaits_new_report(edit tx, bin) { bin.must_be(:sealed) }
+  tx.must_change("update {access.bins()} set state = {State.shredded} where id = {bin.id}")
 }
 
 fn awaits_new_report(edit tx: Tx, bin: Bin) -> Bool {
