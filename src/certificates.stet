@@ -128,9 +128,10 @@ fn report_on_load(edit tx: Tx, bin_id: Int) -> Count? {
 }
 
 // ## What has become of the disks that ever belonged in some bins
-// This judges them as `disks.all_disks` does, but that looks up each disk, and would take longer
-// than their report did. Disks that were scanned together have consecutive ids, so this reads each
-// table a run of ids at a time.
+// This judges them as `disks.all_disks` does, and the test in scenes/random_certificates.tests
+// holds the two together. But `all_disks` looks up each disk, and would take longer than their
+// report did. Disks that were scanned together have consecutive ids, so this reads each table a run
+// of ids at a time.
 
 data Whereabouts {
   serial: Text,

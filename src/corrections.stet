@@ -4,6 +4,7 @@ import json { Json }
 import server/db { Tx }
 import server/http
 import ./access { Auditor }
+import ./affected
 import ./arrivals
 import ./counts { Reason }
 import ./database
@@ -31,19 +32,9 @@ fn correct(auditor: Auditor, edit tx: Tx, new: NewCorrection) {
     """)
   tx.must_change("update disk set serial = {to} where id = {disk_id}")
 
-  // It bears on the bins that the disk has belonged in, and those where it was read or found.
-  bin_ids = tx.all<Int>("""
-    select bin_id from stay where disk_id = {disk_id}
-    union select from_id from rescan
-    where count_id = any(array(select count_id from found_disk where disk_id = {disk_id}))
-    """)
-  reported_on = tx.all<Int>("""
-    select bin_id from standing_report where id = any(array(
-      select count_id from reading
-      where disk_id = {disk_id} or (disk_id is null and serial = {to})))
-    """)
+  bin_ids = affected.by_correction(edit tx, disk_id, to)
   readings.match_again(edit tx, disk_id, to)
-  findings.reassess(edit tx, bin_ids + reported_on)
+  findings.reassess(edit tx, bin_ids)
 }
 
 fn id_of_disk(edit tx: Tx, serial: Str) -> Int? {

@@ -6,6 +6,7 @@ import server/db { Tx }
 import server/http { Created }
 import server/row
 import ./access { Auditor, Contractor, Handler }
+import ./affected
 import ./arrivals
 import ./bins { Bin, Label, State }
 import ./database
@@ -53,7 +54,7 @@ fn report(contractor: Contractor, edit tx: Tx, label: Label, new: NewReport) -> 
     values ({bin.id}, {Kind.destruction}, {new.total}, {contractor.id}) returning id
     """))
   readings.add(edit tx, id, read)
-  findings.reassess(edit tx, bins_affected_by(edit tx, id))
+  findings.reassess(edit tx, affected.by_count(edit tx, id))
   Created(Recorded { id })
 }
 
@@ -101,7 +102,7 @@ fn strike(auditor: Auditor, edit tx: Tx, id: Int, new: NewStrike) {
     fail error.conflict("that count has been struck", code: "already_struck")
   }
 
-  findings.reassess(edit tx, bins_affected_by(edit tx, id))
+  findings.reassess(edit tx, affected.by_count(edit tx, id))
 }
 
 data NewRestoration is Json { reason: Reason }
@@ -120,15 +121,4 @@ fn restore(auditor: Auditor, edit tx: Tx, label: Label, new: NewRestoration) {
     """)
   tx.must_change("update {access.bins()} set state = {State.sealed} where id = {bin.id}")
   findings.reassess(edit tx, [bin.id.value])
-}
-
-// A count bears on its own bin. For each disk that it read, in whatever load, it also bears on that
-// disk's bin, and on any other where the disk was read or found.
-fn bins_affected_by(edit tx: Tx, count_id: Int) -> List<Int> {
-  tx.all<Int>("""
-    select bin_id from bin_count where id = {count_id}
-    union select bin_id from reading, bins_sharing(count_id, disk_id, after_rescan)
-    where count_id = {count_id}
-    order by bin_id
-    """)
 }

@@ -43,9 +43,12 @@ pub data Disk is Json, Row {
 // rescanned.
 pub data Reading is Json, Row { serial: Text, bin: Text, report: Int }
 
-// Every route that shows a disk's status takes it from here, and certificates.stet has to agree.
-// Only its present stay bears on that. No reading is of a later one, and `>=` keeps Postgres from
-// guessing that few readings match.
+// A disk is destroyed if a standing report read it in its present stay, and otherwise has the
+// `unread_status` of that stay's bin. Every route takes a status from here, except that a
+// certificate needs a faster form, `certificates.whereabouts_of_disks_from`. The test in
+// scenes/random_certificates.tests holds the two together.
+//
+// No reading is of a later stay, and `>=` keeps Postgres from guessing that few readings match.
 fn all_disks() -> sql.Rows<Disk> {
   """
     select disk.id, serial, bin.label as bin, person.name as scanned_by, scanned_at,

@@ -6,6 +6,7 @@ import server/db { Tx }
 import server/http { Created }
 import server/row
 import ./access { Technician }
+import ./affected
 import ./arrivals
 import ./bins { Label, State }
 import ./counts { Recorded }
@@ -42,12 +43,8 @@ fn rescan(technician: Technician, edit tx: Tx, label: Label, new: NewRescan) -> 
 
   tx.must_change("update {access.bins()} set state = {State.rescanned} where id = {from.id}")
   _ = into.seal_by(edit tx, technician.id)
-
-  // It bears on each load that one of the disks has left. The new bin has no counts to assess.
-  findings.reassess(
-    edit tx,
-    [from.id.value] + Set.of(found.map(disk => disk.present_bin_id)).keys(),
-  )
+  bin_ids = affected.by_rescan(from.id.value, found.map(disk => disk.present_bin_id))
+  findings.reassess(edit tx, bin_ids)
   Created(Recorded { id })
 }
 

@@ -1,5 +1,6 @@
 // Random histories, in which each certificate is compared with one that an auditor puts together
-// from the other routes.
+// from the other routes. That also holds together the two forms of a disk's status, in
+// src/disks.stet and src/certificates.stet.
 import json
 import random
 import server/scenarios { Reply }
