@@ -241,6 +241,24 @@ proof fn none_are_missed(bins: [Bin], disks: Disks, group: Int, end: Int) {
   }
 }
 
+// ## A conflict spreads to the whole load
+
+proof fn conflict_puts_the_load_in_doubt(load: Load, at: Size, nth: Size) {
+  require load.count(at, nth) is some(count) and count.is_conflict(load.has_enough_strays())
+  claim if load.assess() returns found {
+    every status in found.statuses { status == :in_doubt }
+  }
+
+  prove load.is_amiss(at, nth)
+  prove if load.assess() returns found {
+    any listed in found.discrepancies { listed.is_conflict }
+  }
+
+  prove every other in 0..load.bins.size { went_into(load.bins, other, load.bins.size - 1) } by {
+    all_go_into_the_last(load.bins, other)
+  }
+}
+
 // ## A surplus is never forgotten
 
 proof fn no_more_are_left(bins: [Bin], disks: Disks, group: Int, end: Int) {

@@ -47,7 +47,7 @@ pub proof fn matching_counts_certify(load: Load) {
 // A handoff that found more of the load's disks than were still in being leaves nothing certified,
 // unless the contractor read enough strays to make up the difference. Those that had been shredded
 // before make up none of it.
-pub proof fn no_shredded_disk_is_counted(load: Load, at: Size, nth: Size) {
+pub proof fn too_high_a_handoff_certifies_nothing(load: Load, at: Size, nth: Size) {
   require at < load.bins.size and nth < load.bins[at].handoffs.size
   require load.bins[at].handoffs[nth].counted is some(counted)
     and counted - (load.report?.strays else 0) + (load.report?.strays_already_shredded else 0)
@@ -61,14 +61,7 @@ pub proof fn no_shredded_disk_is_counted(load: Load, at: Size, nth: Size) {
   strangers_stay(load.bins, at, nth + 1, handoffs.size, strangers_brought(load.bins, at, at))
   strangers_reach_the_last(load.bins, at)
   prove not load.has_enough_strays()
-  prove load.is_amiss(at, nth)
-  prove if load.assess() returns found {
-    any listed in found.discrepancies { listed.is_conflict }
-  }
-
-  prove every other in 0..load.bins.size { went_into(load.bins, other, load.bins.size - 1) } by {
-    all_go_into_the_last(load.bins, other)
-  }
+  conflict_puts_the_load_in_doubt(load, at, nth)
 }
 
 // Whether that handoff's id is no lower than those before it, in its bin or one that went into it.
@@ -100,14 +93,7 @@ pub proof fn no_stray_explains_an_earlier_count(load: Load, at: Size, nth: Size)
   strangers_join(load.bins, time, at, nth + 1, handoffs.size)
   more_bins_add_strangers(load.bins, time, at + 1, load.bins.size)
   prove not load.has_enough_strays()
-  prove load.is_amiss(at, nth)
-  prove if load.assess() returns found {
-    any listed in found.discrepancies { listed.is_conflict }
-  }
-
-  prove every other in 0..load.bins.size { went_into(load.bins, other, load.bins.size - 1) } by {
-    all_go_into_the_last(load.bins, other)
-  }
+  conflict_puts_the_load_in_doubt(load, at, nth)
 }
 
 // No disk is destroyed twice. If the reports say that one was, nothing of its load is certified by
@@ -119,14 +105,7 @@ pub proof fn no_disk_is_destroyed_twice(load: Load) {
   }
 
   last = load.bins.size - 1
-  prove load.is_amiss(last, load.bins[last].handoffs.size)
-  prove if load.assess() returns found {
-    any listed in found.discrepancies { listed.is_conflict }
-  }
-
-  prove every at in 0..load.bins.size { went_into(load.bins, at, last) } by {
-    all_go_into_the_last(load.bins, at)
-  }
+  conflict_puts_the_load_in_doubt(load, last, load.bins[last].handoffs.size)
 }
 
 // ## When a bin is rescanned
