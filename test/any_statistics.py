@@ -7,7 +7,7 @@ slow/every_past.py runs every past at full size.
 """
 import random
 
-from harness import TABLES, add_sealed_bins, promptly, run_sql, running_server, stop_autovacuum
+from harness import PROMPTLY, TABLES, add_sealed_bins, run_sql, running_server, stop_autovacuum, timed
 
 
 def never_analyzed(crew, size):
@@ -86,7 +86,8 @@ class Tour:
     def send(self, what, request, *arguments):
         if self.rng and self.rng.random() < 0.3:
             run_sql(f"analyze {self.rng.choice(TABLES)}")
-        return promptly(what, lambda: request(*arguments))
+        with timed(what, PROMPTLY):
+            return request(*arguments)
 
     def get(self, path, status=None):
         return self.send(path, self.crew.get, path, status)

@@ -13,39 +13,54 @@ def many_callers_and_the_widest_merge(crew):
         crew.hand_off(f"B{n}", 9 if n % 100 == 0 else 10)
 
     with ThreadPoolExecutor(8) as pool:
-        timed("1000 bins, 8 at a time", lambda: list(pool.map(fill_and_count, range(1000))))
-    timed("a merge of 1000", lambda: crew.merge([f"B{n}" for n in range(1000)], "TRUCK"))
-    timed("its report", lambda: crew.shred("TRUCK", 9990, [f"B{n}-0" for n in range(1000)]))
+        with timed("1000 bins, 8 at a time"):
+            list(pool.map(fill_and_count, range(1000)))
+    with timed("a merge of 1000"):
+        crew.merge([f"B{n}" for n in range(1000)], "TRUCK")
+    with timed("its report"):
+        crew.shred("TRUCK", 9990, [f"B{n}-0" for n in range(1000)])
     assert crew.totals() == [9910, 0, 90, 10]
 
 
 def the_largest_scan_and_report(crew):
     serials = [f"WD-{n:013}" for n in range(100_000)]
-    timed("a scan of 100,000", lambda: crew.fill("HUGE", serials))
-    short = timed("its handoff", lambda: crew.hand_off("HUGE", 99_999))
+    with timed("a scan of 100,000"):
+        crew.fill("HUGE", serials)
+    with timed("its handoff"):
+        short = crew.hand_off("HUGE", 99_999)
     assert crew.totals() == [9910, 0, 100_090, 11]
 
-    report = timed("its report", lambda: crew.shred("HUGE", 99_999, serials[2:]))
-    shown = timed("its shortfall", lambda: crew.get(f"/discrepancies/{short}"))
+    with timed("its report"):
+        report = crew.shred("HUGE", 99_999, serials[2:])
+    with timed("its shortfall"):
+        shown = crew.get(f"/discrepancies/{short}")
     assert (shown["missing"], shown["in_doubt"]) == (1, 2)
-    group = timed("its group", lambda: crew.get(f"/discrepancies/{short}/disks"))
+    with timed("its group"):
+        group = crew.get(f"/discrepancies/{short}/disks")
     assert sorted(disk["serial"] for disk in group["items"]) == serials[:2]
-    assert timed("one disk", lambda: crew.get(f"/disks/{serials[2]}"))["basis"] == "scanned"
-    assert timed("the disks in doubt", lambda: crew.get("/disks?status=in_doubt"))["items"]
+    with timed("one disk"):
+        assert crew.get(f"/disks/{serials[2]}")["basis"] == "scanned"
+    with timed("the disks in doubt"):
+        assert crew.get("/disks?status=in_doubt")["items"]
     assert crew.totals() == [109_908, 0, 92, 11]
 
-    timed("striking the report", lambda: crew.strike(report))
+    with timed("striking the report"):
+        crew.strike(report)
     assert crew.totals() == [9910, 0, 100_090, 11]
 
 
 def slips_in_the_largest_bin(crew):
     """HUGE's report has been struck. Its handoff was true, and one of its scans was mistyped."""
     serials = [f"WD-{n:013}" for n in range(100_000)]
-    timed("restoring it", lambda: crew.restore("HUGE"))
-    timed("its next report", lambda: crew.shred("HUGE", 99_999, serials[3:] + ["WD-RIGHT"]))
+    with timed("restoring it"):
+        crew.restore("HUGE")
+    with timed("its next report"):
+        crew.shred("HUGE", 99_999, serials[3:] + ["WD-RIGHT"])
     assert crew.totals() == [109_907, 0, 93, 12]
-    timed("a correction", lambda: crew.correct(serials[2], "WD-RIGHT"))
-    assert timed("its old number", lambda: crew.get(f"/disks/{serials[2]}"))["basis"] == "scanned"
+    with timed("a correction"):
+        crew.correct(serials[2], "WD-RIGHT")
+    with timed("its old number"):
+        assert crew.get(f"/disks/{serials[2]}")["basis"] == "scanned"
     assert crew.totals() == [109_908, 0, 92, 11]
 
 
@@ -68,8 +83,10 @@ def a_large_bin_among_small_ones(crew):
         workers = [pool.submit(keep_shredding, worker) for worker in range(8)]
         try:
             crew.fill("BUSY", serials)
-            timed("a handoff among others", lambda: crew.hand_off("BUSY", 30_000))
-            timed("a report among others", lambda: crew.shred("BUSY", 30_000, serials[::2]))
+            with timed("a handoff among others"):
+                crew.hand_off("BUSY", 30_000)
+            with timed("a report among others"):
+                crew.shred("BUSY", 30_000, serials[::2])
         finally:
             is_done.set()
     bins = sum(worker.result() for worker in workers)
@@ -82,7 +99,8 @@ def a_report_that_bears_on_many_loads(crew):
         crew.shred(f"L{n}", 1, [])
     before = crew.totals()
     crew.fill("FOUND", [])
-    timed("200 found disks", lambda: crew.shred("FOUND", 200, [f"L{n}-a" for n in range(200)]))
+    with timed("200 found disks"):
+        crew.shred("FOUND", 200, [f"L{n}-a" for n in range(200)])
     assert [now - was for now, was in zip(crew.totals(), before)] == [400, 0, -400, -200]
 
 

@@ -1,7 +1,7 @@
 #!/usr/bin/env python3
 """Asks the built server for the certificates of very large bins."""
+import math
 import random
-import time
 
 from harness import run_sql, running_server, timed
 
@@ -12,19 +12,10 @@ def shuffled_serials(prefix, count=100_000):
     return serials
 
 
-def seconds_for(what, action):
-    began = time.monotonic()
-    timed(what, action)
-    return time.monotonic() - began
-
-
-def expect_certificate(crew, label, serials):
-    """Returns how long it took."""
-    certificate = {}
-    path = f"/bins/{label}/certificate"
-    seconds = seconds_for("its certificate", lambda: certificate.update(crew.get(path)))
+def expect_certificate(crew, label, serials, limit=math.inf):
+    with timed("its certificate", limit):
+        certificate = crew.get(f"/bins/{label}/certificate")
     assert certificate["serials"] == sorted(serials) and certificate["disks"] == len(serials)
-    return seconds
 
 
 def plans_for_a_tiny_database(crew):
@@ -39,34 +30,37 @@ def plans_for_a_tiny_database(crew):
 
 
 def the_largest_report(crew):
-    """Its total is too high, so each disk is certified only by its own reading."""
+    """Returns its time, which no certificate of 100,000 may reach.
+
+    Its total is too high, so each disk is certified only by its own reading.
+    """
     serials = shuffled_serials("RD")
     crew.fill("READ", serials)
-    limit = seconds_for("a report that reads 100,000", lambda: crew.shred("READ", 100_001, serials))
-    assert expect_certificate(crew, "READ", serials) < limit
-    return limit
+    with timed("a report that reads 100,000") as report:
+        crew.shred("READ", 100_001, serials)
+    expect_certificate(crew, "READ", serials, limit=report.seconds)
+    return report.seconds
 
 
 def the_largest_rescan(crew, limit):
     serials = shuffled_serials("RS")
     crew.fill("OLD", serials)
     crew.rescan("OLD", "FRESH", serials)
-    timed("a report on 100,000 that were found", lambda: crew.shred("FRESH", 100_000, []))
-    assert expect_certificate(crew, "FRESH", serials) < limit
+    with timed("a report on 100,000 that were found"):
+        crew.shred("FRESH", 100_000, [])
+    expect_certificate(crew, "FRESH", serials, limit)
 
 
 def a_refusal_and_then_a_certificate(crew, limit):
     serials = shuffled_serials("UN")
     crew.fill("UNREAD", serials)
     short = crew.shred("UNREAD", 99_999, [])
-
-    def expect_refusal():
+    with timed("a refusal for 100,000", limit):
         assert crew.get("/bins/UNREAD/certificate", status=409)["code"] == "in_doubt"
-
-    assert seconds_for("a refusal for 100,000", expect_refusal) < limit
     crew.strike(short)
-    timed("a report that reads none", lambda: crew.shred("UNREAD", 100_000, []))
-    assert expect_certificate(crew, "UNREAD", serials) < limit
+    with timed("a report that reads none"):
+        crew.shred("UNREAD", 100_000, [])
+    expect_certificate(crew, "UNREAD", serials, limit)
 
 
 def disks_that_went_elsewhere(crew, limit):
@@ -77,7 +71,7 @@ def disks_that_went_elsewhere(crew, limit):
     crew.rescan("HEAP", "SORTED", taken)
     crew.shred("SORTED", 20_000, read)
     crew.shred("HOME", 80_000, [])
-    assert expect_certificate(crew, "HOME", serials[10_000:]) < limit
+    expect_certificate(crew, "HOME", serials[10_000:], limit)
     certificate = crew.get("/bins/HOME/certificate")
     assert [disk["serial"] for disk in certificate["taken_by_rescan"]] == sorted(taken)
     assert [reading["serial"] for reading in certificate["read_elsewhere"]] == sorted(read)
@@ -95,7 +89,8 @@ def a_million_disks_in_many_bins(crew):
         analyze
         """)
     crew.merge([f"P{n}" for n in range(1000)], "TRUCK")
-    timed("a report on a million", lambda: crew.shred("TRUCK", 1_000_000, []))
+    with timed("a report on a million"):
+        crew.shred("TRUCK", 1_000_000, [])
     expect_certificate(crew, "TRUCK", [f"P{bin}-{n}" for bin in range(1000) for n in range(1000)])
     expect_certificate(crew, "P7", [f"P7-{n}" for n in range(1000)])
 

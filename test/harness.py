@@ -1,14 +1,19 @@
 """Starts the built server for a script, and calls it as each role."""
 import http.client
 import json
+import math
 import os
 import subprocess
 import time
 from contextlib import contextmanager
+from types import SimpleNamespace
 
 ADMIN_TOKEN = "the-admin-token-for-this-script"
 PORT = int(os.environ["PORT"])
 TABLES = ["bin", "disk", "bin_count", "reading", "strike", "rescan", "found_disk", "discrepancy"]
+
+# The largest requests should take a few seconds. This allows for a busy machine.
+PROMPTLY = 15
 
 
 def call(token, method, path, body=None, status=None):
@@ -23,19 +28,15 @@ def call(token, method, path, body=None, status=None):
     return json.loads(text) if text else None
 
 
-def timed(what, action):
+@contextmanager
+def timed(what, limit=math.inf):
+    """Prints how long the block took, and leaves that in `seconds`. It must be under `limit`."""
+    stopwatch = SimpleNamespace(seconds=None)
     began = time.monotonic()
-    result = action()
-    print(f"{time.monotonic() - began:6.2f} s  {what}", flush=True)
-    return result
-
-
-def promptly(what, action):
-    """The ticket asks for a few seconds. This allows for a machine that's running other scripts."""
-    began = time.monotonic()
-    result = timed(what, action)
-    assert time.monotonic() - began < 15, f"{what} was slow"
-    return result
+    yield stopwatch
+    stopwatch.seconds = time.monotonic() - began
+    print(f"{stopwatch.seconds:6.2f} s  {what}", flush=True)
+    assert stopwatch.seconds < limit, f"{what} took over {limit:.1f} s"
 
 
 def wait_for_server():
@@ -87,7 +88,8 @@ class Crew:
         return call(self.auditor, "GET", path, status=status)
 
     def totals(self):
-        summary = timed("the summary", lambda: self.get("/summary"))
+        with timed("the summary"):
+            summary = self.get("/summary")
         return [summary[name] for name in ["destroyed", "waiting", "in_doubt", "missing"]]
 
 

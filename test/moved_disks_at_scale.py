@@ -16,13 +16,16 @@ def a_report_that_lists_a_whole_log(crew):
     before = crew.totals()
     crew.fill("WRONG", [])
     serials = [f"LOG-{n + 1}" for n in range(loads)]
-    report = timed("a report on 20,000 loads", lambda: crew.shred("WRONG", loads, serials))
+    with timed("a report on 20,000 loads"):
+        report = crew.shred("WRONG", loads, serials)
     assert [now - was for now, was in zip(crew.totals(), before)] == [loads, -loads, 0, 0]
-    timed("striking it", lambda: crew.strike(report))
+    with timed("striking it"):
+        crew.strike(report)
     assert crew.totals() == before
 
     crew.fill("HEAP", [])
-    timed("a rescan from 20,000 loads", lambda: crew.rescan("HEAP", "SORTED", serials))
+    with timed("a rescan from 20,000 loads"):
+        crew.rescan("HEAP", "SORTED", serials)
     assert crew.totals() == before
 
 
@@ -34,9 +37,12 @@ def the_most_strays(crew):
     high = crew.hand_off("HOST", 50_002)
     crew.fill("LATE", late)
     crew.hand_off("HOST", 100_001)
-    timed("a report of 100,000 strays", lambda: crew.shred("HOST", 100_001, early + late))
-    assert timed("its conflict", lambda: crew.get(f"/discrepancies/{high}"))["in_doubt"] == 1
-    timed("correcting a stray", lambda: crew.correct(late[0], "ANOTHER"))
+    with timed("a report of 100,000 strays"):
+        crew.shred("HOST", 100_001, early + late)
+    with timed("its conflict"):
+        assert crew.get(f"/discrepancies/{high}")["in_doubt"] == 1
+    with timed("correcting a stray"):
+        crew.correct(late[0], "ANOTHER")
     assert crew.get("/disks/HOST-1")["status"] == "destroyed"
 
 
@@ -46,21 +52,31 @@ def the_largest_rescans(crew):
     before = crew.totals()
     crew.fill("SHORT", serials)
     short = crew.hand_off("SHORT", 99_999)
-    timed("a rescan of 99,999", lambda: crew.rescan("SHORT", "FRESH", serials[1:]))
+    with timed("a rescan of 99,999"):
+        crew.rescan("SHORT", "FRESH", serials[1:])
     assert [now - was for now, was in zip(crew.totals(), before)] == [0, 99_999, 1, 1]
-    assert timed("its shortfall", lambda: crew.get(f"/discrepancies/{short}"))["in_doubt"] == 1
-    group = timed("its group", lambda: crew.get(f"/discrepancies/{short}/disks"))
+    with timed("its shortfall"):
+        assert crew.get(f"/discrepancies/{short}")["in_doubt"] == 1
+    with timed("its group"):
+        group = crew.get(f"/discrepancies/{short}/disks")
     assert [disk["serial"] for disk in group["items"]] == serials[:1]
-    assert timed("its old bin", lambda: crew.get("/bins/SHORT"))["strays"] == []
-    assert timed("its new bin's disks", lambda: crew.get("/disks?bin=FRESH"))["items"]
+    with timed("its old bin"):
+        assert crew.get("/bins/SHORT")["strays"] == []
+    with timed("its new bin's disks"):
+        assert crew.get("/disks?bin=FRESH")["items"]
 
     crew.fill("OTHER", [])
-    timed("a rescan of 100,000 strays", lambda: crew.rescan("OTHER", "LAST", serials))
-    assert len(timed("its strays", lambda: crew.get("/bins/OTHER"))["strays"]) == 100_000
+    with timed("a rescan of 100,000 strays"):
+        crew.rescan("OTHER", "LAST", serials)
+    with timed("its strays"):
+        assert len(crew.get("/bins/OTHER")["strays"]) == 100_000
     assert [now - was for now, was in zip(crew.totals(), before)] == [0, 100_000, 0, 0]
-    timed("their report", lambda: crew.shred("LAST", 100_000, serials[1:]))
-    timed("correcting one", lambda: crew.correct(serials[0], "RS-RIGHT"))
-    disk = timed("one disk", lambda: crew.get(f"/disks/{serials[1]}"))
+    with timed("their report"):
+        crew.shred("LAST", 100_000, serials[1:])
+    with timed("correcting one"):
+        crew.correct(serials[0], "RS-RIGHT")
+    with timed("one disk"):
+        disk = crew.get(f"/disks/{serials[1]}")
     assert disk["bins"] == ["SHORT", "FRESH", "LAST"]
     assert [now - was for now, was in zip(crew.totals(), before)] == [100_000, 0, 0, 0]
 

@@ -1,14 +1,18 @@
 #!/usr/bin/env python3
 """Sends large loads to a database that has seen few. `analyze` stands for a wait for autovacuum."""
-from harness import add_sealed_bins, promptly, run_sql, running_server, stop_autovacuum
+from harness import PROMPTLY, add_sealed_bins, run_sql, running_server, stop_autovacuum, timed
 
 
 def shred_a_truck(crew, truck, labels):
     read = [f"{label}-{n}" for label in labels for n in range(90)]
-    promptly("a merge of 1000", lambda: crew.merge(labels, truck))
-    promptly("its handoff", lambda: crew.hand_off(truck, 100_000))
-    promptly("its report", lambda: crew.shred(truck, 100_000, read))
-    promptly("the first load", lambda: crew.get("/bins/T"))
+    with timed("a merge of 1000", PROMPTLY):
+        crew.merge(labels, truck)
+    with timed("its handoff", PROMPTLY):
+        crew.hand_off(truck, 100_000)
+    with timed("its report", PROMPTLY):
+        crew.shred(truck, 100_000, read)
+    with timed("the first load", PROMPTLY):
+        crew.get("/bins/T")
 
 
 def a_second_large_load(crew):
@@ -16,7 +20,8 @@ def a_second_large_load(crew):
     run_sql("analyze bin, disk, bin_count")
     shred_a_truck(crew, "T", labels[:1000])
     run_sql("analyze")
-    promptly("the first load", lambda: crew.get("/bins/T"))
+    with timed("the first load", PROMPTLY):
+        crew.get("/bins/T")
     shred_a_truck(crew, "U", labels[1000:])
     assert crew.totals() == [200_000, 0, 0, 0]
 
@@ -34,10 +39,13 @@ def a_first_large_shortfall(crew):
 
     serials = [f"C-{n}" for n in range(100_000)]
     crew.fill("C", serials)
-    promptly("a rescan of 100,000", lambda: crew.rescan("C", "D", serials))
-    report = promptly("their report", lambda: crew.shred("D", 99_999, serials[:50_000]))
+    with timed("a rescan of 100,000", PROMPTLY):
+        crew.rescan("C", "D", serials)
+    with timed("their report", PROMPTLY):
+        report = crew.shred("D", 99_999, serials[:50_000])
     for query, size in [("", 1000), ("?limit=1", 1)]:
-        page = promptly("its group", lambda: crew.get(f"/discrepancies/{report}/disks{query}"))
+        with timed("its group", PROMPTLY):
+            page = crew.get(f"/discrepancies/{report}/disks{query}")
         assert [disk["serial"] for disk in page["items"]] == serials[50_000:][:size]
 
 
@@ -49,7 +57,8 @@ def a_summary_after_only_disks_were_analyzed(crew):
     labels = add_sealed_bins("B", bins=1000, disks=50, handoffs=0)
     run_sql("analyze disk")
     crew.rescan("B0", "FRESH", [f"{label}-{n}" for label in labels for n in range(50)])
-    assert promptly("the summary", lambda: crew.get("/summary"))["waiting"] == 50_001
+    with timed("the summary", PROMPTLY):
+        assert crew.get("/summary")["waiting"] == 50_001
 
 
 for case in [a_second_large_load, a_first_large_shortfall, a_summary_after_only_disks_were_analyzed]:
