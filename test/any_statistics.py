@@ -7,7 +7,10 @@ slow/every_past.py runs every past at full size.
 """
 import random
 
-from harness import PROMPTLY, TABLES, add_sealed_bins, run_sql, running_server, stop_autovacuum, timed
+from harness import (
+    PROMPTLY, TABLES, add_one_rescanned_disk, add_sealed_bins, add_small_loads, run_sql,
+    running_server, stop_autovacuum, timed,
+)
 
 
 def never_analyzed(crew, size):
@@ -19,8 +22,7 @@ def empty(crew, size):
 
 
 def one_disk(crew, size):
-    crew.fill("ONE", ["ONE-1"])
-    crew.rescan("ONE", "AGAIN", ["ONE-1"])
+    add_one_rescanned_disk(crew)
     crew.shred("AGAIN", 1, ["ONE-1"])
     run_sql("analyze")
 
@@ -32,12 +34,7 @@ def one_bin_counted_often(crew, size):
 
 
 def small_loads(crew, size):
-    for n, label in enumerate(add_sealed_bins("SMALL", bins=60, disks=5, handoffs=1)):
-        serials = [f"{label}-{disk}" for disk in range(5)]
-        if n % 4 == 0:
-            crew.rescan(label, f"{label}R", serials)
-        else:
-            crew.shred(label, 4 + n % 2, serials[:2])
+    add_small_loads(crew, has_losses=True)
     run_sql("analyze")
 
 

@@ -3,7 +3,7 @@
 import math
 import random
 
-from harness import run_sql, running_server, timed
+from harness import add_sealed_bins, run_sql, running_server, stop_autovacuum, timed
 
 
 def shuffled_serials(prefix, count=100_000):
@@ -20,8 +20,7 @@ def expect_certificate(crew, label, serials, limit=math.inf):
 
 def plans_for_a_tiny_database(crew):
     """Leaves Postgres with statistics, and any plans that it keeps, that suit no later bin."""
-    for table in ["bin", "disk", "reading", "found_disk"]:
-        run_sql(f"alter table {table} set (autovacuum_enabled = false)")
+    stop_autovacuum()
     crew.fill("TINY", ["TINY-1"])
     crew.shred("TINY", 1, [])
     run_sql("analyze")
@@ -79,19 +78,12 @@ def disks_that_went_elsewhere(crew, limit):
 
 def a_million_disks_in_many_bins(crew):
     """Nothing limits a load. This one is more than a request's usual CPU time would allow."""
-    run_sql("""
-        insert into bin (label, state, opened_by)
-        select 'P' || n, 'open', 2 from generate_series(0, 999) n;
-        insert into disk (serial, bin_id, scanned_by, after_count)
-        select label || '-' || n, id, 2, (select last_count())
-        from bin, generate_series(0, 999) n where state = 'open';
-        update bin set state = 'sealed', sealed_by = 2, sealed_at = now() where state = 'open';
-        analyze
-        """)
-    crew.merge([f"P{n}" for n in range(1000)], "TRUCK")
+    labels = add_sealed_bins("P", bins=1000, disks=1000, handoffs=0)
+    run_sql("analyze")
+    crew.merge(labels, "TRUCK")
     with timed("a report on a million"):
         crew.shred("TRUCK", 1_000_000, [])
-    expect_certificate(crew, "TRUCK", [f"P{bin}-{n}" for bin in range(1000) for n in range(1000)])
+    expect_certificate(crew, "TRUCK", [f"{label}-{n}" for label in labels for n in range(1000)])
     expect_certificate(crew, "P7", [f"P7-{n}" for n in range(1000)])
 
 

@@ -115,6 +115,22 @@ def add_sealed_bins(prefix, bins, disks, handoffs):
     return [f"{prefix}{n}" for n in range(bins)]
 
 
+def add_one_rescanned_disk(crew):
+    """It's left waiting in the bin AGAIN."""
+    crew.fill("ONE", ["ONE-1"])
+    crew.rescan("ONE", "AGAIN", ["ONE-1"])
+
+
+def add_small_loads(crew, has_losses):
+    """Of 60 bins of five, every fourth is rescanned, and the rest are shredded with two read."""
+    for n, label in enumerate(add_sealed_bins("SMALL", bins=60, disks=5, handoffs=1)):
+        serials = [f"{label}-{disk}" for disk in range(5)]
+        if n % 4 == 0:
+            crew.rescan(label, f"{label}R", serials)
+        else:
+            crew.shred(label, 4 if has_losses and n % 2 == 0 else 5, serials[:2])
+
+
 def stop_autovacuum():
     """Postgres's statistics then stay as they are, until the script runs `analyze`."""
     for table in TABLES:

@@ -1,21 +1,15 @@
 #!/usr/bin/env python3
 """Runs the built server on the largest reports of strays, and the largest rescans."""
-from harness import run_sql, running_server, timed
+from harness import add_sealed_bins, running_server, timed
 
 
 def a_report_that_lists_a_whole_log(crew):
     """A contractor sends every serial number that it has ever read, and an auditor strikes that."""
     loads = 20_000
-    run_sql(f"""
-        insert into bin (label, state, opened_by)
-        select 'LOG-' || n, 'open', 2 from generate_series(1, {loads}) n;
-        insert into disk (serial, bin_id, scanned_by)
-        select label, id, 2 from bin where label like 'LOG-%';
-        update bin set state = 'sealed', sealed_by = 2, sealed_at = now() where label like 'LOG-%'
-        """)
+    labels = add_sealed_bins("LOG", bins=loads, disks=1, handoffs=0)
     before = crew.totals()
     crew.fill("WRONG", [])
-    serials = [f"LOG-{n + 1}" for n in range(loads)]
+    serials = [f"{label}-0" for label in labels]
     with timed("a report on 20,000 loads"):
         report = crew.shred("WRONG", loads, serials)
     assert [now - was for now, was in zip(crew.totals(), before)] == [loads, -loads, 0, 0]

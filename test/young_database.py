@@ -1,6 +1,9 @@
 #!/usr/bin/env python3
 """Sends large loads to a database that has seen few. `analyze` stands for a wait for autovacuum."""
-from harness import PROMPTLY, add_sealed_bins, run_sql, running_server, stop_autovacuum, timed
+from harness import (
+    PROMPTLY, add_one_rescanned_disk, add_sealed_bins, add_small_loads, run_sql, running_server,
+    stop_autovacuum, timed,
+)
 
 
 def shred_a_truck(crew, truck, labels):
@@ -27,14 +30,7 @@ def a_second_large_load(crew):
 
 
 def a_first_large_shortfall(crew):
-    for n in range(60):
-        serials = [f"S{n}-{disk}" for disk in range(5)]
-        crew.fill(f"S{n}", serials)
-        crew.hand_off(f"S{n}", 5)
-        if n % 4 == 0:
-            crew.rescan(f"S{n}", f"R{n}", serials)
-        else:
-            crew.shred(f"S{n}", 5, serials[:2])
+    add_small_loads(crew, has_losses=False)
     run_sql("analyze")
 
     serials = [f"C-{n}" for n in range(100_000)]
@@ -51,8 +47,7 @@ def a_first_large_shortfall(crew):
 
 def a_summary_after_only_disks_were_analyzed(crew):
     """Postgres then takes every disk's bin to be newer than any bin that there is."""
-    crew.fill("ONE", ["ONE-1"])
-    crew.rescan("ONE", "AGAIN", ["ONE-1"])
+    add_one_rescanned_disk(crew)
     run_sql("analyze")
     labels = add_sealed_bins("B", bins=1000, disks=50, handoffs=0)
     run_sql("analyze disk")
