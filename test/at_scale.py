@@ -7,11 +7,12 @@ from harness import running_server, timed
 
 
 def many_callers_and_the_widest_merge(crew):
-    """Eight crews fill 1000 bins of 10, and every hundredth loses a disk."""
+    """Eight crews fill 1000 bins of 10. Ten bins lose a disk, and nine of each go unread."""
     def fill_and_count(n):
         crew.fill(f"B{n}", [f"B{n}-{disk}" for disk in range(10)])
         crew.hand_off(f"B{n}", 9 if n % 100 == 0 else 10)
 
+    before = crew.totals()
     with ThreadPoolExecutor(8) as pool:
         with timed("1000 bins, 8 at a time"):
             list(pool.map(fill_and_count, range(1000)))
@@ -19,16 +20,18 @@ def many_callers_and_the_widest_merge(crew):
         crew.merge([f"B{n}" for n in range(1000)], "TRUCK")
     with timed("its report"):
         crew.shred("TRUCK", 9990, [f"B{n}-0" for n in range(1000)])
-    assert crew.totals() == [9910, 0, 90, 10]
+    crew.expect_change(before, destroyed=10_000 - 90, in_doubt=90, missing=10)
 
 
-def the_largest_scan_and_report(crew):
+def the_largest_bin(crew):
+    """It loses a disk. Its first report is struck, and its next shows that a scan was mistyped."""
     serials = [f"WD-{n:013}" for n in range(100_000)]
+    before = crew.totals()
     with timed("a scan of 100,000"):
         crew.fill("HUGE", serials)
     with timed("its handoff"):
         short = crew.hand_off("HUGE", 99_999)
-    assert crew.totals() == [9910, 0, 100_090, 11]
+    crew.expect_change(before, in_doubt=100_000, missing=1)
 
     with timed("its report"):
         report = crew.shred("HUGE", 99_999, serials[2:])
@@ -42,26 +45,22 @@ def the_largest_scan_and_report(crew):
         assert crew.get(f"/disks/{serials[2]}")["basis"] == "scanned"
     with timed("the disks in doubt"):
         assert crew.get("/disks?status=in_doubt")["items"]
-    assert crew.totals() == [109_908, 0, 92, 11]
+    crew.expect_change(before, destroyed=99_998, in_doubt=2, missing=1)
 
     with timed("striking the report"):
         crew.strike(report)
-    assert crew.totals() == [9910, 0, 100_090, 11]
+    crew.expect_change(before, in_doubt=100_000, missing=1)
 
-
-def slips_in_the_largest_bin(crew):
-    """HUGE's report has been struck. Its handoff was true, and one of its scans was mistyped."""
-    serials = [f"WD-{n:013}" for n in range(100_000)]
     with timed("restoring it"):
         crew.restore("HUGE")
     with timed("its next report"):
         crew.shred("HUGE", 99_999, serials[3:] + ["WD-RIGHT"])
-    assert crew.totals() == [109_907, 0, 93, 12]
+    crew.expect_change(before, destroyed=99_997, in_doubt=3, missing=2)
     with timed("a correction"):
         crew.correct(serials[2], "WD-RIGHT")
     with timed("its old number"):
         assert crew.get(f"/disks/{serials[2]}")["basis"] == "scanned"
-    assert crew.totals() == [109_908, 0, 92, 11]
+    crew.expect_change(before, destroyed=99_998, in_doubt=2, missing=1)
 
 
 def a_large_bin_among_small_ones(crew):
@@ -90,7 +89,7 @@ def a_large_bin_among_small_ones(crew):
         finally:
             is_done.set()
     bins = sum(worker.result() for worker in workers)
-    assert [now - was for now, was in zip(crew.totals(), before)] == [30_000 + bins, 0, bins, bins]
+    crew.expect_change(before, destroyed=30_000 + bins, in_doubt=bins, missing=bins)
 
 
 def a_report_that_bears_on_many_loads(crew):
@@ -101,12 +100,12 @@ def a_report_that_bears_on_many_loads(crew):
     crew.fill("FOUND", [])
     with timed("200 found disks"):
         crew.shred("FOUND", 200, [f"L{n}-a" for n in range(200)])
-    assert [now - was for now, was in zip(crew.totals(), before)] == [400, 0, -400, -200]
+    crew.expect_change(before, destroyed=400, in_doubt=-400, missing=-200)
 
 
 with running_server() as crew:
+    assert not any(crew.totals().values())
     many_callers_and_the_widest_merge(crew)
-    the_largest_scan_and_report(crew)
-    slips_in_the_largest_bin(crew)
+    the_largest_bin(crew)
     a_large_bin_among_small_ones(crew)
     a_report_that_bears_on_many_loads(crew)

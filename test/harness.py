@@ -90,7 +90,12 @@ class Crew:
     def totals(self):
         with timed("the summary"):
             summary = self.get("/summary")
-        return [summary[name] for name in ["destroyed", "waiting", "in_doubt", "missing"]]
+        return {name: summary[name] for name in ["destroyed", "waiting", "in_doubt", "missing"]}
+
+    def expect_change(self, before, **changes):
+        """Since `before`, each total has changed by just this much, or by 0 if it isn't named."""
+        changed = {name: now - before[name] for name, now in self.totals().items()}
+        assert changed == {**dict.fromkeys(before, 0), **changes}, changed
 
 
 def run_sql(statements):

@@ -12,7 +12,7 @@ def a_report_that_lists_a_whole_log(crew):
     serials = [f"{label}-0" for label in labels]
     with timed("a report on 20,000 loads"):
         report = crew.shred("WRONG", loads, serials)
-    assert [now - was for now, was in zip(crew.totals(), before)] == [loads, -loads, 0, 0]
+    crew.expect_change(before, destroyed=loads, waiting=-loads)
     with timed("striking it"):
         crew.strike(report)
     assert crew.totals() == before
@@ -48,7 +48,7 @@ def the_largest_rescans(crew):
     short = crew.hand_off("SHORT", 99_999)
     with timed("a rescan of 99,999"):
         crew.rescan("SHORT", "FRESH", serials[1:])
-    assert [now - was for now, was in zip(crew.totals(), before)] == [0, 99_999, 1, 1]
+    crew.expect_change(before, waiting=99_999, in_doubt=1, missing=1)
     with timed("its shortfall"):
         assert crew.get(f"/discrepancies/{short}")["in_doubt"] == 1
     with timed("its group"):
@@ -64,7 +64,7 @@ def the_largest_rescans(crew):
         crew.rescan("OTHER", "LAST", serials)
     with timed("its strays"):
         assert len(crew.get("/bins/OTHER")["strays"]) == 100_000
-    assert [now - was for now, was in zip(crew.totals(), before)] == [0, 100_000, 0, 0]
+    crew.expect_change(before, waiting=100_000)
     with timed("their report"):
         crew.shred("LAST", 100_000, serials[1:])
     with timed("correcting one"):
@@ -72,7 +72,7 @@ def the_largest_rescans(crew):
     with timed("one disk"):
         disk = crew.get(f"/disks/{serials[1]}")
     assert disk["bins"] == ["SHORT", "FRESH", "LAST"]
-    assert [now - was for now, was in zip(crew.totals(), before)] == [100_000, 0, 0, 0]
+    crew.expect_change(before, destroyed=100_000)
 
 
 with running_server() as crew:

@@ -26,7 +26,7 @@ def a_second_large_load(crew):
     with timed("the first load", PROMPTLY):
         crew.get("/bins/T")
     shred_a_truck(crew, "U", labels[1000:])
-    assert crew.totals() == [200_000, 0, 0, 0]
+    assert crew.totals() == {"destroyed": 200_000, "waiting": 0, "in_doubt": 0, "missing": 0}
 
 
 def a_first_large_shortfall(crew):
