@@ -4,6 +4,8 @@
 None.
 
 ## Rules that must always hold
+README.md explains the words load, group, stray and conflict.
+
 1. A disk is certified only when it was scanned at destruction, or its entire group was accounted for. One whose whole group was accounted for is certified, whatever happened to other groups.
 2. One missing disk puts every unscanned member of its group in doubt. An auditor is shown every disk that the shortfall could involve, and the handoffs between which it happened.
 3. The number missing is exact. It's never the number in doubt, and no loss is counted twice.
@@ -16,18 +18,16 @@ None.
 10. How busy the server is changes no status, within the limits that README.md gives.
 
 ## Other rules
-A stray is a serial number in a report that wasn't scanned into that bin or one that was merged into it. A conflict is a count that's too high, unless strays explain it, or that's lower than the number of its disks that were later read. It puts all the unscanned disks of its load in doubt.
-
 ### Bins and scans
 - A label names one filling of a bin, and is never used again. A container that comes back gets a new one.
-- Serial numbers are compared without regard to case, and shown in capitals. Labels are compared exactly. A serial number with `.` or `..` as a part between slashes can't be looked up by its path, and is only found in lists.
+- Serial numbers are compared without regard to case, and shown in capitals. Labels are compared exactly.
 - Scanning a disk again into the same open bin does nothing. If any disk of a scan is in another bin, the whole scan is refused. That includes one that was scanned into this bin, and that a rescan has since found.
 - A scan is never taken back.
 - A merge is final. It empties sealed bins into a new bin, which is then sealed, so merging one bin gives it a new label. A bin is never split, though a rescan can find its disks in another.
 
 ### Counts
 - Counts are taken to have happened in the order that they arrive. So a bin's handoffs have to be recorded before it's merged or shredded.
-- A group is the disks that were in the bin when it was counted. A short handoff puts its group in doubt at once, before anything is shredded.
+- A short handoff puts its group in doubt at once, before anything is shredded.
 - Any contractor may report on any sealed bin. It's shredded whole, in one report, whose total includes the disks that were read. A serial number that's listed twice counts once.
 - A bin was shredded at its first report, even if that has been struck and replaced. If it has been restored, it's the first report since then.
 - A count that's too high cancels no other bin's shortfall, and clears no earlier one. If a load's strays can't explain all of its extra disks, each handoff that's too high is a conflict.
