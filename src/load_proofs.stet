@@ -249,7 +249,6 @@ proof fn conflict_puts_the_load_in_doubt(load: Load, at: Size, nth: Size) {
     every status in found.statuses { status == :in_doubt }
   }
 
-  prove load.is_amiss(at, nth)
   prove if load.assess() returns found {
     any listed in found.discrepancies { listed.is_conflict }
   }

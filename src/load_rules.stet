@@ -60,6 +60,8 @@ pub proof fn too_high_a_handoff_certifies_nothing(load: Load, at: Size, nth: Siz
   no_more_are_left(load.bins, :in_being_at(handoffs[nth].count_id), at, at)
   strangers_stay(load.bins, at, nth + 1, handoffs.size, strangers_brought(load.bins, at, at))
   strangers_reach_the_last(load.bins, at)
+
+  // So the strays are too few, which makes this handoff a conflict.
   prove not load.has_enough_strays()
   conflict_puts_the_load_in_doubt(load, at, nth)
 }
@@ -92,6 +94,8 @@ pub proof fn no_stray_explains_an_earlier_count(load: Load, at: Size, nth: Size)
   those_on_the_way_have_joined(load.bins, time, at, at)
   strangers_join(load.bins, time, at, nth + 1, handoffs.size)
   more_bins_add_strangers(load.bins, time, at + 1, load.bins.size)
+
+  // So the strays are too few, which makes this handoff a conflict.
   prove not load.has_enough_strays()
   conflict_puts_the_load_in_doubt(load, at, nth)
 }
